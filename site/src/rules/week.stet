@@ -1,0 +1,89 @@
+// A server's weekly pattern, which says what may be done to it in each of the week's 168 hours.
+import json { Json }
+
+pub const week_hours = 168
+
+// An hour of the week. Monday 00:00 is 0, and Sunday 23:00 is 167.
+pub type Slot = Int where 0 <= it < week_hours
+
+pub table Access | label: Str {
+  free           | "Free for downtime"
+  reduced        | "Reduced service only"
+  untouchable    | "Untouchable"
+}
+
+// What a piece of work does to the server that it runs on.
+pub table Impact | label: Str {
+  downtime       | "Downtime"
+  slowdown       | "Reduced service"
+}
+
+pub Access is Json
+pub Impact is Json
+
+pub table permits(access: Access, impact: Impact) -> Bool {
+  :free    | _         => true
+  :reduced | :slowdown => true
+  _        | _         => false
+}
+
+// Nothing is done in an untouchable hour, and a server only goes down in a free one.
+claim every impact: Impact { not permits(:untouchable, impact) }
+claim every access: Access { permits(access, :downtime) == (access == :free) }
+
+// A rectangle of days and hours, given by two opposite corners in either order.
+pub data Block { anchor: Slot, corner: Slot }
+
+pub fn Block.days(self) -> (Int, Int) { in_order(@anchor / 24, @corner / 24) }
+
+pub fn Block.hours(self) -> (Int, Int) { in_order(@anchor % 24, @corner % 24) }
+
+fn in_order(a: Int, b: Int) -> (Int, Int) { (min(a, b), max(a, b)) }
+
+pub fn Block.has(self, slot: Int) -> Bool {
+  (first_day, last_day) = @days()
+  (first_hour, last_hour) = @hours()
+  first_day <= slot / 24 <= last_day and first_hour <= slot % 24 <= last_hour
+}
+
+pub data Week { hours: List<Access> } where hours.size == week_hours
+pub Week is Json
+
+pub fn Week.filled(access: Access) -> Week { Week { hours: List.filled(week_hours, access) } }
+
+// The pattern repeats, so any hour that's counted from a Monday's midnight will do.
+pub fn Week.at(self, hour: Int) -> Access { @hours[hour.floor_mod(week_hours)] }
+
+pub fn Week.paint(edit self, block: Block, access: Access) {
+  claim every slot in 0..week_hours {
+    @hours[slot] == if block.has(slot) { access } else { old @hours[slot] }
+  }
+
+  for slot in 0..week_hours {
+    if block.has(slot) { @hours[slot] = access }
+  }
+}
+
+// Whether the pattern permits this impact for `length` hours on end.
+pub fn Week.has_room(self, start: Int, length: Int, impact: Impact) -> Bool {
+  claim result == every hour in start..start + length { permits(@at(hour), impact) }
+
+  for hour in start..start + length {
+    if not permits(@at(hour), impact) { return false }
+  }
+
+  true
+}
+
+// The length of the longest unbroken window, which may run on from Sunday into Monday. It's none
+// if the window never closes.
+pub fn Week.longest_window(self, impact: Impact) -> Int? {
+  closed = try @hours.find_where(access => not permits(access, impact))
+  var longest = 0, length = 0
+  for hour in closed..closed + week_hours {
+    length = if permits(@at(hour), impact) { length + 1 } else { 0 }
+    longest = max(longest, length)
+  }
+
+  longest
+}
