@@ -1,0 +1,69 @@
+// Time is a count of whole hours in UTC, where every day has 24 of them. The count starts on
+// Monday, 1 January of the year 1, so an hour's remainder by 168 is its slot in the week.
+import time { Date, DayNumber }
+import zone
+
+const days_before_1970 = 719_162
+const hour_ms = 3_600_000
+
+// This reaches to the end of the year 9999, as a Date does.
+pub type Hour = Int where 0 <= it < 87_649_416
+
+// The hours that begin with `from`, and stop short of `until`.
+pub data Span { from: Int, until: Int }
+
+pub fn Span.has(self, hour: Int) -> Bool { @from <= hour < @until }
+
+pub fn Span.length(self) -> Int { @until - @from }
+
+// The hours that are in both spans, if there are any.
+pub fn Span.overlap(self, other: Span) -> Span? {
+  (from, until) = (max(@from, other.from), min(@until, other.until))
+  if from < until { Span { from, until } } else { none }
+}
+
+// The first whole hour that isn't before this moment.
+pub fn hour_from(moment: Moment) -> Int { moment.ms().ceil_div(hour_ms) + days_before_1970 * 24 }
+
+pub fn hour_of(date: Date, hour_of_day: Int) -> Hour? {
+  Hour.of((date.day_number() + days_before_1970) * 24 + hour_of_day)
+}
+
+pub fn date_of(hour: Hour) -> Date {
+  Date.from_day_number(DayNumber(hour / 24 - days_before_1970))
+}
+
+fn format(pattern: Str, hour: Int) -> Text {
+  ms = (hour - days_before_1970 * 24) * hour_ms
+  zone.format(pattern, Moment.checked_from_ms(ms) else panic("the hour is off the calendar"))
+}
+
+pub fn clock_text(hour: Int) -> Text { "{(hour % 24).zero_pad(2)}:00" }
+
+pub fn weekday_text(hour: Int) -> Text { format("%a", hour) }
+
+pub fn day_text(hour: Int) -> Text { format("%-d %b", hour) }
+
+pub fn time_text(hour: Int) -> Text { format("%a %-d %b %H:00", hour) }
+
+pub fn full_time_text(hour: Int) -> Text { format("%a %-d %b %Y, %H:00", hour) }
+
+// Names some hours of the weekly pattern, as in "Sun 02:00–05:00" or "Sun 23:00–Mon 01:00".
+pub fn weekly_text(span: Span) -> Text {
+  start = "{weekday_text(span.from)} {clock_text(span.from)}"
+  if span.from / 24 == (span.until - 1) / 24 { return "{start}–{end_text(span.until)}" }
+  "{start}–{weekday_text(span.until)} {clock_text(span.until)}"
+}
+
+// A stretch that runs to midnight ends at 24:00, so that it stays in its own day.
+pub fn end_text(hour: Int) -> Text {
+  if hour % 24 == 0 { "24:00" } else { clock_text(hour) }
+}
+
+pub fn length_text(hours: Int) -> Text {
+  match (hours / 24, hours % 24) {
+    (0, rest) => "{rest} h"
+    (days, 0) => "{days} d"
+    (days, rest) => "{days} d {rest} h"
+  }
+}

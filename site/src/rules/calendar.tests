@@ -1,0 +1,23 @@
+fn at(text: Str) -> Int { hour_from(time.parse(text) else panic("that isn't a time")) }
+
+test "an hour's remainder is its slot in the week" {
+  expect at("2027-01-04T00:00:00Z") % 168 == 0
+  expect at("2027-01-10T23:00:00Z") % 168 == 167
+}
+
+test "part of an hour is rounded up, so nothing is planned in the past" {
+  expect time_text(at("2027-01-08T17:00:00Z")) == "Fri 8 Jan 17:00"
+  expect time_text(at("2027-01-08T17:00:01Z")) == "Fri 8 Jan 18:00"
+  expect full_time_text(at("2027-12-31T23:30:00Z")) == "Sat 1 Jan 2028, 00:00"
+}
+
+test "an hour comes back from its date and its time of day" (hour: Hour) {
+  expect hour_of(date_of(hour), hour % 24) == hour
+  expect date_of(hour).weekday() == hour % 168 / 24 + 1
+}
+
+expect weekly_text(Span { from: 146, until: 149 }) == "Sun 02:00–05:00"
+expect weekly_text(Span { from: 23, until: 24 }) == "Mon 23:00–24:00"
+expect weekly_text(Span { from: 167, until: 169 }) == "Sun 23:00–Mon 01:00"
+expect [0, 23, 24, 49].map(length_text) == ["0 h", "23 h", "1 d", "2 d 1 h"]
+expect Span { from: 0, until: 5 }.overlap(Span { from: 5, until: 9 }) is none

@@ -1,0 +1,84 @@
+// The servers and the freezes, and what they permit together at any dated hour.
+import json { Json }
+import ./calendar { Hour, Span }
+import ./week { Access, Impact, Week, permits }
+
+// The planner weighs every order of the standbys, so it can't take many.
+pub const max_servers = 6
+
+pub type Spare = Int where 0 <= it < max_servers
+
+// The servers that a freeze or a job is for.
+pub type Scope = everywhere | only(server_id: Int)
+
+pub fn Scope.has(self, server: Server) -> Bool {
+  match self {
+    :everywhere => true
+    :only(id) => id == server.id
+  }
+}
+
+pub data Server { key id: Int, name: Text, team: Text, week: Week }
+
+pub data Freeze { key id: Int, name: Text, scope: Scope, from: Hour, until: Hour }
+  where from < until
+
+pub fn Freeze.span(self) -> Span { Span { from: @from, until: @until } }
+
+pub fn Freeze.covers(self, server: Server, hour: Int) -> Bool {
+  @scope.has(server) and @from <= hour < @until
+}
+
+// The main server is the last of `servers`, and the others are its standbys. `spare` is how many
+// of them may be down at once.
+pub data Cluster { servers: List<Server>, spare: Spare, freezes: List<Freeze> }
+  where 1 <= servers.size <= max_servers
+
+pub Scope is Json
+pub Server is Json
+pub Freeze is Json
+pub Cluster is Json
+
+pub fn Cluster.main(self) -> Size { @servers.size - 1 }
+
+pub fn Cluster.access(self, server: Size, hour: Int) -> Access {
+  require server < @servers.size
+
+  // A dated freeze always overrides the weekly pattern, and nothing else does.
+  spec is_frozen = any freeze in @freezes { freeze.covers(@servers[server], hour) }
+  claim result == if is_frozen { Access.untouchable } else { @servers[server].week.at(hour) }
+
+  if @freezes.any(freeze => freeze.covers(@servers[server], hour)) { return :untouchable }
+  @servers[server].week.at(hour)
+}
+
+// The cluster as a job sees it. A job for one server finds that alone, as if it were the main one.
+pub fn Cluster.within(self, scope: Scope) -> Cluster? {
+  claim (result is none) == every server in @servers { not scope.has(server) }
+  claim if result is some(part) {
+    part.servers == @servers.filter(server => scope.has(server))
+      and part.freezes == @freezes
+      and part.spare == @spare
+  }
+
+  servers = @servers.filter(server => scope.has(server))
+  if servers.is_empty() { return none }
+  Cluster { servers, spare: @spare, freezes: @freezes }
+}
+
+pub type WorkHours = Int where 1 <= it <= 168, "Enter a whole number of hours from 1 to 168."
+pub type UndoHours = Int where 0 <= it <= 168, "Enter a whole number of hours from 0 to 168."
+
+// What one step takes, on one server.
+pub data Work { impact: Impact, hours: WorkHours, undo: UndoHours }
+pub Work is Json
+
+// A step holds its server for its undo time too, since nobody knows beforehand if it will fail.
+pub fn Work.length(self) -> Int { @hours + @undo }
+
+// The rule for placing a step: it and its undo time lie in one unbroken window.
+pub spec fn fits(cluster: Cluster, work: Work, server: Size, start: Int) -> Bool {
+  every hour in start..start + work.hours + work.undo {
+    permits(cluster.access(server, hour), work.impact)
+  }
+}
