@@ -1,7 +1,7 @@
 // The servers and the freezes, and what they permit together at any dated hour.
 import json { Json }
 import ./calendar { Hour, Span }
-import ./week { Access, Impact, Week, permits }
+import ./week { Access, Impact, Week, painted, permits }
 
 // The planner weighs every order of the standbys, so it can't take many.
 pub const max_servers = 6
@@ -41,12 +41,20 @@ pub Cluster is Json
 
 pub fn Cluster.main(self) -> Size { @servers.size - 1 }
 
+pub spec fn is_frozen(cluster: Cluster, server: Size, hour: Int) -> Bool {
+  require server < cluster.servers.size
+
+  any freeze in cluster.freezes {
+    freeze.scope.has(cluster.servers[server]) and freeze.from <= hour < freeze.until
+  }
+}
+
 pub fn Cluster.access(self, server: Size, hour: Int) -> Access {
   require server < @servers.size
 
   // A dated freeze always overrides the weekly pattern, and nothing else does.
-  spec is_frozen = any freeze in @freezes { freeze.covers(@servers[server], hour) }
-  claim result == if is_frozen { Access.untouchable } else { @servers[server].week.at(hour) }
+  claim if is_frozen(self, server, hour) { result == :untouchable }
+  claim if not is_frozen(self, server, hour) { result == painted(@servers[server].week, hour) }
 
   if @freezes.any(freeze => freeze.covers(@servers[server], hour)) { return :untouchable }
   @servers[server].week.at(hour)
@@ -76,9 +84,10 @@ pub Work is Json
 // A step holds its server for its undo time too, since nobody knows beforehand if it will fail.
 pub fn Work.length(self) -> Int { @hours + @undo }
 
-// The rule for placing a step: it and its undo time lie in one unbroken window.
+// The rule for placing a step: it and its undo time lie in one unbroken window, and in no freeze.
 pub spec fn fits(cluster: Cluster, work: Work, server: Size, start: Int) -> Bool {
-  every hour in start..start + work.hours + work.undo {
-    permits(cluster.access(server, hour), work.impact)
+  server < cluster.servers.size and every hour in start..start + work.hours + work.undo {
+    permits(painted(cluster.servers[server].week, hour), work.impact)
+      and not is_frozen(cluster, server, hour)
   }
 }

@@ -52,7 +52,13 @@ pub Week is Json
 pub fn Week.filled(access: Access) -> Week { Week { hours: List.filled(week_hours, access) } }
 
 // The pattern repeats, so any hour that's counted from a Monday's midnight will do.
-pub fn Week.at(self, hour: Int) -> Access { @hours[hour.floor_mod(week_hours)] }
+pub spec fn painted(week: Week, hour: Int) -> Access { week.hours[hour.floor_mod(week_hours)] }
+
+pub fn Week.at(self, hour: Int) -> Access {
+  claim result == painted(self, hour)
+
+  @hours[hour.floor_mod(week_hours)]
+}
 
 pub fn Week.paint(edit self, block: Block, access: Access) {
   claim every slot in 0..week_hours {
@@ -66,7 +72,7 @@ pub fn Week.paint(edit self, block: Block, access: Access) {
 
 // Whether the pattern permits this impact for `length` hours on end.
 pub fn Week.has_room(self, start: Int, length: Int, impact: Impact) -> Bool {
-  claim result == every hour in start..start + length { permits(@at(hour), impact) }
+  claim result == every hour in start..start + length { permits(painted(self, hour), impact) }
 
   for hour in start..start + length {
     if not permits(@at(hour), impact) { return false }
