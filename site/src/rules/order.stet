@@ -1,0 +1,10 @@
+// The order in which the standbys take their turns. Each of them is in it exactly once.
+pub type Order { pub readonly standbys: List<Size> }
+  claim every standby in @standbys { standby < @standbys.size }
+  claim every standby in 0..@standbys.size { @standbys.has(standby) }
+
+pub fn Order.new(count: Size) -> Order {
+  claim result.standbys.size == count
+
+  Order { standbys: List.filled_by(count, standby => standby) }
+}

@@ -1,0 +1,141 @@
+// Takes a job through the standbys and then the main server, and proves that the plan is safe.
+import ./calendar { Span }
+import ./cluster { Cluster, Work, fits, max_servers }
+import ./openings { Openings, never_fits }
+import ./order { Order }
+
+// `server` is a position in the cluster's servers.
+pub data Step { key server: Size, start: Int }
+
+// The steps are in the order in which they start.
+pub data Plan { arrival: Int, work: Work, steps: List<Step> } where steps.size > 0
+
+// When the last step's work ends. Its undo time is only used if it goes wrong.
+pub fn Plan.done(self) -> Int { @steps[@steps.size - 1].start + @work.hours }
+
+pub fn Plan.wait(self) -> Int { @done() - @arrival }
+
+// From the arrival until the last step's undo time is over.
+pub fn Plan.span(self) -> Span { Span { from: @arrival, until: @done() + @work.undo } }
+
+// The number of servers that are being worked on at this hour, or are held for an undo.
+spec fn held_at(work: Work, steps: [Step], hour: Int) -> Int {
+  steps.count(step => step.start <= hour < step.start + work.hours + work.undo)
+}
+
+// Every rule that a plan has to keep.
+pub spec fn is_safe(cluster: Cluster, work: Work, arrival: Int, steps: [Step]) -> Bool {
+  main = cluster.servers.size - 1
+
+  // Each server gets one step.
+  steps.size == cluster.servers.size
+    and (every server in 0..cluster.servers.size {
+      any step in steps { step.server == server }
+    })
+    // No step comes before the arrival, and each has one window for itself and its undo time.
+    and (every step in steps {
+      step.start >= arrival and fits(cluster, work, step.server, step.start)
+    })
+    // The main server goes last, once every standby's undo time is over.
+    and steps[main].server == main
+    and (every step in steps[..main] { step.start + work.hours + work.undo <= steps[main].start })
+    // No more copies are ever down than the cluster can spare.
+    and (work.impact != :downtime
+      or every hour: Int { held_at(work, steps, hour) <= cluster.spare })
+}
+
+// `at_once` is how many steps may be under way together.
+pub type Planner { pub readonly openings: Openings, pub readonly at_once: Size }
+  claim @at_once >= 1
+  claim if @openings.work.impact == :downtime { @at_once == @openings.cluster.spare }
+
+// Returns none if the work never fits.
+pub fn Planner.of(cluster: Cluster, work: Work) -> Planner? {
+  claim if result is some(planner) {
+    planner.openings.cluster == cluster and planner.openings.work == work
+  }
+
+  claim if result is none {
+    (work.impact == :downtime and cluster.spare == 0)
+      or any server in 0..cluster.servers.size { never_fits(cluster, work, server) }
+  }
+
+  // A server on reduced service is still up, so it doesn't use up a spare copy.
+  at_once = if work.impact == :downtime { cluster.spare } else { max_servers }
+  if at_once == 0 { return none }
+  Planner { openings: try Openings.of(cluster, work), at_once }
+}
+
+pub fn Planner.plan(self, arrival: Int) -> Plan {
+  claim result.arrival == arrival and result.work == @openings.work
+  claim is_safe(@openings.cluster, @openings.work, arrival, result.steps)
+
+  main = @openings.cluster.main()
+  var steps = @place_standbys(Order(main), arrival)
+  ready = if steps.last() is some(last) { last.start + @openings.work.length() } else { arrival }
+  steps.push(Step { server: main, start: @openings.next_start(main, ready) })
+  Plan { arrival, work: @openings.work, steps }
+}
+
+// Starts each standby as soon as its turn has come and it has a window.
+fn Planner.place_standbys(self, order: Order, arrival: Int) -> List<Step> {
+  require order.standbys.size == @openings.cluster.main()
+  spec work = @openings.work
+  claim result.size == order.standbys.size
+  claim every at, step in result { step.server == order.standbys[at] }
+  claim every step in result {
+    step.start >= arrival and fits(@openings.cluster, work, step.server, step.start)
+  }
+
+  claim is_in_order(result)
+  claim every hour: Int { held_at(work, result, hour) <= @at_once }
+
+  var steps = List<Step>()
+  for placed, server in order.standbys {
+    invariant steps.size == placed and is_in_order(steps)
+    invariant every at, step in steps { step.server == order.standbys[at] }
+    invariant every step in steps {
+      step.start >= arrival and fits(@openings.cluster, work, step.server, step.start)
+    }
+
+    invariant every hour: Int { held_at(work, steps, hour) <= @at_once }
+
+    step = Step { server, start: @openings.next_start(server, @next_turn(steps, arrival)) }
+    proof stays_within(work, steps, step, @at_once)
+    steps.push(step)
+  }
+
+  steps
+}
+
+// The soonest that another standby can follow these steps. All steps are equally long, so a place
+// comes free when the step that's `at_once` back has ended.
+pub fn Planner.next_turn(self, steps: [Step], arrival: Int) -> Int {
+  last = steps.last() else return arrival
+  if steps.size < @at_once { return last.start }
+  max(last.start, steps[steps.size - @at_once].start + @openings.work.length())
+}
+
+spec fn is_in_order(steps: [Step]) -> Bool {
+  every later in 0..steps.size {
+    every earlier in 0..later { steps[earlier].start <= steps[later].start }
+  }
+}
+
+// When a step starts after the one that's `limit` back has ended, only those in between can
+// overlap it.
+proof fn stays_within(work: Work, steps: [Step], next: Step, limit: Int) {
+  require limit >= 1 and is_in_order(steps)
+  require every hour: Int { held_at(work, steps, hour) <= limit }
+  require if steps.size >= limit {
+    steps[steps.size - limit].start + work.length() <= next.start
+  }
+
+  claim every hour: Int { held_at(work, steps + [next], hour) <= limit }
+
+  ended = max(0, steps.size - limit + 1)
+  prove every hour: Int { held_at(work, steps + [next], hour) <= limit } by {
+    prove steps == steps[..ended] + steps[ended..]
+    prove if hour >= next.start { held_at(work, steps[..ended], hour) == 0 }
+  }
+}
