@@ -8,3 +8,11 @@ pub fn Order.new(count: Size) -> Order {
 
   Order { standbys: List.filled_by(count, standby => standby) }
 }
+
+// Gives this turn to a standby, which changes places with the one that had it.
+pub fn Order.give_turn(edit self, turn: Size, standby: Size) {
+  require turn < @standbys.size and standby < @standbys.size
+  claim @standbys.size == old @standbys.size
+
+  @standbys.swap(turn, @standbys.find(standby) else panic("every standby has a turn"))
+}

@@ -3,6 +3,7 @@ import ./calendar { Span }
 import ./cluster { Cluster, Work, fits, max_servers }
 import ./openings { Openings, never_fits }
 import ./order { Order }
+import ./search
 
 // `server` is a position in the cluster's servers.
 pub data Step { key server: Size, start: Int }
@@ -71,7 +72,7 @@ pub fn Planner.plan(self, arrival: Int) -> Plan {
   claim is_safe(@openings.cluster, @openings.work, arrival, result.steps)
 
   main = @openings.cluster.main()
-  var steps = @place_standbys(Order(main), arrival)
+  var steps = @place_standbys(search.best_order(self, arrival), arrival)
   ready = if steps.last() is some(last) { last.start + @openings.work.length() } else { arrival }
   steps.push(Step { server: main, start: @openings.next_start(main, ready) })
   Plan { arrival, work: @openings.work, steps }

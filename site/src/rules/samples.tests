@@ -30,3 +30,54 @@ pub fn freeze(from: Hour, until: Hour, scope: Scope = :everywhere) -> Freeze {
 pub fn downtime(hours: WorkHours, undo: UndoHours) -> Work {
   Work { impact: :downtime, hours, undo }
 }
+
+type Early = Int where 0 <= it <= 13
+type Brief = Int where 1 <= it <= 5
+type Few = Int where 1 <= it <= 3
+type Place = Int where 0 <= it <= 4
+
+type Window { from: Early, length: Brief }
+type DrawnWeek { first: Window, second: Window, reduced: Window }
+type DrawnFreeze { window: Window, is_next_week: Bool, server: Place? }
+
+// A cluster and some work, for tests to generate. The windows crowd around Monday's midnight, so
+// that the servers compete for them.
+pub type Drawn {
+  main: DrawnWeek,
+  standbys: [DrawnWeek; 4],
+  standby_count: Place,
+  spare: Few,
+  freezes: [DrawnFreeze?; 3],
+  hours: Few,
+  has_undo: Bool,
+  is_slowdown: Bool,
+}
+
+pub fn Drawn.cluster(self) -> Cluster {
+  weeks = @standbys[..@standby_count].map(drawn => drawn.week()) + [@main.week()]
+  var freezes = List<Freeze>()
+  for drawn in @freezes.filter_map(it => it) {
+    from = drawn.window.from + if drawn.is_next_week { 332 } else { 164 }
+    scope: Scope = if drawn.server is some(at) { :only(at + 10) } else { :everywhere }
+    freezes.push(freeze(from, from + drawn.window.length, scope: scope))
+  }
+
+  cluster_of(weeks, spare: @spare, freezes: freezes)
+}
+
+pub fn Drawn.work(self) -> Work {
+  Work {
+    impact: if @is_slowdown { :slowdown } else { :downtime },
+    hours: @hours,
+    undo: Int(@has_undo),
+  }
+}
+
+fn DrawnWeek.week(self) -> Week {
+  var week = week_with([(164 + @reduced.from, @reduced.length)], access: :reduced)
+  for window in [@first, @second] {
+    for hour in window.from..=window.from + window.length { week.hours[(164 + hour) % 168] = :free }
+  }
+
+  week
+}
