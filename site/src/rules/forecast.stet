@@ -1,0 +1,93 @@
+// How long some work would wait, for each hour at which it might arrive.
+import ./calendar { Span }
+import ./cluster { Cluster, Work }
+import ./plan { Plan, Planner }
+import ./week { week_hours }
+
+const min_weeks = 4
+pub const max_weeks = 54
+
+// The arrivals to try. They run from now until a whole week after the last freeze, since every
+// later one repeats that week. Freezes that are over a year away have to wait their turn.
+pub fn period(cluster: Cluster, now: Int) -> Span {
+  var weeks = min_weeks
+  for freeze in cluster.freezes {
+    if freeze.from < now + max_weeks * week_hours {
+      weeks = max(weeks, (freeze.until - now).ceil_div(week_hours) + 1)
+    }
+  }
+
+  Span { from: now, until: now + min(weeks, max_weeks) * week_hours }
+}
+
+// `waits` has the wait for an arrival at `from`, and at each hour after it. `usual_worst` is the
+// longest wait that there would be with no freezes.
+pub data Forecast { from: Int, waits: List<Int>, usual_worst: Int } where waits.size > 0
+
+// Returns none if the work never fits.
+pub fn Forecast.of(cluster: Cluster, work: Work, arrivals: Span) -> Forecast? {
+  require arrivals.from < arrivals.until
+
+  usual = try usual_waits(cluster, work)
+  var cursor = Cursor { planner: try Planner.of(cluster, work) }
+  var waits = List<Int>()
+  for arrival in arrivals.from..arrivals.until {
+    // A freeze can't help, so the usual plan is still the best one unless a freeze touches it.
+    usual_wait = usual[arrival % week_hours]
+    end = arrival + usual_wait + work.undo
+    is_touched = cluster.freezes.any(freeze => freeze.from < end and arrival < freeze.until)
+    waits.push(if is_touched { cursor.wait_from(arrival) } else { usual_wait })
+  }
+
+  Forecast { from: arrivals.from, waits, usual_worst: usual.max() else panic("a week has hours") }
+}
+
+// The wait from each slot of a week, if there were no freezes.
+fn usual_waits(cluster: Cluster, work: Work) -> List<Int>? {
+  var cursor = Cursor { planner: try Planner.of(Cluster { ..cluster, freezes: [] }, work) }
+  var waits = List<Int>()
+  for slot in 0..week_hours { waits.push(cursor.wait_from(slot)) }
+  waits
+}
+
+// Goes forward through the arrivals. A plan stays the best one until its first step has been
+// missed.
+type Cursor { planner: Planner, latest: Plan? = none }
+
+fn Cursor.wait_from(edit self, arrival: Int) -> Int {
+  if @latest is some(plan) and arrival <= plan.steps[0].start { return plan.done() - arrival }
+  fresh = @planner.plan(arrival)
+  @latest = fresh
+  fresh.wait()
+}
+
+// How many hours after `from` the first of the unluckiest arrivals comes.
+pub fn Forecast.worst_offset(self) -> Size {
+  claim result < @waits.size and every wait in @waits { wait <= @waits[result] }
+  claim every earlier in 0..result { @waits[earlier] < @waits[result] }
+
+  var worst: Size = 0
+  for offset, wait in @waits {
+    if wait > @waits[worst] { worst = offset }
+  }
+
+  worst
+}
+
+pub fn Forecast.worst(self) -> Int {
+  claim @waits.has(result) and every wait in @waits { wait <= result }
+
+  @waits[@worst_offset()]
+}
+
+pub fn Forecast.worst_arrival(self) -> Int { @from + @worst_offset() }
+
+// This is to the nearest hour.
+pub fn Forecast.average(self) -> Int { (@waits.sum() + @waits.size / 2) / @waits.size }
+
+// It's rounded down, so 100% means that no arrival at all is late.
+pub fn Forecast.percent_within(self, target: Int) -> Int {
+  claim (result == 100) == every wait in @waits { wait <= target }
+
+  @waits.count(wait => wait <= target) * 100 / @waits.size
+}

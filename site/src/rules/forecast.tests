@@ -1,0 +1,43 @@
+import ./cluster { Freeze }
+import ./samples { Drawn, cluster_of, downtime, freeze, week_with }
+
+fn one_window(freezes: List<Freeze>) -> Cluster {
+  cluster_of([week_with([(10, 3)])], freezes: freezes)
+}
+
+fn forecast_of(cluster: Cluster) -> Forecast {
+  Forecast.of(cluster, downtime(2, 1), period(cluster, 0)) else panic("it fits")
+}
+
+test "the worst arrival is the one that just misses the window" {
+  forecast = forecast_of(one_window([]))
+  expect (forecast.worst_arrival(), forecast.worst(), forecast.usual_worst) == (11, 169, 169)
+
+  // The waits are 2 to 169, which average 85.5, and 84 of them are at most 85.
+  expect forecast.average() == 86
+  expect [1, 85, 168, 169].map(target => forecast.percent_within(target)) == [0, 50, 99, 100]
+}
+
+test "a freeze months away sets the worst wait, from the week before it" {
+  forecast = forecast_of(one_window([freeze(168 * 30 + 12, 168 * 30 + 13)]))
+  expect (forecast.worst_arrival(), forecast.worst()) == (168 * 29 + 11, 169 + 168)
+  expect forecast.usual_worst == 169
+}
+
+fn weeks_tried(freezes: List<Freeze>) -> Int { period(one_window(freezes), 1000).length() / 168 }
+
+test "arrivals are tried for four weeks, or to a week past the freezes, for up to 54 weeks" {
+  expect weeks_tried([freeze(0, 50)]) == 4
+  expect weeks_tried([freeze(1001, 1000 + 168 * 9), freeze(1001, 1002)]) == 10
+  expect weeks_tried([freeze(1001, 1001 + 168 * 9)]) == 11
+  expect weeks_tried([freeze(1001, 80_000_000)]) == 54
+  expect weeks_tried([freeze(70_000_000, 80_000_000)]) == 4
+}
+
+test "each wait is that of a plan made afresh for its hour" (drawn: Drawn) {
+  (cluster, work) = (drawn.cluster(), drawn.work())
+  forecast = Forecast.of(cluster, work, Span { from: 150, until: 360 })
+  expect forecast?.waits == Planner.of(cluster, work).map(planner => {
+    List.filled_by(210, offset => planner.plan(150 + offset).wait())
+  })
+}
