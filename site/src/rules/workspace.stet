@@ -1,0 +1,127 @@
+// Everything that the administrator has entered, and each way in which she can change it.
+import json { Json }
+import ./cluster { Cluster, Freeze, Scope, Server, Spare, Work, max_servers }
+import ./week { Access, Block, Week }
+
+pub data Job { key id: Int, name: Text, scope: Scope, work: Work }
+pub Job is Json
+
+pub type TargetHours = Int where 1 <= it <= 8760, "Enter a whole number of hours from 1 to 8760."
+
+// `target` is how soon the patch ought to be on every server.
+pub type Workspace {
+  pub readonly cluster: Cluster,
+  pub readonly patch: Work,
+  pub readonly target: TargetHours,
+  pub readonly jobs: List<Job>,
+}
+  claim are_distinct(@cluster.servers.map(server => server.id))
+  claim are_distinct(@cluster.freezes.map(freeze => freeze.id))
+  claim are_distinct(@jobs.map(job => job.id))
+
+  // No job or freeze is for a server that isn't there.
+  // allow(slow-guard): the inner loop is over six servers at most.
+  claim every job in @jobs { is_known(job.scope, @cluster.servers) }
+  // allow(slow-guard): the inner loop is over six servers at most.
+  claim every freeze in @cluster.freezes { is_known(freeze.scope, @cluster.servers) }
+
+pub Workspace is Json
+
+// A main server by itself, on which nothing has been agreed yet.
+pub fn Workspace.new() -> Workspace {
+  main = Server { id: 1, name: "db-main", team: "", week: Week.filled(:untouchable) }
+  Workspace {
+    cluster: Cluster { servers: [main], spare: 1, freezes: [] },
+    patch: Work { impact: :downtime, hours: 2, undo: 1 },
+    target: 168,
+    jobs: [],
+  }
+}
+
+fn are_distinct(ids: [Int]) -> Bool {
+  claim result == every later in 0..ids.size {
+    every earlier in 0..later { ids[earlier] != ids[later] }
+  }
+
+  for at, id in ids {
+    if ids[..at].has(id) { return false }
+  }
+
+  true
+}
+
+fn is_known(scope: Scope, servers: [Server]) -> Bool { servers.any(server => scope.has(server)) }
+
+fn unused_id(ids: [Int]) -> Int {
+  claim every id in ids { id < result }
+
+  (ids.max() else 0) + 1
+}
+
+// Servers are named by their ids, and a change to one that another tab has removed does nothing.
+fn Workspace.position_of(self, id: Int) -> Size? {
+  @cluster.servers.find_where(server => server.id == id)
+}
+
+pub fn Workspace.paint(edit self, server_id: Int, block: Block, access: Access) {
+  at = @position_of(server_id) else return
+  @cluster.servers[at].week.paint(block, access)
+}
+
+pub fn Workspace.rename_server(edit self, id: Int, name: Str, team: Str) {
+  at = @position_of(id) else return
+  @cluster.servers[at].name = name
+  @cluster.servers[at].team = team
+}
+
+pub fn Workspace.add_standby(edit self, name: Str, team: Str, week: Week) {
+  if @cluster.servers.size == max_servers { return }
+  id = unused_id(@cluster.servers.map(server => server.id))
+  @cluster.servers.insert(@cluster.main(), Server { id, name, team, week })
+}
+
+pub fn Workspace.make_main(edit self, id: Int) {
+  at = @position_of(id) else return
+  @cluster.servers.swap(at, @cluster.main())
+}
+
+// The standby's own jobs and freezes go with it, and the cluster has one copy fewer to spare.
+pub fn Workspace.remove_standby(edit self, id: Int) {
+  at = @position_of(id) else return
+  if at == @cluster.main() { return }
+  @jobs.retain(job => job.scope != :only(id))
+  @cluster.freezes.retain(freeze => freeze.scope != :only(id))
+  _ = @cluster.servers.remove(at)
+  if @cluster.spare > 1 { @cluster.spare -= 1 }
+}
+
+pub fn Workspace.set_spare(edit self, spare: Spare) { @cluster.spare = spare }
+
+pub fn Workspace.set_patch(edit self, patch: Work, target: TargetHours) {
+  (@patch, @target) = (patch, target)
+}
+
+// Replaces the job that has this one's id, or else adds it with an id of its own.
+pub fn Workspace.save_job(edit self, job: Job) {
+  if not is_known(job.scope, @cluster.servers) { return }
+  match @jobs.find_where(other => other.id == job.id) {
+    some(at) => @jobs[at] = job
+    none => @jobs.push(Job { ..job, id: unused_id(@jobs.map(other => other.id)) })
+  }
+}
+
+pub fn Workspace.remove_job(edit self, id: Int) { @jobs.retain(job => job.id != id) }
+
+// Replaces the freeze that has this one's id, or else adds it with an id of its own.
+pub fn Workspace.save_freeze(edit self, freeze: Freeze) {
+  if not is_known(freeze.scope, @cluster.servers) { return }
+  id = unused_id(@cluster.freezes.map(other => other.id))
+  match @cluster.freezes.find_where(other => other.id == freeze.id) {
+    some(at) => @cluster.freezes[at] = freeze
+    none => @cluster.freezes.push(Freeze { ..freeze, id })
+  }
+}
+
+pub fn Workspace.remove_freeze(edit self, id: Int) {
+  @cluster.freezes.retain(freeze => freeze.id != id)
+}
