@@ -31,6 +31,12 @@ pub table permits(access: Access, impact: Impact) -> Bool {
 claim every impact: Impact { not permits(:untouchable, impact) }
 claim every access: Access { permits(access, :downtime) == (access == :free) }
 
+// The least that a team has to allow for this impact.
+pub table Impact.needs(self) -> Access {
+  :downtime => :free
+  :slowdown => :reduced
+}
+
 // A rectangle of days and hours, given by two opposite corners in either order.
 pub data Block { anchor: Slot, corner: Slot }
 
@@ -68,6 +74,11 @@ pub fn Week.paint(edit self, block: Block, access: Access) {
   for slot in 0..week_hours {
     if block.has(slot) { @hours[slot] = access }
   }
+}
+
+// Makes one hour permit this impact, and takes away nothing that it already permits.
+pub fn Week.open(edit self, hour: Int, impact: Impact) {
+  if not permits(@at(hour), impact) { @hours[hour.floor_mod(week_hours)] = impact.needs() }
 }
 
 // Whether the pattern permits this impact for `length` hours on end.

@@ -1,6 +1,7 @@
 // Everything that the administrator has entered, and each way in which she can change it.
 import json { Json }
 import ./cluster { Cluster, Freeze, Scope, Server, Spare, Work, max_servers }
+import ./request { Request }
 import ./week { Access, Block, Week }
 
 pub data Job { key id: Int, name: Text, scope: Scope, work: Work }
@@ -66,6 +67,11 @@ fn Workspace.position_of(self, id: Int) -> Size? {
 pub fn Workspace.paint(edit self, server_id: Int, block: Block, access: Access) {
   at = @position_of(server_id) else return
   @cluster.servers[at].week.paint(block, access)
+}
+
+pub fn Workspace.grant(edit self, request: Request) {
+  at = @position_of(request.server_id) else return
+  for hour in request.hours { @cluster.servers[at].week.open(hour, request.impact) }
 }
 
 pub fn Workspace.rename_server(edit self, id: Int, name: Str, team: Str) {
