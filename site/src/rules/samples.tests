@@ -1,7 +1,9 @@
 // Small clusters for the tests of the rules. Their hours count from the calendar's first Monday.
+import json
 import ./calendar { Hour }
 import ./cluster { Cluster, Freeze, Scope, Server, Spare, UndoHours, Work, WorkHours }
 import ./week { Access, Week }
+import ./workspace { Job, Workspace }
 
 // Each window is its first hour and its length.
 pub fn week_with(windows: [(Int, Int)], access: Access = :free) -> Week {
@@ -31,6 +33,12 @@ pub fn downtime(hours: WorkHours, undo: UndoHours) -> Work {
   Work { impact: :downtime, hours, undo }
 }
 
+// It's read as a saved file is, so that its servers keep their ids.
+pub fn workspace_of(cluster: Cluster, patch: Work, jobs: List<Job> = []) -> Workspace {
+  text = json.fill(`{"cluster": ?, "patch": ?, "target": 72, "jobs": ?}`, cluster, patch, jobs)
+  json.try_decode<Workspace>(text) else panic("the sample contradicts itself")
+}
+
 type Early = Int where 0 <= it <= 13
 type Brief = Int where 1 <= it <= 5
 type Few = Int where 1 <= it <= 3
@@ -58,8 +66,11 @@ pub fn Drawn.cluster(self) -> Cluster {
   var freezes = List<Freeze>()
   for drawn in @freezes.filter_map(it => it) {
     from = drawn.window.from + if drawn.is_next_week { 332 } else { 164 }
-    scope: Scope = if drawn.server is some(at) { :only(at + 10) } else { :everywhere }
-    freezes.push(freeze(from, from + drawn.window.length, scope: scope))
+    scope: Scope = if drawn.server is some(at) { :only(at % weeks.size + 10) } else { :everywhere }
+    freezes.push(Freeze {
+      ..freeze(from, from + drawn.window.length, scope: scope),
+      id: freezes.size,
+    })
   }
 
   cluster_of(weeks, spare: @spare, freezes: freezes)

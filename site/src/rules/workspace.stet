@@ -59,6 +59,10 @@ fn unused_id(ids: [Int]) -> Int {
   (ids.max() else 0) + 1
 }
 
+pub fn Workspace.cluster_for(self, job: Job) -> Cluster {
+  @cluster.within(job.scope) else panic("a workspace's jobs are for its own servers")
+}
+
 // Servers are named by their ids, and a change to one that another tab has removed does nothing.
 fn Workspace.position_of(self, id: Int) -> Size? {
   @cluster.servers.find_where(server => server.id == id)

@@ -1,0 +1,94 @@
+// Finds the extra hour that's most worth asking for, by granting each in turn and planning again.
+import ./calendar { Span }
+import ./cluster { Server, Work }
+import ./forecast { Forecast }
+import ./plan { Planner }
+import ./request { Request }
+import ./week { Access, Impact, Week, permits, week_hours }
+import ./workspace { Job, Workspace }
+
+const max_offers = 3
+
+// How a workspace fares. `worst` is the patch's longest wait, or none if it never fits, and `total`
+// adds up its waits for every arrival.
+pub data Outcome { worst: Int?, total: Int, stuck_jobs: List<Job> }
+
+pub fn Outcome.of(workspace: Workspace, arrivals: Span) -> Outcome {
+  forecast = Forecast.of(workspace.cluster, workspace.patch, arrivals)
+  Outcome {
+    worst: forecast?.worst(),
+    total: forecast?.waits.sum() else 0,
+    stuck_jobs: stuck_jobs(workspace),
+  }
+}
+
+// The lower the better. The worst wait counts most, then the jobs that fit, and then the average.
+fn Outcome.rank(self) -> (Int, Int, Int) { (@worst else Int.max_value(), @stuck_jobs.size, @total) }
+
+pub fn stuck_jobs(workspace: Workspace) -> List<Job> {
+  workspace.jobs.filter(job => Planner.of(workspace.cluster_for(job), job.work) is none)
+}
+
+// An hour that could be asked for, on the server that has this id.
+pub data Ask { server_id: Int, slot: Int, impact: Impact, was: Access }
+
+pub fn Ask.request(self) -> Request {
+  Request { server_id: @server_id, hours: [@slot], impact: @impact }
+}
+
+// An hour can only help if it lets the patch or a stuck job start where it couldn't before.
+pub fn worth_trying(workspace: Workspace) -> List<Ask> {
+  stuck = stuck_jobs(workspace)
+  var asks = List<Ask>()
+  for server in workspace.cluster.servers {
+    works = [workspace.patch] + stuck.filter(job => job.scope.has(server)).map(job => job.work)
+    for slot in 0..week_hours {
+      for impact in Impact.all {
+        if works.any(work => work.impact == impact and completes_window(server.week, slot, work)) {
+          asks.push(Ask { server_id: server.id, slot, impact, was: server.week.at(slot) })
+        }
+      }
+    }
+  }
+
+  asks
+}
+
+// Whether this hour is closed, and would make room for the work along with the hours around it.
+fn completes_window(week: Week, slot: Int, work: Work) -> Bool {
+  if permits(week.at(slot), work.impact) { return false }
+  before = open_run(week, slot, -1, work.impact)
+  before == week_hours - 1 or before + 1 + open_run(week, slot, 1, work.impact) >= work.length()
+}
+
+// Counts the open hours on one side of a closed one. The count ends at that hour, a week away.
+fn open_run(week: Week, closed: Int, direction: Int, impact: Impact) -> Int {
+  var length = 0
+  while permits(week.at(closed + (length + 1) * direction), impact) { length += 1 }
+  length
+}
+
+pub data Offer { key ask: Ask, outcome: Outcome }
+
+pub fn weigh(workspace: Workspace, ask: Ask, arrivals: Span) -> Offer {
+  var granted = copy workspace
+  granted.grant(ask.request())
+  Offer { ask, outcome: Outcome.of(granted, arrivals) }
+}
+
+// Of two hours that help equally, a team will sooner give up one that's already reduced service,
+// and will sooner allow reduced service than downtime.
+fn Ask.difficulty(self) -> Int { Int(@was == :untouchable) + Int(@impact == :downtime) }
+
+// The few offers that do the most good, best first. One that does none is left out.
+pub fn best_offers(now: Outcome, offers: [Offer]) -> List<Offer> {
+  helpful = offers.filter(offer => offer.outcome.rank() < now.rank())
+  var best = List<Offer>()
+  for offer in helpful.sorted_by(it => (it.outcome.rank(), it.ask.difficulty())) {
+    is_repeat =
+      best.any(it => it.ask.server_id == offer.ask.server_id and it.ask.slot == offer.ask.slot)
+    if best.size < max_offers and not is_repeat { best.push(offer) }
+  }
+
+  best
+}
