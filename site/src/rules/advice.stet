@@ -56,16 +56,7 @@ pub fn worth_trying(workspace: Workspace) -> List<Ask> {
 
 // Whether this hour is closed, and would make room for the work along with the hours around it.
 fn completes_window(week: Week, slot: Int, work: Work) -> Bool {
-  if permits(week.at(slot), work.impact) { return false }
-  before = open_run(week, slot, -1, work.impact)
-  before == week_hours - 1 or before + 1 + open_run(week, slot, 1, work.impact) >= work.length()
-}
-
-// Counts the open hours on one side of a closed one. The count ends at that hour, a week away.
-fn open_run(week: Week, closed: Int, direction: Int, impact: Impact) -> Int {
-  var length = 0
-  while permits(week.at(closed + (length + 1) * direction), impact) { length += 1 }
-  length
+  not permits(week.at(slot), work.impact) and week.has_room_around(slot, work.length(), work.impact)
 }
 
 pub data Offer { key ask: Ask, outcome: Outcome }

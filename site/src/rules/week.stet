@@ -1,5 +1,6 @@
 // A server's weekly pattern, which says what may be done to it in each of the week's 168 hours.
 import json { Json }
+import ./calendar { clock_text, end_text, weekday_text }
 
 pub const week_hours = 168
 
@@ -52,6 +53,14 @@ pub fn Block.has(self, slot: Int) -> Bool {
   first_day <= slot / 24 <= last_day and first_hour <= slot % 24 <= last_hour
 }
 
+// As in "Mon–Fri 02:00–05:00".
+pub fn Block.label(self) -> Text {
+  (first_day, last_day) = @days()
+  (first_hour, last_hour) = @hours()
+  through = if first_day == last_day { "" } else { "–{weekday_text(last_day * 24)}" }
+  "{weekday_text(first_day * 24)}{through} {clock_text(first_hour)}–{end_text(last_hour + 1)}"
+}
+
 pub data Week { hours: List<Access> } where hours.size == week_hours
 pub Week is Json
 
@@ -90,6 +99,20 @@ pub fn Week.has_room(self, start: Int, length: Int, impact: Impact) -> Bool {
   }
 
   true
+}
+
+// Whether this hour and the open ones on either side of it come to `length`, or never end.
+pub fn Week.has_room_around(self, hour: Int, length: Int, impact: Impact) -> Bool {
+  @open_run(hour, -1, impact) + 1 + @open_run(hour, 1, impact) >= min(length, week_hours)
+}
+
+fn Week.open_run(self, beside: Int, direction: Int, impact: Impact) -> Int {
+  var length = 0
+  while length < week_hours and permits(@at(beside + (length + 1) * direction), impact) {
+    length += 1
+  }
+
+  length
 }
 
 // The length of the longest unbroken window, which may run on from Sunday into Monday. It's none

@@ -4,6 +4,9 @@ import ./cluster { Cluster, Freeze, Scope, Server, Spare, Work, max_servers }
 import ./request { Request }
 import ./week { Access, Block, Week }
 
+// The id of a job or a freeze that hasn't been saved yet.
+pub const unsaved = 0
+
 pub data Job { key id: Int, name: Text, scope: Scope, work: Work }
 pub Job is Json
 
@@ -54,9 +57,9 @@ fn are_distinct(ids: [Int]) -> Bool {
 fn is_known(scope: Scope, servers: [Server]) -> Bool { servers.any(server => scope.has(server)) }
 
 fn unused_id(ids: [Int]) -> Int {
-  claim every id in ids { id < result }
+  claim result > unsaved and every id in ids { id < result }
 
-  (ids.max() else 0) + 1
+  max(ids.max() else unsaved, unsaved) + 1
 }
 
 pub fn Workspace.cluster_for(self, job: Job) -> Cluster {

@@ -1,0 +1,34 @@
+// Steps that the page tests share. Their clock starts just after 09:00 on Monday 1 March 2027, so
+// the first arrival is at 10:00. In the example, orders-main has the id 1, orders-dr has 2 and
+// orders-reports has 3.
+import test_tabs { BrowserTab, css }
+
+pub const mon = 0
+pub const tue = 24
+pub const wed = 48
+pub const thu = 72
+pub const fri = 96
+pub const sat = 120
+pub const sun = 144
+
+pub fn cell(server_id: Int, slot: Int) -> Text { css("#hour-{server_id}-{slot}") }
+
+// The slots of a server's week that are drawn with this class.
+pub fn slots_drawn(tab: BrowserTab, server_id: Int, class: Str) -> List<Int> {
+  var slots = List<Int>()
+  for slot in 0..168 {
+    if tab.count(css("#hour-{server_id}-{slot}.{class}")) == 1 { slots.push(slot) }
+  }
+
+  slots
+}
+
+// Paints one hour with the keys, which needs no layout.
+pub fn paint_hour(tab: BrowserTab, server: Str, slot: Int) {
+  tab.focus("Week of {server}")
+  tab.press("home")
+  for _ in 0..6 { tab.press("up") }
+  for _ in 0..slot / 24 { tab.press("down") }
+  for _ in 0..slot % 24 { tab.press("right") }
+  tab.press("space")
+}
