@@ -40,6 +40,7 @@ html, body { background: var(--desk); }
 .top-bar h1 { display: flex; align-items: center; gap: 0.55rem; margin: 0; font-size: 1.1rem; }
 .top-bar h1 svg { flex: none; color: var(--primary-text); }
 .top-bar p { margin: 0; font-size: 0.85rem; }
+.top-bar .tools { display: flex; gap: 0.15rem; margin-inline-start: auto; }
 
 /* Each part of the page is a panel, with a title and its controls along the top. */
 .panel {

@@ -1,14 +1,48 @@
-import icons { Icon }
-import ./views/painter { Painter }
+import widgets/shortcuts { Command }
+import widgets/toasts
+import widgets/tooltips
+import ./rules/week { Access }
+import ./store
+import ./views/help { Help }
+import ./views/painter { Painter, pick_brush }
+import ./views/top_bar { TopBar }
+
+type Shortcut = brush(Access) | undo | redo | help
+
+const commands: List<Command<Shortcut>> = [
+  Command { id: :brush(:free), label: "Brush: free for downtime", keys: "1" },
+  Command { id: :brush(:reduced), label: "Brush: reduced service only", keys: "2" },
+  Command { id: :brush(:untouchable), label: "Brush: untouchable", keys: "3" },
+  Command { id: :undo, label: "Undo", keys: "mod+z" },
+  Command { id: :redo, label: "Redo", keys: "mod+shift+z" },
+  Command { id: :help, label: "Help", keys: "?" },
+]
 
 view Page() {
-  <div class="page">
-    <header class="top-bar">
-      <h1><Icon name={icons.paint_roller}/>"Maintenance Window Painter"</h1>
-      <p class="muted wide-only">"All times are UTC"</p>
-    </header>
+  var listener = shortcuts.Listener()
+  var shows_help = false
+
+  fn run(shortcut: Shortcut) {
+    match shortcut {
+      :brush(access) => pick_brush(access)
+      :undo => store.go_back()
+      :redo => store.go_forward()
+      :help => @shows_help = true
+    }
+  }
+
+  <div
+    class="page"
+    on.keydown={if @listener.press(event, commands) is some(shortcut) { run(shortcut) }}
+  >
+    <TopBar on.help={@shows_help = true}/>
     <main>
       <Painter/>
     </main>
+    if @shows_help {
+      <Help on.close={@shows_help = false}><shortcuts.Sheet commands={commands}/></Help>
+    }
+    <toasts.ToastList/>
+    <tooltips.Tooltips/>
   </div>
 }

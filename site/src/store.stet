@@ -1,5 +1,6 @@
-// The workspace, which is saved in the browser, and the time.
+// The workspace, which is saved in the browser, its history, and the time.
 import storage
+import extra/undo
 import ./rules/calendar
 import ./rules/example
 import ./rules/workspace { Workspace }
@@ -14,14 +15,35 @@ task keep_time {
   }
 }
 
-live slot = storage.slot("workspace", example.workspace(@now))
+var history = undo.History<Workspace>.new(max_steps: 200)
+
+// Undo starts afresh when another tab saves, since going back would erase that tab's work.
+live slot = storage.slot("workspace", example.workspace(@now), on.outside_change: @history.clear())
 
 pub live current = @slot.value
 pub live servers = @current.cluster.servers
+pub live can_undo = @history.can_undo()
+pub live can_redo = @history.can_redo()
 
+// Makes a change as one step of the history. One that changes nothing isn't a step.
 pub fn change(make_change: fn(edit Workspace)) {
-  @slot.read_again()
-  var next = copy @current
-  make_change(edit next)
+  var next = latest()
+  @history.change(edit next, make_change)
   @slot.set(next)
+}
+
+pub fn go_back() {
+  var earlier = latest()
+  if @history.undo(edit earlier) { @slot.set(earlier) }
+}
+
+pub fn go_forward() {
+  var later = latest()
+  if @history.redo(edit later) { @slot.set(later) }
+}
+
+// Another tab may have saved so recently that this one hasn't been told.
+fn latest() -> Workspace {
+  @slot.read_again()
+  @current
 }

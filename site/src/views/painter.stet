@@ -6,6 +6,8 @@ import ./week_grid { WeekGrid }
 
 var brush = Access.free
 
+pub fn pick_brush(access: Access) { @brush = access }
+
 pub view Painter() {
   <section class="panel" aria-labelledby="painter-title">
     <header>
@@ -15,7 +17,12 @@ pub view Painter() {
       </hgroup>
       <div class="brushes" role="group" aria-label="Brush">
         for access in Access.all {
-          <button aria-pressed={@brush == access} on.click={@brush = access}>
+          <button
+            aria-pressed={@brush == access}
+            data-tip="Brush"
+            data-tip-keys="{Int(access) + 1}"
+            on.click={pick_brush(access)}
+          >
             <span class="swatch {access.name}"></span>
             {access.label}
           </button>

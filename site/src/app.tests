@@ -1,0 +1,55 @@
+import test_tabs { BrowserTab, css, open_tab, role, wait }
+import ./steps { mon, paint_hour, tue }
+
+with test_tabs
+
+fn count_free(tab: BrowserTab) -> Int { tab.count(css("[aria-label='Week of orders-main'] .free")) }
+
+test "each stroke is one step to undo and redo, and one that changes nothing is none" {
+  tab = open_tab("/")
+  expect tab.is_disabled("Undo") and tab.is_disabled("Redo")
+  for slot in [mon, tue, tue] { paint_hour(tab, "orders-main", slot) }
+  tab.click("Undo")
+  expect count_free(tab) == 7
+  tab.press("ctrl+z")
+  expect count_free(tab) == 6 and tab.is_disabled("Undo")
+  tab.press("ctrl+shift+z")
+  tab.reload()
+  expect count_free(tab) == 7
+}
+
+test "Undo can't erase another tab's work" {
+  (first, second) = (open_tab("/"), open_tab("/"))
+  paint_hour(first, "orders-main", mon)
+  paint_hour(second, "orders-main", tue)
+  wait(1s)
+  expect first.is_disabled("Undo") and second.is_enabled("Undo")
+}
+
+test "nor can it if this tab hasn't heard of that work yet" {
+  (tab, other) = (open_tab("/"), open_tab("/", browser: "other"))
+  paint_hour(tab, "orders-main", mon)
+  for slot in [mon, tue] { paint_hour(other, "orders-main", slot) }
+  tab.store(:local, "workspace", other.stored(:local, "workspace"), is_heard: false)
+  tab.click("Undo")
+  expect count_free(tab) == 8
+}
+
+test "painting and Undo go on working when nothing can be saved" {
+  tab = open_tab("/")
+  tab.set_storage_full(true)
+  for slot in [mon, tue] { paint_hour(tab, "orders-main", slot) }
+  expect count_free(tab) == 8
+  tab.click("Undo")
+  expect count_free(tab) == 7
+}
+
+test "the number keys pick a brush, and ? opens the help" {
+  tab = open_tab("/")
+  tab.press("2")
+  expect tab.texts(css("[aria-pressed=true]")) == ["Reduced service only"]
+  tab.press("?")
+  expect tab.is_visible(role(:dialog, "How plans are made"))
+  tab.click("Close")
+  expect not tab.is_visible(role(:dialog, "How plans are made"))
+}

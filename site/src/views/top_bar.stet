@@ -1,0 +1,32 @@
+import icons { Icon }
+import ../store
+
+pub view TopBar(on.help) {
+  <header class="top-bar">
+    <h1><Icon name={icons.paint_roller}/>"Maintenance Window Painter"</h1>
+    <p class="muted wide-only">"All times are UTC"</p>
+    <div class="tools">
+      <button
+        class="ghost icon"
+        aria-label="Undo"
+        data-tip="Undo"
+        disabled={not store.can_undo}
+        on.click={store.go_back()}
+      >
+        <Icon name={icons.undo_2}/>
+      </button>
+      <button
+        class="ghost icon"
+        aria-label="Redo"
+        data-tip="Redo"
+        disabled={not store.can_redo}
+        on.click={store.go_forward()}
+      >
+        <Icon name={icons.redo_2}/>
+      </button>
+      <button class="ghost icon" aria-label="Help" data-tip="Help" on.click={on.help()}>
+        <Icon name={icons.circle_question_mark}/>
+      </button>
+    </div>
+  </header>
+}
