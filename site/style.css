@@ -60,6 +60,16 @@ html, body { background: var(--desk); }
 .panel h2 { margin: 0; font-size: 1.05rem; }
 .panel hgroup p { margin: 0; font-size: 0.85rem; color: var(--muted-foreground); }
 
+.verdicts { display: grid; grid-template-columns: repeat(auto-fit, minmax(min(21rem, 100%), 1fr)); gap: 0.9rem; }
+
+/* A verdict is a panel that leads with one large answer. */
+.verdict { display: flex; flex-direction: column; gap: 0.3rem; overflow-wrap: anywhere; }
+.verdict h2 { font-size: 0.85rem; font-weight: 600; color: var(--muted-foreground); }
+.verdict p { margin: 0; }
+.verdict .answer { font-size: 2rem; font-weight: 700; line-height: 1.15; letter-spacing: -0.02em; }
+.verdict .answer small { font-size: 0.95rem; font-weight: 400; letter-spacing: 0; color: var(--muted-foreground); }
+.is-bad { color: var(--late); }
+
 /* The colors of the hours, wherever they're drawn. They differ in lightness as well as in hue. */
 .swatch { print-color-adjust: exact; }
 .swatch.free { background: var(--free); }

@@ -6,6 +6,7 @@ import ./store
 import ./views/help { Help }
 import ./views/painter { Painter, pick_brush }
 import ./views/top_bar { TopBar }
+import ./views/verdicts { StuckJobs, WorstWait }
 
 type Shortcut = brush(Access) | undo | redo | help
 
@@ -38,6 +39,10 @@ view Page() {
     <TopBar on.help={@shows_help = true}/>
     <main>
       <Painter/>
+      <div class="verdicts">
+        <WorstWait/>
+        <StuckJobs/>
+      </div>
     </main>
     if @shows_help {
       <Help on.close={@shows_help = false}><shortcuts.Sheet commands={commands}/></Help>

@@ -20,6 +20,9 @@ pub fn Scope.has(self, server: Server) -> Bool {
 
 pub data Server { key id: Int, name: Text, team: Text, week: Week }
 
+// Whom to ask about this server's hours.
+pub fn Server.owner(self) -> Text { if @team.is_empty() { "its team" } else { @team } }
+
 pub data Freeze { key id: Int, name: Text, scope: Scope, from: Hour, until: Hour }
   where from < until
 
@@ -40,6 +43,8 @@ pub Freeze is Json
 pub Cluster is Json
 
 pub fn Cluster.main(self) -> Size { @servers.size - 1 }
+
+pub fn Cluster.server(self, id: Int) -> Server? { @servers.first_where(server => server.id == id) }
 
 pub spec fn is_frozen(cluster: Cluster, server: Size, hour: Int) -> Bool {
   require server < cluster.servers.size
@@ -83,6 +88,12 @@ pub Work is Json
 
 // A step holds its server for its undo time too, since nobody knows beforehand if it will fail.
 pub fn Work.length(self) -> Int { @hours + @undo }
+
+// As in "2 h of downtime + 1 h to undo".
+pub fn Work.label(self) -> Text {
+  main = "{@hours} h of {@impact.label.lower_ascii()}"
+  if @undo == 0 { "{main}, with no undo" } else { "{main} + {@undo} h to undo" }
+}
 
 // The rule for placing a step: it and its undo time lie in one unbroken window, and in no freeze.
 pub spec fn fits(cluster: Cluster, work: Work, server: Size, start: Int) -> Bool {

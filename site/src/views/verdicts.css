@@ -1,0 +1,13 @@
+dl { display: flex; flex-wrap: wrap; gap: 0.4rem 1.75rem; margin: 0.5rem 0; }
+dt { font-size: 0.78rem; font-weight: 400; color: var(--muted-foreground); }
+dd { margin: 0; font-size: 1.15rem; font-weight: 600; }
+
+footer { margin-top: auto; justify-content: space-between; font-size: 0.85rem; }
+
+.stuck { padding-top: 0.35rem; border-top: 1px solid var(--border); }
+.stuck h3 { margin: 0; font-size: 0.92rem; }
+.stuck small { font-weight: 400; }
+
+ul { display: grid; gap: 0.25rem; margin: 0; padding: 0; list-style: none; font-size: 0.85rem; }
+li { display: flex; align-items: center; justify-content: space-between; gap: 0.75rem; margin: 0; }
+li button { flex: none; }

@@ -1,0 +1,43 @@
+import test_tabs { css, open_tab }
+import ../steps { paint_hour, slots_drawn, sun }
+
+with test_tabs
+
+// A patch that arrives on Saturday at 05:00 has just missed orders-dr's last window of the week,
+// and so the main server's on Sunday. The next Sunday's step is done at 04:00, 7 d 23 h later. For
+// 13 March, that Sunday is frozen for the launch, which adds a week. The average and the share
+// come from a separate program that tried each hour of the six weeks.
+test "the worst wait is the one worked out by hand" {
+  tab = open_tab("/")
+  expect tab.texts(css("#worst-wait .answer")) == ["14 d 23 h if it arrives Sat 13 Mar 05:00"]
+  expect tab.texts(css("#worst-wait dd")) == ["7 d 23 h", "5 d 16 h", "71%"]
+  expect tab.is_visible("Each server needs 2 h of downtime + 1 h to undo.")
+}
+
+test "a patch that has lost its only window says what would bring it back" {
+  tab = open_tab("/")
+  tab.click("Untouchable")
+  paint_hour(tab, "orders-main", sun + 4)
+  expect tab.texts(css("#worst-wait .answer")) == ["It never fits"]
+  expect tab.texts(css("#worst-wait li span"))
+    == ["orders-main is 1 h short. Ask Checkout for Thu 02:00–03:00."]
+  tab.click("Paint in the hours for the patch on orders-main")
+  expect tab.texts(css("#worst-wait .answer")) == ["11 d 12 h if it arrives Sat 27 Mar 16:00"]
+}
+
+test "each job that never fits names the hours that it lacks, and fits once they're painted" {
+  tab = open_tab("/")
+  expect tab.texts(css("#stuck-jobs .answer")) == ["2 of 4"]
+  expect tab.texts(css("#stuck-jobs h3"))
+    == ["Repartition needs 9 h at a stretch", "Major upgrade needs 6 h at a stretch"]
+  expect tab.texts(css("#stuck-jobs li span")) == [
+    "orders-reports is 1 h short. Ask Analytics for Sat 09:00–10:00.",
+    "orders-main is 2 h short. Ask Checkout for Sun 00:00–02:00.",
+  ]
+
+  tab.click("Paint in the hours for Major upgrade on orders-main")
+  expect slots_drawn(tab, 1, "free")[2..] == [sun, sun + 1, sun + 2, sun + 3, sun + 4, sun + 5]
+  expect tab.texts(css("#stuck-jobs .answer")) == ["1 of 4"]
+  tab.click("Paint in the hours for Repartition on orders-reports")
+  expect tab.texts(css("#stuck-jobs .answer")) == ["None"]
+}
