@@ -80,6 +80,21 @@ html, body { background: var(--desk); }
   background-image: repeating-linear-gradient(135deg, transparent 0 2.5px, var(--card) 2.5px 4.5px);
 }
 
+.swatch.advised { position: relative; }
+
+.swatch.advised::after {
+  content: "+";
+  position: absolute;
+  inset: 0;
+  display: grid;
+  place-content: center;
+  border-radius: 3px;
+  box-shadow: 0 0 0 2px var(--primary-text);
+  color: var(--foreground);
+  font: 700 0.85rem / 0 var(--font-sans);
+  z-index: 1;
+}
+
 .key { display: flex; align-items: center; gap: 0.4rem; margin: 0; font-size: 0.78rem; color: var(--muted-foreground); }
 .key .swatch { flex: none; width: 0.85rem; height: 0.85rem; border-radius: 3px; }
 

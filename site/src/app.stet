@@ -3,6 +3,7 @@ import widgets/toasts
 import widgets/tooltips
 import ./rules/week { Access }
 import ./store
+import ./views/best_hour { BestHour }
 import ./views/help { Help }
 import ./views/painter { Painter, pick_brush }
 import ./views/top_bar { TopBar }
@@ -42,6 +43,7 @@ view Page() {
       <div class="verdicts">
         <WorstWait/>
         <StuckJobs/>
+        <BestHour/>
       </div>
     </main>
     if @shows_help {

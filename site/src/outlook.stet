@@ -1,8 +1,33 @@
-// What follows from the workspace: the patch's waits, and the jobs that never fit.
-import ./rules/advice
+// What follows from the workspace: the patch's waits, the jobs that never fit, and the advice.
+import ./rules/advice { Offer, Outcome }
 import ./rules/forecast { Forecast }
 import ./store
 
 pub live arrivals = forecast.period(store.current.cluster, store.now)
 pub live patch_forecast = Forecast.of(store.current.cluster, store.current.patch, @arrivals)
 pub live stuck_jobs = advice.stuck_jobs(store.current)
+
+// The best hours to ask for, which are none while they're still being weighed.
+pub var offers: List<Offer>? = none
+pub var percent_weighed = 0
+
+// A large cluster has hundreds of hours to try, so this stops now and then to let the page respond.
+task weigh_hours {
+  restart on store.current, @arrivals
+
+  @offers = none
+  (workspace, period) = (copy store.current, copy @arrivals)
+  asks = advice.worth_trying(workspace)
+  var weighed = List<Offer>(), last_pause = Clock.monotonic()
+  for ask in asks {
+    if Clock.monotonic() - last_pause > 40ms {
+      @percent_weighed = weighed.size * 100 / asks.size
+      await sleep(1ms)
+      last_pause = Clock.monotonic()
+    }
+
+    weighed.push(advice.weigh(workspace, ask, period))
+  }
+
+  @offers = advice.best_offers(Outcome.of(workspace, period), weighed)
+}

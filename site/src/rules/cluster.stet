@@ -21,7 +21,9 @@ pub fn Scope.has(self, server: Server) -> Bool {
 pub data Server { key id: Int, name: Text, team: Text, week: Week }
 
 // Whom to ask about this server's hours.
-pub fn Server.owner(self) -> Text { if @team.is_empty() { "its team" } else { @team } }
+pub fn Server.owner(self) -> Text {
+  if @team.is_empty() { "its team" } else { @team }
+}
 
 pub data Freeze { key id: Int, name: Text, scope: Scope, from: Hour, until: Hour }
   where from < until

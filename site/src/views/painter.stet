@@ -1,4 +1,5 @@
 // The brushes, and a week to paint for each server.
+import ../outlook
 import ../rules/cluster { Server }
 import ../rules/week { Access }
 import ../store
@@ -38,6 +39,9 @@ pub view Painter() {
       <p class="key">
         <span class="swatch free too-short"></span>"Too short for the patch and its undo"
       </p>
+      <p class="key">
+        <span class="swatch untouchable advised"></span>"The hour most worth asking for"
+      </p>
     </footer>
   </section>
 }
@@ -55,7 +59,13 @@ view ServerCard(server: Server, is_main: Bool) {
       server={server}
       patch={store.current.patch}
       brush={@brush}
+      advised={advised_slot(server)}
       on.paint={store.change(it => it.paint(server.id, value, @brush))}
     />
   </article>
+}
+
+fn advised_slot(server: Server) -> Int? {
+  best = try (try outlook.offers).first()
+  if best.ask.server_id == server.id { best.ask.slot } else { none }
 }

@@ -11,3 +11,4 @@ footer { margin-top: auto; justify-content: space-between; font-size: 0.85rem; }
 ul { display: grid; gap: 0.25rem; margin: 0; padding: 0; list-style: none; font-size: 0.85rem; }
 li { display: flex; align-items: center; justify-content: space-between; gap: 0.75rem; margin: 0; }
 li button { flex: none; }
+.ask { display: inline-block; }

@@ -1,11 +1,11 @@
 // The worst wait and the jobs that never fit, with what stands in their way.
-import widgets/toasts
 import ../outlook
 import ../rules/calendar { length_text, time_text }
 import ../rules/cluster { Cluster, Work }
 import ../rules/forecast { Forecast }
 import ../rules/request { shortfall }
 import ../store
+import ./best_hour { paint_in }
 
 pub view WorstWait() {
   <section id="worst-wait" class="panel verdict" aria-labelledby="worst-title">
@@ -72,15 +72,13 @@ view Obstacles(name: Str, cluster: Cluster, work: Work) {
       missing = shortfall(server, work) else continue
       <li>
         <span>
-          "{server.name} is {missing.hours.size} h short. Ask {server.owner()} for {missing.hours_text()}."
+          "{server.name} is {missing.hours.size} h short. "
+          <span class="ask">"Ask {server.owner()} for {missing.hours_text()}."</span>
         </span>
         <button
           class="small"
           aria-label="Paint in the hours for {name} on {server.name}"
-          on.click={
-            toasts.show("Painted {missing.hours_text()} on {server.name}.")
-            store.change(it => it.grant(missing))
-          }
+          on.click={paint_in(missing, server, event)}
         >
           "Paint in"
         </button>

@@ -19,7 +19,7 @@ test "a patch that has lost its only window says what would bring it back" {
   tab.click("Untouchable")
   paint_hour(tab, "orders-main", sun + 4)
   expect tab.texts(css("#worst-wait .answer")) == ["It never fits"]
-  expect tab.texts(css("#worst-wait li span"))
+  expect tab.texts(css("#worst-wait li > span"))
     == ["orders-main is 1 h short. Ask Checkout for Thu 02:00–03:00."]
   tab.click("Paint in the hours for the patch on orders-main")
   expect tab.texts(css("#worst-wait .answer")) == ["11 d 12 h if it arrives Sat 27 Mar 16:00"]
@@ -30,7 +30,7 @@ test "each job that never fits names the hours that it lacks, and fits once they
   expect tab.texts(css("#stuck-jobs .answer")) == ["2 of 4"]
   expect tab.texts(css("#stuck-jobs h3"))
     == ["Repartition needs 9 h at a stretch", "Major upgrade needs 6 h at a stretch"]
-  expect tab.texts(css("#stuck-jobs li span")) == [
+  expect tab.texts(css("#stuck-jobs li > span")) == [
     "orders-reports is 1 h short. Ask Analytics for Sat 09:00–10:00.",
     "orders-main is 2 h short. Ask Checkout for Sun 00:00–02:00.",
   ]

@@ -3,7 +3,8 @@ import ../rules/calendar { weekday_text }
 import ../rules/cluster { Server, Work }
 import ../rules/week { Access, Block, Slot, Week, permits }
 
-pub view WeekGrid(server: Server, patch: Work, brush: Access, on.paint: Block) {
+// `advised` is the slot of the hour that's most worth asking for, if it's on this server.
+pub view WeekGrid(server: Server, patch: Work, brush: Access, advised: Int?, on.paint: Block) {
   var selection = Block { anchor: 0, corner: 0 }
   var dragging_pointer: Int? = none
   var hovered: Slot? = none
@@ -83,6 +84,7 @@ pub view WeekGrid(server: Server, patch: Work, brush: Access, on.paint: Block) {
               role="gridcell"
               class="swatch {@week.at(slot).name}"
               class.too-short={is_too_short(@week, slot, patch)}
+              class.advised={advised == slot}
               aria-label={hour_label(@week, Slot(slot), patch)}
               aria-selected={@is_selecting and @selection.has(slot)}
             ></div>

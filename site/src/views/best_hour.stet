@@ -1,0 +1,135 @@
+// The extra hour that's most worth asking for, and the next best in case the team says no.
+import icons { Icon }
+import widgets/toasts
+import ../outlook
+import ../rules/advice { Offer }
+import ../rules/calendar { length_text }
+import ../rules/cluster { Server }
+import ../rules/request { Request }
+import ../store
+
+pub view BestHour() {
+  <section
+    id="best-hour"
+    class="panel verdict"
+    aria-labelledby="best-title"
+    aria-busy={outlook.offers is none}
+  >
+    <h2 id="best-title">"The extra hour most worth asking for"</h2>
+    if outlook.offers is some(offers) {
+      if offers.first() is some(best) {
+        <Best offer={best}/>
+        if offers.size > 1 {
+          <h3>"If they say no"</h3>
+          <ul>
+            for offer in offers[1..] { <RunnerUp offer={offer}/> }
+          </ul>
+        }
+      } else {
+        <p class="answer">"No one hour helps"</p>
+        <p class="muted">
+          if outlook.patch_forecast is none {
+            "The patch needs more than one extra hour can give it."
+          } else {
+            "None would shorten a wait, or let another job fit."
+          }
+        </p>
+      }
+    } else {
+      <p class="answer muted">"Trying each hour…"</p>
+      <progress aria-label="Hours tried" max="100" value={outlook.percent_weighed}></progress>
+    }
+  </section>
+}
+
+view Best(offer: Offer) {
+  server = store.current.cluster.server(offer.ask.server_id) else return
+  request = offer.ask.request()
+
+  <p class="answer">"{request.hours_text()} " <small>"on {server.name}"</small></p>
+  <p class="gain">
+    "Ask {server.owner()} for {request.impact.label.lower_ascii()}. {gains(offer).join(" ")}"
+  </p>
+  <div class="row">
+    <button class="primary small" on.click={paint_in(request, server, event)}>
+      <Icon name={icons.paintbrush}/>"Paint it in"
+    </button>
+    <button class="small" on.click={copy_request(message(offer, server))}>
+      <Icon name={icons.clipboard_copy}/>"Copy a message"
+    </button>
+  </div>
+}
+
+view RunnerUp(offer: Offer) {
+  server = store.current.cluster.server(offer.ask.server_id) else return
+  request = offer.ask.request()
+
+  <li>
+    <button
+      class="link"
+      aria-label="Paint in {request.hours_text()} on {server.name}"
+      data-tip="Paint it in"
+      on.click={paint_in(request, server, event)}
+    >
+      "{request.hours_text()} on {server.name}"
+    </button>
+    " "
+    <span class="muted">{brief_gain(offer)}</span>
+  </li>
+}
+
+pub fn paint_in(request: Request, server: Server, click: PointerEvent) {
+  // The next advice takes this one's place at once, so a double click would paint that too.
+  if click.click_count > 1 { return }
+  toasts.show("Painted {request.hours_text()} on {server.name}.")
+  store.change(it => it.grant(request))
+}
+
+action copy_request(text: Text) {
+  skip if running
+
+  if await Clipboard.write(text) {
+    toasts.show("Copied a message that asks for this hour.", kind: :success)
+  } else {
+    toasts.show("This browser wouldn't copy the message.", kind: :error)
+  }
+}
+
+fn message(offer: Offer, server: Server) -> Text {
+  request = offer.ask.request()
+  question = "Could you allow {request.impact.label.lower_ascii()} on {server.name} every {request.hours_text()} UTC?"
+  "{question} {gains(offer).join(" ")}"
+}
+
+// A sentence for each thing that the hour would change.
+fn gains(offer: Offer) -> List<Text> {
+  var sentences = List<Text>()
+  if wait_gain(offer) is some(sentence) { sentences.push(sentence) }
+  for name in freed_jobs(offer) { sentences.push("“{name}” would fit.") }
+  sentences
+}
+
+fn wait_gain(offer: Offer) -> Text? {
+  worst = try offer.outcome.worst
+  before = outlook.patch_forecast
+    else return "An urgent patch would fit, with a worst wait of {length_text(worst)}."
+
+  if worst < before.worst() {
+    return "An urgent patch's worst wait would fall from {length_text(before.worst())} to {length_text(worst)}."
+  }
+
+  if offer.outcome.total == before.waits.sum() { return none }
+  "An urgent patch's worst wait would stay, but some would be done sooner."
+}
+
+fn brief_gain(offer: Offer) -> Text {
+  if offer.outcome.worst is some(worst) and outlook.patch_forecast?.worst() != worst {
+    return "worst {length_text(worst)}"
+  }
+
+  if freed_jobs(offer).first() is some(name) { "fits “{name}”" } else { "shortens some waits" }
+}
+
+fn freed_jobs(offer: Offer) -> List<Text> {
+  outlook.stuck_jobs.filter(job => not offer.outcome.stuck_jobs.has(job)).map(job => job.name)
+}

@@ -1,0 +1,62 @@
+import test_tabs { css, open_tab }
+import ../steps { paint_hour, slots_drawn, sun, thu }
+
+with test_tabs
+
+// These waits come from a separate program that granted each hour and tried every arrival.
+test "the best hour and the runners-up are named, and the best is marked on its week" {
+  tab = open_tab("/")
+  expect tab.texts(css("#best-hour .answer")) == ["Thu 02:00–03:00 on orders-main"]
+  expect tab.texts(css("#best-hour .gain")) == [
+    "Ask Checkout for downtime. An urgent patch's worst wait would fall from 14 d 23 h to 9 d 1 h.",
+  ]
+  expect tab.texts(css("#best-hour li")) == [
+    "Thu 05:00–06:00 on orders-main worst 9 d 2 h",
+    "Sun 01:00–02:00 on orders-main worst 14 d 22 h",
+  ]
+
+  expect slots_drawn(tab, 1, "advised") == [thu + 2] and tab.count(css(".cells .advised")) == 1
+}
+
+test "painting an hour in gives the wait that was promised, and Undo brings the advice back" {
+  tab = open_tab("/")
+  tab.click("Paint it in")
+  expect tab.texts(css("#worst-wait .answer")) == ["9 d 1 h if it arrives Tue 16 Mar 03:00"]
+  tab.click("Undo")
+  expect slots_drawn(tab, 1, "advised") == [thu + 2]
+  tab.click("Paint in Thu 05:00–06:00 on orders-main")
+  expect tab.texts(css("#worst-wait .answer")) == ["9 d 2 h if it arrives Tue 16 Mar 03:00"]
+}
+
+test "the message asks for the hour, and says why" {
+  tab = open_tab("/")
+  tab.click("Copy a message")
+  expect tab.copied()
+    == "Could you allow downtime on orders-main every Thu 02:00–03:00 UTC? An urgent patch's worst wait would fall from 14 d 23 h to 9 d 1 h."
+}
+
+test "when the patch never fits, the hour that lets it fit comes first" {
+  tab = open_tab("/")
+  tab.click("Untouchable")
+  paint_hour(tab, "orders-main", sun + 4)
+  expect tab.texts(css("#best-hour .gain"))[0]
+    .contains("An urgent patch would fit, with a worst wait of")
+}
+
+test "when no hour can help the patch, one that lets a job fit is advised, and then none is" {
+  tab = open_tab("/")
+  tab.click("Untouchable")
+  for slot in [thu + 3, sun + 3, sun + 4] { paint_hour(tab, "orders-main", slot) }
+  expect tab.texts(css("#best-hour .gain"))
+    == ["Ask Analytics for downtime. “Repartition” would fit."]
+  tab.click("Paint it in")
+  expect tab.texts(css("#best-hour .answer")) == ["No one hour helps"]
+  expect tab.count(css(".cells .advised")) == 0
+}
+
+test "a double click paints one hour, and not the next advice too" {
+  tab = open_tab("/")
+  tab.double_click("Paint it in")
+  tab.click("Undo")
+  expect tab.is_disabled("Undo")
+}
