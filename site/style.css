@@ -80,6 +80,11 @@ html, body { background: var(--desk); }
   background-image: repeating-linear-gradient(135deg, transparent 0 2.5px, var(--card) 2.5px 4.5px);
 }
 
+.frozen {
+  background: repeating-linear-gradient(45deg, transparent 0 4px, color-mix(in srgb, var(--frozen) 28%, transparent) 4px 6px)
+    color-mix(in srgb, var(--frozen) 14%, var(--card));
+}
+
 .swatch.advised { position: relative; }
 
 .swatch.advised::after {

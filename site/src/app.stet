@@ -8,6 +8,7 @@ import ./views/help { Help }
 import ./views/painter { Painter, pick_brush }
 import ./views/top_bar { TopBar }
 import ./views/verdicts { StuckJobs, WorstWait }
+import ./views/wait_chart { WaitChart }
 
 type Shortcut = brush(Access) | undo | redo | help
 
@@ -45,6 +46,7 @@ view Page() {
         <StuckJobs/>
         <BestHour/>
       </div>
+      <WaitChart/>
     </main>
     if @shows_help {
       <Help on.close={@shows_help = false}><shortcuts.Sheet commands={commands}/></Help>

@@ -1,0 +1,35 @@
+// What the chart and the plan are about: the patch or one of the jobs, and one hour of arrival.
+import ./outlook
+import ./rules/forecast { Forecast }
+import ./store
+
+var job_id: Int? = none
+var chosen_arrival: Int? = none
+
+// It's none for the patch, which is also what's left when the chosen job has been removed.
+pub live job = store.current.jobs.first_where(it => it.id == @job_id)
+pub live name = @job?.name else "Urgent patch"
+pub live work = @job?.work else store.current.patch
+
+pub live cluster = if @job is some(job) {
+  store.current.cluster_for(job)
+} else {
+  store.current.cluster
+}
+
+pub live forecast = if @job is none {
+  outlook.patch_forecast
+} else {
+  Forecast.of(@cluster, @work, outlook.arrivals)
+}
+
+// Until an hour is chosen, or once it has passed, this follows the worst one.
+pub live arrival = if @chosen_arrival is some(hour) and outlook.arrivals.has(hour) {
+  hour
+} else {
+  @forecast?.worst_arrival() else store.now
+}
+
+pub fn show_job(id: Int?) { (@job_id, @chosen_arrival) = (id, none) }
+
+pub fn show_arrival(hour: Int?) { @chosen_arrival = hour }

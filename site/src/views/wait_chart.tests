@@ -1,0 +1,64 @@
+import test_tabs { BrowserTab, css, open_tab, wait }
+
+with test_tabs
+
+fn reading(tab: BrowserTab) -> Text { tab.texts(css(".reading")).join("") }
+
+fn path(tab: BrowserTab, class: Str) -> Text { tab.attribute(css("path.{class}"), "d") else "" }
+
+// The chart is 384 hours tall, and its first arrival is Monday 09:00. That waits 139 hours, until
+// Sunday 04:00. Saturday 04:00 is 115 across and waits 24, and the next hour waits 191. A week
+// later, the launch makes that 359. With Thursday's extra hour, the first arrival waits only 67.
+test "the lines go through the waits that were worked out by hand" {
+  tab = open_tab("/")
+  expect tab.attribute(css(".plot svg"), "viewBox") == "0 0 1007 384"
+  expect path(tab, "line").starts_with("M0,245 115,360 116,193 283,360 284,25 ")
+  expect path(tab, "hope").starts_with("M0,317 ")
+  expect tab.attribute(css("#over-target rect"), "height") == "{384 - 168}"
+  expect tab.texts(css(".level")) == ["0 h", "4 d", "8 d", "12 d", "16 d"]
+  expect tab.texts(css(".plot .tick")) == ["8 Mar", "15 Mar", "22 Mar", "29 Mar", "5 Apr", "12 Apr"]
+}
+
+test "the cursor starts on the worst hour, and goes where it's sent" {
+  tab = open_tab("/")
+  expect reading(tab) == "Sat 13 Mar 05:00 waits 14 d 23 h"
+  tab.type("Arrival hour", "115")
+  expect reading(tab) == "Sat 6 Mar 04:00 waits 1 d"
+  tab.click("Now")
+  expect reading(tab) == "Mon 1 Mar 09:00 waits 5 d 19 h"
+  tab.click("Worst hour")
+  expect reading(tab) == "Sat 13 Mar 05:00 waits 14 d 23 h"
+}
+
+test "a click on the edge of a freeze picks the hour at which that begins" {
+  tab = open_tab("/")
+  tab.resize(1440, 1200)
+  (plot, launch) = (tab.bounding_box("Arrival hour"), tab.bounding_boxes(css(".band"))[0])
+  tab.point_at("Arrival hour", launch.x - plot.x, 50.0)
+  tab.pointer_down()
+  tab.pointer_up()
+  expect reading(tab) == "Fri 19 Mar 00:00 waits 9 d 4 h"
+  expect (launch.width / plot.width * 1007.0).round() == 72.0
+}
+
+test "an hour that has passed is let go" {
+  tab = open_tab("/")
+  tab.click("Now")
+  wait(62m)
+  expect reading(tab) == "Sat 13 Mar 05:00 waits 14 d 23 h"
+  tab.click("Now")
+  expect reading(tab) == "Mon 1 Mar 11:00 waits 5 d 17 h"
+}
+
+// Swapping the disks takes six of Saturday's seven hours, so 02:00 is too late.
+test "a job has its own chart, with only its own freezes" {
+  tab = open_tab("/")
+  expect tab.count(css(".band")) == 2
+  tab.type("Work to chart", "Swap disks")
+  expect reading(tab) == "Sat 13 Mar 02:00 waits 14 d 2 h"
+  expect tab.count(css(".band")) == 1 and tab.count(css("path.hope, path.late")) == 0
+  tab.type("Work to chart", "Repartition")
+  expect tab.has_text(css("#waits"), "“Repartition” never fits") and tab.is_disabled("Worst hour")
+  tab.type("Work to chart", "Urgent patch")
+  expect reading(tab) == "Sat 13 Mar 05:00 waits 14 d 23 h"
+}
