@@ -44,6 +44,7 @@ html, body { background: var(--desk); }
 
 /* Each part of the page is a panel, with a title and its controls along the top. */
 .panel {
+  --background: var(--card);
   display: grid;
   grid-template-columns: minmax(0, 1fr);
   align-content: start;
@@ -84,6 +85,9 @@ html, body { background: var(--desk); }
   background: repeating-linear-gradient(45deg, transparent 0 4px, color-mix(in srgb, var(--frozen) 28%, transparent) 4px 6px)
     color-mix(in srgb, var(--frozen) 14%, var(--card));
 }
+
+.working { background: var(--primary-text); }
+.undoing { background: color-mix(in srgb, var(--primary-text) 20%, var(--card)); box-shadow: inset 0 0 0 1px var(--primary-text); }
 
 .swatch.advised { position: relative; }
 

@@ -6,6 +6,7 @@ import ./store
 import ./views/best_hour { BestHour }
 import ./views/help { Help }
 import ./views/painter { Painter, pick_brush }
+import ./views/plan_panel { PlanPanel }
 import ./views/top_bar { TopBar }
 import ./views/verdicts { StuckJobs, WorstWait }
 import ./views/wait_chart { WaitChart }
@@ -47,6 +48,7 @@ view Page() {
         <BestHour/>
       </div>
       <WaitChart/>
+      <PlanPanel/>
     </main>
     if @shows_help {
       <Help on.close={@shows_help = false}><shortcuts.Sheet commands={commands}/></Help>

@@ -1,6 +1,8 @@
 // What the chart and the plan are about: the patch or one of the jobs, and one hour of arrival.
 import ./outlook
 import ./rules/forecast { Forecast }
+import ./rules/itinerary { Itinerary }
+import ./rules/plan { Planner }
 import ./store
 
 var job_id: Int? = none
@@ -29,6 +31,9 @@ pub live arrival = if @chosen_arrival is some(hour) and outlook.arrivals.has(hou
 } else {
   @forecast?.worst_arrival() else store.now
 }
+
+live planner = Planner.of(@cluster, @work)
+pub live itinerary = @planner.map(planner => Itinerary.of(planner, @arrival))
 
 pub fn show_job(id: Int?) { (@job_id, @chosen_arrival) = (id, none) }
 

@@ -73,8 +73,7 @@ pub fn Planner.plan(self, arrival: Int) -> Plan {
 
   main = @openings.cluster.main()
   var steps = @place_standbys(search.best_order(self, arrival), arrival)
-  ready = if steps.last() is some(last) { last.start + @openings.work.length() } else { arrival }
-  steps.push(Step { server: main, start: @openings.next_start(main, ready) })
+  steps.push(Step { server: main, start: @openings.next_start(main, @next_turn(steps, arrival)) })
   Plan { arrival, work: @openings.work, steps }
 }
 
@@ -109,12 +108,13 @@ fn Planner.place_standbys(self, order: Order, arrival: Int) -> List<Step> {
   steps
 }
 
-// The soonest that another standby can follow these steps. All steps are equally long, so a place
-// comes free when the step that's `at_once` back has ended.
+// The soonest that another server can follow these steps. All steps are equally long, so a place
+// comes free when the step that's `at_once` back has ended. The main server waits for them all.
 pub fn Planner.next_turn(self, steps: [Step], arrival: Int) -> Int {
   last = steps.last() else return arrival
-  if steps.size < @at_once { return last.start }
-  max(last.start, steps[steps.size - @at_once].start + @openings.work.length())
+  places = if steps.size == @openings.cluster.main() { 1 } else { @at_once }
+  if steps.size < places { return last.start }
+  max(last.start, steps[steps.size - places].start + @openings.work.length())
 }
 
 spec fn is_in_order(steps: [Step]) -> Bool {

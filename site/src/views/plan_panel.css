@@ -1,0 +1,1 @@
+.dotted { width: 1.1rem; border-top: 2px dotted var(--primary-text); }

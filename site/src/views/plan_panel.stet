@@ -1,0 +1,64 @@
+// The plan for the chosen arrival hour, as a timeline and as a table of steps.
+import fields
+import extra/data_table { column }
+import ../rules/calendar { length_text, time_text }
+import ../rules/itinerary { Leg }
+import ../subject
+import ./timeline { Timeline }
+
+pub view PlanPanel() {
+  trip = subject.itinerary else return
+
+  <section id="plan" class="panel" aria-labelledby="plan-title">
+    <header>
+      <hgroup>
+        <h2 id="plan-title">"If “{subject.name}” arrives {time_text(trip.plan.arrival)}"</h2>
+        <p>
+          "The soonest that it can be done is {time_text(trip.plan.done())}, {length_text(trip.plan.wait())} later."
+        </p>
+      </hgroup>
+      <p class="key"><span class="swatch working"></span>"Work"</p>
+      <p class="key"><span class="swatch undoing"></span>"Held for an undo"</p>
+      <p class="key"><span class="dotted"></span>"Waiting"</p>
+    </header>
+    <Timeline trip={trip} freezes={subject.cluster.freezes}/>
+    <Steps legs={trip.legs}/>
+  </section>
+}
+
+data StepRow { id: Int, server: Text, delay: Text, starts: Text, done: Text, held: Text }
+StepRow is fields.Fields
+
+view Steps(legs: [Leg]) {
+  live columns = [
+    column("server", "Server", sortable: false),
+    column("delay", "Once its turn comes", sortable: false),
+    column("starts", "Starts", sortable: false),
+    column("done", "Done", sortable: false),
+    column("held", "Held for an undo until", sortable: false),
+  ]
+  live table = data_table.table(legs.map(row_of), row => "{row.id}", @columns)
+
+  <data_table.Table table={@table} label="Steps"/>
+}
+
+fn row_of(leg: Leg) -> StepRow {
+  StepRow {
+    id: leg.server.id,
+    server: leg.server.name,
+    delay: delay_text(leg),
+    starts: time_text(leg.working.from),
+    done: time_text(leg.working.until),
+    held: if leg.undoing.length() == 0 { "No undo time" } else { time_text(leg.undoing.until) },
+  }
+}
+
+fn delay_text(leg: Leg) -> Text {
+  if leg.waiting.length() == 0 { return "Starts at once" }
+  delay = length_text(leg.waiting.length())
+  if leg.held_by is some(freeze) {
+    "Waits {delay}, held up by “{freeze.name}”"
+  } else {
+    "Waits {delay} for a window"
+  }
+}
