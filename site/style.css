@@ -63,6 +63,14 @@ html, body { background: var(--desk); }
 
 .verdicts { display: grid; grid-template-columns: repeat(auto-fit, minmax(min(21rem, 100%), 1fr)); gap: 0.9rem; }
 
+.lists { display: grid; grid-template-columns: repeat(auto-fit, minmax(min(34rem, 100%), 1fr)); gap: 0.9rem; }
+.two-lines { overflow-wrap: anywhere; }
+.two-lines b { font-weight: 600; }
+.two-lines small { display: block; color: var(--muted-foreground); }
+
+/* Two fields side by side in a form. */
+.pair { display: grid; grid-template-columns: repeat(2, minmax(0, 1fr)); align-items: start; gap: 1rem; }
+
 /* A verdict is a panel that leads with one large answer. */
 .verdict { display: flex; flex-direction: column; gap: 0.3rem; overflow-wrap: anywhere; }
 .verdict h2 { font-size: 0.85rem; font-weight: 600; color: var(--muted-foreground); }

@@ -4,6 +4,7 @@ import widgets/tooltips
 import ./rules/week { Access }
 import ./store
 import ./views/best_hour { BestHour }
+import ./views/freezes { Freezes }
 import ./views/help { Help }
 import ./views/painter { Painter, pick_brush }
 import ./views/plan_panel { PlanPanel }
@@ -49,6 +50,9 @@ view Page() {
       </div>
       <WaitChart/>
       <PlanPanel/>
+      <div class="lists">
+        <Freezes/>
+      </div>
     </main>
     if @shows_help {
       <Help on.close={@shows_help = false}><shortcuts.Sheet commands={commands}/></Help>

@@ -31,3 +31,8 @@ pub fn paint_hour(tab: BrowserTab, server: Str, slot: Int) {
   for _ in 0..slot % 24 { tab.press("right") }
   tab.press("space")
 }
+
+pub fn worst_wait(tab: BrowserTab) -> Text { tab.texts(css("#worst-wait .answer")).join("") }
+
+// What's wrong with the form that's open.
+pub fn problem(tab: BrowserTab) -> Text { tab.texts(css("dialog [role=alert]")).join("") }

@@ -46,7 +46,16 @@ pub fn day_text(hour: Int) -> Text { format("%-d %b", hour) }
 
 pub fn time_text(hour: Int) -> Text { format("%a %-d %b %H:00", hour) }
 
-pub fn full_time_text(hour: Int) -> Text { format("%a %-d %b %Y, %H:00", hour) }
+// Names some dated hours, and leaves out the times if they're whole days.
+pub fn dated_text(span: Span) -> Text {
+  (first, last) = (format("%a %-d %b %Y", span.from), format("%a %-d %b %Y", span.until - 1))
+  if span.from % 24 == 0 and span.until % 24 == 0 {
+    return if first == last { first } else { "{first} – {last}" }
+  }
+
+  (start, end) = (clock_text(span.from), end_text(span.until))
+  if first == last { "{first}, {start}–{end}" } else { "{first}, {start} – {last}, {end}" }
+}
 
 // Names some hours of the weekly pattern, as in "Sun 02:00–05:00" or "Sun 23:00–Mon 01:00".
 pub fn weekly_text(span: Span) -> Text {

@@ -8,12 +8,26 @@ test "an hour's remainder is its slot in the week" {
 test "part of an hour is rounded up, so nothing is planned in the past" {
   expect time_text(at("2027-01-08T17:00:00Z")) == "Fri 8 Jan 17:00"
   expect time_text(at("2027-01-08T17:00:01Z")) == "Fri 8 Jan 18:00"
-  expect full_time_text(at("2027-12-31T23:30:00Z")) == "Sat 1 Jan 2028, 00:00"
+  expect time_text(at("2027-12-31T23:30:00Z")) == "Sat 1 Jan 00:00"
 }
 
 test "an hour comes back from its date and its time of day" (hour: Hour) {
   expect hour_of(date_of(hour), hour % 24) == hour
   expect date_of(hour).weekday() == hour % 168 / 24 + 1
+}
+
+test "dated hours are named by their last day, and not the one after" {
+  eve = at("2027-12-31T00:00:00Z")
+  expect [(0, 24), (0, 48), (9, 24), (0, 25)].map(((a, b)) => dated_text(Span {
+    from: eve + a,
+    until: eve + b,
+  }))
+    == [
+      "Fri 31 Dec 2027",
+      "Fri 31 Dec 2027 – Sat 1 Jan 2028",
+      "Fri 31 Dec 2027, 09:00–24:00",
+      "Fri 31 Dec 2027, 00:00 – Sat 1 Jan 2028, 01:00",
+    ]
 }
 
 expect weekly_text(Span { from: 146, until: 149 }) == "Sun 02:00–05:00"

@@ -18,6 +18,8 @@ pub fn Scope.has(self, server: Server) -> Bool {
   }
 }
 
+pub fn Scope.server_id(self) -> Int? { if self is :only(id) { id } else { none } }
+
 pub data Server { key id: Int, name: Text, team: Text, week: Week }
 
 // Whom to ask about this server's hours.

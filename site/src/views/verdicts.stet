@@ -16,6 +16,9 @@ pub view WorstWait() {
         <small>"if it arrives {time_text(forecast.worst_arrival())}"</small>
       </p>
       <Figures forecast={forecast}/>
+      if outlook.distant_freezes.first() is some(freeze) {
+        <p class="alert warning">"“{freeze.name}” ends over a year from now, so a later patch may wait longer."</p>
+      }
     } else {
       <p class="answer is-bad" role="status">"It never fits"</p>
       <Obstacles name="the patch" cluster={store.current.cluster} work={store.current.patch}/>

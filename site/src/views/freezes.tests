@@ -1,0 +1,93 @@
+import test_tabs { BrowserTab, css, open_tab }
+import ../steps { problem, worst_wait }
+
+with test_tabs
+
+fn listed(tab: BrowserTab) -> List<Text> { tab.texts(css("#freezes .two-lines")) }
+
+fn begin_freeze(tab: BrowserTab, name: Str, first_day: Str, last_day: Str) {
+  tab.click("Add a freeze")
+  tab.type("Name", name)
+  tab.type("First day", first_day)
+  tab.type("Last day", last_day)
+}
+
+test "a freeze takes in its last day, is listed by date, and overrides the week" {
+  tab = open_tab("/")
+  begin_freeze(tab, " Stocktake ", "2027-03-27", "2027-03-28")
+  tab.type("Servers", "Only orders-main")
+  tab.click("Save")
+  expect listed(tab) == [
+    "Product launch Every server", "Fri 19 Mar 2027 – Sun 21 Mar 2027 3 d",
+    "Stocktake orders-main", "Sat 27 Mar 2027 – Sun 28 Mar 2027 2 d",
+    "Audit orders-reports", "Tue 30 Mar 2027 – Thu 1 Apr 2027 3 d",
+  ]
+
+  expect worst_wait(tab) == "21 d 23 h if it arrives Sat 13 Mar 05:00"
+}
+
+// Sunday's window is 02:00 to 06:00, so the patch still fits if it can start by 03:00.
+test "a freeze is kept to the hour" {
+  tab = open_tab("/")
+  for (end, worst) in [("03:00", "8 d "), ("04:00", "14 d 23 h ")] {
+    tab.click("Edit Product launch")
+    expect tab.value("Last day") == "2027-03-21"
+    tab.type("First day", "2027-03-21")
+    tab.type("Until (UTC)", end)
+    tab.click("Save")
+    expect worst_wait(tab).starts_with(worst)
+  }
+
+  expect listed(tab)[1] == "Sun 21 Mar 2027, 00:00–04:00 4 h"
+}
+
+test "a form's mistakes are explained, and one that's abandoned leaves nothing behind" {
+  tab = open_tab("/")
+  begin_freeze(tab, " ", "2027-05-02", "")
+  tab.click("Save")
+  expect problem(tab) == "Give the freeze a name."
+  tab.type("Name", "Backwards")
+  tab.click("Save")
+  expect problem(tab) == "Enter its last day."
+  tab.type("Last day", "2027-05-01")
+  tab.click("Save")
+  expect problem(tab) == "It has to end after it starts."
+  tab.press("escape")
+  tab.click("Add a freeze")
+  expect tab.value("Name") == "" and tab.value("First day") == "2027-03-02" and problem(tab) == ""
+  tab.click("Cancel")
+  expect tab.is_disabled("Undo")
+}
+
+test "freezes can be removed, one to a double click" {
+  tab = open_tab("/")
+  tab.double_click("Remove Product launch")
+  expect listed(tab).size == 2 and worst_wait(tab) == "7 d 23 h if it arrives Sat 6 Mar 05:00"
+  tab.click("Remove Audit")
+  expect tab.is_visible("There are no freezes, so every week is as it's painted.")
+}
+
+test "a freeze says if it's over, in force, or too far off for the worst wait to count it" {
+  tab = open_tab("/")
+  for (name, first, last) in [
+    ("Past", "2027-02-01", "2027-02-01"), ("Today", "2027-03-01", "2027-03-01"),
+    ("Far", "2030-01-01", "2030-03-01"),
+  ] {
+    expect tab.count(css("#worst-wait .warning")) == 0
+    begin_freeze(tab, name, first, last)
+    tab.click("Save")
+  }
+
+  notes = tab.texts(css("#freezes td:nth-child(2) small"))
+  expect notes[..2] == ["1 d, and over", "1 d, and in force now"]
+  expect notes[4] == "60 d, and runs past the year of arrivals that are tried"
+  expect tab.texts(css("#worst-wait .warning"))
+    == ["“Far” ends over a year from now, so a later patch may wait longer."]
+}
+
+test "a freeze that lasts for thousands of years is still planned around" {
+  tab = open_tab("/")
+  begin_freeze(tab, "Typo", "2027-03-01", "9999-01-01")
+  tab.click("Save")
+  expect tab.has_text(css("#plan"), "held up by “Typo”")
+}
