@@ -53,6 +53,7 @@ html, body { background: var(--desk); }
   background: var(--card);
   border: 1px solid var(--border);
   border-radius: 12px;
+  scroll-margin-top: 4rem;
 }
 
 .panel > header,
@@ -73,8 +74,8 @@ html, body { background: var(--desk); }
 
 /* A verdict is a panel that leads with one large answer. */
 .verdict { display: flex; flex-direction: column; gap: 0.3rem; overflow-wrap: anywhere; }
-.verdict h2 { font-size: 0.85rem; font-weight: 600; color: var(--muted-foreground); }
-.verdict p { margin: 0; }
+.verdict > h2 { font-size: 0.85rem; font-weight: 600; color: var(--muted-foreground); }
+.verdict > p, .verdict > footer p { margin: 0; }
 .verdict .answer { font-size: 2rem; font-weight: 700; line-height: 1.15; letter-spacing: -0.02em; }
 .verdict .answer small { font-size: 0.95rem; font-weight: 400; letter-spacing: 0; color: var(--muted-foreground); }
 .is-bad { color: var(--late); }

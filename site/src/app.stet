@@ -6,6 +6,7 @@ import ./store
 import ./views/best_hour { BestHour }
 import ./views/freezes { Freezes }
 import ./views/help { Help }
+import ./views/jobs { Jobs }
 import ./views/painter { Painter, pick_brush }
 import ./views/plan_panel { PlanPanel }
 import ./views/top_bar { TopBar }
@@ -51,6 +52,7 @@ view Page() {
       <WaitChart/>
       <PlanPanel/>
       <div class="lists">
+        <Jobs/>
         <Freezes/>
       </div>
     </main>

@@ -83,8 +83,8 @@ pub fn Cluster.within(self, scope: Scope) -> Cluster? {
   Cluster { servers, spare: @spare, freezes: @freezes }
 }
 
-pub type WorkHours = Int where 1 <= it <= 168, "Enter a whole number of hours from 1 to 168."
-pub type UndoHours = Int where 0 <= it <= 168, "Enter a whole number of hours from 0 to 168."
+pub type WorkHours = Int where 1 <= it <= 168
+pub type UndoHours = Int where 0 <= it <= 168
 
 // What one step takes, on one server.
 pub data Work { impact: Impact, hours: WorkHours, undo: UndoHours }

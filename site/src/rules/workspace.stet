@@ -10,7 +10,7 @@ pub const unsaved = 0
 pub data Job { key id: Int, name: Text, scope: Scope, work: Work }
 pub Job is Json
 
-pub type TargetHours = Int where 1 <= it <= 8760, "Enter a whole number of hours from 1 to 8760."
+pub type TargetHours = Int where 1 <= it <= 8760
 
 // `target` is how soon the patch ought to be on every server.
 pub type Workspace {

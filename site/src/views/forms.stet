@@ -4,6 +4,9 @@ import widgets/dialog
 import ../rules/cluster { Scope }
 import ../store
 
+// Why a form can't be saved.
+pub data Mistake { message: Text }
+
 // A click outside doesn't close it, since that would lose a form that's half filled in.
 pub view FormDialog(title: Str, problem: Text?, children: view(), on.save, on.close) {
   <dialog.AlertDialog role="dialog" aria-label={title} on.close={on.close()}>
@@ -30,13 +33,15 @@ pub view ServerField(edit server_id: Int?, everywhere: Str) {
   </label>
 }
 
-// Returns none if another tab has removed the server while the form was open.
-pub fn scope_for(server_id: Int?) -> Scope? {
-  id = server_id else return Scope.everywhere
-  store.current.cluster.server(id).map(server => Scope.only(server.id))
-}
+// Another tab may have removed the server while the form was open.
+pub fn scope_for(server_id: Int?) -> Scope {
+  id = server_id else return :everywhere
+  if store.current.cluster.server(id) is none {
+    fail Mistake { message: "That server has been removed. Choose another." }
+  }
 
-pub const server_is_gone = "That server has been removed. Choose another."
+  :only(id)
+}
 
 pub fn scope_text(scope: Scope) -> Text {
   id = scope.server_id() else return "Every server"

@@ -4,15 +4,13 @@ import ../rules/calendar { Hour, clock_text, date_of, end_text, hour_of }
 import ../rules/cluster { Freeze }
 import ../rules/workspace { unsaved }
 import ../store
-import ./forms { FormDialog, ServerField, scope_for, server_is_gone }
+import ./forms { FormDialog, Mistake, ServerField, scope_for }
 
 // A freeze on every server, for the whole of tomorrow.
 pub fn new_freeze() -> Freeze {
   tomorrow = (store.now / 24 + 1) * 24
   Freeze { id: unsaved, name: "", scope: :everywhere, from: Hour(tomorrow), until: Hour(tomorrow + 24) }
 }
-
-type Mistake { message: Text }
 
 pub view FreezeForm(freeze: Freeze, on.close) {
   var name = freeze.name
@@ -25,21 +23,13 @@ pub view FreezeForm(freeze: Freeze, on.close) {
   var until_hour = (freeze.until - 1) % 24 + 1
   var problem: Text? = none
 
-  fn entered() -> Freeze {
+  fn save() {
     if unicode.trim(@name).is_empty() { fail Mistake { message: "Give the freeze a name." } }
-    scope = scope_for(@server_id) else fail Mistake { message: server_is_gone }
+    scope = scope_for(@server_id)
     from = hour_on(@first_day, @from_hour, "first")
     until = hour_on(@last_day, @until_hour, "last")
     if until <= from { fail Mistake { message: "It has to end after it starts." } }
-    Freeze { id: freeze.id, name: unicode.trim(@name), scope, from, until }
-  }
-
-  fn save() {
-    saved = entered() catch mistake {
-      @problem = mistake.message
-      return
-    }
-
+    saved = Freeze { id: freeze.id, name: unicode.trim(@name), scope, from, until }
     store.change(it => it.save_freeze(saved))
     on.close()
   }
@@ -47,7 +37,7 @@ pub view FreezeForm(freeze: Freeze, on.close) {
   <FormDialog
     title={if freeze.id == unsaved { "New freeze" } else { "Change the freeze" }}
     problem={@problem}
-    on.save={save()}
+    on.save={save() catch mistake { @problem = mistake.message }}
     on.close={on.close()}
   >
     <label>"Name" <input value={edit @name} placeholder="Year-end close" autofocus/></label>

@@ -6,8 +6,11 @@ import ../rules/forecast { Forecast }
 import ../rules/request { shortfall }
 import ../store
 import ./best_hour { paint_in }
+import ./work_forms { PatchForm }
 
 pub view WorstWait() {
+  var is_editing = false
+
   <section id="worst-wait" class="panel verdict" aria-labelledby="worst-title">
     <h2 id="worst-title">"Worst wait for an urgent patch"</h2>
     if outlook.patch_forecast is some(forecast) {
@@ -25,7 +28,9 @@ pub view WorstWait() {
     }
     <footer>
       <p class="muted">"Each server needs {store.current.patch.label()}."</p>
+      <button class="small" on.click={@is_editing = true}>"Change the patch"</button>
     </footer>
+    if @is_editing { <PatchForm on.close={@is_editing = false}/> }
   </section>
 }
 

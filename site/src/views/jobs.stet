@@ -1,0 +1,96 @@
+// The list of long jobs, and whether each of them fits.
+import fields
+import icons { Icon }
+import extra/data_table { actions_column, column }
+import widgets/toasts
+import ../rules/calendar { time_text }
+import ../rules/plan { Planner }
+import ../rules/workspace { Job }
+import ../store
+import ../subject
+import ./forms { RowButtons, scope_text }
+import ./work_forms { JobForm, new_job }
+
+// `start` is none if the job never fits.
+data JobRow { id: Int, name: Text, needs: Text, start: Text? }
+JobRow is fields.Fields
+
+pub view Jobs() {
+  var editing: Job? = none
+
+  live columns = [
+    column("name", "Job", sortable: false, cell_class: "wrap"),
+    column("start", "Could start", sortable: false),
+    actions_column("Actions", width: 84),
+  ]
+  live table =
+    data_table.table(store.current.jobs.map(job => row_of(job)), row => "{row.id}", @columns)
+
+  <section id="jobs" class="panel" aria-labelledby="jobs-title" tabindex="-1">
+    <header>
+      <hgroup>
+        <h2 id="jobs-title">"Long jobs"</h2>
+        <p>"Each is tried by itself, against the same windows and freezes."</p>
+      </hgroup>
+      <button on.click={@editing = new_job()}><Icon name={icons.plus}/>"Add a job"</button>
+    </header>
+    <data_table.Table
+      table={@table}
+      label="Jobs"
+      empty="There are no jobs yet. Add one to see if it fits."
+    >
+      view cell(row, field) {
+        match field {
+          "name" => <div class="two-lines"><b>{row.name}</b>" "<small>{row.needs}</small></div>
+          "start" => <Start row={row}/>
+          else => <RowButtons
+            name={row.name}
+            on.change={@editing = store.current.jobs.first_where(job => job.id == row.id)}
+            on.remove={remove(row)}
+          />
+        }
+      }
+    </data_table.Table>
+    if @table.page_count > 1 { <data_table.Footer table={@table}/> }
+    if @editing is some(job) {
+      <JobForm key={job.id} job={job} on.close={@editing = none}/>
+    }
+  </section>
+}
+
+view Start(row: JobRow) {
+  if row.start is some(start) {
+    <button
+      class="link start"
+      aria-label="{start}, show the plan for {row.name}"
+      on.click={show_plan(row.id)}
+    >
+      {start}
+    </button>
+  } else {
+    <span class="badge danger start">"Never fits"</span>
+  }
+}
+
+fn show_plan(id: Int) {
+  subject.show_job(id)
+  subject.show_arrival(store.now)
+  Window.scroll_into_view("plan")
+}
+
+fn remove(row: JobRow) {
+  // The next job to be added may get this one's id.
+  if subject.job?.id == row.id { subject.show_job(none) }
+  toasts.show("Removed “{row.name}”. Undo brings it back.")
+  store.change(it => it.remove_job(row.id))
+}
+
+fn row_of(job: Job) -> JobRow {
+  start = Planner.of(store.current.cluster_for(job), job.work)?.plan(store.now).steps[0].start
+  JobRow {
+    id: job.id,
+    name: job.name,
+    needs: "{scope_text(job.scope)} · {job.work.label()}",
+    start: start.map(time_text),
+  }
+}
