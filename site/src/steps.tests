@@ -1,5 +1,5 @@
-// Steps that the page tests share. Their clock starts at exactly 09:00 on Monday 1 March 2027. In the
-// example, orders-main has the id 1, orders-dr has 2 and orders-reports has 3.
+// Steps that the page tests share. Their clock starts at exactly 09:00 on Monday 1 March 2027. In
+// the example, orders-main has the id 1, orders-dr has 2 and orders-reports has 3.
 import test_tabs { BrowserTab, css }
 
 pub const mon = 0

@@ -18,7 +18,9 @@ pub fn Scope.has(self, server: Server) -> Bool {
   }
 }
 
-pub fn Scope.server_id(self) -> Int? { if self is :only(id) { id } else { none } }
+pub fn Scope.server_id(self) -> Int? {
+  if self is :only(id) { id } else { none }
+}
 
 pub data Server { key id: Int, name: Text, team: Text, week: Week }
 

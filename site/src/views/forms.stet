@@ -50,11 +50,21 @@ pub fn scope_text(scope: Scope) -> Text {
 
 pub view RowButtons(name: Str, on.change, on.remove) {
   <span class="row-buttons">
-    <button class="ghost icon small" aria-label="Edit {name}" data-tip="Edit" on.click={on.change()}>
+    <button
+      class="ghost icon small"
+      aria-label="Edit {name}"
+      data-tip="Edit"
+      on.click={on.change()}
+    >
       <Icon name={icons.pencil}/>
     </button>
     // The next row moves up under the pointer, so a double click would remove that too.
-    <button class="ghost icon small" aria-label="Remove {name}" data-tip="Remove" on.click={if event.click_count < 2 { on.remove() }}>
+    <button
+      class="ghost icon small"
+      aria-label="Remove {name}"
+      data-tip="Remove"
+      on.click={if event.click_count < 2 { on.remove() }}
+    >
       <Icon name={icons.trash_2}/>
     </button>
   </span>

@@ -9,7 +9,13 @@ import ./forms { FormDialog, Mistake, ServerField, scope_for }
 // A freeze on every server, for the whole of tomorrow.
 pub fn new_freeze() -> Freeze {
   tomorrow = (store.now / 24 + 1) * 24
-  Freeze { id: unsaved, name: "", scope: :everywhere, from: Hour(tomorrow), until: Hour(tomorrow + 24) }
+  Freeze {
+    id: unsaved,
+    name: "",
+    scope: :everywhere,
+    from: Hour(tomorrow),
+    until: Hour(tomorrow + 24),
+  }
 }
 
 pub view FreezeForm(freeze: Freeze, on.close) {

@@ -14,8 +14,6 @@
   gap: 1rem 1.75rem;
 }
 
-.server { display: grid; gap: 0.4rem; min-width: 0; }
-.title { display: flex; align-items: center; gap: 0.5rem; min-width: 0; }
-.title h3, .team { margin: 0; overflow: hidden; white-space: nowrap; text-overflow: ellipsis; }
-.title h3 { font: 600 0.92rem var(--font-code); }
-.team { flex: 1; font-size: 0.85rem; }
+.cluster { display: flex; flex-wrap: wrap; align-items: center; gap: 0.5rem 1rem; margin-inline-start: auto; }
+label { display: flex; align-items: center; gap: 0.5rem; font-size: 0.85rem; font-weight: 400; }
+select { width: auto; min-height: 0; height: 1.9rem; padding-block: 0; }

@@ -1,16 +1,19 @@
 // The brushes, and a week to paint for each server.
-import ../outlook
-import ../rules/cluster { Server }
+import icons { Icon }
+import ../rules/cluster { max_servers }
 import ../rules/week { Access }
 import ../store
-import ./week_grid { WeekGrid }
+import ./server_card { ServerCard }
+import ./server_form { ServerForm }
 
 var brush = Access.free
 
 pub fn pick_brush(access: Access) { @brush = access }
 
 pub view Painter() {
-  <section class="panel" aria-labelledby="painter-title">
+  var is_adding = false
+
+  <section class="panel" aria-labelledby="painter-title" tabindex="-1">
     <header>
       <hgroup>
         <h2 id="painter-title">"The usual week"</h2>
@@ -32,7 +35,7 @@ pub view Painter() {
     </header>
     <div class="servers">
       for at, server in store.servers {
-        <ServerCard server={server} is_main={at == store.current.cluster.main()}/>
+        <ServerCard server={server} is_main={at == store.current.cluster.main()} brush={@brush}/>
       }
     </div>
     <footer>
@@ -42,30 +45,34 @@ pub view Painter() {
       <p class="key">
         <span class="swatch untouchable advised"></span>"The hour most worth asking for"
       </p>
+      <div class="cluster">
+        <SpareField/>
+        <button
+          class="small"
+          disabled={store.servers.size == max_servers}
+          on.click={@is_adding = true}
+        >
+          <Icon name={icons.plus}/>
+          if store.servers.size == max_servers { "Six servers at most" } else { "Add a standby" }
+        </button>
+      </div>
     </footer>
+    if @is_adding {
+      <ServerForm key="new" server={none} on.close={@is_adding = false}/>
+    }
   </section>
 }
 
-view ServerCard(server: Server, is_main: Bool) {
-  <article class="server">
-    <div class="title">
-      <h3>{server.name}</h3>
-      <span class="badge" class.primary={is_main}>
-        if is_main { "Main" } else { "Standby" }
-      </span>
-      <span class="team muted">{server.team}</span>
-    </div>
-    <WeekGrid
-      server={server}
-      patch={store.current.patch}
-      brush={@brush}
-      advised={advised_slot(server)}
-      on.paint={store.change(it => it.paint(server.id, value, @brush))}
-    />
-  </article>
-}
+view SpareField() {
+  live cluster = store.current.cluster
 
-fn advised_slot(server: Server) -> Int? {
-  best = try (try outlook.offers).first()
-  if best.ask.server_id == server.id { best.ask.slot } else { none }
+  // The main server always goes down by itself, so sparing more than the standbys makes no odds.
+  live most = max(max(@cluster.main(), 1), @cluster.spare)
+
+  <label>
+    "Copies that may be down at once"
+    <select value={@cluster.spare} on.change={store.change(it => it.set_spare(value))}>
+      for count in 0..=@most { <option value={count}>"{count}"</option> }
+    </select>
+  </label>
 }

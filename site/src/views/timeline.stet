@@ -9,7 +9,11 @@ const most_detailed = 10 * 168
 
 pub view Timeline(trip: Itinerary, freezes: [Freeze]) {
   // A little room after the last step shows the rest of its window.
-  live span = Span { ..trip.plan.span(), until: trip.plan.span().until + max(1, trip.plan.wait() / 25) }
+  live span = Span {
+    ..trip.plan.span(),
+    until: trip.plan.span().until + max(1, trip.plan.wait() / 25),
+  }
+
   live step = tick_step(@span.length(), 10)
 
   // The table that goes with this says all that it shows.
@@ -37,7 +41,9 @@ view Track(leg: Leg, span: Span, freezes: [Freeze]) {
     }
     for freeze in freezes {
       part = freeze.span().overlap(span) else continue
-      if freeze.scope.has(leg.server) { <Bar part={part} span={span} class="frozen" title={freeze.name}/> }
+      if freeze.scope.has(leg.server) {
+        <Bar part={part} span={span} class="frozen" title={freeze.name}/>
+      }
     }
     <Bar part={leg.waiting} span={span} class="waiting"/>
     if leg.undoing.length() > 0 { <Bar part={leg.undoing} span={span} class="undoing"/> }

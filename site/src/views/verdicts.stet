@@ -20,7 +20,9 @@ pub view WorstWait() {
       </p>
       <Figures forecast={forecast}/>
       if outlook.distant_freezes.first() is some(freeze) {
-        <p class="alert warning">"“{freeze.name}” ends over a year from now, so a later patch may wait longer."</p>
+        <p class="alert warning">
+          "“{freeze.name}” ends over a year from now, so a later patch may wait longer."
+        </p>
       }
     } else {
       <p class="answer is-bad" role="status">"It never fits"</p>

@@ -9,11 +9,15 @@ import ./forms { FormDialog, Mistake, ServerField, scope_for }
 // Work as it's being typed, when a number may be blank or out of range.
 data WorkEntry { impact: Impact, hours: Int?, undo: Int? }
 
-fn WorkEntry.of(work: Work) -> WorkEntry { WorkEntry { impact: work.impact, hours: work.hours, undo: work.undo } }
+fn WorkEntry.of(work: Work) -> WorkEntry {
+  WorkEntry { impact: work.impact, hours: work.hours, undo: work.undo }
+}
 
 fn WorkEntry.work(self) -> Work {
-  hours = WorkHours.of(@hours else -1) else fail Mistake { message: "The work has to take from 1 to 168 whole hours." }
-  undo = UndoHours.of(@undo else -1) else fail Mistake { message: "The undo has to take from 0 to 168 whole hours." }
+  hours = WorkHours.of(@hours else -1)
+    else fail Mistake { message: "The work has to take from 1 to 168 whole hours." }
+  undo = UndoHours.of(@undo else -1)
+    else fail Mistake { message: "The undo has to take from 0 to 168 whole hours." }
   Work { impact: @impact, hours, undo }
 }
 
@@ -37,7 +41,8 @@ pub view PatchForm(on.close) {
 
   fn save() {
     patch = @entry.work()
-    hours = TargetHours.of(@target else -1) else fail Mistake { message: "The target has to be from 1 to 8,760 whole hours." }
+    hours = TargetHours.of(@target else -1)
+      else fail Mistake { message: "The target has to be from 1 to 8,760 whole hours." }
     store.change(it => it.set_patch(patch, hours))
     on.close()
   }
@@ -58,7 +63,12 @@ pub view PatchForm(on.close) {
 }
 
 pub fn new_job() -> Job {
-  Job { id: unsaved, name: "", scope: :everywhere, work: Work { impact: :downtime, hours: 4, undo: 1 } }
+  Job {
+    id: unsaved,
+    name: "",
+    scope: :everywhere,
+    work: Work { impact: :downtime, hours: 4, undo: 1 },
+  }
 }
 
 pub view JobForm(job: Job, on.close) {
@@ -69,7 +79,13 @@ pub view JobForm(job: Job, on.close) {
 
   fn save() {
     if unicode.trim(@name).is_empty() { fail Mistake { message: "Give the job a name." } }
-    saved = Job { id: job.id, name: unicode.trim(@name), scope: scope_for(@server_id), work: @entry.work() }
+    saved = Job {
+      id: job.id,
+      name: unicode.trim(@name),
+      scope: scope_for(@server_id),
+      work: @entry.work(),
+    }
+
     store.change(it => it.save_job(saved))
     on.close()
   }
