@@ -4,6 +4,7 @@
 
 :root {
   --font-size: 14px;
+  --background: var(--card);
   --font-code: ui-monospace, "SF Mono", Menlo, Consolas, monospace;
   --desk: light-dark(#f1f2f7, #0c0d13);
   --free: light-dark(#12a184, #25c2a0);
@@ -40,11 +41,16 @@ html, body { background: var(--desk); }
 .top-bar h1 { display: flex; align-items: center; gap: 0.55rem; margin: 0; font-size: 1.1rem; }
 .top-bar h1 svg { flex: none; color: var(--primary-text); }
 .top-bar p { margin: 0; font-size: 0.85rem; }
-.top-bar .tools { display: flex; gap: 0.15rem; margin-inline-start: auto; }
+.top-bar .tools { display: flex; align-items: center; gap: 0.15rem; margin-inline-start: auto; }
+.top-bar .example { margin-inline-end: 0.75rem; }
+.top-bar .example button { font-size: inherit; }
+
+.file-menu { --popover-width: 15rem; padding: 0.3rem; }
+.file-menu .choices { display: grid; }
+.file-menu button { justify-content: start; }
 
 /* Each part of the page is a panel, with a title and its controls along the top. */
 .panel {
-  --background: var(--card);
   display: grid;
   grid-template-columns: minmax(0, 1fr);
   align-content: start;
@@ -67,7 +73,7 @@ html, body { background: var(--desk); }
 .lists { display: grid; grid-template-columns: repeat(auto-fit, minmax(min(34rem, 100%), 1fr)); gap: 0.9rem; }
 .two-lines { overflow-wrap: anywhere; }
 .two-lines b { font-weight: 600; }
-.two-lines small { display: block; color: var(--muted-foreground); }
+.two-lines small { display: block; font-weight: 400; color: var(--muted-foreground); }
 
 /* Two fields side by side in a form. */
 .pair { display: grid; grid-template-columns: repeat(2, minmax(0, 1fr)); align-items: start; gap: 1rem; }
@@ -77,7 +83,7 @@ html, body { background: var(--desk); }
 .verdict > h2 { font-size: 0.85rem; font-weight: 600; color: var(--muted-foreground); }
 .verdict > p, .verdict > footer p { margin: 0; }
 .verdict .answer { font-size: 2rem; font-weight: 700; line-height: 1.15; letter-spacing: -0.02em; }
-.verdict .answer small { font-size: 0.95rem; font-weight: 400; letter-spacing: 0; color: var(--muted-foreground); }
+.verdict .answer small { display: inline-block; font-size: 0.95rem; font-weight: 400; letter-spacing: 0; color: var(--muted-foreground); }
 .is-bad { color: var(--late); }
 
 /* The colors of the hours, wherever they're drawn. They differ in lightness as well as in hue. */
@@ -115,6 +121,10 @@ html, body { background: var(--desk); }
 
 .key { display: flex; align-items: center; gap: 0.4rem; margin: 0; font-size: 0.78rem; color: var(--muted-foreground); }
 .key .swatch { flex: none; width: 0.85rem; height: 0.85rem; border-radius: 3px; }
+
+@media (max-width: 66rem) {
+  .roomy-only { display: none; }
+}
 
 @media (max-width: 40rem) {
   .page > main { padding-inline: 0.5rem; }

@@ -22,6 +22,8 @@ live slot = storage.slot("workspace", example.workspace(@now), on.outside_change
 
 pub live current = @slot.value
 pub live servers = @current.cluster.servers
+pub live is_example = @slot.found is none
+pub live is_unreadable = @slot.is_unreadable
 pub live can_undo = @history.can_undo()
 pub live can_redo = @history.can_redo()
 

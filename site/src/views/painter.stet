@@ -17,7 +17,7 @@ pub view Painter() {
     <header>
       <hgroup>
         <h2 id="painter-title">"The usual week"</h2>
-        <p>"Pick a brush, and drag over the hours that each team allows."</p>
+        <p>"Pick a brush, and drag over the hours that each team allows. All times are UTC."</p>
       </hgroup>
       <div class="brushes" role="group" aria-label="Brush">
         for access in Access.all {

@@ -1,11 +1,18 @@
 import icons { Icon }
 import ../store
+import ./file_menu { FileMenu, start_empty }
 
 pub view TopBar(on.help) {
   <header class="top-bar">
     <h1><Icon name={icons.paint_roller}/>"Maintenance Window Painter"</h1>
-    <p class="muted wide-only">"All times are UTC"</p>
+    <p class="muted roomy-only">"How long could an urgent patch be left waiting?"</p>
     <div class="tools">
+      if store.is_example {
+        <p class="example roomy-only">
+          "This is an example. " <button class="link" on.click={start_empty()}>"Start your own"</button>
+        </p>
+      }
+      <FileMenu/>
       <button
         class="ghost icon"
         aria-label="Undo"
