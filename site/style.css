@@ -45,8 +45,8 @@ html, body { background: var(--desk); }
 .top-bar .example { margin-inline-end: 0.75rem; }
 .top-bar .example button { font-size: inherit; }
 
-.file-menu { --popover-width: 15rem; padding: 0.3rem; }
-.file-menu .choices { display: grid; }
+.file-menu { --popover-width: 15rem; }
+.file-menu .choices { display: grid; margin: -0.6rem; }
 .file-menu button { justify-content: start; }
 
 /* Each part of the page is a panel, with a title and its controls along the top. */
@@ -64,14 +64,14 @@ html, body { background: var(--desk); }
 
 .panel > header,
 .panel > footer { display: flex; flex-wrap: wrap; align-items: center; gap: 0.5rem 1.1rem; }
-.panel > header hgroup { flex: 1 1 18rem; margin: 0; }
+.panel > header hgroup { flex: 1 1 18rem; margin: 0; overflow-wrap: anywhere; }
 .panel h2 { margin: 0; font-size: 1.05rem; }
 .panel hgroup p { margin: 0; font-size: 0.85rem; color: var(--muted-foreground); }
 
-.verdicts { display: grid; grid-template-columns: repeat(auto-fit, minmax(min(21rem, 100%), 1fr)); gap: 0.9rem; }
+.verdicts { display: flex; flex-wrap: wrap; gap: 0.9rem; }
 
 .lists { display: grid; grid-template-columns: repeat(auto-fit, minmax(min(34rem, 100%), 1fr)); gap: 0.9rem; }
-.two-lines { overflow-wrap: anywhere; }
+.panel td, .panel .empty { overflow-wrap: anywhere; }
 .two-lines b { font-weight: 600; }
 .two-lines small { display: block; font-weight: 400; color: var(--muted-foreground); }
 
@@ -79,7 +79,7 @@ html, body { background: var(--desk); }
 .pair { display: grid; grid-template-columns: repeat(2, minmax(0, 1fr)); align-items: start; gap: 1rem; }
 
 /* A verdict is a panel that leads with one large answer. */
-.verdict { display: flex; flex-direction: column; gap: 0.3rem; overflow-wrap: anywhere; }
+.verdict { flex: 1 1 21rem; min-width: 0; display: flex; flex-direction: column; gap: 0.3rem; overflow-wrap: anywhere; }
 .verdict > h2 { font-size: 0.85rem; font-weight: 600; color: var(--muted-foreground); }
 .verdict > p, .verdict > footer p { margin: 0; }
 .verdict .answer { font-size: 2rem; font-weight: 700; line-height: 1.15; letter-spacing: -0.02em; }

@@ -44,7 +44,9 @@ view Page() {
     <TopBar on.help={@shows_help = true}/>
     <main>
       if store.is_unreadable {
-        <p class="alert warning" role="alert">"What this browser had saved couldn't be read, so this is the example."</p>
+        <p class="alert warning" role="alert">
+          "What this browser had saved couldn't be read, so this is the example."
+        </p>
       }
       <Painter/>
       <div class="verdicts">

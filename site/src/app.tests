@@ -53,3 +53,25 @@ test "the number keys pick a brush, and ? opens the help" {
   tab.click("Close")
   expect not tab.is_visible(role(:dialog, "How plans are made"))
 }
+
+test "random clicks and typing never break the page" {
+  set_time_limit(3m)
+  open_tab("/").run_random_steps(120)
+}
+
+test "the page fits a phone, even with long names" {
+  tab = open_tab("/")
+  tab.resize(360, 740)
+  long = "a_very_long_name_".repeat(5)
+  for steps in [
+    ["More for orders-main", "Rename…"],
+    ["Edit Repartition"],
+    ["Edit Product launch"],
+  ] {
+    for step in steps { tab.click(step) }
+    tab.type("Name", long)
+    tab.click("Save")
+  }
+
+  expect not tab.overflows_horizontally(css("html"))
+}

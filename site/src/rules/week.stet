@@ -28,9 +28,11 @@ pub table permits(access: Access, impact: Impact) -> Bool {
   _        | _         => false
 }
 
-// Nothing is done in an untouchable hour, and a server only goes down in a free one.
+// Nothing is done in an untouchable hour, and a server only goes down in a free one. Work that
+// leaves it up can use either of the others.
 claim every impact: Impact { not permits(:untouchable, impact) }
 claim every access: Access { permits(access, :downtime) == (access == :free) }
+claim permits(:free, :slowdown) and permits(:reduced, :slowdown)
 
 // The least that a team has to allow for this impact.
 pub table Impact.needs(self) -> Access {

@@ -26,10 +26,10 @@ pub view BestHour() {
           </ul>
         }
       } else {
-        <p class="answer">"No one hour helps"</p>
+        <p class="answer">"No single hour helps"</p>
         <p class="muted">
           if outlook.patch_forecast is none {
-            "The patch needs more than one extra hour can give it."
+            "One more hour wouldn't be enough for the patch to fit."
           } else {
             "None would shorten a wait, or let another job fit."
           }

@@ -50,7 +50,7 @@ test "when no hour can help the patch, one that lets a job fit is advised, and t
   expect tab.texts(css("#best-hour .gain"))
     == ["Ask Analytics for downtime. “Repartition” would fit."]
   tab.click("Paint it in")
-  expect tab.texts(css("#best-hour .answer")) == ["No one hour helps"]
+  expect tab.texts(css("#best-hour .answer")) == ["No single hour helps"]
   expect tab.count(css(".cells .advised")) == 0
 }
 

@@ -31,11 +31,11 @@ StepRow is fields.Fields
 
 view Steps(legs: [Leg]) {
   live columns = [
-    column("server", "Server", sortable: false),
-    column("delay", "Once its turn comes", sortable: false),
+    column("server", "Server", sortable: false, cell_class: "wrap"),
+    column("delay", "On its turn", sortable: false, cell_class: "wrap"),
     column("starts", "Starts", sortable: false),
     column("done", "Done", sortable: false),
-    column("held", "Held for an undo until", sortable: false),
+    column("held", "Undo time ends", sortable: false),
   ]
   live table = data_table.table(legs.map(row_of), row => "{row.id}", @columns)
 

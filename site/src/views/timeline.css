@@ -28,5 +28,5 @@
 @media (max-width: 40rem) {
   .timeline { grid-template-columns: minmax(0, 1fr); gap: 0.35rem; }
   .axis { grid-column: 1; margin: 0; }
-  .axis span:not(:nth-child(3n + 1)) { display: none; }
+  .axis span:not(:nth-child(1), :nth-child(5)) { display: none; }
 }

@@ -20,6 +20,8 @@ pub view Timeline(trip: Itinerary, freezes: [Freeze]) {
   <div class="timeline" aria-hidden="true">
     <div class="axis">
       for hour in ticks(@span, @step) {
+        // A label this near the end would be cut off.
+        if along(@span, hour) > 92.0 { continue }
         <span style.left="{along(@span, hour)}%">{tick_label(hour, @step)}</span>
       }
     </div>

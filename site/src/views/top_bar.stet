@@ -9,7 +9,8 @@ pub view TopBar(on.help) {
     <div class="tools">
       if store.is_example {
         <p class="example roomy-only">
-          "This is an example. " <button class="link" on.click={start_empty()}>"Start your own"</button>
+          "This is an example. "
+          <button class="link" on.click={start_empty()}>"Start your own"</button>
         </p>
       }
       <FileMenu/>

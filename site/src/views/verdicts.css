@@ -4,7 +4,8 @@ dd { margin: 0; font-size: 1.15rem; font-weight: 600; }
 
 footer { margin-top: auto; justify-content: space-between; font-size: 0.85rem; }
 
-.stuck { padding-top: 0.35rem; border-top: 1px solid var(--border); }
+.stuck-list { max-height: 15rem; overflow-y: auto; }
+.stuck { padding: 0.3rem 0.2rem 0.3rem 0; border-top: 1px solid var(--border); }
 .stuck h3 { margin: 0; font-size: 0.92rem; }
 .stuck small { font-weight: 400; }
 

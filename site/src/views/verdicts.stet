@@ -60,14 +60,16 @@ pub view StuckJobs() {
       <p class="answer is-bad">
         "{outlook.stuck_jobs.size} " <small>"of {store.current.jobs.size}"</small>
       </p>
-      for job in outlook.stuck_jobs {
-        <div class="stuck">
-          <h3>
-            "{job.name} " <small class="muted">"needs {job.work.length()} h at a stretch"</small>
-          </h3>
-          <Obstacles name={job.name} cluster={store.current.cluster_for(job)} work={job.work}/>
-        </div>
-      }
+      <div class="stuck-list">
+        for job in outlook.stuck_jobs {
+          <div class="stuck">
+            <h3>
+              "{job.name} " <small class="muted">"needs {job.work.length()} h at a stretch"</small>
+            </h3>
+            <Obstacles name={job.name} cluster={store.current.cluster_for(job)} work={job.work}/>
+          </div>
+        }
+      </div>
     }
   </section>
 }

@@ -22,7 +22,7 @@ svg, input { inset: 0; width: 100%; height: 100%; }
 .tick span { top: 100%; translate: -50%; }
 
 .band { top: 0; bottom: 0; min-width: 2px; container-type: inline-size; }
-.band span { z-index: 1; top: 0.15rem; left: 0; width: 100%; padding: 0 0.2rem; overflow: hidden; text-overflow: ellipsis; text-align: center; color: var(--foreground); }
+.band span { z-index: 1; top: 0.15rem; left: 0; width: 100%; padding: 0 0.2rem; overflow: hidden; white-space: normal; line-height: 1.15; text-overflow: ellipsis; text-align: center; color: var(--foreground); }
 @container (max-width: 2.5rem) { .band span { display: none; } }
 
 path { vector-effect: non-scaling-stroke; stroke-linejoin: round; fill: none; }
@@ -46,5 +46,6 @@ input::-moz-range-thumb { width: 1px; height: 10rem; border: 0; }
 .sample.is-hope { border-top: 2px dashed var(--free); }
 
 @media (max-width: 40rem) {
+  .plot { margin-right: 0.8rem; }
   .tick:nth-child(even) span { display: none; }
 }
