@@ -30,6 +30,15 @@ test "of two hours that shorten the wait equally, the one that lets a job fit co
   expect offers.map(it => (it.ask.slot, it.outcome.stuck_jobs.size)) == [(13, 0), (9, 1)]
 }
 
+test "an hour is advised once, and for no more than the help needs" {
+  // With no copy to spare, downtime would do the job no good.
+  cluster = cluster_of([week_with([(10, 2)])], spare: 0)
+  job = Job { id: 1, name: "Long", scope: :everywhere, work: downtime(2, 1) }
+  offers = advice(workspace_of(cluster, Work { impact: :slowdown, hours: 2, undo: 1 }, jobs: [job]))
+  expect offers.map(it => (it.ask.slot, it.ask.impact))
+    == [(9, Impact.slowdown), (12, Impact.slowdown)]
+}
+
 test "an hour that a freeze would cancel isn't advised" {
   cluster = cluster_of([week_with([(10, 3), (100, 2)])], freezes: [freeze(267, 268)])
   expect advised(workspace_of(cluster, downtime(2, 1))).first() == (102, some(91))

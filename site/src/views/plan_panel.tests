@@ -35,6 +35,15 @@ test "the plan follows the chart's hour and its job" {
   expect tab.count(css("#plan")) == 0
 }
 
+test "a freeze on one server is drawn on that one alone, and blamed only for its delay" {
+  tab = open_tab("/")
+  tab.type("Arrival hour", "675")
+  expect tab.texts(css("#plan h2")) == ["If “Urgent patch” arrives Mon 29 Mar 12:00"]
+  expect tab.texts(css("#plan td:nth-child(2)"))
+    == ["Waits 13 h for a window", "Waits 4 d 6 h, held up by “Audit”", "Waits 13 h for a window"]
+  expect tab.count(css(".track .frozen")) == 1
+}
+
 // Where each bar starts and ends, in hours after the arrival. The worst plan's timeline is 374
 // long.
 fn bars(tab: BrowserTab, selector: Str) -> List<(F64, F64)> {

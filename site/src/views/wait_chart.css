@@ -31,9 +31,9 @@ path { vector-effect: non-scaling-stroke; stroke-linejoin: round; fill: none; }
 .late { fill: color-mix(in srgb, var(--late) 30%, transparent); stroke: var(--late); stroke-width: 1.75; }
 .hope { stroke: var(--free); stroke-width: 1.75; stroke-dasharray: 4 3; }
 
-.cursor { top: -0.3rem; bottom: 0; border-left: 1.5px solid var(--foreground); }
+.cursor { top: 0; bottom: 0; border-left: 1.5px solid var(--foreground); }
 .dot { width: 10px; height: 10px; border: 2px solid var(--card); border-radius: 50%; background: var(--foreground); translate: -58% 50%; box-sizing: content-box; }
-.reading { bottom: 100%; padding: 0.05rem 0.45rem; border-radius: 4px; background: var(--foreground); color: var(--card); font-size: 0.78rem; font-weight: 600; }
+.reading { bottom: calc(100% + 0.3rem); padding: 0.05rem 0.45rem; border-radius: 4px; background: var(--foreground); color: var(--card); font-size: 0.78rem; font-weight: 600; }
 
 /* The slider's thumb has almost no width, so that its ends are the chart's. */
 input { z-index: 2; min-height: 0; margin: 0; padding: 0; opacity: 0; appearance: none; cursor: ew-resize; touch-action: pan-y; }

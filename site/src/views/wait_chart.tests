@@ -41,6 +41,15 @@ test "a click on the edge of a freeze picks the hour at which that begins" {
   expect (launch.width / plot.width * 1007.0).round() == 72.0
 }
 
+test "the dot and the target are drawn at their hours" {
+  tab = open_tab("/")
+  tab.resize(1440, 1200)
+  (plot, dot) = (tab.bounding_box("Arrival hour"), tab.bounding_box(css(".dot")))
+  expect (dot.x + dot.width / 2.0 - plot.x - plot.width * 284.0 / 1007.0).abs() < 1.5
+  expect (dot.y + dot.height / 2.0 - plot.y - plot.height * 25.0 / 384.0).abs() < 1.5
+  expect (tab.bounding_box(css(".target")).y - plot.y - plot.height * 216.0 / 384.0).abs() < 1.5
+}
+
 test "an hour that has passed is let go" {
   tab = open_tab("/")
   tab.click("Now")
