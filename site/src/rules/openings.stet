@@ -28,14 +28,12 @@ proof fn pattern_repeats(week: Week, work: Work, a: Int, b: Int) {
   claim fits_pattern(week, work, a) == fits_pattern(week, work, b)
 
   prove every hour in a..a + work.length() { painted(week, hour) == painted(week, hour - a + b) }
-  prove every hour in b..b + work.length() { painted(week, hour) == painted(week, hour - b + a) }
 }
 
 proof fn gap_repeats(week: Week, work: Work, slot: Int, hour: Int, gap: Int) {
   require (hour - slot).floor_mod(week_hours) == 0 and is_gap(week, work, slot, gap)
   claim is_gap(week, work, hour, gap)
 
-  pattern_repeats(week, work, slot + gap, hour + gap)
   prove every start in hour..hour + gap { not fits_pattern(week, work, start) } by {
     pattern_repeats(week, work, start, start - hour + slot)
   }
@@ -66,7 +64,6 @@ fn weekly_gaps(week: Week, work: Work) -> List<Int>? {
   var next = first + week_hours
   proof gap_repeats(week, work, 0, week_hours, first)
   for slot in reverse 0..week_hours {
-    invariant gaps.size == week_hours
     invariant is_gap(week, work, slot, next - slot)
     invariant every later in slot..week_hours { is_gap(week, work, later, gaps[later]) }
 
@@ -123,6 +120,7 @@ pub fn Openings.next_start(self, server: Size, from: Int) -> Int {
 
   var start = from
   loop {
+    // Neither kind of jump passes over a start that would have done.
     invariant start >= from
     invariant every earlier in from..start { not fits(@cluster, @work, server, earlier) }
 

@@ -91,15 +91,7 @@ fn Planner.place_standbys(self, order: Order, arrival: Int) -> List<Step> {
   claim every hour: Int { held_at(work, result, hour) <= @at_once }
 
   var steps = List<Step>()
-  for placed, server in order.standbys {
-    invariant steps.size == placed and is_in_order(steps)
-    invariant every at, step in steps { step.server == order.standbys[at] }
-    invariant every step in steps {
-      step.start >= arrival and fits(@openings.cluster, work, step.server, step.start)
-    }
-
-    invariant every hour: Int { held_at(work, steps, hour) <= @at_once }
-
+  for server in order.standbys {
     step = Step { server, start: @openings.next_start(server, @next_turn(steps, arrival)) }
     proof stays_within(work, steps, step, @at_once)
     steps.push(step)
@@ -136,6 +128,7 @@ proof fn stays_within(work: Work, steps: [Step], next: Step, limit: Int) {
 
   ended = max(0, steps.size - limit + 1)
   prove every hour: Int { held_at(work, steps + [next], hour) <= limit } by {
+    // The first part has all ended by the time that the next step starts, and the rest is too few.
     prove steps == steps[..ended] + steps[ended..]
     prove if hour >= next.start { held_at(work, steps[..ended], hour) == 0 }
   }

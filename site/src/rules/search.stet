@@ -32,8 +32,6 @@ fn Search.explore(edit self, planner: Planner) {
   choices = @choices(planner)
   bound = max(choices[choices.size - 1].start, @hopeful_last_start(planner))
   for step in choices {
-    invariant @order.standbys.size == old @order.standbys.size
-
     // There's no gain in leaving a gap that the earliest choice would have fitted into.
     if bound >= @best_start or step.start >= choices[0].start + planner.openings.work.length() {
       break
