@@ -18,14 +18,32 @@ pub fn Span.length(self) -> Int { @until - @from }
 
 // The hours that are in both spans, if there are any.
 pub fn Span.overlap(self, other: Span) -> Span? {
+  claim every hour: Int {
+    (result is some(both) and both.from <= hour < both.until)
+      == (@from <= hour < @until and other.from <= hour < other.until)
+  }
+
+  claim if result is some(both) { both.from < both.until }
+
   (from, until) = (max(@from, other.from), min(@until, other.until))
   if from < until { Span { from, until } } else { none }
 }
 
 // The first whole hour that isn't before this moment.
-pub fn hour_from(moment: Moment) -> Int { moment.ms().ceil_div(hour_ms) + days_before_1970 * 24 }
+pub fn hour_from(moment: Moment) -> Int {
+  claim 0 <= (result - days_before_1970 * 24) * 3_600_000 - moment.ms() < 3_600_000
+
+  moment.ms().ceil_div(hour_ms) + days_before_1970 * 24
+}
 
 pub fn hour_of(date: Date, hour_of_day: Int) -> Hour? {
+  // A dated hour meets the weekly pattern on its own weekday, at its own time of day.
+  claim if date.year >= 1 and 0 <= hour_of_day < 24 {
+    result is some(hour) and hour % 168 == (date.weekday() - 1) * 24 + hour_of_day
+  }
+
+  claim if 0 <= hour_of_day < 24 and result is some(hour) { date_of(hour) == date }
+
   Hour.of((date.day_number() + days_before_1970) * 24 + hour_of_day)
 }
 

@@ -11,7 +11,14 @@ pub type Spare = Int where 0 <= it < max_servers
 // The servers that a freeze or a job is for.
 pub type Scope = everywhere | only(server_id: Int)
 
+// The claims say this in place of `Scope.has`, so that a slip there can't change them too.
+pub spec fn is_for(scope: Scope, server: Server) -> Bool {
+  scope == :everywhere or scope == :only(server.id)
+}
+
 pub fn Scope.has(self, server: Server) -> Bool {
+  claim result == is_for(self, server)
+
   match self {
     :everywhere => true
     :only(id) => id == server.id
@@ -19,6 +26,9 @@ pub fn Scope.has(self, server: Server) -> Bool {
 }
 
 pub fn Scope.server_id(self) -> Int? {
+  // A form that shows this and saves it again keeps the scope.
+  claim if result is some(id) { self == :only(id) } else { self == :everywhere }
+
   if self is :only(id) { id } else { none }
 }
 
@@ -56,7 +66,7 @@ pub spec fn is_frozen(cluster: Cluster, server: Size, hour: Int) -> Bool {
   require server < cluster.servers.size
 
   any freeze in cluster.freezes {
-    freeze.scope.has(cluster.servers[server]) and freeze.from <= hour < freeze.until
+    is_for(freeze.scope, cluster.servers[server]) and freeze.from <= hour < freeze.until
   }
 }
 
@@ -73,9 +83,9 @@ pub fn Cluster.access(self, server: Size, hour: Int) -> Access {
 
 // The cluster as a job sees it. A job for one server finds that alone, as if it were the main one.
 pub fn Cluster.within(self, scope: Scope) -> Cluster? {
-  claim (result is none) == every server in @servers { not scope.has(server) }
+  claim (result is none) == every server in @servers { not is_for(scope, server) }
   claim if result is some(part) {
-    part.servers == @servers.filter(server => scope.has(server))
+    part.servers == @servers.filter(server => is_for(scope, server))
       and part.freezes == @freezes
       and part.spare == @spare
   }

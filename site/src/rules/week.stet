@@ -49,7 +49,17 @@ pub fn Block.hours(self) -> (Int, Int) { in_order(@anchor % 24, @corner % 24) }
 
 fn in_order(a: Int, b: Int) -> (Int, Int) { (min(a, b), max(a, b)) }
 
+// Whether this slot's day and its time of day both lie between those of the corners.
+pub spec fn is_in_block(block: Block, slot: Int) -> Bool {
+  is_between(block.anchor / 24, slot / 24, block.corner / 24)
+    and is_between(block.anchor % 24, slot % 24, block.corner % 24)
+}
+
+spec fn is_between(a: Int, middle: Int, b: Int) -> Bool { a <= middle <= b or b <= middle <= a }
+
 pub fn Block.has(self, slot: Int) -> Bool {
+  claim result == is_in_block(self, slot)
+
   (first_day, last_day) = @days()
   (first_hour, last_hour) = @hours()
   first_day <= slot / 24 <= last_day and first_hour <= slot % 24 <= last_hour
@@ -79,7 +89,7 @@ pub fn Week.at(self, hour: Int) -> Access {
 
 pub fn Week.paint(edit self, block: Block, access: Access) {
   claim every slot in 0..week_hours {
-    @hours[slot] == if block.has(slot) { access } else { old @hours[slot] }
+    @hours[slot] == if is_in_block(block, slot) { access } else { old @hours[slot] }
   }
 
   for slot in 0..week_hours {
