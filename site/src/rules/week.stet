@@ -97,8 +97,25 @@ pub fn Week.paint(edit self, block: Block, access: Access) {
   }
 }
 
+// What an hour becomes when a team allows this impact in it.
+pub spec fn opened(access: Access, impact: Impact) -> Access {
+  // It permits what was asked, and still all that it did before. Nothing else is given away.
+  claim permits(result, impact)
+  claim every other: Impact {
+    if permits(access, other) { permits(result, other) }
+  }
+
+  claim if result == :free { access == :free or impact == :downtime }
+
+  if impact == :downtime or access == :free { :free } else { :reduced }
+}
+
 // Makes one hour permit this impact, and takes away nothing that it already permits.
 pub fn Week.open(edit self, hour: Int, impact: Impact) {
+  claim every slot, was in old @hours {
+    @hours[slot] == if slot == hour.floor_mod(week_hours) { opened(was, impact) } else { was }
+  }
+
   if not permits(@at(hour), impact) { @hours[hour.floor_mod(week_hours)] = impact.needs() }
 }
 

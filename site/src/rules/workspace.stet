@@ -2,7 +2,7 @@
 import json { Json }
 import ./cluster { Cluster, Freeze, Scope, Server, Spare, Work, max_servers }
 import ./request { Request }
-import ./week { Access, Block, Week }
+import ./week { Access, Block, Week, is_in_block, opened, week_hours }
 
 // The id of a job or a freeze that hasn't been saved yet.
 pub const unsaved = 0
@@ -71,12 +71,55 @@ fn Workspace.position_of(self, id: Int) -> Size? {
   @cluster.servers.find_where(server => server.id == id)
 }
 
+// Whether the servers' weeks are all that differs.
+spec fn is_repainted(before: Workspace, after: Workspace) -> Bool {
+  has_same_work(before, after)
+    and after.cluster.spare == before.cluster.spare
+    and after.cluster.freezes == before.cluster.freezes
+    and after.cluster.servers.size == before.cluster.servers.size
+    and every at, server in after.cluster.servers {
+      server == Server { ..before.cluster.servers[at], week: server.week }
+    }
+}
+
+spec fn has_same_work(before: Workspace, after: Workspace) -> Bool {
+  after.patch == before.patch and after.target == before.target and after.jobs == before.jobs
+}
+
 pub fn Workspace.paint(edit self, server_id: Int, block: Block, access: Access) {
+  // It paints that block on that server, and changes nothing else.
+  claim is_repainted(old self, self)
+  claim every at, server in old @cluster.servers {
+    every slot, was in server.week.hours {
+      is_painted = server.id == server_id and is_in_block(block, slot)
+      @cluster.servers[at].week.hours[slot] == if is_painted { access } else { was }
+    }
+  }
+
   at = @position_of(server_id) else return
   @cluster.servers[at].week.paint(block, access)
 }
 
 pub fn Workspace.grant(edit self, request: Request) {
+  // It opens the hours that were asked for on that server, and changes nothing else.
+  claim is_repainted(old self, self)
+  claim every at, server in old @cluster.servers {
+    every slot, was in server.week.hours {
+      is_asked = server.id == request.server_id
+        and any hour in request.hours { hour.floor_mod(week_hours) == slot }
+      @cluster.servers[at].week.hours[slot]
+        == if is_asked { opened(was, request.impact) } else { was }
+    }
+  }
+
+  // No hour that had been agreed is lost.
+  claim every at, server in old @cluster.servers {
+    every slot, was in server.week.hours {
+      now = @cluster.servers[at].week.hours[slot]
+      now == was or now == :free or was == :untouchable
+    }
+  }
+
   at = @position_of(request.server_id) else return
   for hour in request.hours { @cluster.servers[at].week.open(hour, request.impact) }
 }
