@@ -1,6 +1,6 @@
 // Everything that the administrator has entered, and each way in which she can change it.
 import json { Json }
-import ./cluster { Cluster, Freeze, Scope, Server, Spare, Work, max_servers }
+import ./cluster { Cluster, Freeze, Scope, Server, Spare, Work, is_for, max_servers }
 import ./request { Request }
 import ./week { Access, Block, Week, is_in_block, opened, week_hours }
 
@@ -63,6 +63,10 @@ fn unused_id(ids: [Int]) -> Int {
 }
 
 pub fn Workspace.cluster_for(self, job: Job) -> Cluster {
+  // A job is planned on its own servers, and against every freeze.
+  claim result.servers == @cluster.servers.filter(server => is_for(job.scope, server))
+  claim result.freezes == @cluster.freezes and result.spare == @cluster.spare
+
   @cluster.within(job.scope) else panic("a workspace's jobs are for its own servers")
 }
 
@@ -74,12 +78,15 @@ fn Workspace.position_of(self, id: Int) -> Size? {
 // Whether the servers' weeks are all that differs.
 spec fn is_repainted(before: Workspace, after: Workspace) -> Bool {
   has_same_work(before, after)
-    and after.cluster.spare == before.cluster.spare
-    and after.cluster.freezes == before.cluster.freezes
+    and has_same_limits(before.cluster, after.cluster)
     and after.cluster.servers.size == before.cluster.servers.size
     and every at, server in after.cluster.servers {
       server == Server { ..before.cluster.servers[at], week: server.week }
     }
+}
+
+spec fn has_same_limits(before: Cluster, after: Cluster) -> Bool {
+  after.freezes == before.freezes and after.spare == before.spare
 }
 
 spec fn has_same_work(before: Workspace, after: Workspace) -> Bool {
@@ -125,24 +132,63 @@ pub fn Workspace.grant(edit self, request: Request) {
 }
 
 pub fn Workspace.rename_server(edit self, id: Int, name: Str, team: Str) {
+  claim has_same_work(old self, self) and has_same_limits(old @cluster, @cluster)
+  claim @cluster.servers.size == old @cluster.servers.size
+  claim every at, server in old @cluster.servers {
+    @cluster.servers[at] == if server.id == id { Server { ..server, name, team } } else { server }
+  }
+
   at = @position_of(id) else return
   @cluster.servers[at].name = name
   @cluster.servers[at].team = team
 }
 
 pub fn Workspace.add_standby(edit self, name: Str, team: Str, week: Week) {
+  spec main = old @cluster.servers.size - 1
+  claim has_same_work(old self, self) and has_same_limits(old @cluster, @cluster)
+  claim if main + 1 == max_servers { @cluster.servers == old @cluster.servers }
+
+  // It goes just before the main server, which stays the main one.
+  claim if main + 1 < max_servers {
+    added = Server { id: @cluster.servers[main].id, name, team, week }
+    @cluster.servers == old @cluster.servers[..main] + [added] + old @cluster.servers[main..]
+  }
+
   if @cluster.servers.size == max_servers { return }
   id = unused_id(@cluster.servers.map(server => server.id))
   @cluster.servers.insert(@cluster.main(), Server { id, name, team, week })
 }
 
 pub fn Workspace.make_main(edit self, id: Int) {
+  claim has_same_work(old self, self) and has_same_limits(old @cluster, @cluster)
+  claim is_permutation(@cluster.servers, old @cluster.servers)
+  claim if is_known(:only(id), @cluster.servers) { @cluster.servers[@cluster.main()].id == id }
+  claim if not is_known(:only(id), @cluster.servers) { self == old self }
+
   at = @position_of(id) else return
   @cluster.servers.swap(at, @cluster.main())
 }
 
 // The standby's own jobs and freezes go with it, and the cluster has one copy fewer to spare.
 pub fn Workspace.remove_standby(edit self, id: Int) {
+  spec is_standby = any at in 0..old @cluster.main() { old @cluster.servers[at].id == id }
+  claim if not is_standby { self == old self }
+  claim if is_standby {
+    @cluster.servers == (old @cluster.servers).filter(server => server.id != id)
+      and @cluster.freezes == (old @cluster.freezes).filter(freeze => freeze.scope != :only(id))
+      and @jobs == (old @jobs).filter(job => job.scope != :only(id))
+      and @cluster.spare == max(old @cluster.spare - 1, min(old @cluster.spare, 1))
+      and @patch == old @patch
+      and @target == old @target
+  }
+
+  // No server that's left is freed from a freeze.
+  claim every server in @cluster.servers {
+    every freeze in old @cluster.freezes {
+      if is_for(freeze.scope, server) { @cluster.freezes.has(freeze) }
+    }
+  }
+
   at = @position_of(id) else return
   if at == @cluster.main() { return }
   @jobs.retain(job => job.scope != :only(id))
@@ -151,14 +197,29 @@ pub fn Workspace.remove_standby(edit self, id: Int) {
   if @cluster.spare > 1 { @cluster.spare -= 1 }
 }
 
-pub fn Workspace.set_spare(edit self, spare: Spare) { @cluster.spare = spare }
+pub fn Workspace.set_spare(edit self, spare: Spare) {
+  claim has_same_work(old self, self) and @cluster == Cluster { ..old @cluster, spare }
+
+  @cluster.spare = spare
+}
 
 pub fn Workspace.set_patch(edit self, patch: Work, target: TargetHours) {
+  claim @patch == patch and @target == target and @cluster == old @cluster and @jobs == old @jobs
+
   (@patch, @target) = (patch, target)
 }
 
 // Replaces the job that has this one's id, or else adds it with an id of its own.
 pub fn Workspace.save_job(edit self, job: Job) {
+  claim @cluster == old @cluster and @patch == old @patch and @target == old @target
+  claim if not is_known(job.scope, @cluster.servers) {
+    @jobs == old @jobs
+  } else if (old @jobs).any(other => other.id == job.id) {
+    @jobs == (old @jobs).map(other => if other.id == job.id { job } else { other })
+  } else {
+    @jobs.last() is some(added) and @jobs == old @jobs + [Job { ..job, id: added.id }]
+  }
+
   if not is_known(job.scope, @cluster.servers) { return }
   match @jobs.find_where(other => other.id == job.id) {
     some(at) => @jobs[at] = job
@@ -166,10 +227,30 @@ pub fn Workspace.save_job(edit self, job: Job) {
   }
 }
 
-pub fn Workspace.remove_job(edit self, id: Int) { @jobs.retain(job => job.id != id) }
+pub fn Workspace.remove_job(edit self, id: Int) {
+  claim @cluster == old @cluster and @patch == old @patch and @target == old @target
+  claim @jobs == (old @jobs).filter(job => job.id != id)
+
+  @jobs.retain(job => job.id != id)
+}
 
 // Replaces the freeze that has this one's id, or else adds it with an id of its own.
 pub fn Workspace.save_freeze(edit self, freeze: Freeze) {
+  spec before = old @cluster.freezes
+  claim has_same_work(old self, self)
+  claim @cluster == Cluster { ..old @cluster, freezes: @cluster.freezes }
+  claim if not is_known(freeze.scope, @cluster.servers) {
+    @cluster.freezes == before
+  } else if before.any(other => other.id == freeze.id) {
+    @cluster.freezes == before.map(other => if other.id == freeze.id { freeze } else { other })
+  } else {
+    @cluster.freezes.last() is some(added)
+      and @cluster.freezes == before + [Freeze { ..freeze, id: added.id }]
+  }
+
+  // No other freeze is lost.
+  claim every other in before { other.id == freeze.id or @cluster.freezes.has(other) }
+
   if not is_known(freeze.scope, @cluster.servers) { return }
   id = unused_id(@cluster.freezes.map(other => other.id))
   match @cluster.freezes.find_where(other => other.id == freeze.id) {
@@ -179,5 +260,9 @@ pub fn Workspace.save_freeze(edit self, freeze: Freeze) {
 }
 
 pub fn Workspace.remove_freeze(edit self, id: Int) {
+  claim has_same_work(old self, self)
+  claim @cluster == Cluster { ..old @cluster, freezes: @cluster.freezes }
+  claim @cluster.freezes == (old @cluster.freezes).filter(freeze => freeze.id != id)
+
   @cluster.freezes.retain(freeze => freeze.id != id)
 }
