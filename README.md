@@ -31,6 +31,7 @@ The brief left the rest open, and this is what was decided.
 - A wait runs from the arrival until the last server's work is done.
 - Arrivals are tried from now until a week after the last freeze, for 4 to 54 weeks. Plans keep to any later freeze, and the page warns that the worst wait may not count it.
 - The best hour is the one that lets the patch fit, or else cuts its worst wait most. Ties go to the one that lets more jobs fit, then to the lower average wait, and then to the smaller concession.
+- If another tab changes or removes a job or a freeze while its form is open, Save adds yours and replaces nothing.
 - A cluster has up to six servers, since the planner weighs every order of the standbys. Removing a standby removes its own jobs and freezes, and one spare copy if there's more than one.
 
 ## What's proved

@@ -209,20 +209,21 @@ pub fn Workspace.set_patch(edit self, patch: Work, target: TargetHours) {
   (@patch, @target) = (patch, target)
 }
 
-// Replaces the job that has this one's id, or else adds it with an id of its own.
-pub fn Workspace.save_job(edit self, job: Job) {
+// Replaces a job if that's still there as it was, or else adds this one with an id of its own.
+pub fn Workspace.save_job(edit self, job: Job, replacing: Job? = none) {
+  spec before = old @jobs
   claim @cluster == old @cluster and @patch == old @patch and @target == old @target
   claim if not is_known(job.scope, @cluster.servers) {
-    @jobs == old @jobs
-  } else if (old @jobs).any(other => other.id == job.id) {
-    @jobs == (old @jobs).map(other => if other.id == job.id { job } else { other })
+    @jobs == before
+  } else if replacing is some(was) and before.has(was) {
+    @jobs == before.map(other => if other == was { Job { ..job, id: was.id } } else { other })
   } else {
-    @jobs.last() is some(added) and @jobs == old @jobs + [Job { ..job, id: added.id }]
+    @jobs.last() is some(added) and @jobs == before + [Job { ..job, id: added.id }]
   }
 
   if not is_known(job.scope, @cluster.servers) { return }
-  match @jobs.find_where(other => other.id == job.id) {
-    some(at) => @jobs[at] = job
+  match @jobs.find_where(other => other == replacing) {
+    some(at) => @jobs[at] = Job { ..job, id: @jobs[at].id }
     none => @jobs.push(Job { ..job, id: unused_id(@jobs.map(other => other.id)) })
   }
 }
@@ -234,28 +235,30 @@ pub fn Workspace.remove_job(edit self, id: Int) {
   @jobs.retain(job => job.id != id)
 }
 
-// Replaces the freeze that has this one's id, or else adds it with an id of its own.
-pub fn Workspace.save_freeze(edit self, freeze: Freeze) {
+// Replaces a freeze if that's still there as it was, or else adds this one with an id of its own.
+// An id isn't enough to go by, since another tab may have given it to a new freeze.
+pub fn Workspace.save_freeze(edit self, freeze: Freeze, replacing: Freeze? = none) {
   spec before = old @cluster.freezes
   claim has_same_work(old self, self)
   claim @cluster == Cluster { ..old @cluster, freezes: @cluster.freezes }
   claim if not is_known(freeze.scope, @cluster.servers) {
     @cluster.freezes == before
-  } else if before.any(other => other.id == freeze.id) {
-    @cluster.freezes == before.map(other => if other.id == freeze.id { freeze } else { other })
+  } else if replacing is some(was) and before.has(was) {
+    @cluster.freezes
+      == before.map(other => if other == was { Freeze { ..freeze, id: was.id } } else { other })
   } else {
     @cluster.freezes.last() is some(added)
       and @cluster.freezes == before + [Freeze { ..freeze, id: added.id }]
   }
 
-  // No other freeze is lost.
-  claim every other in before { other.id == freeze.id or @cluster.freezes.has(other) }
+  // The only freeze that can be lost is the one that she was looking at.
+  claim every other in before { other == replacing or @cluster.freezes.has(other) }
 
   if not is_known(freeze.scope, @cluster.servers) { return }
-  id = unused_id(@cluster.freezes.map(other => other.id))
-  match @cluster.freezes.find_where(other => other.id == freeze.id) {
-    some(at) => @cluster.freezes[at] = freeze
-    none => @cluster.freezes.push(Freeze { ..freeze, id })
+  edit freezes = @cluster.freezes
+  match freezes.find_where(other => other == replacing) {
+    some(at) => freezes[at] = Freeze { ..freeze, id: freezes[at].id }
+    none => freezes.push(Freeze { ..freeze, id: unused_id(freezes.map(other => other.id)) })
   }
 }
 

@@ -44,10 +44,8 @@ test "standbys are added before the main server, up to six servers in all" {
 
 test "a job is replaced or added, unless its server has gone" {
   var workspace = sample()
-  for saved in [job(1, :only(11)), job(0, :only(12)), job(0, :only(99))] {
-    workspace.save_job(saved)
-  }
-
+  workspace.save_job(job(1, :only(11)), replacing: job(1, :only(10)))
+  for added in [job(0, :only(12)), job(0, :only(99))] { workspace.save_job(added) }
   expect workspace.jobs == [job(1, :only(11)), job(2, :everywhere), job(3, :only(12))]
 }
 
@@ -63,4 +61,11 @@ test "a file that's damaged or contradicts itself isn't read" {
   for (sound, damaged) in damages {
     expect json.try_decode<Workspace>(text.replace(sound, damaged)) is none
   }
+}
+
+test "a new freeze doesn't replace one from a file that has the id of an unsaved one" {
+  var workspace = sample()
+  workspace.cluster.freezes[0].id = unsaved
+  workspace.save_freeze(Freeze { ..freeze(7, 9), id: unsaved })
+  expect workspace.cluster.freezes.map(it => it.from) == [0, 1, 2, 7]
 }

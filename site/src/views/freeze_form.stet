@@ -36,7 +36,7 @@ pub view FreezeForm(freeze: Freeze, on.close) {
     until = hour_on(@last_day, @until_hour, "last")
     if until <= from { fail Mistake { message: "It has to end after it starts." } }
     saved = Freeze { id: freeze.id, name: unicode.trim(@name), scope, from, until }
-    store.change(it => it.save_freeze(saved))
+    store.change(it => it.save_freeze(saved, replacing: freeze))
     on.close()
   }
 

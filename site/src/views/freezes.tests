@@ -1,4 +1,4 @@
-import test_tabs { BrowserTab, css, open_tab }
+import test_tabs { BrowserTab, css, open_tab, wait }
 import ../steps { problem, worst_wait }
 
 with test_tabs
@@ -90,4 +90,17 @@ test "a freeze that lasts for thousands of years is still planned around" {
   begin_freeze(tab, "Typo", "2027-03-01", "9999-01-01")
   tab.click("Save")
   expect tab.has_text(css("#plan"), "held up by “Typo”")
+}
+
+test "a form that's left open can't overwrite a freeze that another tab has added since" {
+  (first, second) = (open_tab("/"), open_tab("/"))
+  first.click("Edit Audit")
+
+  // The new freeze gets the id that the audit had.
+  second.click("Remove Audit")
+  begin_freeze(second, "Stocktake", "2027-03-27", "2027-03-28")
+  second.click("Save")
+  wait(1s)
+  first.click("Save")
+  expect first.texts(css("#freezes b")) == ["Product launch", "Stocktake", "Audit"]
 }

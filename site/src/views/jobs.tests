@@ -1,4 +1,4 @@
-import test_tabs { BrowserTab, css, open_tab }
+import test_tabs { BrowserTab, css, open_tab, wait }
 import ../steps { problem, worst_wait }
 
 with test_tabs
@@ -79,4 +79,16 @@ test "the worst wait is only marked as bad if it's over the target" {
     expect tab.texts(css("#worst-wait dd"))[2] == share
       and tab.count(css("#worst-wait .is-bad")) == bad_marks
   }
+}
+
+test "a form that's left open can't overwrite a job that another tab has added since" {
+  (first, second) = (open_tab("/"), open_tab("/"))
+  first.click("Edit Major upgrade")
+  second.click("Remove Major upgrade")
+  second.click("Add a job")
+  second.type("Name", "Vacuum")
+  second.click("Save")
+  wait(1s)
+  first.click("Save")
+  expect first.texts(css("#jobs b"))[3..] == ["Vacuum", "Major upgrade"]
 }

@@ -86,7 +86,7 @@ pub view JobForm(job: Job, on.close) {
       work: @entry.work(),
     }
 
-    store.change(it => it.save_job(saved))
+    store.change(it => it.save_job(saved, replacing: job))
     on.close()
   }
 
