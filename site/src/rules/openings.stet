@@ -113,10 +113,16 @@ pub fn Openings.of(cluster: Cluster, work: Work) -> Openings? {
   Openings { cluster, work, gaps }
 }
 
+// Whether `start` is the first hour, from `from` on, at which a step fits on this server.
+pub spec fn is_first_start(openings: Openings, server: Size, from: Int, start: Int) -> Bool {
+  start >= from
+    and fits(openings.cluster, openings.work, server, start)
+    and every earlier in from..start { not fits(openings.cluster, openings.work, server, earlier) }
+}
+
 pub fn Openings.next_start(self, server: Size, from: Int) -> Int {
   require server < @cluster.servers.size
-  claim result >= from and fits(@cluster, @work, server, result)
-  claim every start in from..result { not fits(@cluster, @work, server, start) }
+  claim is_first_start(self, server, from, result)
 
   var start = from
   loop {

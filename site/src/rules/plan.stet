@@ -1,8 +1,9 @@
 // Takes a job through the standbys and then the main server, and proves that the plan is safe.
 import ./calendar { Span }
 import ./cluster { Cluster, Work, fits, max_servers }
-import ./openings { Openings, never_fits }
+import ./openings { Openings, is_first_start, never_fits }
 import ./order { Order }
+import ./rivals
 import ./search
 
 // `server` is a position in the cluster's servers.
@@ -20,7 +21,7 @@ pub fn Plan.wait(self) -> Int { @done() - @arrival }
 pub fn Plan.span(self) -> Span { Span { from: @arrival, until: @done() + @work.undo } }
 
 // The number of servers that are being worked on at this hour, or are held for an undo.
-spec fn held_at(work: Work, steps: [Step], hour: Int) -> Int {
+pub spec fn held_at(work: Work, steps: [Step], hour: Int) -> Int {
   steps.count(step => step.start <= hour < step.start + work.hours + work.undo)
 }
 
@@ -45,10 +46,18 @@ pub spec fn is_safe(cluster: Cluster, work: Work, arrival: Int, steps: [Step]) -
       or every hour: Int { held_at(work, steps, hour) <= cluster.spare })
 }
 
+// Whether no safe plan at all starts the main server before this hour.
+pub spec fn is_soonest(cluster: Cluster, work: Work, arrival: Int, main_start: Int) -> Bool {
+  every steps: List<Step> {
+    if is_safe(cluster, work, arrival, steps) { steps[steps.size - 1].start >= main_start }
+  }
+}
+
 // `at_once` is how many steps may be under way together.
 pub type Planner { pub readonly openings: Openings, pub readonly at_once: Size }
   claim @at_once >= 1
   claim if @openings.work.impact == :downtime { @at_once == @openings.cluster.spare }
+  claim if @openings.work.impact != :downtime { @at_once == max_servers }
 
 // Returns none if the work never fits.
 pub fn Planner.of(cluster: Cluster, work: Work) -> Planner? {
@@ -70,10 +79,18 @@ pub fn Planner.of(cluster: Cluster, work: Work) -> Planner? {
 pub fn Planner.plan(self, arrival: Int) -> Plan {
   claim result.arrival == arrival and result.work == @openings.work
   claim is_safe(@openings.cluster, @openings.work, arrival, result.steps)
+  claim is_soonest(
+    @openings.cluster,
+    @openings.work,
+    arrival,
+    result.steps[result.steps.size - 1].start,
+  )
 
   main = @openings.cluster.main()
   var steps = @place_standbys(search.best_order(self, arrival), arrival)
-  steps.push(Step { server: main, start: @openings.next_start(main, @next_turn(steps, arrival)) })
+  start = @openings.next_start(main, @next_turn(steps, arrival))
+  proof rivals.main_is_soonest(self, arrival, steps, start)
+  steps.push(Step { server: main, start })
   Plan { arrival, work: @openings.work, steps }
 }
 
@@ -87,7 +104,7 @@ fn Planner.place_standbys(self, order: Order, arrival: Int) -> List<Step> {
     step.start >= arrival and fits(@openings.cluster, work, step.server, step.start)
   }
 
-  claim is_in_order(result)
+  claim is_in_order(result) and is_prompt(self, arrival, result)
   claim every hour: Int { held_at(work, result, hour) <= @at_once }
 
   var steps = List<Step>()
@@ -103,13 +120,42 @@ fn Planner.place_standbys(self, order: Order, arrival: Int) -> List<Step> {
 // The soonest that another server can follow these steps. All steps are equally long, so a place
 // comes free when the step that's `at_once` back has ended. The main server waits for them all.
 pub fn Planner.next_turn(self, steps: [Step], arrival: Int) -> Int {
+  claim if steps.size < @openings.cluster.main() { result == standby_turn(self, arrival, steps) }
+  claim if steps.size == @openings.cluster.main() { result == main_turn(self, arrival, steps) }
+
   last = steps.last() else return arrival
   places = if steps.size == @openings.cluster.main() { 1 } else { @at_once }
   if steps.size < places { return last.start }
   max(last.start, steps[steps.size - places].start + @openings.work.length())
 }
 
-spec fn is_in_order(steps: [Step]) -> Bool {
+// When the turn comes of the standby that follows these steps.
+pub spec fn standby_turn(planner: Planner, arrival: Int, steps: [Step]) -> Int {
+  work = planner.openings.work
+  last = steps.last() else return arrival
+  if steps.size < planner.at_once { return last.start }
+  max(last.start, steps[steps.size - planner.at_once].start + work.hours + work.undo)
+}
+
+// When the main server's turn comes, after all the standbys' steps.
+pub spec fn main_turn(planner: Planner, arrival: Int, steps: [Step]) -> Int {
+  last = steps.last() else return arrival
+  last.start + planner.openings.work.hours + planner.openings.work.undo
+}
+
+// Whether each of these standbys takes the first window that it has once its turn has come.
+pub spec fn is_prompt(planner: Planner, arrival: Int, steps: [Step]) -> Bool {
+  every at, step in steps {
+    is_first_start(
+      planner.openings,
+      step.server,
+      standby_turn(planner, arrival, steps[..at]),
+      step.start,
+    )
+  }
+}
+
+pub spec fn is_in_order(steps: [Step]) -> Bool {
   every later in 0..steps.size {
     every earlier in 0..later { steps[earlier].start <= steps[later].start }
   }
@@ -117,7 +163,7 @@ spec fn is_in_order(steps: [Step]) -> Bool {
 
 // When a step starts after the one that's `limit` back has ended, only those in between can
 // overlap it.
-proof fn stays_within(work: Work, steps: [Step], next: Step, limit: Int) {
+pub proof fn stays_within(work: Work, steps: [Step], next: Step, limit: Int) {
   require limit >= 1 and is_in_order(steps)
   require every hour: Int { held_at(work, steps, hour) <= limit }
   require if steps.size >= limit {
