@@ -1,8 +1,9 @@
 // Small clusters for the tests of the rules. Their hours count from the calendar's first Monday.
 import json
+import random
 import ./calendar { Hour }
 import ./cluster { Cluster, Freeze, Scope, Server, Spare, UndoHours, Work, WorkHours }
-import ./week { Access, Week }
+import ./week { Access, Impact, Week }
 import ./workspace { Job, Workspace }
 
 // Each window is its first hour and its length.
@@ -91,4 +92,37 @@ fn DrawnWeek.week(self) -> Week {
   }
 
   week
+}
+
+// A cluster with windows all over the week, and freezes of up to three weeks that begin in the
+// first two. Half of the windows gather at three busy hours, so that servers still compete.
+pub fn scattered(seed: u64, server_count: Size) -> Cluster {
+  var rng = random.new(seed)
+  busy = [rng.below(168), rng.below(168), rng.below(168)]
+  var weeks = List<Week>()
+  for _ in 0..server_count {
+    var week = Week.filled(:untouchable)
+    for access in [Access.reduced, :reduced, :free, :free, :free, :free] {
+      from = if rng.below(2) == 0 { busy[rng.below(3)] + rng.below(6) } else { rng.below(168) }
+      for hour in from..=from + rng.below(8) { week.hours[hour % 168] = access }
+    }
+
+    weeks.push(week)
+  }
+
+  var freezes = List<Freeze>()
+  for id in 1..=rng.below(4) {
+    (from, longest) = (rng.below(336), [6, 72, 504][rng.below(3)])
+    scope: Scope = if rng.below(3) == 0 { :everywhere } else { :only(10 + rng.below(server_count)) }
+    freezes.push(Freeze { ..freeze(from, from + 1 + rng.below(longest), scope: scope), id })
+  }
+
+  cluster_of(weeks, spare: 1 + rng.below(max(server_count - 2, 1)), freezes: freezes)
+}
+
+// Work that fits some of those windows, and not others.
+pub fn scattered_work(seed: u64) -> Work {
+  var rng = random.new(~seed)
+  impact: Impact = if rng.below(4) == 0 { :slowdown } else { :downtime }
+  Work { impact, hours: 1 + rng.below(3), undo: rng.below(3) }
 }

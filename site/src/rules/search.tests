@@ -1,5 +1,6 @@
 import ./cluster { Cluster, Work }
-import ./samples { Drawn, cluster_of, downtime, week_with }
+import ./model
+import ./samples { Drawn, cluster_of, downtime, scattered, scattered_work, week_with }
 
 test "a standby that could start first gives way to one that has no other window" {
   cluster = cluster_of([week_with([(0, 3), (24, 3)]), week_with([(1, 3)]), week_with([(48, 3)])])
@@ -53,5 +54,17 @@ test "no safe plan finishes sooner" (drawn: Drawn, arrival: Arrival) {
   expect can_start_main_at(cluster, work, arrival, main_start)
   if starts_between(cluster, work, cluster.main(), arrival, main_start).last() is some(sooner) {
     expect not can_start_main_at(cluster, work, arrival, sooner)
+  }
+}
+
+test "the wait is the model's, on up to six servers with scattered windows and long freezes" (
+  seed: u64,
+) {
+  set_time_limit(2m)
+  (work, arrival) = (scattered_work(seed), Int(seed % 336))
+  for server_count in 1..=6 {
+    cluster = scattered(seed, server_count)
+    expect Planner.of(cluster, work)?.plan(arrival).wait()
+      == model.soonest_wait(cluster, work, arrival)
   }
 }
