@@ -70,6 +70,8 @@ pub spec fn is_frozen(cluster: Cluster, server: Size, hour: Int) -> Bool {
   }
 }
 
+pub spec fn thawed(cluster: Cluster) -> Cluster { Cluster { ..cluster, freezes: [] } }
+
 pub fn Cluster.access(self, server: Size, hour: Int) -> Access {
   require server < @servers.size
 

@@ -1,7 +1,8 @@
 // How long some work would wait, for each hour at which it might arrive.
 import ./calendar { Span }
-import ./cluster { Cluster, Work }
-import ./plan { Plan, Planner }
+import ./cluster { Cluster, Work, thawed }
+import ./plan { Plan, Planner, has_no_plan, is_in_order, is_safe, is_soonest, is_wait }
+import ./shifts
 import ./week { week_hours }
 
 const min_weeks = 4
@@ -24,18 +25,44 @@ pub fn period(cluster: Cluster, now: Int) -> Span {
 // longest wait that there would be with no freezes.
 pub data Forecast { from: Int, waits: List<Int>, usual_worst: Int } where waits.size > 0
 
+spec fn are_waits(cluster: Cluster, work: Work, from: Int, waits: [Int]) -> Bool {
+  every offset, wait in waits { is_wait(cluster, work, from + offset, wait) }
+}
+
 // Returns none if the work never fits.
 pub fn Forecast.of(cluster: Cluster, work: Work, arrivals: Span) -> Forecast? {
-  require arrivals.from < arrivals.until
+  require 0 <= arrivals.from < arrivals.until
+  claim if result is none { has_no_plan(cluster, work) }
+
+  // Each wait is that of the soonest safe plan for its hour.
+  claim if result is some(forecast) {
+    forecast.from == arrivals.from
+      and forecast.waits.size == arrivals.until - arrivals.from
+      and are_waits(cluster, work, arrivals.from, forecast.waits)
+  }
+
+  claim if result is some(forecast) {
+    any usual: List<Int> {
+      usual.size == week_hours
+        and are_waits(thawed(cluster), work, 0, usual)
+        and usual.max() == forecast.usual_worst
+    }
+  }
 
   usual = try usual_waits(cluster, work)
   var cursor = Cursor { planner: try Planner.of(cluster, work) }
   var waits = List<Int>()
   for arrival in arrivals.from..arrivals.until {
+    invariant waits.size == arrival - arrivals.from
+      and are_waits(cluster, work, arrivals.from, waits)
+    invariant cursor.planner.openings.cluster == cluster and cursor.planner.openings.work == work
+    invariant cursor.can_reach(arrival)
+
     // A freeze can't help, so the usual plan is still the best one unless a freeze touches it.
     usual_wait = usual[arrival % week_hours]
     end = arrival + usual_wait + work.undo
     is_touched = cluster.freezes.any(freeze => freeze.from < end and arrival < freeze.until)
+    proof if not is_touched { shifts.usual_wait_stands(cluster, work, arrival, usual_wait) }
     waits.push(if is_touched { cursor.wait_from(arrival) } else { usual_wait })
   }
 
@@ -44,17 +71,45 @@ pub fn Forecast.of(cluster: Cluster, work: Work, arrivals: Span) -> Forecast? {
 
 // The wait from each slot of a week, if there were no freezes.
 fn usual_waits(cluster: Cluster, work: Work) -> List<Int>? {
+  claim if result is none { has_no_plan(cluster, work) }
+  claim if result is some(waits) {
+    waits.size == week_hours and are_waits(thawed(cluster), work, 0, waits)
+  }
+
   var cursor = Cursor { planner: try Planner.of(Cluster { ..cluster, freezes: [] }, work) }
   var waits = List<Int>()
-  for slot in 0..week_hours { waits.push(cursor.wait_from(slot)) }
+  for slot in 0..week_hours {
+    invariant waits.size == slot and are_waits(thawed(cluster), work, 0, waits)
+    invariant cursor.planner.openings.cluster == thawed(cluster)
+      and cursor.planner.openings.work == work
+    invariant cursor.can_reach(slot)
+
+    waits.push(cursor.wait_from(slot))
+  }
+
   waits
 }
 
 // Goes forward through the arrivals. A plan stays the best one until its first step has been
 // missed.
 type Cursor { planner: Planner, latest: Plan? = none }
+  claim if @latest is some(plan) {
+    (cluster, work) = (@planner.openings.cluster, @planner.openings.work)
+    plan.work == work
+      and is_in_order(plan.steps)
+      and is_safe(cluster, work, plan.arrival, plan.steps)
+      and is_soonest(cluster, work, plan.arrival, plan.steps[plan.steps.size - 1].start)
+  }
+
+spec fn Cursor.can_reach(self, arrival: Int) -> Bool {
+  if @latest is some(plan) { plan.arrival <= arrival } else { true }
+}
 
 fn Cursor.wait_from(edit self, arrival: Int) -> Int {
+  proved require @can_reach(arrival)
+  claim @can_reach(arrival) and @planner == old @planner
+  claim is_wait(@planner.openings.cluster, @planner.openings.work, arrival, result)
+
   if @latest is some(plan) and arrival <= plan.steps[0].start { return plan.done() - arrival }
   fresh = @planner.plan(arrival)
   @latest = fresh

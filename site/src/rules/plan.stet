@@ -53,6 +53,21 @@ pub spec fn is_soonest(cluster: Cluster, work: Work, arrival: Int, main_start: I
   }
 }
 
+// Whether some safe plan has the work done this long after it arrives, and none has it done sooner.
+pub spec fn is_wait(cluster: Cluster, work: Work, arrival: Int, wait: Int) -> Bool {
+  main_start = arrival + wait - work.hours
+  is_soonest(cluster, work, arrival, main_start) and any steps: List<Step> {
+    is_safe(cluster, work, arrival, steps) and steps[steps.size - 1].start == main_start
+  }
+}
+
+// Whether there's no safe plan, whenever the work arrives and however long it waits.
+pub spec fn has_no_plan(cluster: Cluster, work: Work) -> Bool {
+  every arrival: Int {
+    every steps: List<Step> { not is_safe(cluster, work, arrival, steps) }
+  }
+}
+
 // `at_once` is how many steps may be under way together.
 pub type Planner { pub readonly openings: Openings, pub readonly at_once: Size }
   claim @at_once >= 1
@@ -70,15 +85,26 @@ pub fn Planner.of(cluster: Cluster, work: Work) -> Planner? {
       or any server in 0..cluster.servers.size { never_fits(cluster, work, server) }
   }
 
+  claim if result is none { has_no_plan(cluster, work) }
+
   // A server on reduced service is still up, so it doesn't use up a spare copy.
   at_once = if work.impact == :downtime { cluster.spare } else { max_servers }
-  if at_once == 0 { return none }
+  if at_once == 0 {
+    // Any plan at all would have a copy down as its first step starts.
+    prove every steps: List<Step> {
+      if steps.size > 0 { held_at(work, steps, steps[0].start) >= 1 }
+    }
+
+    return none
+  }
+
   Planner { openings: try Openings.of(cluster, work), at_once }
 }
 
 pub fn Planner.plan(self, arrival: Int) -> Plan {
   claim result.arrival == arrival and result.work == @openings.work
   claim is_safe(@openings.cluster, @openings.work, arrival, result.steps)
+    and is_in_order(result.steps)
   claim is_soonest(
     @openings.cluster,
     @openings.work,
