@@ -6,9 +6,7 @@ import ./store
 pub live arrivals = forecast.period(store.current.cluster, store.now)
 pub live patch_forecast = Forecast.of(store.current.cluster, store.current.patch, @arrivals)
 pub live stuck_jobs = advice.stuck_jobs(store.current)
-
-// An arrival that isn't tried could meet one of these, and wait longer than the worst that's shown.
-pub live distant_freezes = store.current.cluster.freezes.filter(it => it.until > @arrivals.until)
+pub live distant_freezes = forecast.distant_freezes(store.current.cluster, @arrivals)
 
 // The best hours to ask for, which are none while they're still being weighed.
 pub var offers: List<Offer>? = none

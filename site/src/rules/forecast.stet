@@ -1,6 +1,6 @@
 // How long some work would wait, for each hour at which it might arrive.
 import ./calendar { Span }
-import ./cluster { Cluster, Work, thawed }
+import ./cluster { Cluster, Freeze, Work, thawed }
 import ./plan { Plan, Planner, has_no_plan, is_in_order, is_safe, is_soonest, is_wait }
 import ./shifts
 import ./week { week_hours }
@@ -11,6 +11,16 @@ pub const max_weeks = 54
 // The arrivals to try. They run from now until a whole week after the last freeze, since every
 // later one repeats that week. Freezes that are over a year away have to wait their turn.
 pub fn period(cluster: Cluster, now: Int) -> Span {
+  claim result.from == now and 4 * 168 <= result.until - now <= 54 * 168
+  claim every freeze in cluster.freezes {
+    if freeze.until <= now + 54 * 168 { result.until >= min(freeze.until + 168, now + 54 * 168) }
+  }
+
+  // A freeze is only left outside if it ends over a year from now, as the page's warning says.
+  claim every freeze in cluster.freezes {
+    freeze.until <= result.until or freeze.until > now + 54 * 168
+  }
+
   var weeks = min_weeks
   for freeze in cluster.freezes {
     if freeze.from < now + max_weeks * week_hours {
@@ -19,6 +29,11 @@ pub fn period(cluster: Cluster, now: Int) -> Span {
   }
 
   Span { from: now, until: now + min(weeks, max_weeks) * week_hours }
+}
+
+// An arrival that isn't tried could meet one of these, and wait longer than the worst that's shown.
+pub fn distant_freezes(cluster: Cluster, arrivals: Span) -> List<Freeze> {
+  cluster.freezes.filter(freeze => freeze.until > arrivals.until)
 }
 
 // `waits` has the wait for an arrival at `from`, and at each hour after it. `usual_worst` is the
@@ -138,11 +153,50 @@ pub fn Forecast.worst(self) -> Int {
 pub fn Forecast.worst_arrival(self) -> Int { @from + @worst_offset() }
 
 // This is to the nearest hour.
-pub fn Forecast.average(self) -> Int { (@waits.sum() + @waits.size / 2) / @waits.size }
+pub fn Forecast.average(self) -> Int {
+  claim if @waits.sum() >= 0 {
+    2 * (result * @waits.size - @waits.sum()).abs() <= @waits.size
+  }
+
+  (@waits.sum() + @waits.size / 2) / @waits.size
+}
 
 // It's rounded down, so 100% means that no arrival at all is late.
 pub fn Forecast.percent_within(self, target: Int) -> Int {
   claim (result == 100) == every wait in @waits { wait <= target }
 
   @waits.count(wait => wait <= target) * 100 / @waits.size
+}
+
+// The page's headline. The worst wait that it shows is the true wait for the hour that it names.
+// Unless it warns of a distant freeze, no arrival from now on waits longer, however far off.
+pub proof fn worst_wait_is_the_worst(
+  cluster: Cluster,
+  work: Work,
+  now: Int,
+  arrival: Int,
+  wait: Int,
+) {
+  require now >= 0
+
+  spec arrivals = period(cluster, now)
+  claim if Forecast.of(cluster, work, arrivals) returns some(forecast) {
+    is_covered = arrival < arrivals.until or distant_freezes(cluster, arrivals).is_empty()
+    now <= forecast.worst_arrival() < arrivals.until
+      and is_wait(cluster, work, forecast.worst_arrival(), forecast.worst())
+      and if arrival >= now and is_covered and is_wait(cluster, work, arrival, wait) {
+        wait <= forecast.worst()
+      }
+  }
+
+  if Forecast.of(cluster, work, arrivals) returns some(forecast)
+      and arrival >= now
+      and is_wait(cluster, work, arrival, wait) {
+    if arrival < arrivals.until {
+      prove wait == forecast.waits[arrival - now]
+    } else if distant_freezes(cluster, arrivals).is_empty() {
+      offset = (arrival - now) % week_hours
+      shifts.later_is_no_worse(cluster, work, now + offset, forecast.waits[offset], arrival, wait)
+    }
+  }
 }

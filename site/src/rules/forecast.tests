@@ -1,5 +1,5 @@
-import ./cluster { Freeze }
-import ./samples { Drawn, cluster_of, downtime, freeze, week_with }
+import ./model
+import ./samples { Drawn, cluster_of, downtime, freeze, scattered, scattered_work, week_with }
 
 fn one_window(freezes: List<Freeze>) -> Cluster {
   cluster_of([week_with([(10, 3)])], freezes: freezes)
@@ -40,4 +40,22 @@ test "each wait is that of a plan made afresh for its hour" (drawn: Drawn) {
   expect forecast?.waits == Planner.of(cluster, work).map(planner => {
     List.filled_by(210, offset => planner.plan(150 + offset).wait())
   })
+}
+
+test "a freeze is distant if it ends after the 54 weeks, by as little as an hour" {
+  end = 1000 + 54 * 168
+  cluster = one_window([freeze(end - 2, end), freeze(end - 1, end + 1)])
+  expect distant_freezes(cluster, period(cluster, 1000)) == cluster.freezes[1..]
+}
+
+test "the waits are the model's, before, among and after long freezes" (seed: u64) {
+  set_time_limit(2m)
+  (cluster, work) = (scattered(seed, 1 + Int(seed % 6)), scattered_work(seed))
+  forecast = Forecast.of(cluster, work, period(cluster, 100))
+  expect (forecast is not none) == model.ever_fits(cluster, work)
+  found = forecast else return
+  expect model.soonest_wait(cluster, work, found.worst_arrival()) == found.worst()
+  for offset in 0..found.waits.size by 97 {
+    expect model.soonest_wait(cluster, work, 100 + offset) == found.waits[offset]
+  }
 }

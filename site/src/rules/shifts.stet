@@ -107,3 +107,29 @@ pub proof fn usual_wait_stands(cluster: Cluster, work: Work, arrival: Int, wait:
     }
   }
 }
+
+// An arrival after the last freeze can use the plan of an earlier one at the same hour of the week.
+pub proof fn later_is_no_worse(
+  cluster: Cluster,
+  work: Work,
+  arrival: Int,
+  wait: Int,
+  later: Int,
+  later_wait: Int,
+) {
+  require 0 <= arrival <= later and (later - arrival) % week_hours == 0
+  require every freeze in cluster.freezes { freeze.until <= later }
+  require is_wait(cluster, work, arrival, wait) and is_wait(cluster, work, later, later_wait)
+  claim later_wait <= wait
+
+  prove every steps: List<Step> {
+    if is_safe(cluster, work, arrival, steps)
+        and steps[steps.size - 1].start == arrival + wait - work.hours {
+      later_wait <= wait
+    }
+  } by {
+    if later_wait > wait {
+      plan_shifts(cluster, cluster, work, arrival, steps, later - arrival)
+    }
+  }
+}
