@@ -1,8 +1,9 @@
 // A plan as it's shown to a person, with the reason for each of its delays.
 import ./calendar { Span }
-import ./cluster { Freeze, Server }
-import ./plan { Plan, Planner }
-import ./week { Access }
+import ./cluster { Cluster, Freeze, Server, Work, is_for, is_frozen }
+import ./openings { fits_pattern }
+import ./plan { Plan, Planner, Step, is_prompt, is_safe, is_wait, turn_after }
+import ./week { Access, painted }
 
 // `waiting` runs from when the server's turn came until its work starts. `held_by` is the freeze
 // that took away the first window that it could have had.
@@ -10,17 +11,75 @@ pub data Leg { server: Server, waiting: Span, working: Span, undoing: Span, held
 
 pub data Itinerary { plan: Plan, legs: List<Leg> }
 
+// Whether a leg shows this step's server and hours.
+spec fn shows(cluster: Cluster, work: Work, step: Step, leg: Leg) -> Bool {
+  leg.server == cluster.servers[step.server]
+    and leg.waiting.until == step.start
+    and leg.working.from == step.start
+    and leg.working.until == step.start + work.hours
+    and leg.undoing.from == step.start + work.hours
+    and leg.undoing.until == step.start + work.hours + work.undo
+}
+
+// Whether a leg gives the true reason for its delay. With no freeze to blame, the server's week had
+// no window while it waited. A freeze that's blamed is this server's, and spoiled one that it had.
+spec fn explains(cluster: Cluster, work: Work, leg: Leg) -> Bool {
+  match leg.held_by {
+    none => every start in leg.waiting.from..leg.waiting.until {
+      not fits_pattern(leg.server.week, work, start)
+    }
+    some(freeze) => cluster.freezes.has(freeze)
+      and is_for(freeze.scope, leg.server)
+      and any start in leg.waiting.from..leg.waiting.until {
+        fits_pattern(leg.server.week, work, start)
+          and freeze.from < start + work.hours + work.undo
+          and start < freeze.until
+      }
+  }
+}
+
 pub fn Itinerary.of(planner: Planner, arrival: Int) -> Itinerary {
+  spec cluster = planner.openings.cluster
+  spec work = planner.openings.work
+  claim result.plan.arrival == arrival and is_safe(cluster, work, arrival, result.plan.steps)
+  claim is_wait(cluster, work, arrival, result.plan.wait())
+
+  // The rows that she follows are that plan's steps, in the same order.
+  claim result.legs.size == result.plan.steps.size
+  claim every at, leg in result.legs { shows(cluster, work, result.plan.steps[at], leg) }
+  claim result.legs[result.legs.size - 1].working.until == result.plan.done()
+  claim every leg in result.legs {
+    arrival <= leg.waiting.from <= leg.waiting.until and explains(cluster, work, leg)
+  }
+
   plan = planner.plan(arrival)
   Itinerary { plan, legs: List.filled_by(plan.steps.size, at => leg(planner, plan, at)) }
 }
 
 fn leg(planner: Planner, plan: Plan, at: Size) -> Leg {
+  proved require plan.work == planner.openings.work
+    and at < plan.steps.size <= planner.openings.cluster.servers.size
+  proved require is_prompt(planner, plan.arrival, plan.steps)
+  claim shows(planner.openings.cluster, plan.work, plan.steps[at], result)
+  claim result.waiting.from == turn_after(planner, plan.arrival, plan.steps[..at])
+  claim explains(planner.openings.cluster, plan.work, result)
+
   (step, cluster) = (plan.steps[at], planner.openings.cluster)
   server = cluster.servers[step.server]
   turn = planner.next_turn(plan.steps[..at], plan.arrival)
   first_chance = planner.openings.next_in_pattern(step.server, turn)
   first_window = Span { from: first_chance, until: first_chance + plan.work.length() }
+
+  // A freeze that touches the first window leaves no room to start there.
+  prove fits_pattern(server.week, plan.work, step.start)
+  prove every freeze in cluster.freezes {
+    if is_for(freeze.scope, server)
+        and freeze.from < first_window.until
+        and first_chance < freeze.until {
+      is_frozen(cluster, step.server, max(first_chance, freeze.from)) and first_chance < step.start
+    }
+  }
+
   Leg {
     server,
     waiting: Span { from: turn, until: step.start },
@@ -36,6 +95,18 @@ fn leg(planner: Planner, plan: Plan, at: Size) -> Leg {
 pub data Stretch { span: Span, access: Access }
 
 pub fn stretches(server: Server, span: Span) -> List<Stretch> {
+  claim every stretch in result {
+    every hour in stretch.span.from..stretch.span.until {
+      painted(server.week, hour) == stretch.access
+    }
+  }
+
+  // They follow one another, from the span's first hour to its last.
+  claim every at in 1..result.size { result[at].span.from == result[at - 1].span.until }
+  claim if span.from < span.until {
+    result.first()?.span.from == span.from and result.last()?.span.until == span.until
+  }
+
   var found = List<Stretch>()
   for hour in span.from..span.until {
     access = server.week.at(hour)

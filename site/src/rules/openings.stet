@@ -4,7 +4,7 @@ import ./cluster { Cluster, Work, fits, is_frozen }
 import ./week { Week, painted, permits, week_hours }
 
 // Whether a step would fit if there were no freezes.
-spec fn fits_pattern(week: Week, work: Work, start: Int) -> Bool {
+pub spec fn fits_pattern(week: Week, work: Work, start: Int) -> Bool {
   every hour in start..start + work.hours + work.undo { permits(painted(week, hour), work.impact) }
 }
 

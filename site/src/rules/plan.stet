@@ -104,7 +104,7 @@ pub fn Planner.of(cluster: Cluster, work: Work) -> Planner? {
 pub fn Planner.plan(self, arrival: Int) -> Plan {
   claim result.arrival == arrival and result.work == @openings.work
   claim is_safe(@openings.cluster, @openings.work, arrival, result.steps)
-    and is_in_order(result.steps)
+  claim is_in_order(result.steps) and is_prompt(self, arrival, result.steps)
   claim is_soonest(
     @openings.cluster,
     @openings.work,
@@ -146,13 +146,21 @@ fn Planner.place_standbys(self, order: Order, arrival: Int) -> List<Step> {
 // The soonest that another server can follow these steps. All steps are equally long, so a place
 // comes free when the step that's `at_once` back has ended. The main server waits for them all.
 pub fn Planner.next_turn(self, steps: [Step], arrival: Int) -> Int {
-  claim if steps.size < @openings.cluster.main() { result == standby_turn(self, arrival, steps) }
-  claim if steps.size == @openings.cluster.main() { result == main_turn(self, arrival, steps) }
+  claim result == turn_after(self, arrival, steps)
 
   last = steps.last() else return arrival
   places = if steps.size == @openings.cluster.main() { 1 } else { @at_once }
   if steps.size < places { return last.start }
   max(last.start, steps[steps.size - places].start + @openings.work.length())
+}
+
+// When the turn comes of whichever server follows these steps.
+pub spec fn turn_after(planner: Planner, arrival: Int, steps: [Step]) -> Int {
+  if steps.size == planner.openings.cluster.main() {
+    main_turn(planner, arrival, steps)
+  } else {
+    standby_turn(planner, arrival, steps)
+  }
 }
 
 // When the turn comes of the standby that follows these steps.
@@ -169,13 +177,13 @@ pub spec fn main_turn(planner: Planner, arrival: Int, steps: [Step]) -> Int {
   last.start + planner.openings.work.hours + planner.openings.work.undo
 }
 
-// Whether each of these standbys takes the first window that it has once its turn has come.
+// Whether each of these servers takes the first window that it has once its turn has come.
 pub spec fn is_prompt(planner: Planner, arrival: Int, steps: [Step]) -> Bool {
   every at, step in steps {
     is_first_start(
       planner.openings,
       step.server,
-      standby_turn(planner, arrival, steps[..at]),
+      turn_after(planner, arrival, steps[..at]),
       step.start,
     )
   }
