@@ -1,8 +1,9 @@
 // Finds the extra hour that's most worth asking for, by granting each in turn and planning again.
 import ./calendar { Span }
-import ./cluster { Server, Work }
+import ./cluster { Server, Work, is_for }
 import ./forecast { Forecast }
-import ./plan { Planner }
+import ./openings { has_window }
+import ./plan { Planner, has_no_plan }
 import ./request { Request }
 import ./week { Access, Impact, Week, permits, week_hours }
 import ./workspace { Job, Workspace }
@@ -25,7 +26,19 @@ pub fn Outcome.of(workspace: Workspace, arrivals: Span) -> Outcome {
 // The lower the better. The worst wait counts most, then the jobs that fit, and then the average.
 fn Outcome.rank(self) -> (Int, Int, Int) { (@worst else Int.max_value(), @stuck_jobs.size, @total) }
 
+spec fn is_stuck(workspace: Workspace, job: Job) -> Bool {
+  (job.work.impact == :downtime and workspace.cluster.spare == 0)
+    or any server in workspace.cluster.servers {
+      is_for(job.scope, server) and not has_window(server.week, job.work)
+    }
+}
+
 pub fn stuck_jobs(workspace: Workspace) -> List<Job> {
+  claim result == workspace.jobs.filter(job => is_stuck(workspace, job))
+
+  // She's never told to give up on a job that could be done.
+  claim every job in result { has_no_plan(workspace.cluster_for(job), job.work) }
+
   workspace.jobs.filter(job => Planner.of(workspace.cluster_for(job), job.work) is none)
 }
 

@@ -8,6 +8,10 @@ pub spec fn fits_pattern(week: Week, work: Work, start: Int) -> Bool {
   every hour in start..start + work.hours + work.undo { permits(painted(week, hour), work.impact) }
 }
 
+pub spec fn has_window(week: Week, work: Work) -> Bool {
+  any start in 0..week_hours { fits_pattern(week, work, start) }
+}
+
 pub spec fn never_fits(cluster: Cluster, work: Work, server: Size) -> Bool {
   every start: Int { not fits(cluster, work, server, start) }
 }
@@ -52,10 +56,8 @@ proof fn fits_no_week(cluster: Cluster, work: Work, server: Size) {
 
 // For each slot, the hours until the pattern next has room. It's none if it never has.
 fn weekly_gaps(week: Week, work: Work) -> List<Int>? {
+  claim (result is not none) == has_window(week, work)
   claim if result is some(gaps) { are_gaps(week, work, gaps) }
-  claim if result is none {
-    every start in 0..week_hours { not fits_pattern(week, work, start) }
-  }
 
   first = try first_start(week, work)
   var gaps = List.filled(week_hours, 0)
@@ -93,6 +95,7 @@ pub type Openings { pub readonly cluster: Cluster, pub readonly work: Work, gaps
   claim every at, server in @cluster.servers { are_gaps(server.week, @work, @gaps[at]) }
 
 pub fn Openings.of(cluster: Cluster, work: Work) -> Openings? {
+  claim (result is not none) == every server in cluster.servers { has_window(server.week, work) }
   claim if result is some(openings) { openings.cluster == cluster and openings.work == work }
 
   // It only gives up if there's a server on which the step fits at no hour at all.

@@ -1,7 +1,7 @@
 // Takes a job through the standbys and then the main server, and proves that the plan is safe.
 import ./calendar { Span }
 import ./cluster { Cluster, Work, fits, max_servers }
-import ./openings { Openings, is_first_start, never_fits }
+import ./openings { Openings, has_window, is_first_start, never_fits }
 import ./order { Order }
 import ./rivals
 import ./search
@@ -76,6 +76,9 @@ pub type Planner { pub readonly openings: Openings, pub readonly at_once: Size }
 
 // Returns none if the work never fits.
 pub fn Planner.of(cluster: Cluster, work: Work) -> Planner? {
+  claim (result is not none)
+    == ((work.impact != :downtime or cluster.spare > 0)
+      and every server in cluster.servers { has_window(server.week, work) })
   claim if result is some(planner) {
     planner.openings.cluster == cluster and planner.openings.work == work
   }
