@@ -84,8 +84,24 @@ pub fn weigh(workspace: Workspace, ask: Ask, arrivals: Span) -> Offer {
 // and will sooner allow reduced service than downtime.
 fn Ask.difficulty(self) -> Int { Int(@was == :untouchable) + Int(@impact == :downtime) }
 
+// The README's order. Letting the patch fit comes first, then its worst wait, then the jobs that
+// fit, and then its average wait.
+spec fn is_better(a: Outcome, b: Outcome) -> Bool {
+  (worst_a, worst_b) = (a.worst else Int.max_value(), b.worst else Int.max_value())
+  if worst_a != worst_b { return worst_a < worst_b }
+  if a.stuck_jobs.size != b.stuck_jobs.size { return a.stuck_jobs.size < b.stuck_jobs.size }
+  a.total < b.total
+}
+
 // The few offers that do the most good, best first. One that does none is left out.
 pub fn best_offers(now: Outcome, offers: [Offer]) -> List<Offer> {
+  claim every offer in result { offers.has(offer) and is_better(offer.outcome, now) }
+
+  // No hour that was weighed does better than the first. If there's no first, none of them helps.
+  claim every offer in offers {
+    not is_better(offer.outcome, result.first()?.outcome else now)
+  }
+
   helpful = offers.filter(offer => offer.outcome.rank() < now.rank())
   var best = List<Offer>()
   for offer in helpful.sorted_by(it => (it.outcome.rank(), it.ask.difficulty())) {

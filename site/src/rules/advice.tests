@@ -1,4 +1,8 @@
-import ./samples { Drawn, cluster_of, downtime, freeze, week_with, workspace_of }
+import ./cluster { Cluster, Scope }
+import ./model
+import ./samples {
+  Drawn, cluster_of, downtime, freeze, scattered, scattered_work, week_with, workspace_of,
+}
 
 const arrivals = Span { from: 100, until: 436 }
 
@@ -69,4 +73,91 @@ test "no hour that was passed over would have helped" (drawn: Drawn, job_is_slow
       }
     }
   }
+}
+
+// What follows tries every hour of every server, and does its own granting and ranking. All that
+// it takes from the program is the forecast, whose waits are proved.
+data Score { worst: Int, stuck_jobs: Int, total: Int, concession: Int }
+Score is Ordered
+
+const forever = 1_000_000
+
+fn score(workspace: Workspace, cluster: Cluster, concession: Int) -> Score {
+  waits = Forecast.of(cluster, workspace.patch, arrivals)?.waits else []
+  stuck = workspace.jobs.count(job => {
+    servers = cluster.servers.filter(it => job.scope == :everywhere or job.scope == :only(it.id))
+    not model.ever_fits(Cluster { ..cluster, servers }, job.work)
+  })
+
+  Score { worst: waits.max() else forever, stuck_jobs: stuck, total: waits.sum(), concession }
+}
+
+// It's none if that would be no concession at all.
+fn score_with(workspace: Workspace, server: Size, slot: Int, access: Access) -> Score? {
+  var cluster = copy workspace.cluster
+  was = replace(edit cluster.servers[server].week.hours[slot], access)
+  if was == :free or was == access { return none }
+  score(workspace, cluster, Int(was == :untouchable) + Int(access == :free))
+}
+
+fn best_scores(workspace: Workspace) -> List<Score> {
+  now = score(workspace, workspace.cluster, 0)
+  var helpful = List<Score>()
+  for server in 0..workspace.cluster.servers.size {
+    for slot in 0..168 {
+      scores = [Access.reduced, :free].filter_map(it => score_with(workspace, server, slot, it))
+      if scores.min() is some(best) and best < now { helpful.push(best) }
+    }
+  }
+
+  helpful.sorted()[..min(helpful.size, 3)]
+}
+
+fn expect_best_advice(workspace: Workspace) {
+  (offers, expected) = (advice(workspace), best_scores(workspace))
+  expect offers.size == expected.size
+  expect Set.of(offers.map(it => (it.ask.server_id, it.ask.slot))).size == offers.size
+  for at, Offer { ask, outcome } in offers {
+    access: Access = if ask.impact == :downtime { :free } else { :reduced }
+    expect score_with(workspace, ask.server_id - 10, ask.slot, access) == expected[at]
+
+    // The gain that the page promises is the one that the hour brings.
+    expect (outcome.worst else forever, Int(outcome.stuck_jobs.size), outcome.total)
+      == (expected[at].worst, expected[at].stuck_jobs, expected[at].total)
+  }
+}
+
+// Each is about as long as the longest windows, so that one more hour often lets it fit.
+fn long_jobs(seed: u64, server_count: Size) -> List<Job> {
+  scopes: List<Scope> = [:everywhere, :only(10), :only(9 + server_count)]
+  List.filled_by(3, at => {
+    work = scattered_work(seed +% u64(at + 1))
+    Job {
+      id: at + 1,
+      name: "Long",
+      scope: scopes[at],
+      work: Work { ..work, hours: work.hours + 4 },
+    }
+  })
+}
+
+test "the hours that are advised are the best of all, with scattered windows" (seed: u64) {
+  set_time_limit(3m)
+  server_count = Size(1 + seed % 4)
+  var cluster = scattered(seed, server_count)
+  if seed % 11 == 10 { cluster.spare = 0 }
+  expect_best_advice(
+    workspace_of(cluster, scattered_work(seed), jobs: long_jobs(seed, server_count))
+  )
+}
+
+test "the hours that are advised are the best of all, with crowded windows" (
+  drawn: Drawn,
+  seed: u64,
+) {
+  set_time_limit(3m)
+  cluster = drawn.cluster()
+  expect_best_advice(
+    workspace_of(cluster, drawn.work(), jobs: long_jobs(seed, cluster.servers.size))
+  )
 }
