@@ -6,6 +6,9 @@ import zone
 const days_before_1970 = 719_162
 const hour_ms = 3_600_000
 
+// Dates and weekdays repeat exactly after this many hours.
+const four_centuries = 146_097 * 24
+
 // This reaches to the end of the year 9999, as a Date does.
 pub type Hour = Int where 0 <= it < 87_649_416
 
@@ -52,7 +55,9 @@ pub fn date_of(hour: Hour) -> Date {
 }
 
 fn format(pattern: Str, hour: Int) -> Text {
-  ms = (hour - days_before_1970 * 24) * hour_ms
+  // A plan can run on past the year 9999, where `zone.format` stops. No plan's year is shown.
+  shown = Hour.of(hour) else hour - four_centuries
+  ms = (shown - days_before_1970 * 24) * hour_ms
   zone.format(pattern, Moment.checked_from_ms(ms) else panic("the hour is off the calendar"))
 }
 

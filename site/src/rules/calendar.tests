@@ -35,3 +35,9 @@ expect weekly_text(Span { from: 23, until: 24 }) == "Mon 23:00–24:00"
 expect weekly_text(Span { from: 167, until: 169 }) == "Sun 23:00–Mon 01:00"
 expect [0, 23, 24, 49].map(length_text) == ["0 h", "23 h", "1 d", "2 d 1 h"]
 expect Span { from: 0, until: 5 }.overlap(Span { from: 5, until: 9 }) is none
+
+test "a plan that waits for a freeze in the year 9999 is still shown at its own hours" {
+  eve = at("9999-12-31T23:00:00Z")
+  expect [0, 1, 12, 60 * 24].map(later => time_text(eve + later))
+    == ["Fri 31 Dec 23:00", "Sat 1 Jan 00:00", "Sat 1 Jan 11:00", "Tue 29 Feb 23:00"]
+}
