@@ -47,6 +47,7 @@ spec fn are_waits(cluster: Cluster, work: Work, from: Int, waits: [Int]) -> Bool
 // Returns none if the work never fits.
 pub fn Forecast.of(cluster: Cluster, work: Work, arrivals: Span) -> Forecast? {
   require 0 <= arrivals.from < arrivals.until
+  claim terminates
   claim if result is none { has_no_plan(cluster, work) }
 
   // Each wait is that of the soonest safe plan for its hour.

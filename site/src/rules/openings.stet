@@ -126,9 +126,13 @@ pub spec fn is_first_start(openings: Openings, server: Size, from: Int, start: I
 pub fn Openings.next_start(self, server: Size, from: Int) -> Int {
   require server < @cluster.servers.size
   claim is_first_start(self, server, from, result)
+  claim terminates
 
   var start = from
   loop {
+    // Each time round, it leaves a freeze behind.
+    decreases @cluster.freezes.count(freeze => freeze.until > start)
+
     // Neither kind of jump passes over a start that would have done.
     invariant start >= from
     invariant every earlier in from..start { not fits(@cluster, @work, server, earlier) }
@@ -154,6 +158,7 @@ fn Openings.thaw(self, server: Size, start: Int) -> Int? {
   require server < @cluster.servers.size
   claim match result {
     some(end) => end > start
+      and (any freeze in @cluster.freezes { freeze.until == end })
       and every later in start..end { not fits(@cluster, @work, server, later) }
     none => every hour in start..start + @work.length() { not is_frozen(@cluster, server, hour) }
   }

@@ -106,6 +106,7 @@ pub fn Planner.of(cluster: Cluster, work: Work) -> Planner? {
 
 pub fn Planner.plan(self, arrival: Int) -> Plan {
   claim result.arrival == arrival and result.work == @openings.work
+  claim terminates
   claim is_safe(@openings.cluster, @openings.work, arrival, result.steps)
   claim is_in_order(result.steps) and is_prompt(self, arrival, result.steps)
   claim is_soonest(

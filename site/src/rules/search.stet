@@ -47,6 +47,7 @@ fn Search.explore(edit self, planner: Planner) {
   proved require if @steps.last() is some(last) { last.start <= @best_start }
   claim @order.standbys.size == old @order.standbys.size
   claim @arrival == old @arrival and @steps == old @steps and @best_start <= old @best_start
+  decreases @order.standbys.size - @steps.size
 
   // The best order does start by `best_start`, and nothing that follows these steps does better.
   claim starts_by(planner, @arrival, @best, @best_start)
