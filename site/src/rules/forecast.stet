@@ -69,11 +69,6 @@ pub fn Forecast.of(cluster: Cluster, work: Work, arrivals: Span) -> Forecast? {
   var cursor = Cursor { planner: try Planner.of(cluster, work) }
   var waits = List<Int>()
   for arrival in arrivals.from..arrivals.until {
-    invariant waits.size == arrival - arrivals.from
-      and are_waits(cluster, work, arrivals.from, waits)
-    invariant cursor.planner.openings.cluster == cluster and cursor.planner.openings.work == work
-    invariant cursor.can_reach(arrival)
-
     // A freeze can't help, so the usual plan is still the best one unless a freeze touches it.
     usual_wait = usual[arrival % week_hours]
     end = arrival + usual_wait + work.undo
@@ -94,15 +89,7 @@ fn usual_waits(cluster: Cluster, work: Work) -> List<Int>? {
 
   var cursor = Cursor { planner: try Planner.of(Cluster { ..cluster, freezes: [] }, work) }
   var waits = List<Int>()
-  for slot in 0..week_hours {
-    invariant waits.size == slot and are_waits(thawed(cluster), work, 0, waits)
-    invariant cursor.planner.openings.cluster == thawed(cluster)
-      and cursor.planner.openings.work == work
-    invariant cursor.can_reach(slot)
-
-    waits.push(cursor.wait_from(slot))
-  }
-
+  for slot in 0..week_hours { waits.push(cursor.wait_from(slot)) }
   waits
 }
 
@@ -193,9 +180,7 @@ pub proof fn worst_wait_is_the_worst(
   if Forecast.of(cluster, work, arrivals) returns some(forecast)
       and arrival >= now
       and is_wait(cluster, work, arrival, wait) {
-    if arrival < arrivals.until {
-      prove wait == forecast.waits[arrival - now]
-    } else if distant_freezes(cluster, arrivals).is_empty() {
+    if arrival >= arrivals.until and distant_freezes(cluster, arrivals).is_empty() {
       offset = (arrival - now) % week_hours
       shifts.later_is_no_worse(cluster, work, now + offset, forecast.waits[offset], arrival, wait)
     }

@@ -60,9 +60,7 @@ proof fn waits_for_turn(
 
   if step.start < standby_turn(planner, arrival, steps) {
     ended = steps.size - planner.at_once
-    prove steps == steps[..ended] + steps[ended..]
     prove held_at(planner.openings.work, steps[ended..], step.start) == planner.at_once
-    prove left_held_at(planner, steps, rival, step.start) >= 1
   }
 }
 
@@ -104,14 +102,15 @@ proof fn still_beats(
 
   claim beats(planner, arrival, steps + [next], rival, deadline)
 
-  prove every hour: Int { held_at(work, steps, hour) <= planner.at_once }
   stays_within(work, steps, next, planner.at_once)
   prove every hour: Int {
     held_at(work, steps + [next], hour) + left_held_at(planner, steps + [next], rival, hour)
       <= planner.at_once
   } by {
-    gives_up_step(planner, steps, next, rival, hour)
+    // Until the rival's earliest step, only these steps hold a place. From then on, the next step
+    // holds one only when the rival's step for the same standby did.
     prove if hour < first.start { left_held_at(planner, steps, rival, hour) == 0 }
+    gives_up_step(planner, steps, next, rival, hour)
   }
 }
 
@@ -245,9 +244,6 @@ proof fn stays_behind(
     one_is_left(planner, moved)
     first = earliest(planner, moved, rival)
     waits_for_turn(planner, arrival, moved, rival, deadline, first)
-    prove standby_turn(planner, arrival, moved)
-      == standby_turn(planner, arrival, hoped[..moved.size])
-    prove is_left(planner, steps, first.server)
     next = Step { server: first.server, start: hoped[moved.size].start }
     still_beats(planner, arrival, moved, rival, deadline, first, next)
     stays_behind(planner, arrival, steps, hoped, moved + [next], rival)
@@ -260,10 +256,6 @@ proof fn one_is_left(planner: Planner, steps: [Step]) {
   require steps.size < count
 
   claim any server in 0..count { is_left(planner, steps, server) }
-
-  if every server in 0..count { not is_left(planner, steps, server) } {
-    pigeonhole(range_list(0, count), server => server, steps.map(step => Int(step.server)))
-  }
 }
 
 // Whether these are the steps that come of taking the standbys in this order.
@@ -305,10 +297,7 @@ proof fn agree_up_to(
     and 0 <= count <= a.size
   claim a[..count] == b[..count]
 
-  if count > 0 {
-    agree_up_to(planner, arrival, order, a, b, count - 1)
-    prove a[count - 1] == b[count - 1]
-  }
+  if count > 0 { agree_up_to(planner, arrival, order, a, b, count - 1) }
 }
 
 // A safe plan that started the main server sooner would have had to beat these standbys' steps.
@@ -325,16 +314,4 @@ pub proof fn main_is_soonest(planner: Planner, arrival: Int, steps: [Step], star
   )
 
   claim is_soonest(cluster, work, arrival, start)
-
-  prove every rival: List<Step> {
-    if is_safe(cluster, work, arrival, rival) { rival[rival.size - 1].start >= start }
-  } by {
-    if rival[rival.size - 1].start < start and steps.last() is some(last) {
-      prove every hour: Int {
-        left_held_at(planner, [], rival, hour) <= held_at(work, rival, hour)
-      }
-
-      prove beats(planner, arrival, [], rival, last.start)
-    }
-  }
 }

@@ -22,18 +22,7 @@ pub fn best_order(planner: Planner, arrival: Int) -> Order {
   }
 
   order = Order(planner.openings.cluster.main())
-  if order.standbys.size < 2 {
-    prove every steps: List<Step> {
-      if follows(planner, arrival, order, steps) and steps.last() is some(last) {
-        cannot_beat(planner, arrival, [], last.start)
-      }
-    } by {
-      rivals.choices_are_bound(planner, arrival, [], steps)
-    }
-
-    return order
-  }
-
+  if order.standbys.size < 2 { return order }
   var search = Search { arrival, order, steps: [], best: order, best_start: Int.max_value() }
   search.explore(planner)
   search.best
@@ -65,7 +54,6 @@ fn Search.explore(edit self, planner: Planner) {
   bound = max(choices[choices.size - 1].start, @hopeful_last_start(planner))
   proof rivals.choices_are_bound(planner, @arrival, @steps, choices)
   for at, step in choices {
-    invariant @order.standbys.size == old @order.standbys.size
     invariant @arrival == old @arrival and @steps == old @steps and @best_start <= old @best_start
     invariant starts_by(planner, @arrival, @best, @best_start)
     invariant every tried in choices[..at] {

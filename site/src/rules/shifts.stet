@@ -64,14 +64,9 @@ proof fn plan_shifts(
     fit_shifts(source, target, work, step, hours)
   }
 
-  prove if work.impact == :downtime {
-    every hour: Int { held_at(work, shifted(steps, hours), hour) <= target.spare }
-  } by {
+  if work.impact == :downtime {
     prove every hour: Int { held_at(work, shifted(steps, hours), hour) <= target.spare } by {
       holds_shift(work, steps, hours, hour)
-      prove if hour - hours < 0 or hour - hours > Int.max_value() {
-        held_at(work, steps, hour - hours) == 0
-      }
     }
   }
 }
