@@ -33,6 +33,10 @@ pub fn period(cluster: Cluster, now: Int) -> Span {
 
 // An arrival that isn't tried could meet one of these, and wait longer than the worst that's shown.
 pub fn distant_freezes(cluster: Cluster, arrivals: Span) -> List<Freeze> {
+  claim every freeze in result {
+    cluster.freezes.has(freeze) and freeze.until > arrivals.until
+  }
+
   cluster.freezes.filter(freeze => freeze.until > arrivals.until)
 }
 
@@ -152,6 +156,7 @@ pub fn Forecast.average(self) -> Int {
 // It's rounded down, so 100% means that no arrival at all is late.
 pub fn Forecast.percent_within(self, target: Int) -> Int {
   claim (result == 100) == every wait in @waits { wait <= target }
+  claim 0 <= @waits.count(wait => wait <= target) * 100 - result * @waits.size < @waits.size
 
   @waits.count(wait => wait <= target) * 100 / @waits.size
 }

@@ -48,6 +48,12 @@ pub fn Itinerary.of(planner: Planner, arrival: Int) -> Itinerary {
   claim result.legs.size == result.plan.steps.size
   claim every at, leg in result.legs { shows(cluster, work, result.plan.steps[at], leg) }
   claim result.legs[result.legs.size - 1].working.until == result.plan.done()
+
+  // Each waits from when its turn came, and for the reason that it gives.
+  claim every at, leg in result.legs {
+    leg.waiting.from == turn_after(planner, arrival, result.plan.steps[..at])
+  }
+
   claim every leg in result.legs {
     arrival <= leg.waiting.from <= leg.waiting.until and explains(cluster, work, leg)
   }

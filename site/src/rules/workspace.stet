@@ -54,7 +54,11 @@ fn are_distinct(ids: [Int]) -> Bool {
   true
 }
 
-fn is_known(scope: Scope, servers: [Server]) -> Bool { servers.any(server => scope.has(server)) }
+fn is_known(scope: Scope, servers: [Server]) -> Bool {
+  claim result == any server in servers { is_for(scope, server) }
+
+  servers.any(server => scope.has(server))
+}
 
 fn unused_id(ids: [Int]) -> Int {
   claim result > unsaved and every id in ids { id < result }
