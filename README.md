@@ -36,28 +36,51 @@ The brief left the rest open, and this is what was decided.
 
 ## What's proved
 
-These hold for every cluster, job and arrival hour, whenever the call returns.
+These hold for every cluster, job and arrival hour, on any call that doesn't panic. Planning and forecasting always come to an end.
+
+**Plans**
 
 - Every plan keeps the three rules. It gives each server one step, none before the arrival, and the main server's last (`is_safe` in site/src/rules/plan.stet).
-- The search for a server's next window finds the first one that will do, however far off.
-- The planner only says that work never fits if some server has no hour that would take it, or it needs downtime and no copy can be spared.
-- The worst wait is the largest of the forecast's waits, and "100%" means that none of them is over the target. Working out those waits is only tested.
-- Painting a block changes that block of a week, and no other hour of it.
-- No job or freeze is for a server that isn't there, and no two of a kind share an id. A file is checked for both as it's opened.
+- No plan that keeps those rules is done sooner, whatever its order and its gaps (`is_soonest`).
+- A freeze or a job applies to just the servers that it names, and a job is planned against every freeze.
+- The rows under a plan have its servers and its hours, in its order. A freeze is blamed for a delay just when one spoiled a window that the server would have had.
+
+**The answers**
+
+- Each wait in the chart is that of the soonest plan for its hour. The average, the share that's done within the target, and the worst with no freezes are those of such waits.
+- The worst wait is the true wait for the hour that it names, and no arrival that's tried waits longer. Unless the page warns of a freeze, nor does any later one, however far off (`worst_wait_is_the_worst` in site/src/rules/forecast.stet). It only warns of a freeze that ends over 54 weeks away.
+- Work is said never to fit just when one of its servers has no window for it, or it needs downtime and no copy can be spared. Then no plan could keep the rules.
+- The hours that a server is said to lack are the closed hours of one window, and no window lacks fewer.
+- Of the hours that were weighed, none does better than the one that's advised, and each that's advised does some good. Choosing and weighing them is only tested.
+
+**Changes**
+
+- Painting changes that block on that server, and nothing else. "Paint it in" opens the hours that were asked for, no further than was asked, and takes nothing away.
+- A freeze is only lost when it's removed, when it's replaced just as its form found it, or when its own standby is removed. Every other edit keeps it. Opening a file, starting again and Undo replace the whole workspace, and aren't covered.
+- No job or freeze is for a server that isn't there, and no two of a kind share an id.
+- A date and a time of day land on their own weekday and hour of the painted week. "Now" is rounded up to a whole hour.
+
+The proofs stop at site/src/rules. Nothing proves that the page passes those functions the right values, or draws what they return.
+
+## What's checked as it runs
+
+- A file, or what the browser saved, is refused if it has a number out of range, a repeated id, or a job or a freeze for a server that isn't there.
+- An overflow or a bad index stops that action or view with an error. It isn't proved that there are none.
 
 ## What's only tested
 
-- That a plan is the soonest possible. It's compared with trying every start for every server, on generated clusters of up to five.
-- That the forecast's shortcuts give the same waits as planning each hour afresh.
-- The best hour, the hours that a job lacks, the average, and the reasons for delays.
-- Which servers a job or a freeze applies to, and turning dates into hours. The proofs take both as given.
-- All that's drawn, and the gestures, forms, Undo and saving. Page tests read back the figures, the chart and the timeline.
+- That the advised hour and its runners-up are the best of all hours, and bring the gain that's promised. Tests grant every hour of every server in turn, on generated clusters of up to five.
+- The ties that go to the smaller concession, and the hours that are marked as too short.
+- Turning hours into text, including the dates in a plan's rows.
+- All that's drawn, and the gestures, forms, Undo, saving and two tabs at once. Page tests read back the figures, the chart and the timeline.
+
+In case a claim has misread a rule, waits are also compared with a plain model that goes an hour at a time (site/src/rules/model.tests). Its clusters have up to six servers, windows all over the week, and freezes of up to three weeks.
 
 On a large cluster, the search for the best hour pauses to let the page respond. That was only tried by hand: six servers painted at random, with 30 freezes over a year, took about four seconds.
 
 ## The code
 
-site/src/rules has the rules, with no vars or views. store.stet, outlook.stet and subject.stet hold the state, and site/src/views draws it.
+site/src/rules has the rules, with no vars or views. Of its files, rivals.stet and shifts.stet are only proofs, and never run. store.stet, outlook.stet and subject.stet hold the state, and site/src/views draws it.
 
 It uses Stet's look, data table, undo history, dialogs, menus, toasts, tooltips, shortcuts, file button and icons. These parts were left out:
 
