@@ -132,7 +132,21 @@ pub fn Workspace.grant(edit self, request: Request) {
   }
 
   at = @position_of(request.server_id) else return
-  for hour in request.hours { @cluster.servers[at].week.open(hour, request.impact) }
+  for done, hour in request.hours {
+    // The prover can find these by itself, but only by a long search.
+    invariant is_repainted(old self, self)
+    invariant every other, server in old @cluster.servers {
+      other == at or @cluster.servers[other] == server
+    }
+
+    invariant every slot, was in (old @cluster.servers)[at].week.hours {
+      is_asked = any earlier in request.hours[..done] { earlier.floor_mod(week_hours) == slot }
+      @cluster.servers[at].week.hours[slot]
+        == if is_asked { opened(was, request.impact) } else { was }
+    }
+
+    @cluster.servers[at].week.open(hour, request.impact)
+  }
 }
 
 pub fn Workspace.rename_server(edit self, id: Int, name: Str, team: Str) {
