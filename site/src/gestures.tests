@@ -31,3 +31,39 @@ fn click_at(tab: BrowserTab, target: Str) {
   tab.pointer_down()
   tab.pointer_up()
 }
+
+// Each of these goes away at its first click, and may leave a week under the pointer.
+const vanishing: List<List<Text>> = [
+  ["More for orders-dr", "Clear the week"],
+  ["More for orders-dr", "Make it the main server"],
+  ["More for orders-dr", "Remove"],
+  ["More for orders-dr", "Rename…", "Cancel"],
+  ["More for orders-dr", "Rename…", "Save"],
+  ["File", "Save as a file"],
+  ["File", "Start an empty cluster"],
+  ["File", "Load the example"],
+]
+
+test "a double click on whatever covers a week saves just what a single click does" {
+  set_time_limit(3m)
+  (once, twice) = (open_tab("/"), open_tab("/", browser: "other"))
+  steps = vanishing[each(0..vanishing.size)]
+  for tab in [once, twice] {
+    // This is low enough for a form's buttons to lie over the weeks.
+    tab.resize(1440, 400)
+    for step in steps[..steps.size - 1] { tab.click(step) }
+  }
+
+  once.click(steps[steps.size - 1])
+  twice.double_click(steps[steps.size - 1])
+  expect twice.stored(:local, "workspace") == once.stored(:local, "workspace")
+}
+
+test "a double click on a week paints its hour, and a click can be followed by a drag" {
+  tab = open_tab("/")
+  tab.double_click(cell(3, fri + 3))
+  tab.click(cell(3, fri + 10))
+  tab.drag(cell(3, fri + 10), cell(3, fri + 11))
+  expect slots_drawn(tab, 3, "free").filter(slot => slot / 24 == fri / 24)
+    == [fri + 3, fri + 10, fri + 11]
+}
