@@ -49,6 +49,9 @@ html, body { background: var(--desk); }
 .file-menu .choices { display: grid; margin: -0.6rem; }
 .file-menu button { justify-content: start; }
 
+/* A click that closes a menu mustn't paint the hour that it lands on. */
+.page:has([aria-haspopup][aria-expanded="true"]) .cells { pointer-events: none; }
+
 /* Each part of the page is a panel, with a title and its controls along the top. */
 .panel {
   display: grid;

@@ -9,6 +9,7 @@ pub view WeekGrid(server: Server, patch: Work, brush: Access, advised: Int?, on.
   var dragging_pointer: Int? = none
   var hovered: Slot? = none
   var is_using_keys = false
+  var is_second_click = false
 
   // A stroke only shows here until it's let go, so that there's nothing to take back if it's
   // canceled.
@@ -25,6 +26,7 @@ pub view WeekGrid(server: Server, patch: Work, brush: Access, advised: Int?, on.
     slot = slot_under(pointer)
     (@selection, @dragging_pointer, @is_using_keys) =
       (Block { anchor: slot, corner: slot }, pointer.id, false)
+    @is_second_click = false
   }
 
   fn follow(pointer: PointerEvent) {
@@ -35,6 +37,9 @@ pub view WeekGrid(server: Server, patch: Work, brush: Access, advised: Int?, on.
   fn finish(pointer: PointerEvent) {
     if @dragging_pointer != pointer.id { return }
     @dragging_pointer = none
+
+    // The first click either painted this hour, or was on a menu or a form that has since closed.
+    if @is_second_click and @selection.anchor == @selection.corner { return }
     on.paint(@selection)
   }
 
@@ -68,6 +73,7 @@ pub view WeekGrid(server: Server, patch: Work, brush: Access, advised: Int?, on.
       aria-multiselectable="true"
       aria-activedescendant="hour-{server.id}-{@selection.corner}"
       on.pointerdown={begin(event)}
+      on.mousedown={@is_second_click = event.click_count > 1}
       on.pointermove={follow(event)}
       on.pointerup={finish(event)}
       on.pointercancel={@dragging_pointer = none}
