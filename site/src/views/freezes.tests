@@ -78,7 +78,7 @@ test "a freeze says if it's over, in force, or too far off for the worst wait to
     tab.click("Save")
   }
 
-  notes = tab.texts(css("#freezes td:nth-child(2) small"))
+  notes = notes_of(tab)
   expect notes[..2] == ["1 d, and over", "1 d, and in force now"]
   expect notes[4] == "60 d, and runs past the year of arrivals that are tried"
   expect tab.texts(css("#worst-wait .warning"))
@@ -103,4 +103,22 @@ test "a form that's left open can't overwrite a freeze that another tab has adde
   wait(1s)
   first.click("Save")
   expect first.texts(css("#freezes b")) == ["Product launch", "Stocktake", "Audit"]
+}
+
+fn add_hours(tab: BrowserTab, day: Str, from: Int, until: Int) {
+  begin_freeze(tab, "From {from}", day, day)
+  tab.type("From (UTC)", "{from.zero_pad(2)}:00")
+  tab.type("Until (UTC)", "{until.zero_pad(2)}:00")
+  tab.click("Save")
+}
+
+fn notes_of(tab: BrowserTab) -> List<Text> { tab.texts(css("#freezes td:nth-child(2) small")) }
+
+test "a freeze that ends at 10:00 is still in force at 09:05, and is over at 10:05" {
+  tab = open_tab("/")
+  add_hours(tab, "2027-03-01", 0, 10)
+  wait(5m)
+  expect notes_of(tab)[0] == "10 h, and in force now"
+  wait(1h)
+  expect notes_of(tab)[0] == "10 h, and over"
 }
