@@ -1,4 +1,4 @@
-import test_tabs { BrowserTab, css, open_tab, wait }
+import test_tabs { BrowserTab, css, open_blank_tab, open_tab, wait }
 import ../steps { problem, worst_wait }
 
 with test_tabs
@@ -121,4 +121,27 @@ test "a freeze that ends at 10:00 is still in force at 09:05, and is over at 10:
   expect notes_of(tab)[0] == "10 h, and in force now"
   wait(1h)
   expect notes_of(tab)[0] == "10 h, and over"
+}
+
+test "at any time of day, what's said of now and of tomorrow agrees with the clock" {
+  (hour, minute) = (each(0, 1, 12, 22, 23), each(0, 1, 59))
+  tab = open_blank_tab()
+  wait(15h + 1h * hour + 1m * minute)
+  tab.visit("/")
+  starts = [hour - 1, hour, hour + 1].filter(from => 0 <= from < 24)
+  for from in starts { add_hours(tab, "2027-03-02", from, from + 1) }
+  for at, from in starts {
+    standing = if from < hour {
+      ", and over"
+    } else if from == hour {
+      ", and in force now"
+    } else {
+      ""
+    }
+
+    expect notes_of(tab)[at] == "1 h{standing}"
+  }
+
+  tab.click("Add a freeze")
+  expect tab.value("First day") == "2027-03-03"
 }
