@@ -5,13 +5,18 @@ import ./rules/calendar
 import ./rules/example
 import ./rules/workspace { Workspace }
 
+var moment = Clock.now()
+
 // The next whole hour, which is the soonest that anything can start.
-pub var now = calendar.hour_from(Clock.now())
+pub live now = calendar.hour_from(@moment)
+
+// The hour that's under way, which tells what day it is and which freezes are in force.
+pub live this_hour = calendar.hour_during(@moment)
 
 task keep_time {
   loop {
     await sleep(1m)
-    @now = calendar.hour_from(Clock.now())
+    @moment = Clock.now()
   }
 }
 

@@ -39,6 +39,13 @@ pub fn hour_from(moment: Moment) -> Int {
   moment.ms().ceil_div(hour_ms) + days_before_1970 * 24
 }
 
+// The hour that this moment is in.
+pub fn hour_during(moment: Moment) -> Int {
+  claim 0 <= moment.ms() - (result - days_before_1970 * 24) * 3_600_000 < 3_600_000
+
+  moment.ms().floor_div(hour_ms) + days_before_1970 * 24
+}
+
 pub fn hour_of(date: Date, hour_of_day: Int) -> Hour? {
   // A dated hour meets the weekly pattern on its own weekday, at its own time of day.
   claim if date.year >= 1 and 0 <= hour_of_day < 24 {
