@@ -36,3 +36,12 @@ pub fn worst_wait(tab: BrowserTab) -> Text { tab.texts(css("#worst-wait .answer"
 
 // What's wrong with the form that's open.
 pub fn problem(tab: BrowserTab) -> Text { tab.texts(css("dialog [role=alert]")).join("") }
+
+// A freeze on every server, for whole days.
+pub fn add_freeze(tab: BrowserTab, name: Str, first_day: Str, last_day: Str) {
+  tab.click("Add a freeze")
+  tab.type("Name", name)
+  tab.type("First day", first_day)
+  tab.type("Last day", last_day)
+  tab.click("Save")
+}

@@ -1,4 +1,5 @@
 import test_tabs { BrowserTab, css, open_tab }
+import ../steps { add_freeze }
 
 with test_tabs
 
@@ -63,4 +64,11 @@ test "the timeline draws each step, window and freeze at its hours" {
   expect bars(tab, ".track .undoing") == [(7.0, 8.0), (70.0, 71.0), (359.0, 360.0)]
   expect bars(tab, ".track .frozen") == List.filled(3, (139.0, 211.0))
   expect bars(tab, ".track:last-child .free")[..2] == [(21.0, 25.0), (118.0, 120.0)]
+}
+
+test "a long wait isn't put down to a short freeze alone" {
+  tab = open_tab("/")
+  add_freeze(tab, "Migration", "2027-03-01", "2027-06-30")
+  tab.type("Arrival hour", "400")
+  expect steps(tab)[..2] == ["orders-dr", "Waits 106 d, held up by “Migration”, “Product launch”"]
 }
