@@ -38,6 +38,17 @@ spec fn explains(cluster: Cluster, work: Work, leg: Leg) -> Bool {
   }
 }
 
+// Whether the freezes that a leg names account for every window that its server had to pass up.
+spec fn names_every_cause(work: Work, leg: Leg) -> Bool {
+  every start in leg.waiting.from..leg.waiting.until {
+    if fits_pattern(leg.server.week, work, start) {
+      leg.held_by is some(freeze)
+        and freeze.from < start + work.hours + work.undo
+        and start < freeze.until
+    }
+  }
+}
+
 pub fn Itinerary.of(planner: Planner, arrival: Int) -> Itinerary {
   spec cluster = planner.openings.cluster
   spec work = planner.openings.work
@@ -58,6 +69,8 @@ pub fn Itinerary.of(planner: Planner, arrival: Int) -> Itinerary {
     arrival <= leg.waiting.from <= leg.waiting.until and explains(cluster, work, leg)
   }
 
+  claim every leg in result.legs { names_every_cause(work, leg) }
+
   plan = planner.plan(arrival)
   Itinerary { plan, legs: List.filled_by(plan.steps.size, at => leg(planner, plan, at)) }
 }
@@ -69,6 +82,7 @@ fn leg(planner: Planner, plan: Plan, at: Size) -> Leg {
   claim shows(planner.openings.cluster, plan.work, plan.steps[at], result)
   claim result.waiting.from == turn_after(planner, plan.arrival, plan.steps[..at])
   claim explains(planner.openings.cluster, plan.work, result)
+  claim names_every_cause(plan.work, result)
 
   (step, cluster) = (plan.steps[at], planner.openings.cluster)
   server = cluster.servers[step.server]
