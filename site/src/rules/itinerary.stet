@@ -1,13 +1,13 @@
 // A plan as it's shown to a person, with the reason for each of its delays.
 import ./calendar { Span }
-import ./cluster { Cluster, Freeze, Server, Work, is_for, is_frozen }
-import ./openings { fits_pattern }
+import ./cluster { Cluster, Freeze, Server, Work, is_for }
+import ./openings { Openings, fits_pattern }
 import ./plan { Plan, Planner, Step, is_prompt, is_safe, is_wait, turn_after }
 import ./week { Access, painted }
 
-// `waiting` runs from when the server's turn came until its work starts. `held_by` is the freeze
-// that took away the first window that it could have had.
-pub data Leg { server: Server, waiting: Span, working: Span, undoing: Span, held_by: Freeze? }
+// `waiting` runs from when the server's turn came until its work starts. `held_by` has the freezes
+// that took away a window in that time.
+pub data Leg { server: Server, waiting: Span, working: Span, undoing: Span, held_by: List<Freeze> }
 
 pub data Itinerary { plan: Plan, legs: List<Leg> }
 
@@ -21,30 +21,26 @@ spec fn shows(cluster: Cluster, work: Work, step: Step, leg: Leg) -> Bool {
     and leg.undoing.until == step.start + work.hours + work.undo
 }
 
-// Whether a leg gives the true reason for its delay. With no freeze to blame, the server's week had
-// no window while it waited. A freeze that's blamed is this server's, and spoiled one that it had.
+// Whether the server's week has a window at `start`, and this freeze takes it away.
+spec fn spoils(freeze: Freeze, server: Server, work: Work, start: Int) -> Bool {
+  is_for(freeze.scope, server)
+    and fits_pattern(server.week, work, start)
+    and freeze.from < start + work.hours + work.undo
+    and start < freeze.until
+}
+
+// Whether a leg names just those freezes that spoiled a window while it waited.
 spec fn explains(cluster: Cluster, work: Work, leg: Leg) -> Bool {
-  match leg.held_by {
-    none => every start in leg.waiting.from..leg.waiting.until {
-      not fits_pattern(leg.server.week, work, start)
-    }
-    some(freeze) => cluster.freezes.has(freeze)
-      and is_for(freeze.scope, leg.server)
-      and any start in leg.waiting.from..leg.waiting.until {
-        fits_pattern(leg.server.week, work, start)
-          and freeze.from < start + work.hours + work.undo
-          and start < freeze.until
-      }
-  }
+  leg.held_by == cluster.freezes.filter(freeze => {
+    any start in leg.waiting.from..leg.waiting.until { spoils(freeze, leg.server, work, start) }
+  })
 }
 
 // Whether the freezes that a leg names account for every window that its server had to pass up.
 spec fn names_every_cause(work: Work, leg: Leg) -> Bool {
   every start in leg.waiting.from..leg.waiting.until {
     if fits_pattern(leg.server.week, work, start) {
-      leg.held_by is some(freeze)
-        and freeze.from < start + work.hours + work.undo
-        and start < freeze.until
+      any freeze in leg.held_by { spoils(freeze, leg.server, work, start) }
     }
   }
 }
@@ -87,28 +83,26 @@ fn leg(planner: Planner, plan: Plan, at: Size) -> Leg {
   (step, cluster) = (plan.steps[at], planner.openings.cluster)
   server = cluster.servers[step.server]
   turn = planner.next_turn(plan.steps[..at], plan.arrival)
-  first_chance = planner.openings.next_in_pattern(step.server, turn)
-  first_window = Span { from: first_chance, until: first_chance + plan.work.length() }
-
-  // A freeze that touches the first window leaves no room to start there.
-  prove fits_pattern(server.week, plan.work, step.start)
-  prove every freeze in cluster.freezes {
-    if is_for(freeze.scope, server)
-        and freeze.from < first_window.until
-        and first_chance < freeze.until {
-      is_frozen(cluster, step.server, max(first_chance, freeze.from)) and first_chance < step.start
-    }
-  }
-
+  waiting = Span { from: turn, until: step.start }
   Leg {
     server,
-    waiting: Span { from: turn, until: step.start },
+    waiting,
     working: Span { from: step.start, until: step.start + plan.work.hours },
     undoing: Span { from: step.start + plan.work.hours, until: step.start + plan.work.length() },
-    held_by: cluster.freezes.first_where(freeze => {
-      freeze.scope.has(server) and freeze.span().overlap(first_window) is not none
-    }),
+    held_by: cluster.freezes.filter(freeze => holds_up(planner.openings, step.server, freeze, waiting)),
   }
+}
+
+fn holds_up(openings: Openings, server: Size, freeze: Freeze, waiting: Span) -> Bool {
+  require server < openings.cluster.servers.size
+  claim result == any start in waiting.from..waiting.until {
+    spoils(freeze, openings.cluster.servers[server], openings.work, start)
+  }
+
+  // A step that starts any earlier is over before the freeze begins.
+  first_at_risk = max(waiting.from, freeze.from - openings.work.length() + 1)
+  freeze.scope.has(openings.cluster.servers[server])
+    and openings.next_in_pattern(server, first_at_risk) < min(waiting.until, freeze.until)
 }
 
 // Some hours on end that a server's week paints alike.

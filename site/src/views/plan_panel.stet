@@ -56,9 +56,7 @@ fn row_of(leg: Leg) -> StepRow {
 fn delay_text(leg: Leg) -> Text {
   if leg.waiting.length() == 0 { return "Starts at once" }
   delay = length_text(leg.waiting.length())
-  if leg.held_by is some(freeze) {
-    "Waits {delay}, held up by “{freeze.name}”"
-  } else {
-    "Waits {delay} for a window"
-  }
+  if leg.held_by.is_empty() { return "Waits {delay} for a window" }
+  names = leg.held_by.sorted_by(freeze => freeze.from).map(freeze => "“{freeze.name}”")
+  "Waits {delay}, held up by {names.join(", ")}"
 }
