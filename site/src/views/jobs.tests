@@ -1,5 +1,5 @@
 import test_tabs { BrowserTab, css, open_tab, wait }
-import ../steps { problem, worst_wait }
+import ../steps { add_freeze, problem, worst_wait }
 
 with test_tabs
 
@@ -91,4 +91,10 @@ test "a form that's left open can't overwrite a job that another tab has added s
   wait(1s)
   first.click("Save")
   expect first.texts(css("#jobs b"))[3..] == ["Vacuum", "Major upgrade"]
+}
+
+test "a job that's frozen out for five years isn't offered for this Saturday" {
+  tab = open_tab("/")
+  add_freeze(tab, "Typo", "2027-03-01", "2032-03-01")
+  expect starts(tab)[..2] == ["Sat 6 Mar 2032 00:00", "Sat 6 Mar 2032 00:00"]
 }
