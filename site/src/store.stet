@@ -13,6 +13,8 @@ pub live now = calendar.hour_from(@moment)
 // The hour that's under way, which tells what day it is and which freezes are in force.
 pub live this_hour = calendar.hour_during(@moment)
 
+pub fn time_text(hour: Int) -> Text { calendar.time_text(hour, @this_hour) }
+
 task keep_time {
   loop {
     await sleep(1m)

@@ -62,7 +62,7 @@ pub fn date_of(hour: Hour) -> Date {
 }
 
 fn format(pattern: Str, hour: Int) -> Text {
-  // A plan can run on past the year 9999, where `zone.format` stops. No plan's year is shown.
+  // A plan can run on past the year 9999, where `zone.format` stops. `year_of` has its true year.
   shown = Hour.of(hour) else hour - four_centuries
   ms = (shown - days_before_1970 * 24) * hour_ms
   zone.format(pattern, Moment.checked_from_ms(ms) else panic("the hour is off the calendar"))
@@ -74,7 +74,16 @@ pub fn weekday_text(hour: Int) -> Text { format("%a", hour) }
 
 pub fn day_text(hour: Int) -> Text { format("%-d %b", hour) }
 
-pub fn time_text(hour: Int) -> Text { format("%a %-d %b %H:00", hour) }
+fn year_of(hour: Int) -> Int {
+  on_calendar = Hour.of(hour) else return date_of(Hour(hour - four_centuries)).year + 400
+  date_of(on_calendar).year
+}
+
+// The year is left out only if it's the one that `today` is in.
+pub fn time_text(hour: Int, today: Int) -> Text {
+  year = if year_of(hour) == year_of(today) { "" } else { " {year_of(hour)}" }
+  "{format("%a %-d %b", hour)}{year} {clock_text(hour)}"
+}
 
 // Names some dated hours, and leaves out the times if they're whole days.
 pub fn dated_text(span: Span) -> Text {

@@ -6,9 +6,10 @@ test "an hour's remainder is its slot in the week" {
 }
 
 test "part of an hour is rounded up, so nothing is planned in the past" {
-  expect time_text(at("2027-01-08T17:00:00Z")) == "Fri 8 Jan 17:00"
-  expect time_text(at("2027-01-08T17:00:01Z")) == "Fri 8 Jan 18:00"
-  expect time_text(at("2027-12-31T23:30:00Z")) == "Sat 1 Jan 00:00"
+  today = at("2027-01-08T00:00:00Z")
+  expect time_text(at("2027-01-08T17:00:00Z"), today) == "Fri 8 Jan 17:00"
+  expect time_text(at("2027-01-08T17:00:01Z"), today) == "Fri 8 Jan 18:00"
+  expect time_text(at("2027-12-31T23:30:00Z"), today) == "Sat 1 Jan 2028 00:00"
 }
 
 test "an hour comes back from its date and its time of day" (hour: Hour) {
@@ -38,6 +39,10 @@ expect Span { from: 0, until: 5 }.overlap(Span { from: 5, until: 9 }) is none
 
 test "a plan that waits for a freeze in the year 9999 is still shown at its own hours" {
   eve = at("9999-12-31T23:00:00Z")
-  expect [0, 1, 12, 60 * 24].map(later => time_text(eve + later))
-    == ["Fri 31 Dec 23:00", "Sat 1 Jan 00:00", "Sat 1 Jan 11:00", "Tue 29 Feb 23:00"]
+  expect [0, 1, 12, 60 * 24].map(later => time_text(eve + later, eve)) == [
+    "Fri 31 Dec 23:00",
+    "Sat 1 Jan 10000 00:00",
+    "Sat 1 Jan 10000 11:00",
+    "Tue 29 Feb 10000 23:00",
+  ]
 }

@@ -3,10 +3,9 @@ import fields
 import icons { Icon }
 import extra/data_table { actions_column, column }
 import widgets/toasts
-import ../rules/calendar { time_text }
 import ../rules/plan { Planner }
 import ../rules/workspace { Job }
-import ../store
+import ../store { time_text }
 import ../subject
 import ./forms { RowButtons, scope_text }
 import ./work_forms { JobForm, new_job }

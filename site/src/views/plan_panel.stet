@@ -1,8 +1,9 @@
 // The plan for the chosen arrival hour, as a timeline and as a table of steps.
 import fields
 import extra/data_table { column }
-import ../rules/calendar { length_text, time_text }
+import ../rules/calendar { length_text }
 import ../rules/itinerary { Leg }
+import ../store { time_text }
 import ../subject
 import ./timeline { Timeline }
 

@@ -1,10 +1,10 @@
 // The worst wait and the jobs that never fit, with what stands in their way.
 import ../outlook
-import ../rules/calendar { length_text, time_text }
+import ../rules/calendar { length_text }
 import ../rules/cluster { Cluster, Work }
 import ../rules/forecast { Forecast }
 import ../rules/request { shortfall }
-import ../store
+import ../store { time_text }
 import ./best_hour { paint_in }
 import ./work_forms { PatchForm }
 

@@ -1,9 +1,9 @@
 // The wait for every hour of arrival. A slider lies unseen over the chart, so that a pointer, the
 // keys and a screen reader can all choose an hour.
 import ../outlook
-import ../rules/calendar { Span, day_text, length_text, time_text }
+import ../rules/calendar { Span, day_text, length_text }
 import ../rules/forecast { Forecast }
-import ../store
+import ../store { time_text }
 import ../subject
 import ./scale { along, outline, share, tick_step, ticks }
 
