@@ -1,7 +1,7 @@
 // The parts that the forms share.
 import icons { Icon }
 import widgets/dialog
-import ../rules/cluster { Scope }
+import ../rules/cluster { Scope, Server }
 import ../store
 
 // Why a form can't be saved.
@@ -33,11 +33,24 @@ pub view ServerField(edit server_id: Int?, everywhere: Str) {
   </label>
 }
 
-// Another tab may have removed the server while the form was open.
-pub fn scope_for(server_id: Int?) -> Scope {
+// Stops one Save if it would overwrite something that she hasn't seen. `latest` describes that, and
+// `seen` is how it was described when the form opened, or when she was last told.
+pub fn check_seen(edit seen: Text, latest: Str) {
+  if replace(edit seen, latest) != latest {
+    fail Mistake { message: "Another tab has changed {latest}. Save again to replace that." }
+  }
+}
+
+// Another tab may have removed the server since she saw it, or given its id to a new one.
+pub fn scope_for(server_id: Int?, edit seen: List<Server>) -> Scope {
   id = server_id else return :everywhere
-  if store.current.cluster.server(id) is none {
-    fail Mistake { message: "That server has been removed. Choose another." }
+  server = store.current.cluster.server(id)
+    else fail Mistake { message: "That server has been removed. Choose another." }
+  was = replace(edit seen, store.servers).first_where(it => it.id == id)?.name else server.name
+  if was != server.name {
+    fail Mistake {
+      message: "Another tab has changed “{was}” to “{server.name}”. Save again if that's the server you mean.",
+    }
   }
 
   :only(id)

@@ -68,3 +68,15 @@ test "no form's Save takes back another tab's change, or moves anything to anoth
   expect before.all(entry => entries(other).has(entry))
   expect not other.has_text(css(".lists"), "eu")
 }
+
+test "she's told once that her server has been renamed, and can then save" {
+  (tab, other) = (open_tab("/"), open_tab("/"))
+  take_steps(tab, ["Edit Audit", "Name=Tax audit"])
+  take_steps(other, ["More for orders-reports", "Rename…", "Name=reports", "Save"])
+  tab.click("Save")
+  expect problem(tab)
+    == "Another tab has changed “orders-reports” to “reports”. Save again if that's the server you mean."
+  tab.click("Save")
+  expect tab.texts(css("#freezes td:first-child"))
+    == ["Product launch Every server", "Tax audit reports"]
+}

@@ -21,6 +21,7 @@ pub fn new_freeze() -> Freeze {
 pub view FreezeForm(freeze: Freeze, on.close) {
   var name = freeze.name
   var server_id = freeze.scope.server_id()
+  var seen_servers = store.servers
   var first_day: Date? = date_of(freeze.from)
   var from_hour = freeze.from % 24
 
@@ -31,7 +32,7 @@ pub view FreezeForm(freeze: Freeze, on.close) {
 
   fn save() {
     if unicode.trim(@name).is_empty() { fail Mistake { message: "Give the freeze a name." } }
-    scope = scope_for(@server_id)
+    scope = scope_for(@server_id, edit @seen_servers)
     from = hour_on(@first_day, @from_hour, "first")
     until = hour_on(@last_day, @until_hour, "last")
     if until <= from { fail Mistake { message: "It has to end after it starts." } }

@@ -2,19 +2,21 @@ import unicode
 import ../rules/cluster { Server, max_servers }
 import ../rules/week { Week }
 import ../store
-import ./forms { FormDialog, Mistake }
+import ./forms { FormDialog, Mistake, check_seen }
 
 // Renames a server, or adds a standby if `server` is none.
 pub view ServerForm(server: Server?, on.close) {
   var name = server?.name else ""
   var team = server?.team else ""
   var copied_id: Int? = none
+  var seen = server.map(names_text) else ""
   var problem: Text? = none
 
   fn save() {
     (new_name, new_team) = (unicode.trim(@name), unicode.trim(@team))
     check_name(new_name, server?.id)
     if server is some(existing) {
+      check_seen(edit @seen, names_text(existing))
       store.change(it => it.rename_server(existing.id, new_name, new_team))
     } else {
       if store.servers.size == max_servers { fail Mistake { message: "The cluster is full." } }
@@ -44,6 +46,11 @@ pub view ServerForm(server: Server?, on.close) {
       </label>
     }
   </FormDialog>
+}
+
+fn names_text(server: Server) -> Text {
+  team = if server.team.is_empty() { "no team" } else { "the team “{server.team}”" }
+  "this server to “{server.name}”, with {team}"
 }
 
 fn check_name(name: Str, own_id: Int?) {

@@ -4,7 +4,7 @@ import ../rules/cluster { UndoHours, Work, WorkHours }
 import ../rules/week { Impact }
 import ../rules/workspace { Job, TargetHours, unsaved }
 import ../store
-import ./forms { FormDialog, Mistake, ServerField, scope_for }
+import ./forms { FormDialog, Mistake, ServerField, check_seen, scope_for }
 
 // Work as it's being typed, when a number may be blank or out of range.
 data WorkEntry { impact: Impact, hours: Int?, undo: Int? }
@@ -34,15 +34,21 @@ view WorkFields(edit entry: WorkEntry) {
   </div>
 }
 
+fn patch_text() -> Text {
+  "the patch to {store.current.patch.label()}, with a target of {store.current.target} h"
+}
+
 pub view PatchForm(on.close) {
   var entry = WorkEntry.of(store.current.patch)
   var target: Int? = store.current.target
+  var seen = patch_text()
   var problem: Text? = none
 
   fn save() {
     patch = @entry.work()
     hours = TargetHours.of(@target else -1)
       else fail Mistake { message: "The target has to be from 1 to 8,760 whole hours." }
+    check_seen(edit @seen, patch_text())
     store.change(it => it.set_patch(patch, hours))
     on.close()
   }
@@ -74,18 +80,15 @@ pub fn new_job() -> Job {
 pub view JobForm(job: Job, on.close) {
   var name = job.name
   var server_id = job.scope.server_id()
+  var seen_servers = store.servers
   var entry = WorkEntry.of(job.work)
   var problem: Text? = none
 
   fn save() {
     if unicode.trim(@name).is_empty() { fail Mistake { message: "Give the job a name." } }
-    saved = Job {
-      id: job.id,
-      name: unicode.trim(@name),
-      scope: scope_for(@server_id),
-      work: @entry.work(),
-    }
-
+    work = @entry.work()
+    scope = scope_for(@server_id, edit @seen_servers)
+    saved = Job { id: job.id, name: unicode.trim(@name), scope, work }
     store.change(it => it.save_job(saved, replacing: job))
     on.close()
   }
