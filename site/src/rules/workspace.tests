@@ -69,3 +69,10 @@ test "a new freeze doesn't replace one from a file that has the id of an unsaved
   workspace.save_freeze(Freeze { ..freeze(7, 9), id: unsaved })
   expect workspace.cluster.freezes.map(it => it.from) == [0, 1, 2, 7]
 }
+
+test "a job can be added to a file that has the largest id there is" {
+  var workspace = sample()
+  workspace.jobs[1].id = Int.max_value()
+  workspace.save_job(job(unsaved, :everywhere))
+  expect workspace.jobs.map(it => it.id) == [1, Int.max_value(), 2]
+}
