@@ -1,4 +1,4 @@
-import ./samples { cluster_of, downtime, freeze }
+import ./samples { cluster_of, downtime, freeze, workspace_of }
 
 // The servers' ids are 10, 11 and 12, and the last is the main one.
 fn sample() -> Workspace {
@@ -75,4 +75,18 @@ test "a job can be added to a file that has the largest id there is" {
   workspace.jobs[1].id = Int.max_value()
   workspace.save_job(job(unsaved, :everywhere))
   expect workspace.jobs.map(it => it.id) == [1, Int.max_value(), 2]
+}
+
+test "a server, a job and a freeze can be added, whatever ids are in use" (a: Int, b: Int) {
+  if a == b { return }
+  week = Week.filled(:free)
+  servers = [a, b].map(id => Server { id, name: "db", team: "", week })
+  freezes = [a, b].map(id => Freeze { ..freeze(0, 5), id })
+  jobs = [a, b].map(id => job(id, :everywhere))
+  var workspace = workspace_of(Cluster { servers, spare: 1, freezes }, downtime(2, 1), jobs: jobs)
+  workspace.add_standby("new", "", week)
+  workspace.save_job(job(unsaved, :everywhere))
+  workspace.save_freeze(freeze(7, 9))
+  expect [workspace.cluster.servers.size, workspace.jobs.size, workspace.cluster.freezes.size]
+    == [3, 3, 3]
 }
