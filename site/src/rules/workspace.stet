@@ -61,9 +61,12 @@ fn is_known(scope: Scope, servers: [Server]) -> Bool {
 }
 
 fn unused_id(ids: [Int]) -> Int {
-  claim result > unsaved and every id in ids { id < result }
+  claim result > unsaved and every id in ids { id != result }
 
-  max(ids.max() else unsaved, unsaved) + 1
+  // A file may already have the largest id that there is, and then this takes the first gap.
+  var id = max(ids.max() else unsaved, unsaved).checked_add(1) else unsaved + 1
+  while ids.has(id) { id += 1 }
+  id
 }
 
 pub fn Workspace.cluster_for(self, job: Job) -> Cluster {
