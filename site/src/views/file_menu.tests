@@ -50,3 +50,11 @@ test "if what was saved can't be read, the page says so" {
   tab.reload()
   expect tab.is_visible("What this browser had saved couldn't be read, so this is the example.")
 }
+
+test "a slip on the File menu, and then a reload, doesn't lose her cluster" {
+  tab = open_tab("/")
+  tab.click("Paint it in")
+  choose(tab, "Load the example")
+  tab.reload()
+  expect worst_wait(tab) == "9 d 1 h if it arrives Tue 16 Mar 03:00"
+}
