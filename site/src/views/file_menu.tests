@@ -58,3 +58,24 @@ test "a slip on the File menu, and then a reload, doesn't lose her cluster" {
   tab.reload()
   expect worst_wait(tab) == "9 d 1 h if it arrives Tue 16 Mar 03:00"
 }
+
+test "nothing in the File menu replaces her cluster by itself" {
+  (tab, other) = (open_tab("/"), open_tab("/", browser: "other"))
+  tab.click("Paint it in")
+  paint_hour(other, "orders-main", mon)
+  tab.click("File")
+  items = tab.texts(css(".file-menu button"))
+  tab.press("escape")
+  expect items.size == 4
+
+  item = items[each(0..items.size)]
+  if item == "Open a file…" {
+    choose(other, "Save as a file")
+    open_file(tab, other.downloads()[0].body)
+  } else {
+    choose(tab, item)
+  }
+
+  tab.reload()
+  expect worst_wait(tab) == "9 d 1 h if it arrives Tue 16 Mar 03:00"
+}
