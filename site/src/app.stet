@@ -1,3 +1,4 @@
+import widgets/dialog
 import widgets/shortcuts { Command }
 import widgets/toasts
 import widgets/tooltips
@@ -64,6 +65,7 @@ view Page() {
     if @shows_help {
       <Help on.close={@shows_help = false}><shortcuts.Sheet commands={commands}/></Help>
     }
+    <dialog.ConfirmDialog/>
     <toasts.ToastList/>
     <tooltips.Tooltips/>
   </div>

@@ -1,8 +1,9 @@
-// Saves the workspace as a file, opens one, or starts again. Undo reverses any of these changes.
+// Saves the workspace as a file, opens one, or starts again.
 import browser
 import icons { Icon }
 import json
 import uploads
+import widgets/dialog
 import widgets/menus
 import widgets/toasts
 import ../rules/example
@@ -58,8 +59,22 @@ action open(file: File) {
 
 pub fn start_empty() { start_with(Workspace(), "Started an empty cluster.") }
 
-fn start_with(workspace: Workspace, news: Str) {
+action start_with(workspace: Workspace, news: Text) {
+  skip if running
+
   menus.close_popover()
+  has_own_work = not store.is_example and store.current != Workspace()
+  if has_own_work {
+    is_agreed = await dialog.confirm(
+      "Replace your cluster?",
+      detail: "Undo only lasts until this page is closed or reloaded, or another tab makes a change. To keep your cluster, save it as a file first.",
+      accept: "Replace it",
+      is_destructive: true,
+    )
+
+    if not is_agreed { return }
+  }
+
   subject.show_job(none)
   store.change(it => it = copy workspace)
   toasts.show("{news} Undo brings back the one before.")

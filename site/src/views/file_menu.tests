@@ -39,6 +39,10 @@ test "an empty cluster can be painted until the patch fits, and the example come
   for hour in 9..12 { paint_hour(tab, "db-main", mon + hour) }
   expect worst_wait(tab) == "7 d 1 h if it arrives Mon 1 Mar 10:00"
   choose(tab, "Load the example")
+  tab.click("Cancel")
+  expect tab.count(css(".server")) == 1
+  choose(tab, "Load the example")
+  tab.click("Replace it")
   expect tab.count(css(".server")) == 3
   tab.click("Undo")
   expect tab.texts(css(".server h3")) == ["db-main"]
