@@ -75,3 +75,10 @@ test "the page fits a phone, even with long names" {
 
   expect not tab.overflows_horizontally(css("html"))
 }
+
+// A test can't kill the browser, so this checks for the one area that Stet restores after that.
+test "a stroke is saved where it outlasts a crash" {
+  tab = open_tab("/")
+  paint_hour(tab, "orders-main", mon)
+  expect tab.stored(:unsent, "workspace") is not none
+}
