@@ -1,4 +1,4 @@
-import test_tabs { BrowserTab, css, open_tab, role, wait }
+import test_tabs { BrowserTab, css, open_blank_tab, open_tab, role, wait }
 import ./steps { mon, paint_hour, tue }
 
 with test_tabs
@@ -30,7 +30,7 @@ test "nor can it if this tab hasn't heard of that work yet" {
   (tab, other) = (open_tab("/"), open_tab("/", browser: "other"))
   paint_hour(tab, "orders-main", mon)
   for slot in [mon, tue] { paint_hour(other, "orders-main", slot) }
-  tab.store(:local, "workspace", other.stored(:local, "workspace"), is_heard: false)
+  tab.store(:unsent, "workspace", other.stored(:unsent, "workspace"), is_heard: false)
   tab.click("Undo")
   expect count_free(tab) == 8
 }
@@ -81,4 +81,24 @@ test "a stroke is saved where it outlasts a crash" {
   tab = open_tab("/")
   paint_hour(tab, "orders-main", mon)
   expect tab.stored(:unsent, "workspace") is not none
+}
+
+test "what an earlier version saved is opened, and never replaces later work" {
+  (tab, other) = (open_blank_tab(), open_tab("/", browser: "other"))
+  paint_hour(other, "orders-main", mon)
+  tab.store(:local, "workspace", other.stored(:unsent, "workspace"))
+  tab.visit("/")
+  expect count_free(tab) == 7
+  paint_hour(tab, "orders-main", tue)
+  tab.reload()
+  expect count_free(tab) == 8
+}
+
+test "and it's still opened when there's no room to copy it" {
+  (tab, other) = (open_blank_tab(), open_tab("/", browser: "other"))
+  paint_hour(other, "orders-main", mon)
+  tab.store(:local, "workspace", other.stored(:unsent, "workspace"))
+  tab.set_storage_full(true)
+  tab.visit("/")
+  expect count_free(tab) == 7
 }

@@ -56,7 +56,7 @@ test "a double click on whatever covers a week saves just what a single click do
 
   once.click(steps[steps.size - 1])
   twice.double_click(steps[steps.size - 1])
-  expect twice.stored(:local, "workspace") == once.stored(:local, "workspace")
+  expect twice.stored(:unsent, "workspace") == once.stored(:unsent, "workspace")
 }
 
 test "a double click on a week paints its hour, and a click can be followed by a drag" {

@@ -1,4 +1,5 @@
 // The workspace, which is saved in the browser, its history, and the time.
+import json
 import storage
 import extra/undo
 import ./rules/calendar
@@ -25,7 +26,18 @@ task keep_time {
 var history = undo.History<Workspace>.new(max_steps: 200)
 
 // Undo starts afresh when another tab saves, since going back would erase that tab's work.
-live slot = storage.slot("workspace", example.workspace(@now), on.outside_change: @history.clear())
+// Of the browser's areas, only `:unsent` keeps the last minute's saves through a crash.
+live slot = storage.slot("workspace", example.workspace(@now), area: :unsent, on.outside_change: @history.clear())
+
+// Earlier versions of the page saved in `:local`.
+task bring_earlier_save {
+  if Storage.get(:unsent, "workspace") is not none { return }
+  text = Storage.get(:local, "workspace") else return
+  if Storage.set(:unsent, "workspace", text) { return }
+
+  // There's no room for a copy, but the slot holds a value even if it can't save it.
+  if json.try_decode<Workspace>(text) is some(earlier) { @slot.set(earlier) }
+}
 
 pub live current = @slot.value
 pub live servers = @current.cluster.servers

@@ -21,7 +21,7 @@ test "a file that one browser saves opens in another" {
   choose(tab, "Save as a file")
   open_file(other, tab.downloads()[0].body)
   expect worst_wait(other) == "9 d 1 h if it arrives Tue 16 Mar 03:00"
-  expect other.stored(:local, "workspace") == tab.stored(:local, "workspace")
+  expect other.stored(:unsent, "workspace") == tab.stored(:unsent, "workspace")
 }
 
 test "some other file changes nothing" {
@@ -50,7 +50,7 @@ test "an empty cluster can be painted until the patch fits, and the example come
 
 test "if what was saved can't be read, the page says so" {
   tab = open_tab("/")
-  tab.store(:local, "workspace", "[1, 2")
+  tab.store(:unsent, "workspace", "[1, 2")
   tab.reload()
   expect tab.is_visible("What this browser had saved couldn't be read, so this is the example.")
 }
