@@ -31,7 +31,7 @@ pub view BestHour() {
           if outlook.patch_forecast is none {
             "One more hour wouldn't be enough for the patch to fit."
           } else {
-            "None would shorten a wait, or let another job fit."
+            "None would shorten the patch's wait, or let another job fit."
           }
         </p>
       }
