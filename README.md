@@ -9,6 +9,16 @@ It's written in Stet, whose pages are experimental. It has only been tried in Ch
     stet prove          # proves the claims
     stet release        # writes the site to site/dist
 
+## Questions for the owner
+
+The brief doesn't settle these, and each can mislead her while every claim holds.
+
+1. **Should jobs be planned together?** Each is planned by itself. With one spare copy, the list can offer one job at 02:00 on a standby and another at 03:00 on the main server, and running both takes two copies down. The alternative is to book the jobs in turn.
+2. **Should "copies that may be down" be "copies that must stay up"?** Removing a standby never lowers it from 1 to 0. So if she removes every standby, the plan takes down the only copy, with no warning. At 0, no downtime would fit at all.
+3. **May every standby be on reduced service at once?** Today they may, since that uses no spare copy. It could count as taking one down.
+4. **Should a freeze that's over 54 weeks away count?** Today it only brings a warning, beside the patch's worst wait and in the list of freezes. The figures, the advice, its copied message and a job's worst hour can all leave it out. The weeks around each such freeze could be tried too, though the chart would then have gaps.
+5. **Should the average and the share within target cover a fixed time?** They cover the arrivals that are tried, so a later freeze can improve them. In the example, adding one day's freeze eleven months ahead takes the share from 71% to 84%. A fixed year would cure that, but would make the search for the best hour slower.
+
 ## Using it
 
 1. Pick a brush (or press 1, 2 or 3), and drag over each server's week. The arrows, Shift and Space paint too.
@@ -24,14 +34,15 @@ It's written in Stet, whose pages are experimental. It has only been tried in Ch
 
 The brief left the rest open, and this is what was decided.
 
-- Time is in whole hours of UTC. A window may run past midnight, and from Sunday into Monday.
+- Time is in whole hours of UTC. A window may run past midnight, and from Sunday into Monday. A time shows its year unless that's this year, though the axes show none.
 - Downtime needs free hours. Reduced-service work may use reduced hours too, and doesn't count as taking a copy down.
 - A copy counts as down until its undo time is over. The main server goes last, after every standby's undo time.
 - A job takes the same time on each of its servers. Each job is planned by itself, so two jobs' plans may overlap.
 - A wait runs from the arrival until the last server's work is done.
 - Arrivals are tried from now until a week after the last freeze, for 4 to 54 weeks. Plans keep to any later freeze, and the page warns that the worst wait may not count it.
-- The best hour is the one that lets the patch fit, or else cuts its worst wait most. Ties go to the one that lets more jobs fit, then to the lower average wait, and then to the smaller concession.
-- If another tab changes or removes a job or a freeze while its form is open, Save adds yours and replaces nothing.
+- The best hour is the one that lets the patch fit, or else cuts its worst wait most. Ties go to the one that lets more jobs fit, then to the lower average wait, and then to the smaller concession. A job's own waits aren't weighed.
+- If another tab changes or removes a job or a freeze while its form is open, Save adds yours and replaces nothing. If it changes the patch, or the server that a form is about, the first Save only says so, and a second goes ahead.
+- Opening a file or starting again asks first, unless there's only the example or an empty cluster to lose. Undo lasts until the page is reloaded or another tab saves.
 - A cluster has up to six servers, since the planner weighs every order of the standbys. Removing a standby removes its own jobs and freezes, and one spare copy if there's more than one.
 
 ## What's proved
@@ -43,7 +54,7 @@ These hold for every cluster, job and arrival hour, on any call that doesn't pan
 - Every plan keeps the three rules. It gives each server one step, none before the arrival, and the main server's last (`is_safe` in site/src/rules/plan.stet).
 - No plan that keeps those rules is done sooner, whatever its order and its gaps (`is_soonest`).
 - A freeze or a job applies to just the servers that it names, and a job is planned against every freeze.
-- The rows under a plan have its servers and its hours, in its order. A freeze is blamed for a delay just when one spoiled a window that the server would have had.
+- The rows under a plan have its servers and its hours, in its order. A row names just those freezes that spoiled a window while its server waited, and they account for every window that it passed up.
 
 **The answers**
 
@@ -58,7 +69,7 @@ These hold for every cluster, job and arrival hour, on any call that doesn't pan
 - Painting changes that block on that server, and nothing else. "Paint it in" opens the hours that were asked for, no further than was asked, and takes nothing away.
 - A freeze is only lost when it's removed, when it's replaced just as its form found it, or when its own standby is removed. Every other edit keeps it. Opening a file, starting again and Undo replace the whole workspace, and aren't covered.
 - No job or freeze is for a server that isn't there, and no two of a kind share an id.
-- A date and a time of day land on their own weekday and hour of the painted week. "Now" is rounded up to a whole hour.
+- A date and a time of day land on their own weekday and hour of the painted week. "Now" is rounded up to a whole hour for planning, and down for telling which hour is under way.
 
 The proofs stop at site/src/rules. Nothing proves that the page passes those functions the right values, or draws what they return.
 
@@ -71,12 +82,14 @@ The proofs stop at site/src/rules. Nothing proves that the page passes those fun
 
 - That the advised hour and its runners-up are the best of all hours, and bring the gain that's promised. Tests grant every hour of every server in turn, on generated clusters of up to five.
 - The ties that go to the smaller concession, and the hours that are marked as too short.
-- Turning hours into text, including the dates in a plan's rows.
+- Turning hours into text, including the dates in a plan's rows, and whether a freeze is said to be in force.
 - All that's drawn, and the gestures, forms, Undo, saving and two tabs at once. Page tests read back the figures, the chart and the timeline.
 
 In case a claim has misread a rule, waits are also compared with a plain model that goes an hour at a time (site/src/rules/model.tests). Its clusters have up to six servers, windows all over the week, and freezes of up to three weeks.
 
-On a large cluster, the search for the best hour pauses to let the page respond. That was only tried by hand: six servers painted at random, with 30 freezes over a year, took about four seconds.
+On a large cluster, the search for the best hour pauses to let the page respond. That was only tried by hand. Six servers with 30 to 50 freezes over a year took two to four seconds. Painted at random, with 100 freezes or more, they can take over a minute, and hold the page for up to a second at a time.
+
+That the last strokes outlast a killed browser was also only tried by hand.
 
 ## The code
 
