@@ -27,7 +27,12 @@ var history = undo.History<Workspace>.new(max_steps: 200)
 
 // Undo starts afresh when another tab saves, since going back would erase that tab's work.
 // Of the browser's areas, only `:unsent` keeps the last minute's saves through a crash.
-live slot = storage.slot("workspace", example.workspace(@now), area: :unsent, on.outside_change: @history.clear())
+live slot = storage.slot(
+  "workspace",
+  example.workspace(@now),
+  area: :unsent,
+  on.outside_change: @history.clear(),
+)
 
 // Earlier versions of the page saved in `:local`.
 task bring_earlier_save {

@@ -89,7 +89,9 @@ fn leg(planner: Planner, plan: Plan, at: Size) -> Leg {
     waiting,
     working: Span { from: step.start, until: step.start + plan.work.hours },
     undoing: Span { from: step.start + plan.work.hours, until: step.start + plan.work.length() },
-    held_by: cluster.freezes.filter(freeze => holds_up(planner.openings, step.server, freeze, waiting)),
+    held_by: cluster.freezes.filter(
+      freeze => holds_up(planner.openings, step.server, freeze, waiting)
+    ),
   }
 }
 
