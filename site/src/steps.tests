@@ -1,6 +1,9 @@
 // Steps that the page tests share. Their clock starts at exactly 09:00 on Monday 1 March 2027. In
 // the example, orders-main has the id 1, orders-dr has 2 and orders-reports has 3.
-import test_tabs { BrowserTab, css }
+import json
+import test_tabs { BrowserTab, css, open_tab }
+import ./rules/samples { cluster_of, downtime, week_with, workspace_of }
+import ./rules/workspace { Workspace }
 
 pub const mon = 0
 pub const tue = 24
@@ -44,4 +47,18 @@ pub fn add_freeze(tab: BrowserTab, name: Str, first_day: Str, last_day: Str) {
   tab.type("First day", first_day)
   tab.type("Last day", last_day)
   tab.click("Save")
+}
+
+pub fn open_with(workspace: Workspace) -> BrowserTab {
+  tab = open_tab("/")
+  tab.store(:unsent, "workspace", json.encode(workspace))
+  tab.reload()
+  tab
+}
+
+// One server that's only free on Sat 00:00–06:00, with the example's patch and target.
+pub fn open_lone_server() -> BrowserTab {
+  var lone = workspace_of(cluster_of([week_with([(sat, 6)])]), downtime(2, 1))
+  lone.set_patch(lone.patch, 168)
+  open_with(lone)
 }

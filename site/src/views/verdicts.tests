@@ -1,5 +1,5 @@
-import test_tabs { css, open_tab }
-import ../steps { paint_hour, slots_drawn, sun }
+import test_tabs { BrowserTab, css, open_tab }
+import ../steps { add_freeze, open_lone_server, paint_hour, slots_drawn, sun }
 
 with test_tabs
 
@@ -40,4 +40,26 @@ test "each job that never fits names the hours that it lacks, and fits once they
   expect tab.texts(css("#stuck-jobs .answer")) == ["1 of 4"]
   tab.click("Paint in the hours for Repartition on orders-reports")
   expect tab.texts(css("#stuck-jobs .answer")) == ["None"]
+}
+
+// The worst wait, the average and the share within target.
+fn figures(tab: BrowserTab) -> List<Text> {
+  [tab.texts(css("#worst-wait .answer"))[0].cut_text(" if ").0]
+    + tab.texts(css("#worst-wait dd"))[1..]
+}
+
+test "a freeze that spoils no window changes no figure" {
+  tab = open_lone_server()
+  add_freeze(tab, "Stocktake", "2027-03-06", "2027-03-06")
+  before = figures(tab)
+  add_freeze(tab, "Audit", "2028-02-01", "2028-02-01")
+  expect figures(tab) == before
+  expect before == ["11 d 17 h", "3 d 13 h", "98%"]
+}
+
+test "the average and the share count a freeze at each end of the year" {
+  tab = open_lone_server()
+  add_freeze(tab, "Stocktake", "2027-03-06", "2027-03-06")
+  add_freeze(tab, "Year end", "2027-12-18", "2028-01-02")
+  expect figures(tab) == ["27 d 22 h", "4 d 8 h", "92%"]
 }
