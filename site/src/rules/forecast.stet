@@ -191,3 +191,22 @@ pub proof fn worst_wait_is_the_worst(
     }
   }
 }
+
+// No figure looks better for there being more freezes, wherever and whenever those are.
+pub proof fn freezes_never_flatter(
+  fewer: Cluster,
+  more: Cluster,
+  work: Work,
+  now: Int,
+  target: Int,
+) {
+  require now >= 0 and more.servers == fewer.servers and more.spare == fewer.spare
+  require every freeze in fewer.freezes { more.freezes.has(freeze) }
+
+  claim if Forecast.of(fewer, work, period(fewer, now)) returns some(before)
+      and Forecast.of(more, work, period(more, now)) returns some(after) {
+    after.worst() >= before.worst()
+      and after.average() >= before.average()
+      and after.percent_within(target) <= before.percent_within(target)
+  }
+}

@@ -59,3 +59,17 @@ test "the waits are the model's, before, among and after long freezes" (seed: u6
     expect model.soonest_wait(cluster, work, 100 + offset) == found.waits[offset]
   }
 }
+
+type WeekAhead = Int where 0 <= it <= 60
+
+test "a freeze in any week makes no figure look better" (seed: u64, week: WeekAhead, hours: u8) {
+  (fewer, work) = (scattered(seed, 1 + Int(seed % 3)), scattered_work(seed))
+  from = week * 168 + Int(seed % 168)
+  more = Cluster { ..fewer, freezes: fewer.freezes + [freeze(from, from + 1 + hours)] }
+  before = Forecast.of(fewer, work, period(fewer, 100)) else return
+  after = Forecast.of(more, work, period(more, 100)) else panic("every freeze ends")
+  expect after.worst() >= before.worst() and after.average() >= before.average()
+  for target in [24, 72, 168] {
+    expect after.percent_within(target) <= before.percent_within(target)
+  }
+}
