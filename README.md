@@ -17,7 +17,6 @@ The brief doesn't settle these, and each can mislead her while every claim holds
 2. **Should "copies that may be down" be "copies that must stay up"?** Removing a standby never lowers it from 1 to 0. So if she removes every standby, the plan takes down the only copy, with no warning. At 0, no downtime would fit at all.
 3. **May every standby be on reduced service at once?** Today they may, since that uses no spare copy. It could count as taking one down.
 4. **Should a freeze that's over 54 weeks away count?** Today it only brings a warning, beside the patch's worst wait and in the list of freezes. The figures, the advice, its copied message and a job's worst hour can all leave it out. The weeks around each such freeze could be tried too, though the chart would then have gaps.
-5. **Should the average and the share within target cover a fixed time?** They cover the arrivals that are tried, so a later freeze can improve them. In the example, adding one day's freeze eleven months ahead takes the share from 71% to 84%. A fixed year would cure that, but would make the search for the best hour slower.
 
 ## Using it
 
@@ -39,8 +38,9 @@ The brief left the rest open, and this is what was decided.
 - A copy counts as down until its undo time is over. The main server goes last, after every standby's undo time.
 - A job takes the same time on each of its servers. Each job is planned by itself, so two jobs' plans may overlap.
 - A wait runs from the arrival until the last server's work is done.
-- Arrivals are tried from now until a week after the last freeze, for 4 to 54 weeks. Plans keep to any later freeze, and the page warns that the worst wait may not count it.
-- The best hour is the one that lets the patch fit, or else cuts its worst wait most. Ties go to the one that lets more jobs fit, then to the lower average wait, and then to the smaller concession. A job's own waits aren't weighed.
+- The average and the share that's done within the target cover the arrivals of the next 52 weeks (8,736 hours), whatever the freezes. So adding a freeze never makes them or the worst wait look better.
+- For the worst wait and the chart, arrivals are tried from now until a week after the last freeze, for 4 to 54 weeks. Plans keep to any later freeze, and the page warns that the worst wait may not count it.
+- The best hour is the one that lets the patch fit, or else cuts its worst wait most. Ties go to the one that lets more jobs fit, then to the lower average wait, and then to the smaller concession. That average, and "some would be done sooner", go by the same 52 weeks. A job's own waits aren't weighed.
 - If another tab changes or removes a job or a freeze while its form is open, Save adds yours and replaces nothing. If it changes the patch, or the server that a form is about, the first Save only says so, and a second goes ahead.
 - Opening a file or starting again asks first, unless there's only the example or an empty cluster to lose. Undo lasts until the page is reloaded or another tab saves.
 - A cluster has up to six servers, since the planner weighs every order of the standbys. Removing a standby removes its own jobs and freezes, and one spare copy if there's more than one.
@@ -58,7 +58,8 @@ These hold for every cluster, job and arrival hour, on any call that doesn't pan
 
 **The answers**
 
-- Each wait in the chart is that of the soonest plan for its hour. The average, the share that's done within the target, and the worst with no freezes are those of such waits.
+- Each wait in the chart is that of the soonest plan for its hour. The average and the share that's done within the target are those of such waits for the next 8,736 hours, and the worst with no freezes is that of a week of them.
+- More freezes never give a shorter worst wait, a lower average or a larger share (`freezes_never_flatter` in site/src/rules/forecast.stet).
 - The worst wait is the true wait for the hour that it names, and no arrival that's tried waits longer. Unless the page warns of a freeze, nor does any later one, however far off (`worst_wait_is_the_worst` in site/src/rules/forecast.stet). It only warns of a freeze that ends over 54 weeks away.
 - Work is said never to fit just when one of its servers has no window for it, or it needs downtime and no copy can be spared. Then no plan could keep the rules.
 - The hours that a server is said to lack are the closed hours of one window, and no window lacks fewer.

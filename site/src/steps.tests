@@ -49,6 +49,14 @@ pub fn add_freeze(tab: BrowserTab, name: Str, first_day: Str, last_day: Str) {
   tab.click("Save")
 }
 
+// A job on every server, which needs this much downtime and 1 h to undo.
+pub fn add_job(tab: BrowserTab, name: Str, hours: Int) {
+  tab.click("Add a job")
+  tab.type("Name", name)
+  tab.type("Hours of work", "{hours}")
+  tab.click("Save")
+}
+
 pub fn open_with(workspace: Workspace) -> BrowserTab {
   tab = open_tab("/")
   tab.store(:unsent, "workspace", json.encode(workspace))

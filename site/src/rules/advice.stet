@@ -11,14 +11,14 @@ import ./workspace { Job, Workspace }
 const max_offers = 3
 
 // How a workspace fares. `worst` is the patch's longest wait, or none if it never fits, and `total`
-// adds up its waits for every arrival.
+// adds up its waits for the arrivals of the next 52 weeks.
 pub data Outcome { worst: Int?, total: Int, stuck_jobs: List<Job> }
 
 pub fn Outcome.of(workspace: Workspace, arrivals: Span) -> Outcome {
   forecast = Forecast.of(workspace.cluster, workspace.patch, arrivals)
   Outcome {
     worst: forecast?.worst(),
-    total: forecast?.waits.sum() else 0,
+    total: forecast?.year_waits.sum() else 0,
     stuck_jobs: stuck_jobs(workspace),
   }
 }

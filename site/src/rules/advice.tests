@@ -83,13 +83,15 @@ Score is Ordered
 const forever = 1_000_000
 
 fn score(workspace: Workspace, cluster: Cluster, concession: Int) -> Score {
-  waits = Forecast.of(cluster, workspace.patch, arrivals)?.waits else []
+  year = Span { from: arrivals.from, until: arrivals.from + 8736 }
+  waits = Forecast.of(cluster, workspace.patch, year)?.waits else []
+  worst = waits[..min(waits.size, arrivals.length())].max() else forever
   stuck = workspace.jobs.count(job => {
     servers = cluster.servers.filter(it => job.scope == :everywhere or job.scope == :only(it.id))
     not model.ever_fits(Cluster { ..cluster, servers }, job.work)
   })
 
-  Score { worst: waits.max() else forever, stuck_jobs: stuck, total: waits.sum(), concession }
+  Score { worst, stuck_jobs: stuck, total: waits.sum(), concession }
 }
 
 // It's none if that would be no concession at all.

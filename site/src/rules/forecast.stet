@@ -1,19 +1,27 @@
 // How long some work would wait, for each hour at which it might arrive.
 import ./calendar { Span }
 import ./cluster { Cluster, Freeze, Work, thawed }
-import ./plan { Plan, Planner, has_no_plan, is_in_order, is_safe, is_soonest, is_wait }
+import ./plan { Plan, Planner, Step, has_no_plan, is_in_order, is_safe, is_soonest, is_wait }
 import ./shifts
 import ./week { week_hours }
 
 const min_weeks = 4
 pub const max_weeks = 54
+pub const year_weeks = 52
+const year_hours = year_weeks * week_hours
 
 // The arrivals to try. They run from now until a whole week after the last freeze, since every
 // later one repeats that week. Freezes that are over a year away have to wait their turn.
 pub fn period(cluster: Cluster, now: Int) -> Span {
   claim result.from == now and 4 * 168 <= result.until - now <= 54 * 168
   claim every freeze in cluster.freezes {
-    if freeze.until <= now + 54 * 168 { result.until >= min(freeze.until + 168, now + 54 * 168) }
+    if freeze.from < now + 54 * 168 { result.until >= min(freeze.until + 168, now + 54 * 168) }
+  }
+
+  // It's whole weeks, and no more of them than some freeze calls for.
+  claim (result.until - now) % 168 == 0
+  claim result.until == now + 4 * 168 or any freeze in cluster.freezes {
+    freeze.from < now + 54 * 168 and result.until < freeze.until + 2 * 168
   }
 
   // A freeze is only left outside if it ends over a year from now, as the page's warning says.
@@ -40,9 +48,11 @@ pub fn distant_freezes(cluster: Cluster, arrivals: Span) -> List<Freeze> {
   cluster.freezes.filter(freeze => freeze.until > arrivals.until)
 }
 
-// `waits` has the wait for an arrival at `from`, and at each hour after it. `usual_worst` is the
-// longest wait that there would be with no freezes.
-pub data Forecast { from: Int, waits: List<Int>, usual_worst: Int } where waits.size > 0
+// `waits` has the wait for an arrival at `from`, and at each hour after it that was asked about.
+// `year_waits` begins there too, but always covers 52 weeks, so that two forecasts can be compared.
+// `usual_worst` is the longest wait that there would be with no freezes.
+pub data Forecast { from: Int, waits: List<Int>, year_waits: List<Int>, usual_worst: Int }
+  where waits.size > 0 and year_waits.size == year_hours
 
 spec fn are_waits(cluster: Cluster, work: Work, from: Int, waits: [Int]) -> Bool {
   every offset, wait in waits { is_wait(cluster, work, from + offset, wait) }
@@ -59,6 +69,8 @@ pub fn Forecast.of(cluster: Cluster, work: Work, arrivals: Span) -> Forecast? {
     forecast.from == arrivals.from
       and forecast.waits.size == arrivals.until - arrivals.from
       and are_waits(cluster, work, arrivals.from, forecast.waits)
+      and forecast.year_waits.size == 8736
+      and are_waits(cluster, work, arrivals.from, forecast.year_waits)
   }
 
   claim if result is some(forecast) {
@@ -70,18 +82,42 @@ pub fn Forecast.of(cluster: Cluster, work: Work, arrivals: Span) -> Forecast? {
   }
 
   usual = try usual_waits(cluster, work)
+  usual_worst = usual.max() else panic("a week has hours")
+  usual_week = List.filled_by(week_hours, offset => usual[(arrivals.from + offset) % week_hours])
   var cursor = Cursor { planner: try Planner.of(cluster, work) }
   var waits = List<Int>()
-  for arrival in arrivals.from..arrivals.until {
-    // A freeze can't help, so the usual plan is still the best one unless a freeze touches it.
-    usual_wait = usual[arrival % week_hours]
-    end = arrival + usual_wait + work.undo
-    is_touched = cluster.freezes.any(freeze => freeze.from < end and arrival < freeze.until)
-    proof if not is_touched { shifts.usual_wait_stands(cluster, work, arrival, usual_wait) }
-    waits.push(if is_touched { cursor.wait_from(arrival) } else { usual_wait })
+  for week in 0..max(arrivals.length().ceil_div(week_hours), year_weeks) {
+    invariant waits.size == week * week_hours and are_waits(cluster, work, arrivals.from, waits)
+
+    // A freeze can't help, so the usual plan is still the best one unless a freeze touches it. The
+    // best hour takes hundreds of forecasts, so a week that's far from any is settled all at once.
+    start = arrivals.from + week * week_hours
+    reach = start + week_hours + usual_worst + work.undo
+    near = cluster.freezes.filter(freeze => freeze.from < reach and start < freeze.until)
+    if near.is_empty() {
+      prove every offset, wait in usual_week { is_wait(cluster, work, start + offset, wait) } by {
+        shifts.usual_wait_stands(cluster, work, start + offset, wait)
+      }
+
+      waits.extend(usual_week)
+      continue
+    }
+
+    for offset, usual_wait in usual_week {
+      arrival = start + offset
+      end = arrival + usual_wait + work.undo
+      if near.any(freeze => freeze.from < end and arrival < freeze.until) {
+        waits.push(cursor.wait_from(arrival))
+      } else {
+        proof shifts.usual_wait_stands(cluster, work, arrival, usual_wait)
+        waits.push(usual_wait)
+      }
+    }
   }
 
-  Forecast { from: arrivals.from, waits, usual_worst: usual.max() else panic("a week has hours") }
+  asked = waits[..arrivals.length()].list()
+  waits.truncate(year_hours)
+  Forecast { from: arrivals.from, waits: asked, year_waits: waits, usual_worst }
 }
 
 // The wait from each slot of a week, if there were no freezes.
@@ -146,19 +182,21 @@ pub fn Forecast.worst_arrival(self) -> Int { @from + @worst_offset() }
 
 // This is to the nearest hour.
 pub fn Forecast.average(self) -> Int {
-  claim if @waits.sum() >= 0 {
-    2 * (result * @waits.size - @waits.sum()).abs() <= @waits.size
+  claim if @year_waits.sum() >= 0 {
+    2 * (result * @year_waits.size - @year_waits.sum()).abs() <= @year_waits.size
   }
 
-  (@waits.sum() + @waits.size / 2) / @waits.size
+  (@year_waits.sum() + @year_waits.size / 2) / @year_waits.size
 }
 
 // It's rounded down, so 100% means that no arrival at all is late.
 pub fn Forecast.percent_within(self, target: Int) -> Int {
-  claim (result == 100) == every wait in @waits { wait <= target }
-  claim 0 <= @waits.count(wait => wait <= target) * 100 - result * @waits.size < @waits.size
+  claim (result == 100) == every wait in @year_waits { wait <= target }
+  claim 0
+    <= @year_waits.count(wait => wait <= target) * 100 - result * @year_waits.size
+    < @year_waits.size
 
-  @waits.count(wait => wait <= target) * 100 / @waits.size
+  @year_waits.count(wait => wait <= target) * 100 / @year_waits.size
 }
 
 // The page's headline. The worst wait that it shows is the true wait for the hour that it names.
@@ -209,4 +247,42 @@ pub proof fn freezes_never_flatter(
       and after.average() >= before.average()
       and after.percent_within(target) <= before.percent_within(target)
   }
+
+  if Forecast.of(fewer, work, period(fewer, now)) returns some(before)
+      and Forecast.of(more, work, period(more, now)) returns some(after) {
+    prove before.waits.size <= after.waits.size
+    worst = before.worst_offset()
+    freezes_only_delay(fewer, more, work, now + worst, before.waits[worst], after.waits[worst])
+    prove every at, wait in before.year_waits { wait <= after.year_waits[at] } by {
+      freezes_only_delay(fewer, more, work, now + at, wait, after.year_waits[at])
+    }
+
+    longer_waits_score_worse(before.year_waits, after.year_waits, target)
+  }
+}
+
+proof fn freezes_only_delay(
+  fewer: Cluster,
+  more: Cluster,
+  work: Work,
+  arrival: Int,
+  before: Int,
+  after: Int,
+) {
+  require more.servers == fewer.servers and more.spare == fewer.spare
+  require every freeze in fewer.freezes { more.freezes.has(freeze) }
+  require is_wait(fewer, work, arrival, before) and is_wait(more, work, arrival, after)
+  claim before <= after
+
+  prove every steps: List<Step> {
+    if is_safe(more, work, arrival, steps) { is_safe(fewer, work, arrival, steps) }
+  }
+}
+
+proof fn longer_waits_score_worse(before: [Int], after: [Int], target: Int) {
+  require before.size == after.size and every at, wait in before { wait <= after[at] }
+  claim before.sum() <= after.sum()
+  claim before.count(wait => wait <= target) >= after.count(wait => wait <= target)
+
+  if before.size > 0 { longer_waits_score_worse(before[1..], after[1..], target) }
 }

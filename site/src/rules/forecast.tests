@@ -60,6 +60,25 @@ test "the waits are the model's, before, among and after long freezes" (seed: u6
   }
 }
 
+test "the year's waits are the model's too, wherever the period ends" (seed: u64) {
+  set_time_limit(2m)
+  (cluster, work) = (scattered(seed, 1 + Int(seed % 6)), scattered_work(seed))
+  forecast = Forecast.of(cluster, work, Span { from: 100, until: 101 }) else return
+  for offset in 0..8736 by 397 {
+    expect model.soonest_wait(cluster, work, 100 + offset) == forecast.year_waits[offset]
+  }
+}
+
+// These are the owner's counts, for a year that runs from Monday 09:00.
+test "the share counts each of the year's arrivals once" {
+  (stocktake, year_end) = (freeze(120, 144), freeze(292 * 24, 308 * 24))
+  for (freezes, on_time) in [([stocktake].list(), 8623), ([stocktake, year_end].list(), 8121)] {
+    cluster = cluster_of([week_with([(120, 6)])], freezes: freezes)
+    forecast = Forecast.of(cluster, downtime(2, 1), period(cluster, 9)) else panic("it fits")
+    expect forecast.year_waits.count(wait => wait <= 168) == on_time
+  }
+}
+
 type WeekAhead = Int where 0 <= it <= 60
 
 test "a freeze in any week makes no figure look better" (seed: u64, week: WeekAhead, hours: u8) {

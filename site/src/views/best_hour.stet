@@ -118,7 +118,7 @@ fn wait_gain(offer: Offer) -> Text? {
     return "An urgent patch's worst wait would fall from {length_text(before.worst())} to {length_text(worst)}."
   }
 
-  if offer.outcome.total == before.waits.sum() { return none }
+  if offer.outcome.total == before.year_waits.sum() { return none }
   "An urgent patch's worst wait would stay, but some would be done sooner."
 }
 

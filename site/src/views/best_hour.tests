@@ -4,7 +4,7 @@ import ../rules/cluster { Work }
 import ../rules/samples { cluster_of, downtime, workspace_of }
 import ../rules/week { Week }
 import ../rules/workspace { Job }
-import ../steps { paint_hour, slots_drawn, sun, thu }
+import ../steps { add_freeze, add_job, open_lone_server, paint_hour, slots_drawn, sun, thu }
 
 with test_tabs
 
@@ -77,4 +77,18 @@ test "when no hour helps the patch, the page doesn't say that of the jobs' waits
   tab.reload()
   expect tab.texts(css("#best-hour p"))
     == ["No single hour helps", "None would shorten the patch's wait, or let another job fit."]
+}
+
+// The worst arrival waits for the freeze to end on a Saturday morning, and no hour can change that.
+// The 52 weeks end on Mon 28 Feb 2028, though the chart goes on for two more.
+test "some patches would be done sooner only if they arrive in the next 52 weeks" {
+  (last_day, gain) = each(
+    ("2028-02-25", "An urgent patch's worst wait would stay, but some would be done sooner. "),
+    ("2028-03-03", ""),
+  )
+  tab = open_lone_server()
+  add_freeze(tab, "Migration", "2027-03-01", last_day)
+  add_job(tab, "Long", 6)
+  expect tab.texts(css("#best-hour .gain"))
+    == ["Ask its team for downtime. {gain}“Long” would fit."]
 }

@@ -1,6 +1,7 @@
 dl { display: flex; flex-wrap: wrap; gap: 0.4rem 1.75rem; margin: 0.5rem 0; }
 dt { font-size: 0.78rem; font-weight: 400; color: var(--muted-foreground); }
 dd { margin: 0; font-size: 1.15rem; font-weight: 600; }
+.coverage { font-size: 0.78rem; }
 
 footer { margin-top: auto; justify-content: space-between; font-size: 0.85rem; }
 

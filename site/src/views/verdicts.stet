@@ -2,7 +2,7 @@
 import ../outlook
 import ../rules/calendar { length_text }
 import ../rules/cluster { Cluster, Work }
-import ../rules/forecast { Forecast }
+import ../rules/forecast { Forecast, year_weeks }
 import ../rules/request { shortfall }
 import ../store { time_text }
 import ./best_hour { paint_in }
@@ -45,6 +45,9 @@ view Figures(forecast: Forecast) {
       <dd>"{forecast.percent_within(store.current.target)}%"</dd>
     </div>
   </dl>
+  <p class="muted coverage">
+    "The average and the share cover the arrivals of the next {year_weeks} weeks."
+  </p>
 }
 
 pub view StuckJobs() {

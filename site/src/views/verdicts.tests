@@ -6,11 +6,13 @@ with test_tabs
 // A patch that arrives on Saturday at 05:00 has just missed orders-dr's last window of the week,
 // and so the main server's on Sunday. The next Sunday's step is done at 04:00, 7 d 23 h later. For
 // 13 March, that Sunday is frozen for the launch, which adds a week. The average and the share
-// come from a separate program that tried each hour of the six weeks.
+// are the owner's figures for the next 52 weeks.
 test "the worst wait is the one worked out by hand" {
   tab = open_tab("/")
   expect tab.texts(css("#worst-wait .answer")) == ["14 d 23 h if it arrives Sat 13 Mar 05:00"]
-  expect tab.texts(css("#worst-wait dd")) == ["7 d 23 h", "5 d 16 h", "71%"]
+  expect tab.texts(css("#worst-wait dd")) == ["7 d 23 h", "4 d 15 h", "84%"]
+  expect tab.is_visible("The average and the share cover the arrivals of the next 52 weeks.")
+  expect tab.has_text(css("#waits"), "Each of the next 1,008 hours is tried.")
   expect tab.is_visible("Each server needs 2 h of downtime + 1 h to undo.")
 }
 
