@@ -1,5 +1,5 @@
 // One gesture does one thing. A stray stroke would allow downtime that no team has agreed to.
-import test_tabs { BrowserTab, css, open_tab }
+import test_tabs { BoundingBox, BrowserTab, css, open_blank_tab, open_tab, wait }
 import ./steps { cell, fri, slots_drawn }
 
 with test_tabs
@@ -66,4 +66,31 @@ test "a double click on a week paints its hour, and a click can be followed by a
   tab.drag(cell(3, fri + 10), cell(3, fri + 11))
   expect slots_drawn(tab, 3, "free").filter(slot => slot / 24 == fri / 24)
     == [fri + 3, fri + 10, fri + 11]
+}
+
+fn open_on_touch_screen(width: Int, height: Int) -> BrowserTab {
+  tab = open_blank_tab()
+  tab.add_touch_screen()
+  tab.resize(width, height)
+  tab.visit("/")
+  tab
+}
+
+// Taps the middle of a box, whatever is there by now.
+fn tap_at(tab: BrowserTab, box: BoundingBox) {
+  page = tab.bounding_box(css(".page"))
+  tab.finger_down(css(".page"), box.x + box.width / 2.0 - page.x, box.y + box.height / 2.0 - page.y)
+  tab.finger_up()
+}
+
+test "a double tap on a menu's item doesn't paint the hour beneath it, and a later tap does" {
+  tab = open_on_touch_screen(390, 844)
+  tab.tap("More for orders-main")
+  item = tab.bounding_box("Clear the week")
+  tap_at(tab, item)
+  tap_at(tab, item)
+  expect slots_drawn(tab, 1, "free").is_empty() and slots_drawn(tab, 3, "free").size == 14
+  wait(1s)
+  tap_at(tab, item)
+  expect slots_drawn(tab, 1, "free").is_empty() and slots_drawn(tab, 3, "free").size == 15
 }
