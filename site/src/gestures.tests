@@ -94,3 +94,116 @@ test "a double tap on a menu's item doesn't paint the hour beneath it, and a lat
   tap_at(tab, item)
   expect slots_drawn(tab, 1, "free").is_empty() and slots_drawn(tab, 3, "free").size == 15
 }
+
+fn saved(tab: BrowserTab) -> Text? { tab.stored(:unsent, "workspace") }
+
+// Taps on the orders-main week until just short of half a second has passed, and once after that.
+fn expect_half_a_second_of_no_paint(tab: BrowserTab) {
+  before = saved(tab)
+  for pause in [0ms, 490ms] {
+    wait(pause)
+    tab.tap(cell(1, fri + 10))
+    expect saved(tab) == before
+  }
+
+  wait(20ms)
+  tab.tap(cell(1, fri + 10))
+  expect tab.count(css("#hour-1-{fri + 10}.free")) == 1
+}
+
+// These don't lie over a week unless the page has been scrolled, or the screen is small.
+const other_closings: List<List<Text>> = [
+  ["File", "File"],
+  ["Help", "Close"],
+  ["Add a standby", "Cancel"],
+  ["Change the patch", "Save"],
+  ["Edit Repartition", "Save"],
+  ["Edit Audit", "Cancel"],
+  ["Remove Audit", "File", "Load the example", "Replace it"],
+]
+
+test "whichever tap closes a menu or a form, no tap paints for half a second" {
+  set_time_limit(3m)
+  tab = open_on_touch_screen(390, 844)
+  closings = vanishing + other_closings
+  for step in closings[each(0..closings.size)] {
+    wait(1s)
+    tab.tap(step)
+  }
+
+  expect_half_a_second_of_no_paint(tab)
+}
+
+test "so it is when a slow tap outside a menu closes it" {
+  set_time_limit(3m)
+  tab = open_on_touch_screen(1440, 900)
+  outside = tab.bounding_box(cell(2, fri + 3))
+  tab.tap(each("File", "More for orders-main"))
+  wait(1s)
+  page = tab.bounding_box(css(".page"))
+  tab.finger_down(css(".page"), outside.x + 5.0 - page.x, outside.y + 5.0 - page.y)
+  wait(300ms)
+  tab.finger_up()
+  expect saved(tab) is none
+  expect_half_a_second_of_no_paint(tab)
+}
+
+// A phone draws its own lists and keyboard, and doesn't tell the page of the taps on them.
+test "and when a choice closes a list, or the keyboard's Go closes a form" {
+  set_time_limit(3m)
+  tab = open_on_touch_screen(390, 844)
+  tab.type("Copies that may be down at once", "2")
+  expect_half_a_second_of_no_paint(tab)
+  tab.tap("Undo")
+  tab.tap("Edit Audit")
+  wait(1s)
+  tab.press_in("Name", "enter")
+  expect_half_a_second_of_no_paint(tab)
+}
+
+test "a button that paints ignores a tap or a click that was meant for a menu or a form" {
+  set_time_limit(3m)
+  button = each(
+    "Paint it in",
+    "Paint in Thu 05:00–06:00 on orders-main",
+    "Paint in the hours for Repartition on orders-reports",
+  )
+  tab = open_on_touch_screen(1440, 900)
+  tab.click("File")
+  tab.click(button)
+  expect saved(tab) is none
+  for step in ["Change the patch", "Cancel", button] { tab.tap(step) }
+  expect saved(tab) is none
+  if each(true, false) {
+    tab.press_in(button, "enter")
+  } else {
+    wait(510ms)
+    tab.tap(button)
+  }
+
+  expect saved(tab) is not none
+}
+
+test "a second tap paints nothing if it slips into the next hour, but a drag does" {
+  set_time_limit(3m)
+  tab = open_on_touch_screen(390, 844)
+  hour = cell(3, fri + 10)
+  width = tab.bounding_box(hour).width
+  for step in ["File", "File"] { tab.tap(step) }
+  tab.finger_down(hour, width - 2.0, 5.0)
+  tab.finger_move(hour, width + 2.0, 5.0)
+  tab.finger_up()
+  expect saved(tab) is none
+
+  tab.finger_down(hour, width / 2.0, 5.0)
+  tab.finger_move(hour, width * 1.5, 5.0)
+  tab.finger_up()
+  expect slots_drawn(tab, 3, "free").filter(slot => slot / 24 == fri / 24) == [fri + 10, fri + 11]
+}
+
+test "quick taps from one hour to the next paint them all" {
+  tab = open_on_touch_screen(390, 844)
+  for slot in fri + 10..fri + 13 { tab.tap(cell(3, slot)) }
+  expect slots_drawn(tab, 3, "free").filter(slot => slot / 24 == fri / 24)
+    == [fri + 10, fri + 11, fri + 12]
+}
