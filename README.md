@@ -42,6 +42,7 @@ The brief left the rest open, and this is what was decided.
 - For the worst wait and the chart, arrivals are tried from now until a week after the last freeze, for 4 to 54 weeks. Plans keep to any later freeze, and the page warns that the worst wait may not count it.
 - The best hour is the one that lets the patch fit, or else cuts its worst wait most. Ties go to the one that lets more jobs fit, then to the lower average wait, and then to the smaller concession. That average, and "some would be done sooner", go by the same 52 weeks. A job's own waits aren't weighed.
 - If another tab changes or removes a job or a freeze while its form is open, Save adds yours and replaces nothing. If it changes the patch, or the server that a form is about, the first Save only says so, and a second goes ahead.
+- No hour is painted by a click or a tap that was meant for a menu or a form, either on a week or by a button such as "Paint it in". That means one that closes it, a double click's second, and any tap in the half second after. A later tap paints, and so do quick taps from one hour to the next. So does a drag, which has to go over 10 px to count as one.
 - Opening a file or starting again asks first, unless there's only the example or an empty cluster to lose. Undo lasts until the page is reloaded or another tab saves.
 - A cluster has up to six servers, since the planner weighs every order of the standbys. Removing a standby removes its own jobs and freezes, and one spare copy if there's more than one.
 

@@ -2,6 +2,7 @@ import widgets/dialog
 import widgets/shortcuts { Command }
 import widgets/toasts
 import widgets/tooltips
+import ./presses
 import ./rules/week { Access }
 import ./store
 import ./views/best_hour { BestHour }
@@ -41,6 +42,8 @@ view Page() {
   <div
     class="page"
     on.keydown={if @listener.press(event, commands) is some(shortcut) { run(shortcut) }}
+    on.pointerdown={presses.note_press(event)}
+    on.pointerup={presses.note_lift(event)}
   >
     <TopBar on.help={@shows_help = true}/>
     <main>

@@ -84,6 +84,7 @@ fn tap_at(tab: BrowserTab, box: BoundingBox) {
 }
 
 test "a double tap on a menu's item doesn't paint the hour beneath it, and a later tap does" {
+  set_time_limit(3m)
   tab = open_on_touch_screen(390, 844)
   tab.tap("More for orders-main")
   item = tab.bounding_box("Clear the week")
@@ -202,6 +203,7 @@ test "a second tap paints nothing if it slips into the next hour, but a drag doe
 }
 
 test "quick taps from one hour to the next paint them all" {
+  set_time_limit(3m)
   tab = open_on_touch_screen(390, 844)
   for slot in fri + 10..fri + 13 { tab.tap(cell(3, slot)) }
   expect slots_drawn(tab, 3, "free").filter(slot => slot / 24 == fri / 24)

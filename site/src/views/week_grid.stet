@@ -1,7 +1,11 @@
 // One server's week, to paint by dragging or with the keys.
+import ../presses
 import ../rules/calendar { weekday_text }
 import ../rules/cluster { Server, Work }
 import ../rules/week { Access, Block, Slot, Week, permits }
+
+// A tap or a click may slip by this many pixels, and so into the next hour, without being a drag.
+const max_slip = 10.0
 
 // `advised` is the slot of the hour that's most worth asking for, if it's on this server.
 pub view WeekGrid(server: Server, patch: Work, brush: Access, advised: Int?, on.paint: Block) {
@@ -10,6 +14,7 @@ pub view WeekGrid(server: Server, patch: Work, brush: Access, advised: Int?, on.
   var hovered: Slot? = none
   var is_using_keys = false
   var is_second_click = false
+  var pressed_at = (0.0, 0.0)
 
   // A stroke only shows here until it's let go, so that there's nothing to take back if it's
   // canceled.
@@ -26,7 +31,7 @@ pub view WeekGrid(server: Server, patch: Work, brush: Access, advised: Int?, on.
     slot = slot_under(pointer)
     (@selection, @dragging_pointer, @is_using_keys) =
       (Block { anchor: slot, corner: slot }, pointer.id, false)
-    @is_second_click = false
+    (@is_second_click, @pressed_at) = (false, (pointer.x, pointer.y))
   }
 
   fn follow(pointer: PointerEvent) {
@@ -38,8 +43,11 @@ pub view WeekGrid(server: Server, patch: Work, brush: Access, advised: Int?, on.
     if @dragging_pointer != pointer.id { return }
     @dragging_pointer = none
 
+    slip = (pointer.x - @pressed_at.0).hypot(pointer.y - @pressed_at.1)
+    is_drag = @selection.anchor != @selection.corner and slip > max_slip
+
     // The first click either painted this hour, or was on a menu or a form that has since closed.
-    if @is_second_click and @selection.anchor == @selection.corner { return }
+    if (@is_second_click or presses.is_stray) and not is_drag { return }
     on.paint(@selection)
   }
 
