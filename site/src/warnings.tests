@@ -1,6 +1,10 @@
 // No figure or plan is shown without the warnings that go with it.
 import test_tabs { BrowserTab, css, open_tab }
-import ./steps { add_freeze, open_lone_server, worst_wait }
+import time { Date }
+import ./rules/calendar { Hour, hour_of }
+import ./rules/cluster { Freeze, Scope }
+import ./rules/example
+import ./steps { add_freeze, open_lone_server, open_with, worst_wait }
 
 with test_tabs
 
@@ -41,4 +45,42 @@ test "a job's chart only warns of a freeze on one of its own servers" {
     == ["“Migration” ends over a year from now, so a later run of this job may wait longer."]
   tab.type("Work to chart", "Reindex orders")
   expect warnings(tab, "waits").is_empty()
+}
+
+// The names of the freezes that a panel warns of.
+fn warned_of(tab: BrowserTab, panel: Str) -> List<Text> {
+  warnings(tab, panel).map(warning => warning.cut_text("”").0.replace("“", ""))
+}
+
+test "each place names the first to start of the distant freezes that apply to it" {
+  set_time_limit(3m)
+  now = hour_of(Date.parse("2027-03-01") else panic("it's a date"), 9) else panic("it's an hour")
+  limit = now + 54 * 168
+  var workspace = example.workspace(now)
+
+  // They're saved in this order, and start in any. The first to start is the last to end, and the
+  // last to start ends by a single hour after the limit.
+  scopes: List<(Text, Scope)> = [("Main", :only(1)), ("DR", :only(2)), ("All", :everywhere)]
+  places = each([0, 1, 2], [0, 2, 1], [1, 0, 2], [1, 2, 0], [2, 0, 1], [2, 1, 0])
+  workspace.save_freeze(Freeze {
+    id: 0,
+    name: "Near",
+    scope: :everywhere,
+    from: Hour(limit - 9),
+    until: Hour(limit),
+  })
+
+  for at, (name, scope) in scopes {
+    (from, until) = (limit - 3 + places[at], limit + 3 - places[at])
+    workspace.save_freeze(Freeze { id: 0, name, scope, from: Hour(from), until: Hour(until) })
+  }
+
+  tab = open_with(workspace)
+  first = scopes[places.find(0) else panic("one is first")].0
+  for panel in ["worst-wait", "best-hour", "waits"] { expect warned_of(tab, panel) == [first] }
+  expect message(tab).ends_with(warning_of(first))
+  for (job, own) in [("Reindex orders", 0), ("Swap disks", 1)] {
+    tab.type("Work to chart", job)
+    expect warned_of(tab, "waits") == [if places[own] < places[2] { scopes[own].0 } else { "All" }]
+  }
 }
