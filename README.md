@@ -16,7 +16,6 @@ The brief doesn't settle these, and each can mislead her while every claim holds
 1. **Should jobs be planned together?** Each is planned by itself. With one spare copy, the list can offer one job at 02:00 on a standby and another at 03:00 on the main server, and running both takes two copies down. The alternative is to book the jobs in turn.
 2. **Should "copies that may be down" be "copies that must stay up"?** Removing a standby never lowers it from 1 to 0. So if she removes every standby, the plan takes down the only copy, with no warning. At 0, no downtime would fit at all.
 3. **May every standby be on reduced service at once?** Today they may, since that uses no spare copy. It could count as taking one down.
-4. **Should a freeze that's over 54 weeks away count?** Today it only brings a warning, beside the patch's worst wait and in the list of freezes. The figures, the advice, its copied message and a job's worst hour can all leave it out. The weeks around each such freeze could be tried too, though the chart would then have gaps.
 
 ## Using it
 
@@ -39,7 +38,8 @@ The brief left the rest open, and this is what was decided.
 - A job takes the same time on each of its servers. Each job is planned by itself, so two jobs' plans may overlap.
 - A wait runs from the arrival until the last server's work is done.
 - The average and the share that's done within the target cover the arrivals of the next 52 weeks (8,736 hours), whatever the freezes. So adding a freeze never makes them or the worst wait look better.
-- For the worst wait and the chart, arrivals are tried from now until a week after the last freeze, for 4 to 54 weeks. Plans keep to any later freeze, and the page warns that the worst wait may not count it.
+- For the worst wait and the chart, arrivals are tried from now until a week after the last freeze, for 4 to 54 weeks. Plans keep to any later freeze.
+- The worst wait may not count a freeze that ends after those 54 weeks. The page warns of that beside the worst wait, with the advised hour, at the end of its copied message, with the chart and in the list of freezes. Of several, a warning names the one that starts first. A job's chart only warns of a freeze on one of the job's servers.
 - The best hour is the one that lets the patch fit, or else cuts its worst wait most. Ties go to the one that lets more jobs fit, then to the lower average wait, and then to the smaller concession. That average, and "some would be done sooner", go by the same 52 weeks. A job's own waits aren't weighed.
 - If another tab changes or removes a job or a freeze while its form is open, Save adds yours and replaces nothing. If it changes the patch, or the server that a form is about, the first Save only says so, and a second goes ahead.
 - No hour is painted by a click or a tap that was meant for a menu or a form, either on a week or by a button such as "Paint it in". That means one that closes it, a double click's second, and any tap in the half second after. A later tap paints, and so do quick taps from one hour to the next. So does a drag, which has to go over 10 px to count as one.
@@ -61,7 +61,7 @@ These hold for every cluster, job and arrival hour, on any call that doesn't pan
 
 - Each wait in the chart is that of the soonest plan for its hour. The average and the share that's done within the target are those of such waits for the next 8,736 hours, and the worst with no freezes is that of a week of them.
 - More freezes never give a shorter worst wait, a lower average or a larger share (`freezes_never_flatter` in site/src/rules/forecast.stet).
-- The worst wait is the true wait for the hour that it names, and no arrival that's tried waits longer. Unless the page warns of a freeze, nor does any later one, however far off (`worst_wait_is_the_worst` in site/src/rules/forecast.stet). It only warns of a freeze that ends over 54 weeks away.
+- The worst wait is the true wait for the hour that it names, and no arrival that's tried waits longer. Unless there's a freeze to warn of, nor does any later one, however far off, for the patch or for a job (`worst_wait_is_the_worst` in site/src/rules/forecast.stet). The freezes to warn of end over 54 weeks away and apply to one of the work's servers, and the first of them starts first. That each place shows the warning is only tested.
 - Work is said never to fit just when one of its servers has no window for it, or it needs downtime and no copy can be spared. Then no plan could keep the rules.
 - The hours that a server is said to lack are the closed hours of one window, and no window lacks fewer.
 - Of the hours that were weighed, none does better than the one that's advised, and each that's advised does some good. Choosing and weighing them is only tested.

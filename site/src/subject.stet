@@ -25,6 +25,8 @@ pub live forecast = if @job is none {
   Forecast.of(@cluster, @work, outlook.arrivals)
 }
 
+pub live distant_freezes = forecast.distant_freezes(@cluster, outlook.arrivals)
+
 // Until an hour is chosen, or once it has passed, this follows the worst one.
 pub live arrival = if @chosen_arrival is some(hour) and outlook.arrivals.has(hour) {
   hour

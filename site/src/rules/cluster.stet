@@ -70,6 +70,17 @@ pub spec fn is_frozen(cluster: Cluster, server: Size, hour: Int) -> Bool {
   }
 }
 
+pub spec fn applies_to(freeze: Freeze, cluster: Cluster) -> Bool {
+  any server in cluster.servers { is_for(freeze.scope, server) }
+}
+
+// A job's cluster keeps every freeze, including those of servers that the job isn't for.
+pub fn Cluster.is_under(self, freeze: Freeze) -> Bool {
+  claim result == applies_to(freeze, self)
+
+  @servers.any(server => freeze.scope.has(server))
+}
+
 pub spec fn thawed(cluster: Cluster) -> Cluster { Cluster { ..cluster, freezes: [] } }
 
 pub fn Cluster.access(self, server: Size, hour: Int) -> Access {

@@ -1,6 +1,6 @@
 // How long some work would wait, for each hour at which it might arrive.
 import ./calendar { Span }
-import ./cluster { Cluster, Freeze, Work, thawed }
+import ./cluster { Cluster, Freeze, Work, applies_to, thawed }
 import ./plan { Plan, Planner, Step, has_no_plan, is_in_order, is_safe, is_soonest, is_wait }
 import ./shifts
 import ./week { week_hours }
@@ -42,10 +42,19 @@ pub fn period(cluster: Cluster, now: Int) -> Span {
 // An arrival that isn't tried could meet one of these, and wait longer than the worst that's shown.
 pub fn distant_freezes(cluster: Cluster, arrivals: Span) -> List<Freeze> {
   claim every freeze in result {
-    cluster.freezes.has(freeze) and freeze.until > arrivals.until
+    cluster.freezes.has(freeze) and freeze.until > arrivals.until and applies_to(freeze, cluster)
   }
 
-  cluster.freezes.filter(freeze => freeze.until > arrivals.until)
+  // None is left out, and the page names the first, which is the one that starts first.
+  claim every freeze in cluster.freezes {
+    if freeze.until > arrivals.until and applies_to(freeze, cluster) {
+      result.has(freeze) and result[0].from <= freeze.from
+    }
+  }
+
+  cluster.freezes
+    .filter(freeze => freeze.until > arrivals.until and cluster.is_under(freeze))
+    .sorted_by(freeze => freeze.from)
 }
 
 // `waits` has the wait for an arrival at `from`, and at each hour after it that was asked about.
@@ -199,8 +208,8 @@ pub fn Forecast.percent_within(self, target: Int) -> Int {
   @year_waits.count(wait => wait <= target) * 100 / @year_waits.size
 }
 
-// The page's headline. The worst wait that it shows is the true wait for the hour that it names.
-// Unless it warns of a distant freeze, no arrival from now on waits longer, however far off.
+// The worst wait in the headline or in a chart is the true wait for the hour that it names. Unless
+// there's a distant freeze to warn of, no arrival from now on waits longer, however far off.
 pub proof fn worst_wait_is_the_worst(
   cluster: Cluster,
   work: Work,

@@ -8,6 +8,7 @@ import ../rules/calendar { length_text }
 import ../rules/cluster { Server }
 import ../rules/request { Request }
 import ../store
+import ./warnings { Warning, patch_freeze_warning }
 
 pub view BestHour() {
   <section
@@ -51,6 +52,7 @@ view Best(offer: Offer) {
   <p class="gain">
     "Ask {server.owner()} for {request.impact.label.lower_ascii()}. {gains(offer).join(" ")}"
   </p>
+  <Warning text={patch_freeze_warning()}/>
   <div class="row">
     <button class="primary small" on.click={paint_in(request, server, event)}>
       <Icon name={icons.paintbrush}/>"Paint it in"
@@ -102,7 +104,8 @@ action copy_request(text: Text) {
 fn message(offer: Offer, server: Server) -> Text {
   request = offer.ask.request()
   question = "Could you allow {request.impact.label.lower_ascii()} on {server.name} every {request.hours_text()} UTC?"
-  "{question} {gains(offer).join(" ")}"
+  plea = "{question} {gains(offer).join(" ")}"
+  if patch_freeze_warning() is some(warning) { "{plea} {warning}" } else { plea }
 }
 
 // A sentence for each thing that the hour would change.

@@ -6,6 +6,7 @@ import ../rules/forecast { Forecast, year_weeks }
 import ../rules/request { shortfall }
 import ../store { time_text }
 import ./best_hour { paint_in }
+import ./warnings { Warning, patch_freeze_warning }
 import ./work_forms { PatchForm }
 
 pub view WorstWait() {
@@ -19,11 +20,7 @@ pub view WorstWait() {
         <small>"if it arrives {time_text(forecast.worst_arrival())}"</small>
       </p>
       <Figures forecast={forecast}/>
-      if outlook.distant_freezes.first() is some(freeze) {
-        <p class="alert warning">
-          "“{freeze.name}” ends over a year from now, so a later patch may wait longer."
-        </p>
-      }
+      <Warning text={patch_freeze_warning()}/>
     } else {
       <p class="answer is-bad" role="status">"It never fits"</p>
       <Obstacles name="the patch" cluster={store.current.cluster} work={store.current.patch}/>

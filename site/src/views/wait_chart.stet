@@ -6,6 +6,7 @@ import ../rules/forecast { Forecast }
 import ../store { time_text }
 import ../subject
 import ./scale { along, outline, share, tick_step, ticks }
+import ./warnings { Warning, chart_freeze_warning }
 
 pub view WaitChart() {
   <section id="waits" class="panel" aria-labelledby="waits-title">
@@ -35,6 +36,7 @@ pub view WaitChart() {
     </header>
     if subject.forecast is some(forecast) {
       <Plot forecast={forecast}/>
+      <Warning text={chart_freeze_warning()}/>
     } else {
       <p class="empty">
         "“{subject.name}” never fits, so it would wait forever. What it lacks is listed above."
@@ -75,7 +77,7 @@ view Plot(forecast: Forecast) {
       <div class="tick" style.left="{along(@across, monday)}%"><span>{day_text(monday)}</span></div>
     }
     for freeze in subject.cluster.freezes {
-      if not subject.cluster.servers.any(server => freeze.scope.has(server)) { continue }
+      if not subject.cluster.is_under(freeze) { continue }
       part = freeze.span().overlap(@across) else continue
       <div
         class="band frozen"

@@ -1,10 +1,10 @@
 // No figure or plan is shown without the warnings that go with it.
 import test_tabs { BrowserTab, css, open_tab }
 import time { Date }
-import ./rules/calendar { Hour, hour_of }
-import ./rules/cluster { Freeze, Scope }
-import ./rules/example
-import ./steps { add_freeze, open_lone_server, open_with, worst_wait }
+import ../rules/calendar { Hour, hour_of }
+import ../rules/cluster { Freeze, Scope }
+import ../rules/example
+import ../steps { add_freeze, open_lone_server, open_with, worst_wait }
 
 with test_tabs
 
