@@ -4,7 +4,7 @@ import time { Date }
 import ../rules/calendar { Hour, hour_of }
 import ../rules/cluster { Freeze, Scope }
 import ../rules/example
-import ../steps { add_freeze, open_lone_server, open_with, worst_wait }
+import ../steps { add_freeze, add_job, open_lone_server, open_with, worst_wait }
 
 with test_tabs
 
@@ -83,4 +83,38 @@ test "each place names the first to start of the distant freezes that apply to i
     tab.type("Work to chart", job)
     expect warned_of(tab, "waits") == [if places[own] < places[2] { scopes[own].0 } else { "All" }]
   }
+}
+
+const only_copy = "This takes down the only copy, so the database is offline."
+
+// Whether that's said beside the worst wait, and whether it's said with the plan.
+fn says_only_copy(tab: BrowserTab) -> (Bool, Bool) {
+  (warnings(tab, "worst-wait").has(only_copy), warnings(tab, "plan").has(only_copy))
+}
+
+test "downtime on a lone server is said to take down the only copy" {
+  tab = open_lone_server()
+  expect says_only_copy(tab) == (true, true)
+  tab.click("Change the patch")
+  tab.type("What it needs", "Reduced service")
+  tab.click("Save")
+  expect says_only_copy(tab) == (false, false)
+  add_job(tab, "Restart", 2)
+  tab.type("Work to chart", "Restart")
+  expect says_only_copy(tab) == (false, true)
+}
+
+test "that's only said of the example once every standby has been removed" {
+  tab = open_tab("/")
+  expect says_only_copy(tab) == (false, false)
+  tab.type("Work to chart", "Swap disks")
+  expect tab.has_text(css("#plan h2"), "Swap disks") and says_only_copy(tab) == (false, false)
+  for standby in ["orders-dr", "orders-reports"] {
+    expect says_only_copy(tab) == (false, false)
+    tab.click("More for {standby}")
+    tab.click("Remove")
+  }
+
+  expect says_only_copy(tab) == (true, true)
+  expect tab.value("Copies that may be down at once") == "1"
 }
