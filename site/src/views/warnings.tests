@@ -2,8 +2,11 @@
 import test_tabs { BrowserTab, css, open_tab }
 import time { Date }
 import ../rules/calendar { Hour, hour_of }
-import ../rules/cluster { Freeze, Scope }
+import ../rules/cluster { Freeze, Scope, Work }
 import ../rules/example
+import ../rules/samples { cluster_of, week_with, workspace_of }
+import ../rules/week { Impact }
+import ../rules/workspace { Job }
 import ../steps { add_freeze, add_job, open_lone_server, open_with, worst_wait }
 
 with test_tabs
@@ -117,4 +120,40 @@ test "that's only said of the example once every standby has been removed" {
 
   expect says_only_copy(tab) == (true, true)
   expect tab.value("Copies that may be down at once") == "1"
+}
+
+test "the warning is shown just when the work would leave no copy up" {
+  set_time_limit(3m)
+  (server_count, spare) = each((1, 0), (1, 1), (1, 2), (2, 1), (3, 2))
+  (impact, hours) = each((Impact.downtime, 2), (Impact.downtime, 9), (Impact.slowdown, 2))
+  cluster = cluster_of(List.filled(server_count, week_with([(10, 6)])), spare: spare)
+  jobs = [
+    Job {
+      id: 1,
+      name: "One",
+      scope: :only(10),
+      work: Work { impact: :downtime, hours: 2, undo: 1 },
+    },
+    Job {
+      id: 2,
+      name: "All",
+      scope: :everywhere,
+      work: Work { impact: :downtime, hours: 2, undo: 1 },
+    },
+    Job {
+      id: 3,
+      name: "Slow",
+      scope: :everywhere,
+      work: Work { impact: :slowdown, hours: 2, undo: 1 },
+    },
+  ]
+
+  tab = open_with(workspace_of(cluster, Work { impact, hours, undo: 1 }, jobs: jobs))
+  can_go_offline = server_count == 1 and spare > 0
+  patch_does = can_go_offline and impact == :downtime and hours == 2
+  expect says_only_copy(tab) == (patch_does, patch_does)
+  for job in jobs {
+    tab.type("Work to chart", job.name)
+    expect says_only_copy(tab) == (patch_does, can_go_offline and job.name != "Slow")
+  }
 }
