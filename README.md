@@ -14,7 +14,6 @@ It's written in Stet, whose pages are experimental. It has only been tried in Ch
 The brief doesn't settle these, and each can mislead her while every claim holds.
 
 1. **Should jobs be planned together?** Each is planned by itself. With one spare copy, the list can offer one job at 02:00 on a standby and another at 03:00 on the main server, and running both takes two copies down. The alternative is to book the jobs in turn.
-2. **Should "copies that may be down" be "copies that must stay up"?** Removing a standby never lowers it from 1 to 0. So if she removes every standby, the plan takes down the only copy, with no warning. At 0, no downtime would fit at all.
 3. **May every standby be on reduced service at once?** Today they may, since that uses no spare copy. It could count as taking one down.
 
 ## Using it
@@ -35,6 +34,7 @@ The brief left the rest open, and this is what was decided.
 - Time is in whole hours of UTC. A window may run past midnight, and from Sunday into Monday. A time shows its year unless that's this year, though the axes show none.
 - Downtime needs free hours. Reduced-service work may use reduced hours too, and doesn't count as taking a copy down.
 - A copy counts as down until its undo time is over. The main server goes last, after every standby's undo time.
+- A lone server has to be patched too, so it may go down if one copy may. The page then says that the database is offline: beside the worst wait if the patch needs downtime and fits, and with any plan for downtime.
 - A job takes the same time on each of its servers. Each job is planned by itself, so two jobs' plans may overlap.
 - A wait runs from the arrival until the last server's work is done.
 - The average and the share that's done within the target cover the arrivals of the next 52 weeks (8,736 hours), whatever the freezes. So adding a freeze never makes them or the worst wait look better.

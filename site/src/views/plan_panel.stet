@@ -6,6 +6,7 @@ import ../rules/itinerary { Leg }
 import ../store { time_text }
 import ../subject
 import ./timeline { Timeline }
+import ./warnings { Warning, only_copy_warning }
 
 pub view PlanPanel() {
   trip = subject.itinerary else return
@@ -22,6 +23,7 @@ pub view PlanPanel() {
       <p class="key"><span class="swatch undoing"></span>"Held for an undo"</p>
       <p class="key"><span class="dotted"></span>"Waiting"</p>
     </header>
+    <Warning text={only_copy_warning(trip.plan.work)}/>
     <Timeline trip={trip} freezes={subject.cluster.freezes}/>
     <Steps legs={trip.legs}/>
   </section>

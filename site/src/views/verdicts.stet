@@ -6,7 +6,7 @@ import ../rules/forecast { Forecast, year_weeks }
 import ../rules/request { shortfall }
 import ../store { time_text }
 import ./best_hour { paint_in }
-import ./warnings { Warning, patch_freeze_warning }
+import ./warnings { Warning, only_copy_warning, patch_freeze_warning }
 import ./work_forms { PatchForm }
 
 pub view WorstWait() {
@@ -20,6 +20,7 @@ pub view WorstWait() {
         <small>"if it arrives {time_text(forecast.worst_arrival())}"</small>
       </p>
       <Figures forecast={forecast}/>
+      <Warning text={only_copy_warning(store.current.patch)}/>
       <Warning text={patch_freeze_warning()}/>
     } else {
       <p class="answer is-bad" role="status">"It never fits"</p>

@@ -1,6 +1,7 @@
 // The warnings that go with a figure or a plan, wherever that's shown.
 import ../outlook
-import ../rules/cluster { Freeze }
+import ../rules/cluster { Freeze, Work }
+import ../store
 import ../subject
 
 pub view Warning(text: Text?) {
@@ -20,4 +21,10 @@ pub fn chart_freeze_warning() -> Text? {
 fn freeze_warning(distant: [Freeze], work: Str) -> Text? {
   first = try distant.first()
   "“{first.name}” ends over a year from now, so a later {work} may wait longer."
+}
+
+// This counts all the servers, since a job for just one of them leaves the others up.
+pub fn only_copy_warning(work: Work) -> Text? {
+  if store.servers.size > 1 or work.impact != :downtime { return none }
+  "This takes down the only copy, so the database is offline."
 }

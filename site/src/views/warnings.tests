@@ -11,6 +11,8 @@ import ../steps { add_freeze, add_job, open_lone_server, open_with, worst_wait }
 
 with test_tabs
 
+const only_copy = "This takes down the only copy, so the database is offline."
+
 fn warning_of(freeze: Str) -> Text {
   "“{freeze}” ends over a year from now, so a later patch may wait longer."
 }
@@ -27,11 +29,13 @@ test "the headline, the advice, its message and the chart each warn of a distant
   add_freeze(tab, "Migration", "2028-04-01", "2028-06-30")
   expect worst_wait(tab).starts_with("6 d 22 h ")
   expect tab.texts(css("#best-hour .answer")) == ["Fri 23:00–24:00 on db-0"]
-  panels = ["worst-wait", "best-hour", "waits"]
+  expect warnings(tab, "worst-wait") == [only_copy, warning_of("Migration")]
+  panels = ["best-hour", "waits"]
   for panel in panels { expect warnings(tab, panel) == [warning_of("Migration")] }
   warned = message(tab)
 
   tab.click("Remove Migration")
+  expect warnings(tab, "worst-wait") == [only_copy]
   for panel in panels { expect warnings(tab, panel).is_empty() }
   expect warned == "{message(tab)} {warning_of("Migration")}"
 }
@@ -87,8 +91,6 @@ test "each place names the first to start of the distant freezes that apply to i
     expect warned_of(tab, "waits") == [if places[own] < places[2] { scopes[own].0 } else { "All" }]
   }
 }
-
-const only_copy = "This takes down the only copy, so the database is offline."
 
 // Whether that's said beside the worst wait, and whether it's said with the plan.
 fn says_only_copy(tab: BrowserTab) -> (Bool, Bool) {
