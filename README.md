@@ -41,6 +41,7 @@ The brief left the rest open, and this is what was decided.
 - For the worst wait and the chart, arrivals are tried from now until a week after the last freeze, for 4 to 54 weeks. Plans keep to any later freeze.
 - The worst wait may not count a freeze that ends after those 54 weeks. The page warns of that beside the worst wait, with the advised hour, at the end of its copied message, with the chart and in the list of freezes. Of several, a warning names the one that starts first. A job's chart only warns of a freeze on one of the job's servers.
 - The best hour is the one that lets the patch fit, or else cuts its worst wait most. Ties go to the one that lets more jobs fit, then to the lower average wait, and then to the smaller concession. That average, and "some would be done sooner", go by the same 52 weeks. A job's own waits aren't weighed.
+- The page keeps responding while it searches for the best hour, and then advises on the workspace as it is by then.
 - If another tab changes or removes a job or a freeze while its form is open, Save adds yours and replaces nothing. If it changes the patch, or the server that a form is about, the first Save only says so, and a second goes ahead.
 - No hour is painted by a click or a tap that was meant for a menu or a form, either on a week or by a button such as "Paint it in". That means one that closes it, a double click's second, and any tap in the half second after. A later tap paints, and so do quick taps from one hour to the next. So does a drag, which has to go over 10 px to count as one.
 - Opening a file or starting again asks first, unless there's only the example or an empty cluster to lose. Undo lasts until the page is reloaded or another tab saves.
@@ -89,7 +90,7 @@ The proofs stop at site/src/rules. Nothing proves that the page passes those fun
 
 In case a claim has misread a rule, waits are also compared with a plain model that goes an hour at a time (site/src/rules/model.tests). Its clusters have up to six servers, windows all over the week, and freezes of up to three weeks.
 
-On a large cluster, the search for the best hour pauses to let the page respond. That was only tried by hand. Six servers with 30 to 50 freezes over a year took two to four seconds. Painted at random, with 100 freezes or more, they can take over a minute, and hold the page for up to a second at a time.
+The pauses in the search for the best hour are tested with a stopwatch that stands in for a slow machine (site/src/outlook.tests). Its speed was measured by hand. Six servers with 30 to 50 freezes over a year took two to four seconds. Painted at random, with 100 freezes or more, they can take over a minute, and hold the page for up to a second at a time.
 
 That the last strokes outlast a killed browser was also only tried by hand.
 

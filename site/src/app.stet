@@ -2,6 +2,7 @@ import widgets/dialog
 import widgets/shortcuts { Command }
 import widgets/toasts
 import widgets/tooltips
+import ./outlook { RealStopwatch, Stopwatch }
 import ./presses
 import ./rules/week { Access }
 import ./store
@@ -14,6 +15,8 @@ import ./views/plan_panel { PlanPanel }
 import ./views/top_bar { TopBar }
 import ./views/verdicts { StuckJobs, WorstWait }
 import ./views/wait_chart { WaitChart }
+
+with Stopwatch = RealStopwatch {}
 
 type Shortcut = brush(Access) | undo | redo | help
 

@@ -12,6 +12,20 @@ pub live distant_freezes = forecast.distant_freezes(store.current.cluster, @arri
 pub var offers: List<Offer>? = none
 pub var percent_weighed = 0
 
+// How long the search has been working. It's a port because a test's own clock stands still while
+// the page works.
+pub port Stopwatch {
+  micros() -> Int
+}
+
+pub data RealStopwatch {}
+
+pub RealStopwatch is Stopwatch {
+  fn micros(self) -> Int { Clock.monotonic_micros() }
+}
+
+const micros_between_pauses = 40_000
+
 // A large cluster has hundreds of hours to try, so this stops now and then to let the page respond.
 task weigh_hours {
   restart on store.current, @arrivals
@@ -19,12 +33,12 @@ task weigh_hours {
   @offers = none
   (workspace, period) = (copy store.current, copy @arrivals)
   asks = advice.worth_trying(workspace)
-  var weighed = List<Offer>(), last_pause = Clock.monotonic()
+  var weighed = List<Offer>(), last_pause = Stopwatch.micros()
   for ask in asks {
-    if Clock.monotonic() - last_pause > 40ms {
+    if Stopwatch.micros() - last_pause > micros_between_pauses {
       @percent_weighed = weighed.size * 100 / asks.size
       await sleep(1ms)
-      last_pause = Clock.monotonic()
+      last_pause = Stopwatch.micros()
     }
 
     weighed.push(advice.weigh(workspace, ask, period))

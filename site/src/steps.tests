@@ -2,6 +2,7 @@
 // the example, orders-main has the id 1, orders-dr has 2 and orders-reports has 3.
 import json
 import test_tabs { BrowserTab, css, open_tab }
+import ./rules/calendar { Span, dated_text }
 import ./rules/samples { cluster_of, downtime, week_with, workspace_of }
 import ./rules/workspace { Workspace }
 
@@ -12,6 +13,11 @@ pub const thu = 72
 pub const fri = 96
 pub const sat = 120
 pub const sun = 144
+
+// When their clock starts, as the calendar counts hours.
+pub const start_hour = 740_040 * 24 + 9
+
+expect dated_text(Span { from: start_hour, until: start_hour + 1 }) == "Mon 1 Mar 2027, 09:00–10:00"
 
 pub fn cell(server_id: Int, slot: Int) -> Text { css("#hour-{server_id}-{slot}") }
 

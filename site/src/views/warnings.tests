@@ -1,13 +1,12 @@
 // No figure or plan is shown without the warnings that go with it.
 import test_tabs { BrowserTab, css, open_tab }
-import time { Date }
-import ../rules/calendar { Hour, hour_of }
+import ../rules/calendar { Hour }
 import ../rules/cluster { Freeze, Scope, Work }
 import ../rules/example
 import ../rules/samples { cluster_of, week_with, workspace_of }
 import ../rules/week { Impact }
 import ../rules/workspace { Job }
-import ../steps { add_freeze, add_job, open_lone_server, open_with, worst_wait }
+import ../steps { add_freeze, add_job, open_lone_server, open_with, start_hour, worst_wait }
 
 with test_tabs
 
@@ -61,9 +60,8 @@ fn warned_of(tab: BrowserTab, panel: Str) -> List<Text> {
 
 test "each place names the first to start of the distant freezes that apply to it" {
   set_time_limit(3m)
-  now = hour_of(Date.parse("2027-03-01") else panic("it's a date"), 9) else panic("it's an hour")
-  limit = now + 54 * 168
-  var workspace = example.workspace(now)
+  limit = start_hour + 54 * 168
+  var workspace = example.workspace(start_hour)
 
   // They're saved in this order, and start in any. The first to start is the last to end, and the
   // last to start ends by a single hour after the limit.
