@@ -104,6 +104,7 @@ pub fn Forecast.of(cluster: Cluster, work: Work, arrivals: Span) -> Forecast? {
     reach = start + week_hours + usual_worst + work.undo
     near = cluster.freezes.filter(freeze => freeze.from < reach and start < freeze.until)
     if near.is_empty() {
+      // No usual plan for this week runs on as far as `reach`.
       prove every offset, wait in usual_week { is_wait(cluster, work, start + offset, wait) } by {
         shifts.usual_wait_stands(cluster, work, start + offset, wait)
       }
@@ -189,7 +190,7 @@ pub fn Forecast.worst(self) -> Int {
 
 pub fn Forecast.worst_arrival(self) -> Int { @from + @worst_offset() }
 
-// This is to the nearest hour.
+// This and `percent_within` cover the year. It's to the nearest hour.
 pub fn Forecast.average(self) -> Int {
   claim if @year_waits.sum() >= 0 {
     2 * (result * @year_waits.size - @year_waits.sum()).abs() <= @year_waits.size
@@ -259,6 +260,7 @@ pub proof fn freezes_never_flatter(
 
   if Forecast.of(fewer, work, period(fewer, now)) returns some(before)
       and Forecast.of(more, work, period(more, now)) returns some(after) {
+    // The worst arrival from before is still among those that are tried.
     prove before.waits.size <= after.waits.size
     worst = before.worst_offset()
     freezes_only_delay(fewer, more, work, now + worst, before.waits[worst], after.waits[worst])

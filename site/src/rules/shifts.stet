@@ -5,7 +5,9 @@ import ./week { painted, week_hours }
 
 // Whether no freeze, on any of the cluster's servers, touches these hours.
 pub spec fn is_clear(cluster: Cluster, from: Int, until: Int) -> Bool {
-  every freeze in cluster.freezes { freeze.until <= from or until <= freeze.from or not applies_to(freeze, cluster) }
+  every freeze in cluster.freezes {
+    freeze.until <= from or until <= freeze.from or not applies_to(freeze, cluster)
+  }
 }
 
 spec fn shifted(steps: [Step], hours: Int) -> [Step] {
@@ -113,7 +115,10 @@ pub proof fn later_is_no_worse(
   later_wait: Int,
 ) {
   require 0 <= arrival <= later and (later - arrival) % week_hours == 0
-  require every freeze in cluster.freezes { freeze.until <= later or not applies_to(freeze, cluster) }
+  require every freeze in cluster.freezes {
+    freeze.until <= later or not applies_to(freeze, cluster)
+  }
+
   require is_wait(cluster, work, arrival, wait) and is_wait(cluster, work, later, later_wait)
   claim later_wait <= wait
 
