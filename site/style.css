@@ -74,7 +74,7 @@ html, body { background: var(--desk); }
 .verdicts { display: flex; flex-wrap: wrap; gap: 0.9rem; }
 
 .lists { display: grid; grid-template-columns: repeat(auto-fit, minmax(min(34rem, 100%), 1fr)); gap: 0.9rem; }
-.panel td, .panel .empty { overflow-wrap: anywhere; }
+.panel td, .panel .empty, .panel .alert { overflow-wrap: anywhere; }
 .two-lines b { font-weight: 600; }
 .two-lines small { display: block; font-weight: 400; color: var(--muted-foreground); }
 

@@ -157,3 +157,14 @@ test "the warning is shown just when the work would leave no copy up" {
     expect says_only_copy(tab) == (patch_does, can_go_offline and job.name != "Slow")
   }
 }
+
+test "the warnings fit a phone, even with a long name" {
+  tab = open_lone_server()
+  tab.resize(360, 740)
+  add_freeze(tab, "a_very_long_name_".repeat(5), "2028-04-01", "2028-06-30")
+  expect tab.count(css(".warning")) == 5
+  expect not tab.overflows_horizontally(css("html"))
+  for panel in ["worst-wait", "best-hour", "waits"] {
+    expect not tab.overflows_horizontally(css("#{panel} .warning:last-of-type"))
+  }
+}
