@@ -9,13 +9,6 @@ It's written in Stet, whose pages are experimental. It has only been tried in Ch
     stet prove          # proves the claims
     stet release        # writes the site to site/dist
 
-## Questions for the owner
-
-The brief doesn't settle these, and each can mislead her while every claim holds.
-
-1. **Should jobs be planned together?** Each is planned by itself. With one spare copy, the list can offer one job at 02:00 on a standby and another at 03:00 on the main server, and running both takes two copies down. The alternative is to book the jobs in turn.
-3. **May every standby be on reduced service at once?** Today they may, since that uses no spare copy. It could count as taking one down.
-
 ## Using it
 
 1. Pick a brush (or press 1, 2 or 3), and drag over each server's week. The arrows, Shift and Space paint too.
@@ -32,17 +25,17 @@ The brief doesn't settle these, and each can mislead her while every claim holds
 The brief left the rest open, and this is what was decided.
 
 - Time is in whole hours of UTC. A window may run past midnight, and from Sunday into Monday. A time shows its year unless that's this year, though the axes show none.
-- Downtime needs free hours. Reduced-service work may use reduced hours too, and doesn't count as taking a copy down.
+- Downtime needs free hours. Reduced-service work may use reduced hours too, and doesn't count as taking a copy down. So every standby may be on reduced service at once.
 - A copy counts as down until its undo time is over. The main server goes last, after every standby's undo time.
 - A lone server has to be patched too, so it may go down if one copy may. The page then says that the database is offline: beside the worst wait if the patch needs downtime and fits, and with any plan for downtime.
-- A job takes the same time on each of its servers. Each job is planned by itself, so two jobs' plans may overlap.
+- A job takes the same time on each of its servers. Its "Could start" is a trial of that job alone, and reserves nothing, so two jobs' plans may overlap.
 - A wait runs from the arrival until the last server's work is done.
 - The average and the share that's done within the target cover the arrivals of the next 52 weeks (8,736 hours), whatever the freezes. So adding a freeze never makes them or the worst wait look better.
 - For the worst wait and the chart, arrivals are tried from now until a week after the last freeze, for 4 to 54 weeks. Plans keep to any later freeze.
 - The worst wait may not count a freeze that ends after those 54 weeks. The page warns of that beside the worst wait, with the advised hour, at the end of its copied message, with the chart and in the list of freezes. Of several, a warning names the one that starts first. A job's chart only warns of a freeze on one of the job's servers.
 - The best hour is the one that lets the patch fit, or else cuts its worst wait most. Ties go to the one that lets more jobs fit, then to the lower average wait, and then to the smaller concession. That average, and "some would be done sooner", go by the same 52 weeks. A job's own waits aren't weighed.
 - The page keeps responding while it searches for the best hour, and then advises on the workspace as it is by then.
-- If another tab changes or removes a job or a freeze while its form is open, Save adds yours and replaces nothing. If it changes the patch, or the server that a form is about, the first Save only says so, and a second goes ahead.
+- If another tab changes or removes a job or a freeze while its form is open, Save adds yours and replaces nothing, so two edits of one are both kept. If it changes the patch, or the server that a form is about, the first Save only says so, and a second goes ahead.
 - No hour is painted by a click or a tap that was meant for a menu or a form, either on a week or by a button such as "Paint it in". That means one that closes it, a double click's second, and any tap in the half second after. A later tap paints, and so do quick taps from one hour to the next. So does a drag, which has to go over 10 px to count as one.
 - Opening a file or starting again asks first, unless there's only the example or an empty cluster to lose. Undo lasts until the page is reloaded or another tab saves.
 - A cluster has up to six servers, since the planner weighs every order of the standbys. Removing a standby removes its own jobs and freezes, and one spare copy if there's more than one.
@@ -86,7 +79,8 @@ The proofs stop at site/src/rules. Nothing proves that the page passes those fun
 - That the advised hour and its runners-up are the best of all hours, and bring the gain that's promised. Tests grant every hour of every server in turn, on generated clusters of up to five.
 - The ties that go to the smaller concession, and the hours that are marked as too short.
 - Turning hours into text, including the dates in a plan's rows, and whether a freeze is said to be in force.
-- All that's drawn, and the gestures, forms, Undo, saving and two tabs at once. Page tests read back the figures, the chart and the timeline.
+- When the page says that the only copy goes down.
+- All that's drawn, and the gestures, forms, Undo, saving and two tabs at once. Page tests read back the figures, the warnings, the chart and the timeline. Taps have only been tried on Chromium's emulated touch screen.
 
 In case a claim has misread a rule, waits are also compared with a plain model that goes an hour at a time (site/src/rules/model.tests). Its clusters have up to six servers, windows all over the week, and freezes of up to three weeks.
 
@@ -96,7 +90,7 @@ That the last strokes outlast a killed browser was also only tried by hand.
 
 ## The code
 
-site/src/rules has the rules, with no vars or views. Of its files, rivals.stet and shifts.stet are only proofs, and never run. store.stet, outlook.stet and subject.stet hold the state, and site/src/views draws it.
+site/src/rules has the rules, with no vars or views. Of its files, rivals.stet and shifts.stet are only proofs, and never run. store.stet, outlook.stet and subject.stet hold the state, presses.stet tells when a press was meant for a menu or a form, and site/src/views draws it all.
 
 It uses Stet's look, data table, undo history, dialogs, menus, toasts, tooltips, shortcuts, file button and icons. These parts were left out:
 
