@@ -15,12 +15,16 @@ It's written in Stet, whose pages are experimental. It has only been tried in Ch
 2. Add standbys, dated freezes and long jobs. Say how long the patch and its undo take, and how many copies may be down at once.
 3. Read the three answers. "Paint it in" tries an hour, Undo takes it back, and "Copy a message" words the request.
 4. Drag along the chart to see the plan for any arrival hour, with the reason for each delay.
+5. Press "Book this plan" under a job's plan, and everything else is planned around it. The Schedule lists what's booked, and "Copy the schedule" gives it as text.
 
 ## The rules
 
 - A step is placed only where it and its undo time fit in one unbroken window.
 - A plan never takes down more copies than the cluster can spare.
 - A dated freeze always overrides the weekly pattern.
+- Booked steps that aren't flagged or over keep those three rules together, and no server has two at once. No plan would break that if it were booked.
+- A booking never moves or vanishes unless you ask.
+- Adding a booking or a freeze never makes the patch's figures look better.
 
 The brief left the rest open, and this is what was decided.
 
@@ -28,10 +32,10 @@ The brief left the rest open, and this is what was decided.
 - Downtime needs free hours. Reduced-service work may use reduced hours too, and doesn't count as taking a copy down. So every standby may be on reduced service at once.
 - A copy counts as down until its undo time is over. The main server goes last, after every standby's undo time.
 - A lone server has to be patched too, so it may go down if one copy may. The page then says that the database is offline: beside the worst wait if the patch needs downtime and fits, and with any plan for downtime.
-- A job takes the same time on each of its servers. Its "Could start" is a trial of that job alone, and reserves nothing, so two jobs' plans may overlap.
+- A job takes the same time on each of its servers. Its "Could start" keeps to the bookings but reserves nothing, so two jobs' plans may overlap until one is booked.
 - A wait runs from the arrival until the last server's work is done.
-- The average and the share that's done within the target cover the arrivals of the next 52 weeks (8,736 hours), whatever the freezes. So adding a freeze never makes them or the worst wait look better.
-- For the worst wait and the chart, arrivals are tried from now until a week after the last freeze, for 4 to 54 weeks. Plans keep to any later freeze.
+- The average and the share that's done within the target cover the arrivals of the next 52 weeks (8,736 hours), whatever the freezes and bookings.
+- For the worst wait and the chart, arrivals are tried from now until a week after the last freeze or booked step, for 4 to 54 weeks. Plans keep to any later one.
 - The worst wait may not count a freeze that ends after those 54 weeks. The page warns of that beside the worst wait, with the advised hour, at the end of its copied message, with the chart and in the list of freezes. Of several, a warning names the one that starts first. A job's chart only warns of a freeze on one of the job's servers.
 - The best hour is the one that lets the patch fit, or else cuts its worst wait most. Ties go to the one that lets more jobs fit, then to the lower average wait, and then to the smaller concession. That average, and "some would be done sooner", go by the same 52 weeks. A job's own waits aren't weighed.
 - The page keeps responding while it searches for the best hour, and then advises on the workspace as it is by then.
@@ -39,6 +43,23 @@ The brief left the rest open, and this is what was decided.
 - No hour is painted by a click or a tap that was meant for a menu or a form, either on a week or by a button such as "Paint it in". That means one that closes it, a double click's second, and any tap in the half second after. A later tap paints, and so do quick taps from one hour to the next. So does a drag, which has to go over 10 px to count as one.
 - Opening a file or starting again asks first, unless there's only the example or an empty cluster to lose. Undo lasts until the page is reloaded or another tab saves.
 - A cluster has up to six servers, since the planner weighs every order of the standbys. Removing a standby removes its own jobs and freezes, and one spare copy if there's more than one.
+
+### Bookings
+
+- "Book this plan" fixes the steps shown, for any job and arrival hour, and says beforehand what the patch's worst wait would be. The patch can't be booked.
+- A job has one booking at most. Its own plan and chart ignore that, so booking again replaces it. Every chart covers the same arrivals, though, so a job's own booking can lengthen its chart.
+- Nothing is booked, and the page says so, if by the time of the press the first step's start has passed, or another tab has changed the job or which servers it's on, or has made the plan break a rule. A plan that's only no longer the soonest is still booked.
+- A booked step holds its server, against work of either kind, until its undo time ends. A downtime step is also a copy down, on the main server too, and whichever servers the other work is on. Spare copies that are left over may be used.
+- Every plan is the soonest that keeps to the bookings. Its row names those that took a window from its server, by holding it or by using up the spare copies. "Worst with no freezes" leaves bookings out too, and says so if there are any.
+- A booked step that ends after the 54 weeks is warned of as a freeze is, and in the list of jobs. A job's chart and timeline only show or warn of a step on one of its servers or, if both are downtime, on any. The worst wait beside "Book this plan" has the warning that it would get.
+- No edit moves a booking, or is refused because of one. It's flagged "Clashes", and still holds its hours, while a step whose undo time isn't over:
+  - meets a freeze, or isn't held by its window, even in an hour that has passed;
+  - is down when more copies are booked down than can be spared. Steps that are over don't count toward that;
+  - or is for a job whose servers, kind or hours differ from those booked. For a job on every server, that includes a new standby or another main server. Names don't count.
+- Removing a job removes its booking. Removing a standby removes that server's steps, and a booking that has no others. That flags nothing by itself, but the spare copy that goes with the standby can leave too many booked down, and then those are flagged. The standby's own jobs take their bookings along, wherever those were.
+- A booking whose undo times are all over reads "Past" until it's canceled or replaced.
+- The schedule lists the steps that aren't over, by their start and then in the servers' order, with the hours that were booked and today's names.
+- A click or a tap that was meant for a menu or a form books nothing and cancels nothing, just as it paints nothing.
 
 ## What's proved
 
