@@ -1,4 +1,4 @@
-// The servers and the freezes, and what they permit together at any dated hour.
+// The servers, the freezes and the booked steps, and what they permit together at any dated hour.
 import json { Json }
 import ./calendar { Hour, Span }
 import ./week { Access, Impact, Week, painted, permits }
@@ -48,14 +48,55 @@ pub fn Freeze.covers(self, server: Server, hour: Int) -> Bool {
   @scope.has(server) and @from <= hour < @until
 }
 
+// A plan can run on past the calendar's last year. Its hours can be shown for some 400 more.
+pub type BookedHour = Int where 0 <= it < 91_000_000
+
+// A job's booking is all the steps that have its id. `work` is what the job needed when it was
+// booked, and `is_main` marks the step that its plan kept for last.
+pub data BookedStep { job_id: Int, server_id: Int, start: BookedHour, work: Work, is_main: Bool }
+
+pub spec fn end_of(booked: BookedStep) -> Int {
+  booked.start + booked.work.hours + booked.work.undo
+}
+
+// When its undo time ends.
+pub fn BookedStep.until(self) -> Int {
+  claim result == end_of(self)
+
+  @start + @work.length()
+}
+
+pub fn BookedStep.span(self) -> Span { Span { from: @start, until: @until() } }
+
+pub spec fn takes_copy(booked: BookedStep, hour: Int) -> Bool {
+  booked.work.impact == :downtime and booked.start <= hour < end_of(booked)
+}
+
+pub fn BookedStep.is_down_at(self, hour: Int) -> Bool {
+  claim result == takes_copy(self, hour)
+
+  @work.impact == :downtime and @start <= hour < @until()
+}
+
+// The number of copies that these steps have down at this hour.
+pub spec fn down_at(booked: [BookedStep], hour: Int) -> Int {
+  booked.count(step => takes_copy(step, hour))
+}
+
 // The main server is the last of `servers`, and the others are its standbys. `spare` is how many
 // of them may be down at once.
-pub data Cluster { servers: List<Server>, spare: Spare, freezes: List<Freeze> }
+pub data Cluster {
+  servers: List<Server>,
+  spare: Spare,
+  freezes: List<Freeze>,
+  booked: List<BookedStep> = [],
+}
   where 1 <= servers.size <= max_servers
 
 pub Scope is Json
 pub Server is Json
 pub Freeze is Json
+pub BookedStep is Json
 pub Cluster is Json
 
 pub fn Cluster.main(self) -> Size { @servers.size - 1 }
@@ -67,6 +108,14 @@ pub spec fn is_frozen(cluster: Cluster, server: Size, hour: Int) -> Bool {
 
   any freeze in cluster.freezes {
     is_for(freeze.scope, cluster.servers[server]) and freeze.from <= hour < freeze.until
+  }
+}
+
+pub spec fn is_booked(cluster: Cluster, server: Size, hour: Int) -> Bool {
+  require server < cluster.servers.size
+
+  any booked in cluster.booked {
+    booked.server_id == cluster.servers[server].id and booked.start <= hour < end_of(booked)
   }
 }
 
@@ -100,12 +149,13 @@ pub fn Cluster.within(self, scope: Scope) -> Cluster? {
   claim if result is some(part) {
     part.servers == @servers.filter(server => is_for(scope, server))
       and part.freezes == @freezes
+      and part.booked == @booked
       and part.spare == @spare
   }
 
   servers = @servers.filter(server => scope.has(server))
   if servers.is_empty() { return none }
-  Cluster { servers, spare: @spare, freezes: @freezes }
+  Cluster { servers, spare: @spare, freezes: @freezes, booked: @booked }
 }
 
 pub type WorkHours = Int where 1 <= it <= 168
@@ -124,10 +174,12 @@ pub fn Work.label(self) -> Text {
   if @undo == 0 { "{main}, with no undo" } else { "{main} + {@undo} h to undo" }
 }
 
-// The rule for placing a step: it and its undo time lie in one unbroken window, and in no freeze.
+// The rule for placing a step: it and its undo time lie in one unbroken window, in no freeze, and
+// in no hour for which its server is booked.
 pub spec fn fits(cluster: Cluster, work: Work, server: Size, start: Int) -> Bool {
   server < cluster.servers.size and every hour in start..start + work.hours + work.undo {
     permits(painted(cluster.servers[server].week, hour), work.impact)
       and not is_frozen(cluster, server, hour)
+      and not is_booked(cluster, server, hour)
   }
 }

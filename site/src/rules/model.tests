@@ -1,6 +1,6 @@
 // A slow, plain planner for tests to compare with. It's written from the README's rules, and reads
 // the cluster's fields without calling any of the program's functions.
-import ./cluster { Cluster, Work }
+import ./cluster { BookedStep, Cluster, Work }
 
 fn is_open(cluster: Cluster, work: Work, server: Size, hour: Int) -> Bool {
   (id, access) = (cluster.servers[server].id, cluster.servers[server].week.hours[hour % 168])
@@ -9,6 +9,18 @@ fn is_open(cluster: Cluster, work: Work, server: Size, hour: Int) -> Bool {
       freeze.from <= hour < freeze.until
         and (freeze.scope == :everywhere or freeze.scope == :only(id))
     })
+    and not cluster.booked.any(booked => booked.server_id == id and holds(booked, hour))
+    and has_copies(cluster, work, 1, hour)
+}
+
+fn holds(booked: BookedStep, hour: Int) -> Bool {
+  booked.start <= hour < booked.start + booked.work.hours + booked.work.undo
+}
+
+// Whether this many servers may be held for the work at this hour, beside those that are booked.
+fn has_copies(cluster: Cluster, work: Work, count: Int, hour: Int) -> Bool {
+  booked_down = cluster.booked.count(it => it.work.impact == :downtime and holds(it, hour))
+  work.impact == :slowdown or count == 0 or count + booked_down <= cluster.spare
 }
 
 fn can_start(cluster: Cluster, work: Work, server: Size, start: Int) -> Bool {
@@ -20,7 +32,7 @@ fn can_start(cluster: Cluster, work: Work, server: Size, start: Int) -> Bool {
 }
 
 pub fn ever_fits(cluster: Cluster, work: Work) -> Bool {
-  thawed = Cluster { ..cluster, freezes: [] }
+  thawed = Cluster { ..cluster, freezes: [], booked: [] }
   for server in 0..cluster.servers.size {
     if not List.filled_by(168, start => can_start(thawed, work, server, start)).has(true) {
       return false
@@ -53,7 +65,12 @@ pub fn soonest_wait(cluster: Cluster, work: Work, arrival: Int) -> Int? {
     }
 
     var later = Set<List<Standby>>()
-    for state in states { later.add(state.map(an_hour_later)) }
+    for state in states {
+      if has_copies(cluster, work, state.count(it => it is :held(_)), hour) {
+        later.add(state.map(an_hour_later))
+      }
+    }
+
     (states, hour) = (later, hour + 1)
   }
 

@@ -1,9 +1,9 @@
 // Finds the next hour at which a step fits on a server. The weekly pattern is worked out once, and
-// freezes are stepped over as they're met, so there's no limit on how far ahead it looks.
-import ./cluster { Cluster, Work, fits, is_frozen }
+// freezes and bookings are stepped over as they're met, so it can look any distance ahead.
+import ./cluster { Cluster, Work, end_of, fits, is_booked, is_frozen }
 import ./week { Week, painted, permits, week_hours }
 
-// Whether a step would fit if there were no freezes.
+// Whether a step would fit if there were no freezes or bookings.
 pub spec fn fits_pattern(week: Week, work: Work, start: Int) -> Bool {
   every hour in start..start + work.hours + work.undo { permits(painted(week, hour), work.impact) }
 }
@@ -130,19 +130,20 @@ pub fn Openings.next_start(self, server: Size, from: Int) -> Int {
 
   var start = from
   loop {
-    // Each time round, it leaves a freeze behind.
+    // Each time round, it leaves a freeze or a booked step behind.
     decreases @cluster.freezes.count(freeze => freeze.until > start)
+      + @cluster.booked.count(booked => end_of(booked) > start)
 
-    // Neither kind of jump passes over a start that would have done.
+    // No kind of jump passes over a start that would have done.
     invariant start >= from
     invariant every earlier in from..start { not fits(@cluster, @work, server, earlier) }
 
     start = @next_in_pattern(server, start)
-    start = @thaw(server, start) else return start
+    start = @thaw(server, start) else @release(server, start) else return start
   }
 }
 
-// The next start as it would be with no freezes.
+// The next start as it would be with no freezes or bookings.
 pub fn Openings.next_in_pattern(self, server: Size, from: Int) -> Int {
   require server < @cluster.servers.size
   claim is_gap(@cluster.servers[server].week, @work, from, result - from)
@@ -172,6 +173,24 @@ fn Openings.thaw(self, server: Size, start: Int) -> Int? {
 
       return freeze.until
     }
+  }
+
+  none
+}
+
+// If a step at `start` would meet a booked one on its server, this is when that one's over.
+fn Openings.release(self, server: Size, start: Int) -> Int? {
+  require server < @cluster.servers.size
+  claim match result {
+    some(end) => end > start
+      and (any booked in @cluster.booked { end_of(booked) == end })
+      and every later in start..end { not fits(@cluster, @work, server, later) }
+    none => every hour in start..start + @work.length() { not is_booked(@cluster, server, hour) }
+  }
+
+  for booked in @cluster.booked {
+    is_in_the_way = booked.start < start + @work.length() and start < booked.until()
+    if is_in_the_way and booked.server_id == @cluster.servers[server].id { return booked.until() }
   }
 
   none

@@ -1,7 +1,8 @@
 // Takes a job through the standbys and then the main server, and proves that the plan is safe.
 import ./calendar { Span }
-import ./cluster { Cluster, Work, fits, max_servers }
-import ./openings { Openings, has_window, is_first_start, never_fits }
+import ./cluster { Cluster, Work, down_at, fits, max_servers }
+import ./crowding { is_next_start }
+import ./openings { Openings, has_window, never_fits }
 import ./order { Order }
 import ./rivals
 import ./search
@@ -25,6 +26,14 @@ pub spec fn held_at(work: Work, steps: [Step], hour: Int) -> Int {
   steps.count(step => step.start <= hour < step.start + work.hours + work.undo)
 }
 
+// Whether these steps take down no copy that a booking needs. The bookings may have too many down
+// by themselves, and a plan then only has to keep out of those hours.
+pub spec fn leaves_booked_copies(cluster: Cluster, work: Work, steps: [Step]) -> Bool {
+  work.impact != :downtime or every hour: Int {
+    held_at(work, steps, hour) <= max(0, cluster.spare - down_at(cluster.booked, hour))
+  }
+}
+
 // Every rule that a plan has to keep.
 pub spec fn is_safe(cluster: Cluster, work: Work, arrival: Int, steps: [Step]) -> Bool {
   main = cluster.servers.size - 1
@@ -41,9 +50,8 @@ pub spec fn is_safe(cluster: Cluster, work: Work, arrival: Int, steps: [Step]) -
     // The main server goes last, once every standby's undo time is over.
     and steps[main].server == main
     and (every step in steps[..main] { step.start + work.hours + work.undo <= steps[main].start })
-    // No more copies are ever down than the cluster can spare.
-    and (work.impact != :downtime
-      or every hour: Int { held_at(work, steps, hour) <= cluster.spare })
+    // No more copies are ever down than the cluster can spare, counting those that are booked.
+    and leaves_booked_copies(cluster, work, steps)
 }
 
 // Whether no safe plan at all starts the main server before this hour.
@@ -118,13 +126,13 @@ pub fn Planner.plan(self, arrival: Int) -> Plan {
 
   main = @openings.cluster.main()
   var steps = @place_standbys(search.best_order(self, arrival), arrival)
-  start = @openings.next_start(main, @next_turn(steps, arrival))
+  start = crowding.next_start(@openings, steps, main, @next_turn(steps, arrival))
   proof rivals.main_is_soonest(self, arrival, steps, start)
   steps.push(Step { server: main, start })
   Plan { arrival, work: @openings.work, steps }
 }
 
-// Starts each standby as soon as its turn has come and it has a window.
+// Starts each standby as soon as its turn has come, and it has a window that the bookings leave it.
 fn Planner.place_standbys(self, order: Order, arrival: Int) -> List<Step> {
   require order.standbys.size == @openings.cluster.main()
   spec work = @openings.work
@@ -139,7 +147,8 @@ fn Planner.place_standbys(self, order: Order, arrival: Int) -> List<Step> {
 
   var steps = List<Step>()
   for server in order.standbys {
-    step = Step { server, start: @openings.next_start(server, @next_turn(steps, arrival)) }
+    turn = @next_turn(steps, arrival)
+    step = Step { server, start: crowding.next_start(@openings, steps, server, turn) }
     proof stays_within(work, steps, step, @at_once)
     steps.push(step)
   }
@@ -184,8 +193,9 @@ pub spec fn main_turn(planner: Planner, arrival: Int, steps: [Step]) -> Int {
 // Whether each of these servers takes the first window that it has once its turn has come.
 pub spec fn is_prompt(planner: Planner, arrival: Int, steps: [Step]) -> Bool {
   every at, step in steps {
-    is_first_start(
+    is_next_start(
       planner.openings,
+      steps[..at],
       step.server,
       turn_after(planner, arrival, steps[..at]),
       step.start,

@@ -2,7 +2,7 @@
 import json
 import random
 import ./calendar { Hour }
-import ./cluster { Cluster, Freeze, Scope, Server, Spare, UndoHours, Work, WorkHours }
+import ./cluster { BookedHour, BookedStep, Cluster, Freeze, Scope, Server, Spare, UndoHours, Work, WorkHours }
 import ./week { Access, Impact, Week }
 import ./workspace { Job, Workspace }
 
@@ -32,6 +32,15 @@ pub fn freeze(from: Hour, until: Hour, scope: Scope = :everywhere) -> Freeze {
 
 pub fn downtime(hours: WorkHours, undo: UndoHours) -> Work {
   Work { impact: :downtime, hours, undo }
+}
+
+pub fn slowdown(hours: WorkHours, undo: UndoHours) -> Work {
+  Work { impact: :slowdown, hours, undo }
+}
+
+// A booking of one step.
+pub fn booked(server_id: Int, start: BookedHour, work: Work) -> BookedStep {
+  BookedStep { job_id: 100 + start, server_id, start, work, is_main: true }
 }
 
 // It's read as a saved file is, so that its servers keep their ids.
@@ -125,4 +134,29 @@ pub fn scattered_work(seed: u64) -> Work {
   var rng = random.new(~seed)
   impact: Impact = if rng.below(4) == 0 { :slowdown } else { :downtime }
   Work { impact, hours: 1 + rng.below(3), undo: rng.below(3) }
+}
+
+// Adds booked steps in the first three weeks. Most begin in or just before some server's window, so
+// that they get in the way, and some are on a server that's outside the cluster, as a job sees it.
+pub fn with_bookings(take cluster: Cluster, seed: u64) -> Cluster {
+  var rng = random.new(seed +% 7)
+  for job_id in 0..=rng.below(16) {
+    week = cluster.servers[rng.below(cluster.servers.size)].week
+    var start = 4 + rng.below(504)
+    for _ in 0..168 {
+      if week.hours[start % 168] != :free { start += 1 }
+    }
+
+    impact: Impact = if rng.below(4) == 0 { :slowdown } else { :downtime }
+    work = Work { impact, hours: 1 + rng.below([3, 3, 8, 100][rng.below(4)]), undo: rng.below(3) }
+    server_id = 10 + rng.below(cluster.servers.size + 1)
+    step = BookedStep { ..booked(server_id, start - 2 + rng.below(7), work), job_id }
+    is_taken = cluster.booked.any(it => {
+      it.server_id == server_id and it.span().overlap(step.span()) is not none
+    })
+
+    if not is_taken { cluster.booked.push(step) }
+  }
+
+  cluster
 }

@@ -1,6 +1,7 @@
 // Finds the order that gets the standbys finished soonest. Taking whichever can start first isn't
 // enough, since it may use up the only window that another has all week. Whatever this returns,
 // the plan is safe, because an Order can only be a rearrangement of the standbys.
+import ./crowding
 import ./order { Order }
 import ./plan { Planner, Step, is_prompt }
 import ./rivals { are_choices, cannot_beat, follows, is_hopeful, starts_by }
@@ -83,7 +84,7 @@ fn Search.choices(self, planner: Planner) -> List<Step> {
 
   turn = planner.next_turn(@steps, @arrival)
   var choices = @order.standbys[@steps.size..].map(server => {
-    Step { server, start: planner.openings.next_start(server, turn) }
+    Step { server, start: crowding.next_start(planner.openings, @steps, server, turn) }
   })
 
   choices.sort_by(step => step.start)
@@ -104,7 +105,7 @@ fn Search.hopeful_last_start(self, planner: Planner) -> Int {
     turn = planner.next_turn(steps, @arrival)
     start = Int.max_value()
     for server in @order.standbys[@steps.size..] {
-      start = min(start, planner.openings.next_start(server, turn))
+      start = min(start, crowding.next_start(planner.openings, steps, server, turn))
     }
 
     steps.push(Step { server: 0, start })

@@ -1,6 +1,8 @@
 import ./cluster { Cluster, Work }
 import ./model
-import ./samples { Drawn, cluster_of, downtime, scattered, scattered_work, week_with }
+import ./samples {
+  Drawn, cluster_of, downtime, scattered, scattered_work, week_with, with_bookings,
+}
 
 test "a standby that could start first gives way to one that has no other window" {
   cluster = cluster_of([week_with([(0, 3), (24, 3)]), week_with([(1, 3)]), week_with([(48, 3)])])
@@ -67,4 +69,26 @@ test "the wait is the model's, on up to six servers with scattered windows and l
     expect Planner.of(cluster, work)?.plan(arrival).wait()
       == model.soonest_wait(cluster, work, arrival)
   }
+}
+
+test "and it's the model's among bookings, with any number of copies to spare" (seed: u64) {
+  set_time_limit(3m)
+  (work, arrival) = (scattered_work(seed), Int(seed % 336))
+  for server_count in 1..=6 {
+    spare = 1 + Int(seed / 336 % 4)
+    cluster = with_bookings(Cluster { ..scattered(seed, server_count), spare }, seed)
+    expect Planner.of(cluster, work)?.plan(arrival).wait()
+      == model.soonest_wait(cluster, work, arrival)
+  }
+}
+
+test "and where servers and bookings compete for the same few hours" (
+  drawn: Drawn,
+  seed: u64,
+  arrival: Arrival,
+) {
+  set_time_limit(2m)
+  (cluster, work) = (with_bookings(drawn.cluster(), seed), drawn.work())
+  expect Planner.of(cluster, work)?.plan(arrival).wait()
+    == model.soonest_wait(cluster, work, arrival)
 }
