@@ -130,7 +130,33 @@ pub fn Cluster.is_under(self, freeze: Freeze) -> Bool {
   @servers.any(server => freeze.scope.has(server))
 }
 
-pub spec fn thawed(cluster: Cluster) -> Cluster { Cluster { ..cluster, freezes: [] } }
+// Whether a booked step could hold up this work, by being on one of its servers or taking a copy.
+pub spec fn bears_on(booked: BookedStep, cluster: Cluster, work: Work) -> Bool {
+  (booked.work.impact == :downtime and work.impact == :downtime)
+    or any server in cluster.servers { server.id == booked.server_id }
+}
+
+pub fn Cluster.competes_with(self, booked: BookedStep, work: Work) -> Bool {
+  claim result == bears_on(booked, self, work)
+
+  (booked.work.impact == :downtime and work.impact == :downtime)
+    or @servers.any(server => server.id == booked.server_id)
+}
+
+// Whether these are the hours of one of the freezes or of the booked steps.
+pub spec fn is_dated(cluster: Cluster, span: Span) -> Bool {
+  (any freeze in cluster.freezes { span.from == freeze.from and span.until == freeze.until })
+    or any booked in cluster.booked { span.from == booked.start and span.until == end_of(booked) }
+}
+
+// All that makes one week differ from another.
+pub fn Cluster.dated(self) -> List<Span> {
+  claim every span: Span { result.has(span) == is_dated(self, span) }
+
+  @freezes.map(freeze => freeze.span()) + @booked.map(booked => booked.span())
+}
+
+pub spec fn thawed(cluster: Cluster) -> Cluster { Cluster { ..cluster, freezes: [], booked: [] } }
 
 pub fn Cluster.access(self, server: Size, hour: Int) -> Access {
   require server < @servers.size

@@ -1,6 +1,8 @@
 // How long some work would wait, for each hour at which it might arrive.
 import ./calendar { Span }
-import ./cluster { Cluster, Freeze, Work, applies_to, thawed }
+import ./cluster {
+  BookedStep, Cluster, Freeze, Work, applies_to, bears_on, end_of, is_dated, thawed,
+}
 import ./plan { Plan, Planner, Step, has_no_plan, is_in_order, is_safe, is_soonest, is_wait }
 import ./shifts
 import ./week { week_hours }
@@ -10,29 +12,37 @@ pub const max_weeks = 54
 pub const year_weeks = 52
 const year_hours = year_weeks * week_hours
 
-// The arrivals to try. They run from now until a whole week after the last freeze, since every
-// later one repeats that week. Freezes that are over a year away have to wait their turn.
+// The arrivals to try. They run from now until a whole week after the last freeze or booked step,
+// since every later one repeats that week. Those that are over a year away have to wait their turn.
 pub fn period(cluster: Cluster, now: Int) -> Span {
   claim result.from == now and 4 * 168 <= result.until - now <= 54 * 168
   claim every freeze in cluster.freezes {
     if freeze.from < now + 54 * 168 { result.until >= min(freeze.until + 168, now + 54 * 168) }
   }
 
-  // It's whole weeks, and no more of them than some freeze calls for.
-  claim (result.until - now) % 168 == 0
-  claim result.until == now + 4 * 168 or any freeze in cluster.freezes {
-    freeze.from < now + 54 * 168 and result.until < freeze.until + 2 * 168
+  claim every booked in cluster.booked {
+    if booked.start < now + 54 * 168 { result.until >= min(end_of(booked) + 168, now + 54 * 168) }
   }
 
-  // A freeze is only left outside if it ends over a year from now, as the page's warning says.
+  // It's whole weeks, and no more of them than some freeze or booked step calls for.
+  claim (result.until - now) % 168 == 0
+  claim result.until == now + 4 * 168 or any span: Span {
+    is_dated(cluster, span) and span.from < now + 54 * 168 and result.until < span.until + 2 * 168
+  }
+
+  // One is only left outside if it ends over a year from now, as the page's warning says.
   claim every freeze in cluster.freezes {
     freeze.until <= result.until or freeze.until > now + 54 * 168
   }
 
+  claim every booked in cluster.booked {
+    end_of(booked) <= result.until or end_of(booked) > now + 54 * 168
+  }
+
   var weeks = min_weeks
-  for freeze in cluster.freezes {
-    if freeze.from < now + max_weeks * week_hours {
-      weeks = max(weeks, (freeze.until - now).ceil_div(week_hours) + 1)
+  for span in cluster.dated() {
+    if span.from < now + max_weeks * week_hours {
+      weeks = max(weeks, (span.until - now).ceil_div(week_hours) + 1)
     }
   }
 
@@ -57,9 +67,28 @@ pub fn distant_freezes(cluster: Cluster, arrivals: Span) -> List<Freeze> {
     .sorted_by(freeze => freeze.from)
 }
 
+// The same goes for these.
+pub fn distant_steps(cluster: Cluster, work: Work, arrivals: Span) -> List<BookedStep> {
+  claim every booked in result {
+    cluster.booked.has(booked)
+      and end_of(booked) > arrivals.until
+      and bears_on(booked, cluster, work)
+  }
+
+  claim every booked in cluster.booked {
+    if end_of(booked) > arrivals.until and bears_on(booked, cluster, work) {
+      result.has(booked) and result[0].start <= booked.start
+    }
+  }
+
+  cluster.booked
+    .filter(booked => booked.until() > arrivals.until and cluster.competes_with(booked, work))
+    .sorted_by(booked => booked.start)
+}
+
 // `waits` has the wait for an arrival at `from`, and at each hour after it that was asked about.
 // `year_waits` begins there too, but always covers 52 weeks, so that two forecasts can be compared.
-// `usual_worst` is the longest wait that there would be with no freezes.
+// `usual_worst` is the longest wait that there would be with no freezes or bookings.
 pub data Forecast { from: Int, waits: List<Int>, year_waits: List<Int>, usual_worst: Int }
   where waits.size > 0 and year_waits.size == year_hours
 
@@ -95,14 +124,15 @@ pub fn Forecast.of(cluster: Cluster, work: Work, arrivals: Span) -> Forecast? {
   usual_week = List.filled_by(week_hours, offset => usual[(arrivals.from + offset) % week_hours])
   var cursor = Cursor { planner: try Planner.of(cluster, work) }
   var waits = List<Int>()
+  dated = cluster.dated()
   for week in 0..max(arrivals.length().ceil_div(week_hours), year_weeks) {
     invariant waits.size == week * week_hours and are_waits(cluster, work, arrivals.from, waits)
 
-    // A freeze can't help, so the usual plan is still the best one unless a freeze touches it. The
-    // best hour takes hundreds of forecasts, so a week that's far from any is settled all at once.
+    // A freeze or a booking can't help, so the usual plan is still the best unless one touches it.
+    // The best hour takes hundreds of forecasts, so a week that's far from any is settled at once.
     start = arrivals.from + week * week_hours
     reach = start + week_hours + usual_worst + work.undo
-    near = cluster.freezes.filter(freeze => freeze.from < reach and start < freeze.until)
+    near = dated.filter(span => span.from < reach and start < span.until)
     if near.is_empty() {
       // No usual plan for this week runs on as far as `reach`.
       prove every offset, wait in usual_week { is_wait(cluster, work, start + offset, wait) } by {
@@ -116,7 +146,7 @@ pub fn Forecast.of(cluster: Cluster, work: Work, arrivals: Span) -> Forecast? {
     for offset, usual_wait in usual_week {
       arrival = start + offset
       end = arrival + usual_wait + work.undo
-      if near.any(freeze => freeze.from < end and arrival < freeze.until) {
+      if near.any(span => span.from < end and arrival < span.until) {
         waits.push(cursor.wait_from(arrival))
       } else {
         proof shifts.usual_wait_stands(cluster, work, arrival, usual_wait)
@@ -130,14 +160,17 @@ pub fn Forecast.of(cluster: Cluster, work: Work, arrivals: Span) -> Forecast? {
   Forecast { from: arrivals.from, waits: asked, year_waits: waits, usual_worst }
 }
 
-// The wait from each slot of a week, if there were no freezes.
+// The wait from each slot of a week, if there were no freezes or bookings.
 fn usual_waits(cluster: Cluster, work: Work) -> List<Int>? {
   claim if result is none { has_no_plan(cluster, work) }
   claim if result is some(waits) {
     waits.size == week_hours and are_waits(thawed(cluster), work, 0, waits)
   }
 
-  var cursor = Cursor { planner: try Planner.of(Cluster { ..cluster, freezes: [] }, work) }
+  var cursor = Cursor {
+    planner: try Planner.of(Cluster { ..cluster, freezes: [], booked: [] }, work),
+  }
+
   var waits = List<Int>()
   for slot in 0..week_hours { waits.push(cursor.wait_from(slot)) }
   waits

@@ -1,5 +1,8 @@
 import ./model
-import ./samples { Drawn, cluster_of, downtime, freeze, scattered, scattered_work, week_with }
+import ./samples {
+  Drawn, booked, cluster_of, downtime, freeze, scattered, scattered_work, slowdown, week_with,
+  with_bookings,
+}
 
 fn one_window(freezes: List<Freeze>) -> Cluster {
   cluster_of([week_with([(10, 3)])], freezes: freezes)
@@ -91,4 +94,43 @@ test "a freeze in any week makes no figure look better" (seed: u64, week: WeekAh
   for target in [24, 72, 168] {
     expect after.percent_within(target) <= before.percent_within(target)
   }
+}
+
+fn booked_window(steps: List<BookedStep>) -> Cluster { Cluster { ..one_window([]), booked: steps } }
+
+test "a booking months away sets the worst wait, and is left out of the usual worst" {
+  forecast = forecast_of(booked_window([booked(10, 168 * 30 + 12, slowdown(1, 0))]))
+  expect (forecast.worst_arrival(), forecast.worst()) == (168 * 29 + 11, 169 + 168)
+  expect forecast.usual_worst == 169
+}
+
+test "a booked step and its undo time lengthen the period as a freeze of those hours does" {
+  start = 1000 + each(0, 168 * 9 - 6, 168 * 9 - 5, 168 * 54 - 1, 168 * 54)
+  cluster = booked_window([booked(10, start, downtime(4, 2))])
+  expect period(cluster, 1000).length() / 168 == weeks_tried([freeze(start, start + 6)])
+}
+
+test "a booked step is distant if it ends after the 54 weeks, and could hold the work up" {
+  end = 1000 + 54 * 168
+  near = booked(10, end - 2, downtime(1, 1))
+  (own, down_elsewhere) = (booked(10, end, slowdown(1, 0)), booked(11, end - 1, downtime(1, 1)))
+  cluster = booked_window([near, own, down_elsewhere, booked(12, end, slowdown(1, 0))])
+  expect distant_steps(cluster, downtime(2, 1), period(cluster, 1000)) == [down_elsewhere, own]
+  expect distant_steps(cluster, slowdown(2, 1), period(cluster, 1000)) == [own]
+}
+
+test "the waits are the model's among bookings, which make no figure look better" (seed: u64) {
+  set_time_limit(3m)
+  (fewer, work) = (scattered(seed, 1 + Int(seed % 6)), scattered_work(seed))
+  more = with_bookings(fewer, seed)
+  before = Forecast.of(fewer, work, period(fewer, 100)) else return
+  after = Forecast.of(more, work, period(more, 100)) else panic("every booking ends")
+  expect model.soonest_wait(more, work, after.worst_arrival()) == after.worst()
+  for offset in 0..after.waits.size by 59 {
+    expect model.soonest_wait(more, work, 100 + offset) == after.waits[offset]
+  }
+
+  expect after.worst() >= before.worst() and after.average() >= before.average()
+  expect after.percent_within(72) <= before.percent_within(72)
+  expect after.usual_worst == before.usual_worst
 }
