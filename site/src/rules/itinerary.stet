@@ -1,13 +1,21 @@
 // A plan as it's shown to a person, with the reason for each of its delays.
 import ./calendar { Span }
-import ./cluster { Cluster, Freeze, Server, Work, is_for }
+import ./cluster { BookedStep, Cluster, Freeze, Server, Work, end_of, is_for }
+import ./crowding { has_no_spare, is_crowded }
 import ./openings { Openings, fits_pattern }
 import ./plan { Plan, Planner, Step, is_prompt, is_safe, is_wait, turn_after }
 import ./week { Access, painted }
 
 // `waiting` runs from when the server's turn came until its work starts. `held_by` has the freezes
-// that took away a window in that time.
-pub data Leg { server: Server, waiting: Span, working: Span, undoing: Span, held_by: List<Freeze> }
+// that took away a window in that time, and `gave_way_to` has the booked steps that did.
+pub data Leg {
+  server: Server,
+  waiting: Span,
+  working: Span,
+  undoing: Span,
+  held_by: List<Freeze>,
+  gave_way_to: List<BookedStep>,
+}
 
 pub data Itinerary { plan: Plan, legs: List<Leg> }
 
@@ -36,11 +44,48 @@ spec fn explains(cluster: Cluster, work: Work, leg: Leg) -> Bool {
   })
 }
 
-// Whether the freezes that a leg names account for every window that its server had to pass up.
-spec fn names_every_cause(work: Work, leg: Leg) -> Bool {
+// Whether a booked step has this server at this hour, or one of the copies when none is left.
+spec fn blocks(
+  openings: Openings,
+  earlier: [Step],
+  booked: BookedStep,
+  server: Server,
+  hour: Int,
+) -> Bool {
+  booked.start <= hour < end_of(booked)
+    and (booked.server_id == server.id
+      or (booked.work.impact == :downtime and is_crowded(openings, earlier, hour)))
+}
+
+// Whether the server's week has a window at `start`, and this booked step takes it away.
+spec fn takes(
+  openings: Openings,
+  earlier: [Step],
+  booked: BookedStep,
+  server: Server,
+  start: Int,
+) -> Bool {
+  work = openings.work
+  fits_pattern(server.week, work, start) and any hour in start..start + work.hours + work.undo {
+    blocks(openings, earlier, booked, server, hour)
+  }
+}
+
+// Whether a leg names just those booked steps that took a window while it waited.
+spec fn names_bookings(openings: Openings, earlier: [Step], leg: Leg) -> Bool {
+  leg.gave_way_to == openings.cluster.booked.filter(booked => {
+    any start in leg.waiting.from..leg.waiting.until {
+      takes(openings, earlier, booked, leg.server, start)
+    }
+  })
+}
+
+// Whether what a leg names accounts for every window that its server had to pass up.
+spec fn names_every_cause(openings: Openings, earlier: [Step], leg: Leg) -> Bool {
   every start in leg.waiting.from..leg.waiting.until {
-    if fits_pattern(leg.server.week, work, start) {
-      any freeze in leg.held_by { spoils(freeze, leg.server, work, start) }
+    if fits_pattern(leg.server.week, openings.work, start) {
+      (any freeze in leg.held_by { spoils(freeze, leg.server, openings.work, start) })
+        or any booked in leg.gave_way_to { takes(openings, earlier, booked, leg.server, start) }
     }
   }
 }
@@ -65,7 +110,10 @@ pub fn Itinerary.of(planner: Planner, arrival: Int) -> Itinerary {
     arrival <= leg.waiting.from <= leg.waiting.until and explains(cluster, work, leg)
   }
 
-  claim every leg in result.legs { names_every_cause(work, leg) }
+  claim every at, leg in result.legs {
+    names_bookings(planner.openings, result.plan.steps[..at], leg)
+      and names_every_cause(planner.openings, result.plan.steps[..at], leg)
+  }
 
   plan = planner.plan(arrival)
   Itinerary { plan, legs: List.filled_by(plan.steps.size, at => leg(planner, plan, at)) }
@@ -78,7 +126,8 @@ fn leg(planner: Planner, plan: Plan, at: Size) -> Leg {
   claim shows(planner.openings.cluster, plan.work, plan.steps[at], result)
   claim result.waiting.from == turn_after(planner, plan.arrival, plan.steps[..at])
   claim explains(planner.openings.cluster, plan.work, result)
-  claim names_every_cause(plan.work, result)
+  claim names_bookings(planner.openings, plan.steps[..at], result)
+  claim names_every_cause(planner.openings, plan.steps[..at], result)
 
   (step, cluster) = (plan.steps[at], planner.openings.cluster)
   server = cluster.servers[step.server]
@@ -91,6 +140,9 @@ fn leg(planner: Planner, plan: Plan, at: Size) -> Leg {
     undoing: Span { from: step.start + plan.work.hours, until: step.start + plan.work.length() },
     held_by: cluster.freezes.filter(
       freeze => holds_up(planner.openings, step.server, freeze, waiting)
+    ),
+    gave_way_to: cluster.booked.filter(
+      booked => takes_window(planner.openings, plan.steps[..at], step.server, booked, waiting)
     ),
   }
 }
@@ -105,6 +157,31 @@ fn holds_up(openings: Openings, server: Size, freeze: Freeze, waiting: Span) -> 
   first_at_risk = max(waiting.from, freeze.from - openings.work.length() + 1)
   freeze.scope.has(openings.cluster.servers[server])
     and openings.next_in_pattern(server, first_at_risk) < min(waiting.until, freeze.until)
+}
+
+fn takes_window(
+  openings: Openings,
+  earlier: [Step],
+  server: Size,
+  booked: BookedStep,
+  waiting: Span,
+) -> Bool {
+  require server < openings.cluster.servers.size
+  claim result == any start in waiting.from..waiting.until {
+    takes(openings, earlier, booked, openings.cluster.servers[server], start)
+  }
+
+  is_own = booked.server_id == openings.cluster.servers[server].id
+  for hour in booked.start..booked.until() {
+    first_at_risk = max(waiting.from, hour - openings.work.length() + 1)
+    is_wanted = openings.next_in_pattern(server, first_at_risk) < min(waiting.until, hour + 1)
+    if is_wanted
+        and (is_own or (booked.is_down_at(hour) and has_no_spare(openings, earlier, hour))) {
+      return true
+    }
+  }
+
+  false
 }
 
 // Some hours on end that a server's week paints alike.
