@@ -209,3 +209,15 @@ pub spec fn fits(cluster: Cluster, work: Work, server: Size, start: Int) -> Bool
       and not is_booked(cluster, server, hour)
   }
 }
+
+pub fn Cluster.has_room(self, work: Work, server: Size, start: Int) -> Bool {
+  claim result == fits(self, work, server, start)
+
+  if server >= @servers.size { return false }
+  for hour in start..start + work.length() {
+    is_held = @booked.any(it => it.server_id == @servers[server].id and it.span().has(hour))
+    if is_held or not permits(@access(server, hour), work.impact) { return false }
+  }
+
+  true
+}

@@ -54,6 +54,37 @@ pub spec fn is_safe(cluster: Cluster, work: Work, arrival: Int, steps: [Step]) -
     and leaves_booked_copies(cluster, work, steps)
 }
 
+// Checks a plan that was made earlier, against the cluster and the time as they are now.
+pub fn is_still_safe(cluster: Cluster, work: Work, now: Int, steps: [Step]) -> Bool {
+  claim result == is_safe(cluster, work, now, steps)
+
+  if steps.size != cluster.servers.size { return false }
+  for server in 0..cluster.servers.size {
+    if not steps.any(step => step.server == server) { return false }
+  }
+
+  main = cluster.main()
+  steps.all(step => step.start >= now and cluster.has_room(work, step.server, step.start))
+    and steps[main].server == main
+    and steps[..main].all(step => step.start + work.length() <= steps[main].start)
+    and (work.impact != :downtime or has_enough_copies(cluster, work, steps))
+}
+
+fn has_enough_copies(cluster: Cluster, work: Work, steps: [Step]) -> Bool {
+  proved require work.impact == :downtime
+  claim result == leaves_booked_copies(cluster, work, steps)
+
+  for step in steps {
+    for hour in step.start..step.start + work.length() {
+      own_down = steps.count(other => other.start <= hour < other.start + work.length())
+      booked_down = cluster.booked.count(booked => booked.is_down_at(hour))
+      if own_down + booked_down > cluster.spare { return false }
+    }
+  }
+
+  true
+}
+
 // Whether no safe plan at all starts the main server before this hour.
 pub spec fn is_soonest(cluster: Cluster, work: Work, arrival: Int, main_start: Int) -> Bool {
   every steps: List<Step> {

@@ -3,6 +3,7 @@ import json
 import random
 import ./calendar { Hour }
 import ./cluster { BookedHour, BookedStep, Cluster, Freeze, Scope, Server, Spare, UndoHours, Work, WorkHours }
+import ./plan { Planner }
 import ./week { Access, Impact, Week }
 import ./workspace { Job, Workspace }
 
@@ -47,6 +48,36 @@ pub fn booked(server_id: Int, start: BookedHour, work: Work) -> BookedStep {
 pub fn workspace_of(cluster: Cluster, patch: Work, jobs: List<Job> = []) -> Workspace {
   text = json.fill(`{"cluster": ?, "patch": ?, "target": 72, "jobs": ?}`, cluster, patch, jobs)
   json.try_decode<Workspace>(text) else panic("the sample contradicts itself")
+}
+
+// The ticket's trio: the standbys db1 and db2 and the main server db3, whose ids are 10 to 12, and
+// which are free on Sat 00:00–06:00. The jobs A, B and C, with ids 1 to 3, are on each in turn.
+pub fn trio(spare: Spare = 1) -> Workspace {
+  var cluster = cluster_of(List.filled(3, week_with([(120, 6)])), spare: spare)
+  var jobs = List<Job>()
+  for at, name in ["A", "B", "C"] {
+    cluster.servers[at].name = "db{at + 1}"
+    jobs.push(Job { id: at + 1, name, scope: :only(at + 10), work: downtime(4, 2) })
+  }
+
+  var workspace = workspace_of(cluster, downtime(2, 1), jobs: jobs)
+  workspace.set_patch(workspace.patch, 168)
+  workspace
+}
+
+// Its id in the trio will be 4.
+pub const all_job = Job { id: 0, name: "All", scope: :everywhere, work: downtime(2, 1) }
+
+pub fn job_named(workspace: Workspace, name: Str) -> Job {
+  workspace.jobs.first_where(job => job.name == name) else panic("there's no job called {name}")
+}
+
+// Books a job's plan for this arrival, as the page does. A job that never fits is left alone.
+pub fn book(edit workspace: Workspace, name: Str, arrival: Int = 9) {
+  job = job_named(workspace, name)
+  cluster = workspace.cluster_for(job)
+  planner = Planner.of(cluster, job.work) else return
+  expect workspace.book(job, cluster.servers.map(it => it.id), planner.plan(arrival).steps, arrival)
 }
 
 type Early = Int where 0 <= it <= 13

@@ -1,6 +1,9 @@
 // Everything that the administrator has entered, and each way in which she can change it.
 import json { Json }
-import ./cluster { Cluster, Freeze, Scope, Server, Spare, Work, is_for, max_servers }
+import ./cluster {
+  BookedHour, BookedStep, Cluster, Freeze, Scope, Server, Spare, Work, end_of, is_for, max_servers,
+}
+import ./plan { Step, is_safe, is_still_safe }
 import ./request { Request }
 import ./week { Access, Block, Week, is_in_block, opened, week_hours }
 
@@ -28,6 +31,10 @@ pub type Workspace {
   claim every job in @jobs { is_known(job.scope, @cluster.servers) }
   // allow(slow-guard): the inner loop is over six servers at most.
   claim every freeze in @cluster.freezes { is_known(freeze.scope, @cluster.servers) }
+
+  // Each booked step has its job and its server. No server has two at once, or two for one job.
+  claim are_accounted_for(@cluster.booked, @jobs, @cluster.servers)
+  claim are_apart(@cluster.booked)
 
 pub Workspace is Json
 
@@ -60,6 +67,34 @@ fn is_known(scope: Scope, servers: [Server]) -> Bool {
   servers.any(server => scope.has(server))
 }
 
+fn are_accounted_for(booked: [BookedStep], jobs: [Job], servers: [Server]) -> Bool {
+  booked.all(step => {
+    jobs.any(job => job.id == step.job_id) and servers.any(server => server.id == step.server_id)
+  })
+}
+
+pub spec fn is_apart(a: BookedStep, b: BookedStep) -> Bool {
+  a.server_id != b.server_id
+    or (a.job_id != b.job_id and (end_of(a) <= b.start or end_of(b) <= a.start))
+}
+
+fn are_apart(booked: [BookedStep]) -> Bool {
+  claim result == every later in 0..booked.size {
+    every earlier in 0..later { is_apart(booked[earlier], booked[later]) }
+  }
+
+  for at, step in booked {
+    for other in booked[..at] {
+      is_at_once = other.start < step.until() and step.start < other.until()
+      if other.server_id == step.server_id and (is_at_once or other.job_id == step.job_id) {
+        return false
+      }
+    }
+  }
+
+  true
+}
+
 fn unused_id(ids: [Int]) -> Int {
   claim result > unsaved and every id in ids { id != result }
 
@@ -70,11 +105,19 @@ fn unused_id(ids: [Int]) -> Int {
 }
 
 pub fn Workspace.cluster_for(self, job: Job) -> Cluster {
-  // A job is planned on its own servers, and against every freeze.
+  // A job is planned on its own servers, against every freeze and every booking but its own.
   claim result.servers == @cluster.servers.filter(server => is_for(job.scope, server))
   claim result.freezes == @cluster.freezes and result.spare == @cluster.spare
+  claim result.booked == @cluster.booked.filter(step => step.job_id != job.id)
 
-  @cluster.within(job.scope) else panic("a workspace's jobs are for its own servers")
+  var part = @cluster.within(job.scope) else panic("a workspace's jobs are for its own servers")
+  part.booked.retain(step => step.job_id != job.id)
+  part
+}
+
+// It's empty if the job isn't booked.
+pub fn Workspace.booking_of(self, job_id: Int) -> List<BookedStep> {
+  @cluster.booked.filter(step => step.job_id == job_id)
 }
 
 // Servers are named by their ids, and a change to one that another tab has removed does nothing.
@@ -93,7 +136,7 @@ spec fn is_repainted(before: Workspace, after: Workspace) -> Bool {
 }
 
 spec fn has_same_limits(before: Cluster, after: Cluster) -> Bool {
-  after.freezes == before.freezes and after.spare == before.spare
+  after.freezes == before.freezes and after.spare == before.spare and after.booked == before.booked
 }
 
 spec fn has_same_work(before: Workspace, after: Workspace) -> Bool {
@@ -190,7 +233,7 @@ pub fn Workspace.make_main(edit self, id: Int) {
   @cluster.servers.swap(at, @cluster.main())
 }
 
-// The standby's own jobs and freezes go with it, and the cluster has one copy fewer to spare.
+// The standby's own jobs, freezes and booked steps go with it, and there's one copy fewer to spare.
 pub fn Workspace.remove_standby(edit self, id: Int) {
   spec is_standby = any at in 0..old @cluster.main() { old @cluster.servers[at].id == id }
   claim if not is_standby { self == old self }
@@ -201,6 +244,13 @@ pub fn Workspace.remove_standby(edit self, id: Int) {
       and @cluster.spare == max(old @cluster.spare - 1, min(old @cluster.spare, 1))
       and @patch == old @patch
       and @target == old @target
+  }
+
+  // A step on another server only goes if its job does.
+  claim if is_standby {
+    @cluster.booked == (old @cluster.booked).filter(step => {
+      step.server_id != id and any job in @jobs { job.id == step.job_id }
+    })
   }
 
   // No server that's left is freed from a freeze.
@@ -214,6 +264,7 @@ pub fn Workspace.remove_standby(edit self, id: Int) {
   if at == @cluster.main() { return }
   @jobs.retain(job => job.scope != :only(id))
   @cluster.freezes.retain(freeze => freeze.scope != :only(id))
+  @cluster.booked.retain(step => step.server_id != id and @jobs.any(job => job.id == step.job_id))
   _ = @cluster.servers.remove(at)
   if @cluster.spare > 1 { @cluster.spare -= 1 }
 }
@@ -250,10 +301,71 @@ pub fn Workspace.save_job(edit self, job: Job, replacing: Job? = none) {
 }
 
 pub fn Workspace.remove_job(edit self, id: Int) {
-  claim @cluster == old @cluster and @patch == old @patch and @target == old @target
+  claim is_rebooked(old @cluster, @cluster) and @patch == old @patch and @target == old @target
   claim @jobs == (old @jobs).filter(job => job.id != id)
+  claim @cluster.booked == (old @cluster.booked).filter(step => step.job_id != id)
 
+  @cancel_booking(id)
   @jobs.retain(job => job.id != id)
+}
+
+// Whether the booked steps are all that differs.
+spec fn is_rebooked(before: Cluster, after: Cluster) -> Bool {
+  after == Cluster { ..before, booked: after.booked }
+}
+
+// Whether a booked step fixes this step of a job's plan.
+pub spec fn fixes(booked: BookedStep, job: Job, server_ids: [Int], step: Step) -> Bool {
+  booked.job_id == job.id
+    and booked.server_id == server_ids[step.server]
+    and booked.start == step.start
+    and booked.work == job.work
+    and booked.is_main == (step.server == server_ids.size - 1)
+}
+
+// Fixes the steps of a plan that was made for this job on these servers, in place of any booking
+// that it has. It returns false if that plan can't be followed any longer.
+pub fn Workspace.book(edit self, job: Job, server_ids: [Int], steps: [Step], now: Int) -> Bool {
+  spec others = (old @cluster.booked).filter(step => step.job_id != job.id)
+  claim result
+    == ((old @jobs).has(job)
+      and (old self).cluster_for(job).servers.map(server => server.id) == server_ids
+      and is_safe((old self).cluster_for(job), job.work, now, steps)
+      and every step in steps { 0 <= step.start < 91_000_000 })
+  claim if not result { self == old self }
+
+  // No other booking moves, and this one has just the steps that were shown.
+  claim has_same_work(old self, self) and is_rebooked(old @cluster, @cluster)
+  claim if result {
+    @cluster.booked.size == others.size + steps.size
+      and @cluster.booked[..others.size] == others
+      and every at, step in steps {
+        fixes(@cluster.booked[others.size + at], job, server_ids, step)
+      }
+  }
+
+  if not @jobs.has(job) { return false }
+  part = @cluster_for(job)
+  is_valid = part.servers.map(server => server.id) == server_ids
+    and is_still_safe(part, job.work, now, steps)
+    and steps.all(step => BookedHour.of(step.start) is not none)
+  if not is_valid { return false }
+  @cluster.booked = part.booked + steps.map(step => BookedStep {
+    job_id: job.id,
+    server_id: server_ids[step.server],
+    start: BookedHour(step.start),
+    work: job.work,
+    is_main: step.server == part.main(),
+  })
+
+  true
+}
+
+pub fn Workspace.cancel_booking(edit self, job_id: Int) {
+  claim has_same_work(old self, self) and is_rebooked(old @cluster, @cluster)
+  claim @cluster.booked == (old @cluster.booked).filter(step => step.job_id != job_id)
+
+  @cluster.booked.retain(step => step.job_id != job_id)
 }
 
 // Replaces a freeze if that's still there as it was, or else adds this one with an id of its own.

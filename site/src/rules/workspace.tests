@@ -1,4 +1,4 @@
-import ./samples { cluster_of, downtime, freeze, workspace_of }
+import ./samples { all_job, book, cluster_of, downtime, freeze, job_named, trio, workspace_of }
 
 // The servers' ids are 10, 11 and 12, and the last is the main one.
 fn sample() -> Workspace {
@@ -89,4 +89,110 @@ test "a server, a job and a freeze can be added, whatever ids are in use" (a: In
   workspace.save_freeze(freeze(7, 9))
   expect [workspace.cluster.servers.size, workspace.jobs.size, workspace.cluster.freezes.size]
     == [3, 3, 3]
+}
+
+// Each booked step's job, server and start.
+fn booked_steps(workspace: Workspace) -> List<(Int, Int, Int)> {
+  workspace.cluster.booked.map(step => (step.job_id, step.server_id, Int(step.start)))
+}
+
+test "each job is booked around the others, and booking it again replaces its own" {
+  var workspace = trio()
+  for name in ["A", "B", "C"] { book(edit workspace, name) }
+  expect booked_steps(workspace) == [(1, 10, 120), (2, 11, 288), (3, 12, 456)]
+  book(edit workspace, "B")
+  expect booked_steps(workspace) == [(1, 10, 120), (3, 12, 456), (2, 11, 288)]
+  workspace.cancel_booking(1)
+  book(edit workspace, "C")
+  expect booked_steps(workspace) == [(2, 11, 288), (3, 12, 120)]
+}
+
+test "a plan that can't be followed any longer isn't booked, and the old booking stays" {
+  var workspace = trio()
+  book(edit workspace, "A", arrival: 500)
+  (a, steps) = (job_named(workspace, "A"), [Step { server: 0, start: 120 }])
+  var now = 120
+  match each(0..9) {
+    0 => now = 121
+    1 => book(edit workspace, "B")
+    2 => workspace.save_freeze(freeze(125, 126))
+    3 => workspace.paint(10, Block { anchor: 125, corner: 125 }, :reduced)
+    4 => workspace.set_spare(0)
+    5 => workspace.save_job(Job { ..a, work: downtime(3, 2) }, replacing: a)
+    6 => workspace.save_job(Job { ..a, scope: :only(11) }, replacing: a)
+    7 => workspace.remove_job(a.id)
+    else => {
+      expect workspace.book(a, [10], steps, now) and booked_steps(workspace) == [(1, 10, 120)]
+      return
+    }
+  }
+
+  before = copy workspace
+  expect not workspace.book(a, [10], steps, now) and workspace == before
+}
+
+test "nor is a plan for every server, once there's another standby or another main server" {
+  var workspace = trio()
+  workspace.save_job(all_job)
+  steps = List.filled_by(3, at => Step { server: at, start: [120, 123, 288][at] })
+  var unchanged = copy workspace
+  expect unchanged.book(job_named(workspace, "All"), [10, 11, 12], steps, 9)
+  if each(true, false) {
+    workspace.make_main(10)
+  } else {
+    workspace.add_standby("db4", "", Week.filled(:free))
+  }
+
+  expect not workspace.book(job_named(workspace, "All"), [10, 11, 12], steps, 9)
+}
+
+test "a standby takes just its own steps with it, and a job takes its whole booking" {
+  var workspace = trio()
+  workspace.save_job(all_job)
+  for name in ["All", "B"] { book(edit workspace, name) }
+  expect booked_steps(workspace) == [(4, 10, 120), (4, 11, 123), (4, 12, 288), (2, 11, 456)]
+  workspace.remove_standby(11)
+  expect booked_steps(workspace) == [(4, 10, 120), (4, 12, 288)]
+  workspace.remove_job(4)
+  expect booked_steps(workspace).is_empty()
+}
+
+test "a job that was moved to a standby takes its booking along when that's removed" {
+  var workspace = trio()
+  book(edit workspace, "A")
+  a = job_named(workspace, "A")
+  workspace.save_job(Job { ..a, scope: :only(11) }, replacing: a)
+  expect booked_steps(workspace) == [(1, 10, 120)]
+  workspace.remove_standby(11)
+  expect booked_steps(workspace).is_empty()
+}
+
+test "a plan that runs past the year 9999 can be booked" {
+  var workspace = trio()
+  workspace.save_freeze(freeze(0, 87_649_415))
+  book(edit workspace, "A")
+  expect workspace.cluster.booked[0].start > 87_649_415
+}
+
+test "a file keeps its bookings, unless they contradict it or each other" {
+  var workspace = trio(spare: 2)
+  for name in ["A", "B"] { book(edit workspace, name) }
+  book(edit workspace, "C", arrival: 200)
+  text = json.encode(workspace)
+  expect json.try_decode<Workspace>(text) == workspace
+  damages = [
+    (`"job_id":1`, `"job_id":7`),
+    (`"server_id":10`, `"server_id":7`),
+    (`"server_id":10`, `"server_id":11`),
+    (`"job_id":3,"server_id":12`, `"job_id":1,"server_id":10`),
+    (`"start":120`, `"start":9223372036854775807`),
+  ]
+  for (sound, damaged) in damages {
+    expect json.try_decode<Workspace>(text.replace(sound, damaged)) is none
+  }
+}
+
+test "what was saved before there were bookings still opens" {
+  earlier = json.encode(trio()).replace(`,"booked":[]`, "")
+  expect not earlier.contains("booked") and json.try_decode<Workspace>(earlier) == trio()
 }
