@@ -1,12 +1,16 @@
-// What follows from the workspace: the patch's waits, the jobs that never fit, and the advice.
+// What follows from the workspace: the patch's waits, the stuck jobs, the bookings and the advice.
 import ./rules/advice { Offer, Outcome }
 import ./rules/forecast { Forecast }
+import ./rules/schedule { Booking }
 import ./store
 
 pub live arrivals = forecast.period(store.current.cluster, store.now)
 pub live patch_forecast = Forecast.of(store.current.cluster, store.current.patch, @arrivals)
 pub live stuck_jobs = advice.stuck_jobs(store.current)
 pub live distant_freezes = forecast.distant_freezes(store.current.cluster, @arrivals)
+pub live bookings = schedule.bookings(store.current, store.this_hour)
+
+pub fn booking_of(job_id: Int) -> Booking? { @bookings.first_where(it => it.job.id == job_id) }
 
 // The best hours to ask for, which are none while they're still being weighed.
 pub var offers: List<Offer>? = none

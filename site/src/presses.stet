@@ -39,3 +39,9 @@ pub fn note_press(press: PointerEvent) {
 pub fn note_lift(lift: PointerEvent) {
   if @was_open_at_press { @last_open = lift.time_stamp }
 }
+
+// Whether a click was aimed at the button that got it. What's under the pointer may have changed
+// since a double click's first half. A click from a key has a count of 0, and no press of its own.
+pub fn is_meant(click: PointerEvent) -> Bool {
+  click.click_count == 0 or (click.click_count == 1 and not @is_stray)
+}

@@ -76,3 +76,22 @@ pub fn open_lone_server() -> BrowserTab {
   lone.set_patch(lone.patch, 168)
   open_with(lone)
 }
+
+// Shows a job's plan for an arrival this many hours from now.
+pub fn show_plan(tab: BrowserTab, job: Str, hours_ahead: Int = 0) {
+  tab.type("Work to chart", job)
+  tab.click("Now")
+  if hours_ahead > 0 { tab.type("Arrival hour", "{hours_ahead}") }
+}
+
+pub fn book_job(tab: BrowserTab, job: Str, hours_ahead: Int = 0) {
+  show_plan(tab, job, hours_ahead: hours_ahead)
+  tab.click("Book this plan")
+}
+
+// What the list of jobs says of each one's start, as in "Booked Sat 6 Mar 00:00".
+pub fn job_starts(tab: BrowserTab) -> List<Text> {
+  tab.texts(css("#jobs td:nth-child(2)")).map(cell => {
+    cell.cut_text("Plan again").0.cut_text("Cancel the booking").0.trim()
+  })
+}

@@ -4,7 +4,8 @@ import storage
 import extra/undo
 import ./rules/calendar
 import ./rules/example
-import ./rules/workspace { Workspace }
+import ./rules/plan { Step }
+import ./rules/workspace { Job, Workspace }
 
 var moment = Clock.now()
 
@@ -56,6 +57,17 @@ pub fn change(make_change: fn(edit Workspace)) {
   var next = latest()
   @history.change(edit next, make_change)
   @slot.set(next)
+}
+
+// Returns false if the plan no longer holds. It reads the clock, since `now` may be a minute old.
+pub fn book(job: Job, server_ids: [Int], steps: [Step]) -> Bool {
+  pressed_at = Clock.now()
+  var is_booked = false
+  change(it => is_booked = it.book(job, server_ids, steps, calendar.hour_from(pressed_at)))
+
+  // The plan that's shown next has to start late enough.
+  if not is_booked { @moment = pressed_at }
+  is_booked
 }
 
 pub fn go_back() {

@@ -83,10 +83,7 @@ view RunnerUp(offer: Offer) {
 
 pub fn paint_in(request: Request, server: Server, click: PointerEvent) {
   // The next advice takes this one's place at once, so a double click would paint that too.
-  if click.click_count > 1 { return }
-
-  // A click that comes from a key has a count of 0, and no press of its own.
-  if click.click_count == 1 and presses.is_stray { return }
+  if not presses.is_meant(click) { return }
   toasts.show("Painted {request.hours_text()} on {server.name}.")
   store.change(it => it.grant(request))
 }

@@ -1,5 +1,5 @@
 import test_tabs { BrowserTab, css, open_tab, wait }
-import ../steps { mon, paint_hour, worst_wait }
+import ../steps { book_job, job_starts, mon, paint_hour, worst_wait }
 
 with test_tabs
 
@@ -22,6 +22,14 @@ test "a file that one browser saves opens in another" {
   open_file(other, tab.downloads()[0].body)
   expect worst_wait(other) == "9 d 1 h if it arrives Tue 16 Mar 03:00"
   expect other.stored(:unsent, "workspace") == tab.stored(:unsent, "workspace")
+}
+
+test "a file has the bookings too" {
+  (tab, other) = (open_tab("/"), open_tab("/", browser: "other"))
+  book_job(tab, "Swap disks")
+  choose(tab, "Save as a file")
+  open_file(other, tab.downloads()[0].body)
+  expect job_starts(other)[1] == "Booked Sat 6 Mar 00:00"
 }
 
 test "some other file changes nothing" {

@@ -12,7 +12,11 @@ pub view Help(children: view(), on.close) {
         </li>
         <li>"A dated freeze always overrides the weekly pattern."</li>
         <li>"A wait runs from the arrival until the last server's work is done."</li>
-        <li>"Each job is planned as if it were the only one. All times are whole hours in UTC."</li>
+        <li>
+          "A booked step holds its server until its undo time ends, and every other plan keeps to it. A plan that isn't booked holds nothing."
+        </li>
+        <li>"A booking never moves by itself. If it no longer keeps the rules, it's flagged."</li>
+        <li>"All times are whole hours in UTC."</li>
       </ul>
       <h3>"Keys"</h3>
       <p>

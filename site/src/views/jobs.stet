@@ -1,9 +1,12 @@
-// The list of long jobs, and whether each of them fits.
+// The list of long jobs, and whether each of them fits or is booked.
 import fields
 import icons { Icon }
 import extra/data_table { actions_column, column }
 import widgets/toasts
+import ../outlook
+import ../presses
 import ../rules/plan { Planner }
+import ../rules/schedule { Booking }
 import ../rules/workspace { Job }
 import ../store { time_text }
 import ../subject
@@ -19,7 +22,11 @@ pub view Jobs() {
 
   live columns = [
     column("name", "Job", sortable: false, cell_class: "wrap"),
-    column("start", "Could start", sortable: false),
+    column(
+      "start",
+      if outlook.bookings.is_empty() { "Could start" } else { "Start" },
+      sortable: false,
+    ),
     actions_column("Actions", width: 84),
   ]
   live table =
@@ -29,7 +36,7 @@ pub view Jobs() {
     <header>
       <hgroup>
         <h2 id="jobs-title">"Long jobs"</h2>
-        <p>"Each is tried by itself, against the same windows and freezes."</p>
+        <p>"Each is tried by itself, against the same windows, freezes and bookings."</p>
       </hgroup>
       <button on.click={@editing = new_job()}><Icon name={icons.plus}/>"Add a job"</button>
     </header>
@@ -58,7 +65,11 @@ pub view Jobs() {
 }
 
 view Start(row: JobRow) {
-  if row.start is some(start) {
+  if outlook.booking_of(row.id) is some(booking) {
+    <Booked row={row} booking={booking}/>
+  } else if row.start is some(start) {
+    // The heading only says this while it's true of every job.
+    if not outlook.bookings.is_empty() { <span class="muted">"Could start "</span> }
     <button
       class="link start"
       aria-label="{start}, show the plan for {row.name}"
@@ -71,6 +82,45 @@ view Start(row: JobRow) {
   }
 }
 
+view Booked(row: JobRow, booking: Booking) {
+  <div class="booking">
+    <p>
+      if booking.is_past {
+        <span class="badge">"Past"</span>
+      } else {
+        <span class="badge success">"Booked"</span>
+      }
+      " "
+      <span class="start">{time_text(booking.start)}</span>
+    </p>
+    <p class="row">
+      if row.start is not none {
+        <button class="link" aria-label="Plan again: {row.name}" on.click={show_plan(row.id)}>
+          "Plan again"
+        </button>
+      }
+      <button
+        class="link"
+        aria-label="Cancel the booking of {row.name}"
+        on.click={if presses.is_meant(event) { cancel_booking(row) }}
+      >
+        "Cancel the booking"
+      </button>
+    </p>
+  </div>
+}
+
+fn cancel_booking(row: JobRow) {
+  // She didn't ask to cancel a booking that another tab has only just made.
+  (id, name, seen) = (row.id, copy row.name, store.current.booking_of(row.id))
+  store.change(it => if it.booking_of(id) == seen { it.cancel_booking(id) })
+  if store.current.booking_of(id).is_empty() {
+    toasts.show("Canceled the booking of “{name}”. Undo brings it back.")
+  } else {
+    toasts.show("Nothing was canceled, since another tab has changed that booking.", kind: :error)
+  }
+}
+
 fn show_plan(id: Int) {
   subject.show_job(id)
   subject.show_arrival(store.now)
@@ -80,7 +130,8 @@ fn show_plan(id: Int) {
 fn remove(row: JobRow) {
   // The next job to be added may get this one's id.
   if subject.job?.id == row.id { subject.show_job(none) }
-  toasts.show("Removed “{row.name}”. Undo brings it back.")
+  also = if outlook.booking_of(row.id) is none { "" } else { ", with its booking" }
+  toasts.show("Removed “{row.name}”{also}. Undo brings it back.")
   store.change(it => it.remove_job(row.id))
 }
 

@@ -66,7 +66,7 @@ pub view Painter() {
 view SpareField() {
   live cluster = store.current.cluster
 
-  // The main server always goes down by itself, so sparing more than the standbys makes no odds.
+  // Sparing more than the standbys would let bookings take every copy down at once.
   live most = max(max(@cluster.main(), 1), @cluster.spare)
 
   <label>

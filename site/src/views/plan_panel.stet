@@ -5,10 +5,15 @@ import ../rules/calendar { length_text }
 import ../rules/itinerary { Leg }
 import ../store { time_text }
 import ../subject
+import ./book_plan { BookPlan }
 import ./timeline { Timeline }
 import ./warnings { Warning, only_copy_warning }
 
 pub view PlanPanel() {
+  // These stay the same while she drags among arrivals that share a plan.
+  live server_ids = subject.cluster.servers.map(server => server.id)
+  live steps = subject.itinerary?.plan.steps else []
+
   trip = subject.itinerary else return
 
   <section id="plan" class="panel" aria-labelledby="plan-title">
@@ -26,6 +31,7 @@ pub view PlanPanel() {
     <Warning text={only_copy_warning(trip.plan.work)}/>
     <Timeline trip={trip} freezes={subject.cluster.freezes}/>
     <Steps legs={trip.legs}/>
+    if subject.job is some(job) { <BookPlan job={job} server_ids={@server_ids} steps={@steps}/> }
   </section>
 }
 

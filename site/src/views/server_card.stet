@@ -56,6 +56,7 @@ fn advised_slot(server: Server) -> Int? {
 }
 
 fn remove(server: Server) {
-  toasts.show("Removed {server.name}, with its own jobs and freezes. Undo brings it back.")
+  own = if outlook.bookings.is_empty() { "jobs and freezes" } else { "jobs, freezes and booked steps" }
+  toasts.show("Removed {server.name}, with its own {own}. Undo brings it back.")
   store.change(it => it.remove_standby(server.id))
 }

@@ -1,0 +1,60 @@
+// Books a job's plan, and says beforehand what that would do to the patch.
+import icons { Icon }
+import widgets/toasts
+import ../outlook
+import ../presses
+import ../rules/calendar { length_text }
+import ../rules/cluster { Cluster }
+import ../rules/forecast { Forecast, period }
+import ../rules/plan { Step }
+import ../rules/workspace { Job }
+import ../store { time_text }
+
+pub view BookPlan(job: Job, server_ids: [Int], steps: [Step]) {
+  live booked = cluster_with(job, server_ids, steps)
+  live effect = @booked.map(effect_text)
+  live replaced = outlook.booking_of(job.id)
+
+  <footer id="book">
+    <button
+      class="primary"
+      aria-describedby="book-effect"
+      on.click={if presses.is_meant(event) { book(job, server_ids, steps) }}
+    >
+      <Icon name={icons.calendar_check}/>"Book this plan"
+    </button>
+    <p id="book-effect">
+      {@effect else ""}
+      if @replaced is some(booking) {
+        " It would replace this job's booking for {time_text(booking.start)}."
+      }
+    </p>
+  </footer>
+}
+
+fn cluster_with(job: Job, server_ids: [Int], steps: [Step]) -> Cluster? {
+  var trial = copy store.current
+  if trial.book(job, server_ids, steps, store.now) { trial.cluster } else { none }
+}
+
+fn effect_text(booked: Cluster) -> Text {
+  after = Forecast.of(booked, store.current.patch, period(booked, store.now))
+    else return "The patch never fits, with or without this booking."
+  if after.worst() == outlook.patch_forecast?.worst() {
+    return "The patch's worst wait would stay at {length_text(after.worst())}."
+  }
+
+  "The patch's worst wait would become {length_text(after.worst())}."
+}
+
+fn book(job: Job, server_ids: [Int], steps: [Step]) {
+  news = "Booked “{job.name}” for {time_text(steps[0].start)}."
+  if store.book(job, server_ids, steps) {
+    toasts.show(news, kind: :success)
+  } else {
+    toasts.show(
+      "Nothing was booked, since the clock or another tab has made that plan invalid.",
+      kind: :error,
+    )
+  }
+}
