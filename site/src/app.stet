@@ -12,6 +12,7 @@ import ./views/help { Help }
 import ./views/jobs { Jobs }
 import ./views/painter { Painter, pick_brush }
 import ./views/plan_panel { PlanPanel }
+import ./views/schedule { Schedule }
 import ./views/top_bar { TopBar }
 import ./views/verdicts { StuckJobs, WorstWait }
 import ./views/wait_chart { WaitChart }
@@ -67,6 +68,7 @@ view Page() {
         <Jobs/>
         <Freezes/>
       </div>
+      <Schedule/>
     </main>
     if @shows_help {
       <Help on.close={@shows_help = false}><shortcuts.Sheet commands={commands}/></Help>

@@ -9,6 +9,7 @@ pub live patch_forecast = Forecast.of(store.current.cluster, store.current.patch
 pub live stuck_jobs = advice.stuck_jobs(store.current)
 pub live distant_freezes = forecast.distant_freezes(store.current.cluster, @arrivals)
 pub live bookings = schedule.bookings(store.current, store.this_hour)
+pub live clashing = @bookings.filter(booking => not booking.clashes.is_empty())
 
 pub fn booking_of(job_id: Int) -> Booking? { @bookings.first_where(it => it.job.id == job_id) }
 

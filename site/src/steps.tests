@@ -89,9 +89,9 @@ pub fn book_job(tab: BrowserTab, job: Str, hours_ahead: Int = 0) {
   tab.click("Book this plan")
 }
 
-// What the list of jobs says of each one's start, as in "Booked Sat 6 Mar 00:00".
+// What the list of jobs says of each one's start, as in "Booked Sat 6 Mar 00:00", with no flag.
 pub fn job_starts(tab: BrowserTab) -> List<Text> {
   tab.texts(css("#jobs td:nth-child(2)")).map(cell => {
-    cell.cut_text("Plan again").0.cut_text("Cancel the booking").0.trim()
+    cell.cut_text("Clashes").0.cut_text("Plan again").0.cut_text("Cancel the booking").0.trim()
   })
 }

@@ -3,6 +3,7 @@ import json
 import storage
 import extra/undo
 import ./rules/calendar
+import ./rules/cluster { BookedStep }
 import ./rules/example
 import ./rules/plan { Step }
 import ./rules/workspace { Job, Workspace }
@@ -51,6 +52,10 @@ pub live is_example = @slot.found is none
 pub live is_unreadable = @slot.is_unreadable
 pub live can_undo = @history.can_undo()
 pub live can_redo = @history.can_redo()
+
+pub fn job_name(step: BookedStep) -> Text {
+  @current.jobs.first_where(job => job.id == step.job_id)?.name else ""
+}
 
 // Makes a change as one step of the history. One that changes nothing isn't a step.
 pub fn change(make_change: fn(edit Workspace)) {

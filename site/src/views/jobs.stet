@@ -10,6 +10,7 @@ import ../rules/schedule { Booking }
 import ../rules/workspace { Job }
 import ../store { time_text }
 import ../subject
+import ./clashes { Clashes }
 import ./forms { RowButtons, scope_text }
 import ./work_forms { JobForm, new_job }
 
@@ -93,6 +94,7 @@ view Booked(row: JobRow, booking: Booking) {
       " "
       <span class="start">{time_text(booking.start)}</span>
     </p>
+    <Clashes booking={booking}/>
     <p class="row">
       if row.start is not none {
         <button class="link" aria-label="Plan again: {row.name}" on.click={show_plan(row.id)}>

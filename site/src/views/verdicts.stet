@@ -6,7 +6,7 @@ import ../rules/forecast { Forecast, year_weeks }
 import ../rules/request { shortfall }
 import ../store { time_text }
 import ./best_hour { paint_in }
-import ./warnings { Warning, only_copy_warning, patch_freeze_warning }
+import ./warnings { Warning, clash_warning, only_copy_warning, patch_freeze_warning }
 import ./work_forms { PatchForm }
 
 pub view WorstWait() {
@@ -26,6 +26,7 @@ pub view WorstWait() {
       <p class="answer is-bad" role="status">"It never fits"</p>
       <Obstacles name="the patch" cluster={store.current.cluster} work={store.current.patch}/>
     }
+    <Warning text={clash_warning()}/>
     <footer>
       <p class="muted">"Each server needs {store.current.patch.label()}."</p>
       <button class="small" on.click={@is_editing = true}>"Change the patch"</button>

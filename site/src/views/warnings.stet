@@ -28,3 +28,8 @@ pub fn only_copy_warning(work: Work) -> Text? {
   if store.servers.size > 1 or work.impact != :downtime { return none }
   "This takes down the only copy, so the database is offline."
 }
+
+pub fn clash_warning() -> Text? {
+  if outlook.clashing.is_empty() { return none }
+  "{outlook.clashing.size.with_noun("booking clashes", "bookings clash")}. See the schedule."
+}

@@ -1,0 +1,1 @@
+.clashes { margin: 0; white-space: normal; font-weight: 400; }
