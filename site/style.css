@@ -11,6 +11,7 @@
   --reduced: light-dark(#fad68a, #7a5c1c);
   --untouchable: light-dark(#e9ebf1, #272a36);
   --frozen: light-dark(#2b8fd6, #6cbcf5);
+  --booked: light-dark(#c2570c, #fb9a4b);
   --late: light-dark(#d1344f, #ff7d92);
 }
 
@@ -103,6 +104,9 @@ html, body { background: var(--desk); }
   background: repeating-linear-gradient(45deg, transparent 0 4px, color-mix(in srgb, var(--frozen) 28%, transparent) 4px 6px)
     color-mix(in srgb, var(--frozen) 14%, var(--card));
 }
+
+/* It's solid where a freeze is striped, so that the two differ without their colors. */
+.booked { background: color-mix(in srgb, var(--booked) 55%, var(--card)); box-shadow: inset 0 0 0 1px var(--booked); }
 
 .working { background: var(--primary-text); }
 .undoing { background: color-mix(in srgb, var(--primary-text) 20%, var(--card)); box-shadow: inset 0 0 0 1px var(--primary-text); }

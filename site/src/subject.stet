@@ -27,6 +27,9 @@ pub live forecast = if @job is none {
 
 pub live distant_freezes = forecast.distant_freezes(@cluster, outlook.arrivals)
 
+// The booked steps that could hold it up. A job's cluster leaves out its own.
+pub live booked = @cluster.booked.filter(step => @cluster.competes_with(step, @work))
+
 // Until an hour is chosen, or once it has passed, this follows the worst one.
 pub live arrival = if @chosen_arrival is some(hour) and outlook.arrivals.has(hour) {
   hour

@@ -27,11 +27,16 @@ pub view PlanPanel() {
       <p class="key"><span class="swatch working"></span>"Work"</p>
       <p class="key"><span class="swatch undoing"></span>"Held for an undo"</p>
       <p class="key"><span class="dotted"></span>"Waiting"</p>
+      if not subject.booked.is_empty() {
+        <p class="key"><span class="swatch booked"></span>"Booking"</p>
+      }
     </header>
     <Warning text={only_copy_warning(trip.plan.work)}/>
-    <Timeline trip={trip} freezes={subject.cluster.freezes}/>
+    <Timeline trip={trip} freezes={subject.cluster.freezes} booked={subject.booked}/>
     <Steps legs={trip.legs}/>
-    if subject.job is some(job) { <BookPlan job={job} server_ids={@server_ids} steps={@steps}/> }
+    if subject.job is some(job) {
+      <BookPlan job={job} server_ids={@server_ids} steps={@steps}/>
+    }
   </section>
 }
 
@@ -65,7 +70,15 @@ fn row_of(leg: Leg) -> StepRow {
 fn delay_text(leg: Leg) -> Text {
   if leg.waiting.length() == 0 { return "Starts at once" }
   delay = length_text(leg.waiting.length())
-  if leg.held_by.is_empty() { return "Waits {delay} for a window" }
-  names = leg.held_by.sorted_by(freeze => freeze.from).map(freeze => "“{freeze.name}”")
-  "Waits {delay}, held up by {names.join(", ")}"
+  var causes = leg.held_by.sorted_by(freeze => freeze.from).map(freeze => "“{freeze.name}”")
+
+  // Several steps of one booking may have been in the way.
+  steps = leg.gave_way_to.sorted_by(step => step.start)
+  for at, step in steps {
+    if steps[..at].any(earlier => earlier.job_id == step.job_id) { continue }
+    causes.push("the booking of “{store.job_name(step)}”")
+  }
+
+  if causes.is_empty() { return "Waits {delay} for a window" }
+  "Waits {delay}, held up by {causes.join(", ")}"
 }

@@ -20,7 +20,9 @@
 }
 
 .track { position: relative; height: 1.7rem; border-radius: 3px; }
+.track.other { height: 1.1rem; box-shadow: inset 0 0 0 1px var(--border); }
 .track > div { position: absolute; top: 0; bottom: 0; }
+.track > .booked { min-width: 2px; }
 .window { opacity: 0.6; }
 .track > .waiting { bottom: 50%; border-bottom: 2px dotted var(--primary-text); }
 .track > .working, .track > .undoing { top: -0.2rem; bottom: -0.2rem; min-width: 2px; }

@@ -37,7 +37,12 @@ pub view WorstWait() {
 
 view Figures(forecast: Forecast) {
   <dl>
-    <div><dt>"Worst with no freezes"</dt><dd>{length_text(forecast.usual_worst)}</dd></div>
+    <div>
+      <dt>
+        "Worst with no freezes{if outlook.bookings.is_empty() { "" } else { " or bookings" }}"
+      </dt>
+      <dd>{length_text(forecast.usual_worst)}</dd>
+    </div>
     <div><dt>"Average"</dt><dd>{length_text(forecast.average())}</dd></div>
     <div>
       <dt>"Done within {length_text(store.current.target)}"</dt>

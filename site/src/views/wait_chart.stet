@@ -79,13 +79,11 @@ view Plot(forecast: Forecast) {
     for freeze in subject.cluster.freezes {
       if not subject.cluster.is_under(freeze) { continue }
       part = freeze.span().overlap(@across) else continue
-      <div
-        class="band frozen"
-        style.left="{along(@across, part.from)}%"
-        style.width="{share(@across, part)}%"
-      >
-        <span>{freeze.name}</span>
-      </div>
+      <Band part={part} across={@across} name={freeze.name} class="frozen"/>
+    }
+    for booked in subject.booked key "{booked.job_id} {booked.server_id}" {
+      part = booked.span().overlap(@across) else continue
+      <Band part={part} across={@across} name={store.job_name(booked)} class="booked"/>
     }
     <svg viewBox="0 0 {@last} {@up.until}" preserveAspectRatio="none" aria-hidden="true">
       <path class="area" d="{@line} V{@up.until} H0 Z"/>
@@ -124,5 +122,19 @@ view Plot(forecast: Forecast) {
       <p class="key"><span class="sample is-hope"></span>"With the extra hour"</p>
     }
     <p class="key"><span class="swatch frozen"></span>"Freeze"</p>
+    if not subject.booked.is_empty() {
+      <p class="key"><span class="swatch booked"></span>"Booking"</p>
+    }
   </footer>
+}
+
+view Band(part: Span, across: Span, name: Str, ...div) {
+  <div
+    class="band"
+    style.left="{along(across, part.from)}%"
+    style.width="{share(across, part)}%"
+    ...
+  >
+    <span>{name}</span>
+  </div>
 }

@@ -1,4 +1,5 @@
 import test_tabs { BrowserTab, css, open_tab, wait }
+import ../steps { book_job }
 
 with test_tabs
 
@@ -70,4 +71,25 @@ test "a job has its own chart, with only its own freezes" {
   expect tab.has_text(css("#waits"), "“Repartition” never fits") and tab.is_disabled("Worst hour")
   tab.type("Work to chart", "Urgent patch")
   expect reading(tab) == "Sat 13 Mar 05:00 waits 14 d 23 h"
+}
+
+test "the chart shows the bookings that could hold its work up, apart from the freezes" {
+  tab = open_tab("/")
+  tab.resize(1440, 900)
+  book_job(tab, "Reindex orders")
+  book_job(tab, "Swap disks", hours_ahead: 168)
+
+  // Each job's chart leaves out its own booking, and the other can't hold it up.
+  for job in ["Reindex orders", "Swap disks"] {
+    tab.type("Work to chart", job)
+    expect tab.count(css("#waits .booked")) == 0
+  }
+
+  tab.type("Work to chart", "Urgent patch")
+  expect tab.count(css(".band.frozen")) == 2 and tab.texts(css("#waits .key")).has("Booking")
+  plot = tab.bounding_box(css(".plot"))
+  hour = plot.width / 1007.0
+  expect tab.bounding_boxes(css(".band.booked")).map(band => {
+    (((band.x - plot.x) / hour).round(), (band.width / hour).round())
+  }) == [(111.0, 7.0), (279.0, 6.0)]
 }
