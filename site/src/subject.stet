@@ -26,6 +26,7 @@ pub live forecast = if @job is none {
 }
 
 pub live distant_freezes = forecast.distant_freezes(@cluster, outlook.arrivals)
+pub live distant_steps = forecast.distant_steps(@cluster, @work, outlook.arrivals)
 
 // The booked steps that could hold it up. A job's cluster leaves out its own.
 pub live booked = @cluster.booked.filter(step => @cluster.competes_with(step, @work))

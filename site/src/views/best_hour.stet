@@ -8,7 +8,7 @@ import ../rules/calendar { length_text }
 import ../rules/cluster { Server }
 import ../rules/request { Request }
 import ../store
-import ./warnings { Warning, patch_freeze_warning }
+import ./warnings { Warning, patch_distant_warning }
 
 pub view BestHour() {
   <section
@@ -52,7 +52,7 @@ view Best(offer: Offer) {
   <p class="gain">
     "Ask {server.owner()} for {request.impact.label.lower_ascii()}. {gains(offer).join(" ")}"
   </p>
-  <Warning text={patch_freeze_warning()}/>
+  <Warning text={patch_distant_warning()}/>
   <div class="row">
     <button class="primary small" on.click={paint_in(request, server, event)}>
       <Icon name={icons.paintbrush}/>"Paint it in"
@@ -102,7 +102,7 @@ fn message(offer: Offer, server: Server) -> Text {
   request = offer.ask.request()
   question = "Could you allow {request.impact.label.lower_ascii()} on {server.name} every {request.hours_text()} UTC?"
   plea = "{question} {gains(offer).join(" ")}"
-  if patch_freeze_warning() is some(warning) { "{plea} {warning}" } else { plea }
+  if patch_distant_warning() is some(warning) { "{plea} {warning}" } else { plea }
 }
 
 // A sentence for each thing that the hour would change.

@@ -5,14 +5,21 @@ import ../outlook
 import ../presses
 import ../rules/calendar { length_text }
 import ../rules/cluster { Cluster }
-import ../rules/forecast { Forecast, period }
+import ../rules/forecast { Forecast, distant_freezes, distant_steps, period }
 import ../rules/plan { Step }
 import ../rules/workspace { Job }
 import ../store { time_text }
+import ./warnings { Warning, distant_warning }
 
 pub view BookPlan(job: Job, server_ids: [Int], steps: [Step]) {
   live booked = cluster_with(job, server_ids, steps)
   live effect = @booked.map(effect_text)
+  live warning = if outlook.patch_forecast is not none and @booked is some(cluster) {
+    warning_text(cluster)
+  } else {
+    none
+  }
+
   live replaced = outlook.booking_of(job.id)
 
   <footer id="book">
@@ -30,6 +37,7 @@ pub view BookPlan(job: Job, server_ids: [Int], steps: [Step]) {
       }
     </p>
   </footer>
+  <Warning text={@warning}/>
 }
 
 fn cluster_with(job: Job, server_ids: [Int], steps: [Step]) -> Cluster? {
@@ -45,6 +53,13 @@ fn effect_text(booked: Cluster) -> Text {
   }
 
   "The patch's worst wait would become {length_text(after.worst())}."
+}
+
+// What the worst wait would be shown with, once the plan was booked.
+fn warning_text(booked: Cluster) -> Text? {
+  arrivals = period(booked, store.now)
+  steps = distant_steps(booked, store.current.patch, arrivals)
+  distant_warning(distant_freezes(booked, arrivals), steps, "patch")
 }
 
 fn book(job: Job, server_ids: [Int], steps: [Step]) {

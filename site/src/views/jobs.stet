@@ -94,6 +94,9 @@ view Booked(row: JobRow, booking: Booking) {
       " "
       <span class="start">{time_text(booking.start)}</span>
     </p>
+    if outlook.distant_steps.any(step => step.job_id == row.id) {
+      <small class="muted distant">"It runs past the year of arrivals that are tried."</small>
+    }
     <Clashes booking={booking}/>
     <p class="row">
       if row.start is not none {

@@ -6,7 +6,7 @@ import ../rules/forecast { Forecast, year_weeks }
 import ../rules/request { shortfall }
 import ../store { time_text }
 import ./best_hour { paint_in }
-import ./warnings { Warning, clash_warning, only_copy_warning, patch_freeze_warning }
+import ./warnings { Warning, clash_warning, only_copy_warning, patch_distant_warning }
 import ./work_forms { PatchForm }
 
 pub view WorstWait() {
@@ -21,7 +21,7 @@ pub view WorstWait() {
       </p>
       <Figures forecast={forecast}/>
       <Warning text={only_copy_warning(store.current.patch)}/>
-      <Warning text={patch_freeze_warning()}/>
+      <Warning text={patch_distant_warning()}/>
     } else {
       <p class="answer is-bad" role="status">"It never fits"</p>
       <Obstacles name="the patch" cluster={store.current.cluster} work={store.current.patch}/>

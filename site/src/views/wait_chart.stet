@@ -6,7 +6,7 @@ import ../rules/forecast { Forecast }
 import ../store { time_text }
 import ../subject
 import ./scale { along, outline, share, tick_step, ticks }
-import ./warnings { Warning, chart_freeze_warning }
+import ./warnings { Warning, chart_distant_warning }
 
 pub view WaitChart() {
   <section id="waits" class="panel" aria-labelledby="waits-title">
@@ -36,7 +36,7 @@ pub view WaitChart() {
     </header>
     if subject.forecast is some(forecast) {
       <Plot forecast={forecast}/>
-      <Warning text={chart_freeze_warning()}/>
+      <Warning text={chart_distant_warning()}/>
     } else {
       <p class="empty">
         "“{subject.name}” never fits, so it would wait forever. What it lacks is listed above."

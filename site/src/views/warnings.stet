@@ -1,6 +1,6 @@
 // The warnings that go with a figure or a plan, wherever that's shown.
 import ../outlook
-import ../rules/cluster { Freeze, Work }
+import ../rules/cluster { BookedStep, Freeze, Work }
 import ../store
 import ../subject
 
@@ -9,18 +9,27 @@ pub view Warning(text: Text?) {
 }
 
 // This goes with the patch's worst wait.
-pub fn patch_freeze_warning() -> Text? { freeze_warning(outlook.distant_freezes, "patch") }
+pub fn patch_distant_warning() -> Text? {
+  distant_warning(outlook.distant_freezes, outlook.distant_steps, "patch")
+}
 
-pub fn chart_freeze_warning() -> Text? {
-  freeze_warning(
+pub fn chart_distant_warning() -> Text? {
+  distant_warning(
     subject.distant_freezes,
+    subject.distant_steps,
     if subject.job is none { "patch" } else { "run of this job" },
   )
 }
 
-fn freeze_warning(distant: [Freeze], work: Str) -> Text? {
-  first = try distant.first()
-  "“{first.name}” ends over a year from now, so a later {work} may wait longer."
+// Each list is in order, and this names whichever of their first ones starts first.
+pub fn distant_warning(freezes: [Freeze], steps: [BookedStep], work: Str) -> Text? {
+  name = if steps.first() is some(step) and freezes.all(freeze => step.start < freeze.from) {
+    "The booking of “{store.job_name(step)}”"
+  } else {
+    "“{(try freezes.first()).name}”"
+  }
+
+  "{name} ends over a year from now, so a later {work} may wait longer."
 }
 
 // This counts all the servers, since a job for just one of them leaves the others up.

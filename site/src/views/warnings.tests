@@ -3,10 +3,12 @@ import test_tabs { BrowserTab, css, open_tab }
 import ../rules/calendar { Hour }
 import ../rules/cluster { Freeze, Scope, Work }
 import ../rules/example
-import ../rules/samples { cluster_of, week_with, workspace_of }
+import ../rules/samples { book, cluster_of, week_with, workspace_of }
 import ../rules/week { Impact }
 import ../rules/workspace { Job }
-import ../steps { add_freeze, add_job, open_lone_server, open_with, start_hour, worst_wait }
+import ../steps {
+  add_freeze, add_job, open_lone_server, open_with, show_plan, start_hour, worst_wait,
+}
 
 with test_tabs
 
@@ -88,6 +90,47 @@ test "each place names the first to start of the distant freezes that apply to i
     tab.type("Work to chart", job)
     expect warned_of(tab, "waits") == [if places[own] < places[2] { scopes[own].0 } else { "All" }]
   }
+}
+
+fn warning_of_booking(job: Str, work: Str = "patch") -> Text {
+  "The booking of “{job}” ends over a year from now, so a later {work} may wait longer."
+}
+
+test "a distant booking is warned of wherever a distant freeze would be" {
+  set_time_limit(2m)
+  var workspace = example.workspace(start_hour)
+  workspace.save_job(Job { ..workspace.jobs[1], name: "Other disks", scope: :only(3) })
+  book(edit workspace, "Swap disks", arrival: start_hour + 54 * 168)
+  tab = open_with(workspace)
+  for panel in ["worst-wait", "best-hour", "waits"] {
+    expect warnings(tab, panel) == [warning_of_booking("Swap disks")]
+  }
+
+  expect message(tab).ends_with(warning_of_booking("Swap disks"))
+  expect tab.count(css("#jobs .distant")) == 1
+  tab.type("Work to chart", "Other disks")
+  expect warnings(tab, "waits") == [warning_of_booking("Swap disks", work: "run of this job")]
+  for job in ["Reindex orders", "Swap disks"] {
+    tab.type("Work to chart", job)
+    expect warnings(tab, "waits").is_empty()
+  }
+
+  // It's on Sat 18 Mar 2028, and the one that starts first is named.
+  add_freeze(tab, "Later", "2028-03-19", "2028-03-20")
+  expect warnings(tab, "worst-wait") == [warning_of_booking("Swap disks")]
+  add_freeze(tab, "Sooner", "2028-03-16", "2028-03-16")
+  expect warnings(tab, "worst-wait") == [warning_of("Sooner")]
+}
+
+test "the worst wait beside a plan is shown with the warning that booking it would bring" {
+  set_time_limit(2m)
+  tab = open_tab("/")
+  add_freeze(tab, "Year's end", "2028-03-06", "2028-03-06")
+  show_plan(tab, "Swap disks", hours_ahead: 53 * 168)
+  expect warnings(tab, "plan").is_empty()
+  show_plan(tab, "Swap disks", hours_ahead: 54 * 168 - 1)
+  expect warnings(tab, "plan") == [warning_of_booking("Swap disks")]
+  expect warnings(tab, "worst-wait").is_empty()
 }
 
 // Whether that's said beside the worst wait, and whether it's said with the plan.
