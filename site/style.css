@@ -106,7 +106,7 @@ html, body { background: var(--desk); }
 }
 
 /* It's solid where a freeze is striped, so that the two differ without their colors. */
-.booked { background: color-mix(in srgb, var(--booked) 55%, var(--card)); box-shadow: inset 0 0 0 1px var(--booked); }
+.booked { background: color-mix(in srgb, var(--booked) 80%, var(--card)); box-shadow: inset 0 0 0 1px var(--booked); }
 
 .working { background: var(--primary-text); }
 .undoing { background: color-mix(in srgb, var(--primary-text) 20%, var(--card)); box-shadow: inset 0 0 0 1px var(--primary-text); }

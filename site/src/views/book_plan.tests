@@ -144,7 +144,9 @@ test "Cancel leaves a booking that another tab has only just made" {
 test "a job can be booked and canceled with the keys" {
   tab = open_with(trio())
   tab.press_in("Sat 6 Mar 00:00, show the plan for A", "enter")
-  tab.press_in("Book this plan", "enter")
+
+  // The table of steps is the one stop before the button.
+  for key in ["tab", "tab", "enter"] { tab.press(key) }
   expect job_starts(tab)[0] == "Booked Sat 6 Mar 00:00" and tab.is_focused("Book this plan")
   tab.press_in("Cancel the booking of A", "enter")
   expect job_starts(tab)[0] == "Sat 6 Mar 00:00"

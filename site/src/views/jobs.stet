@@ -129,6 +129,9 @@ fn cancel_booking(row: JobRow) {
 fn show_plan(id: Int) {
   subject.show_job(id)
   subject.show_arrival(store.now)
+
+  // The keys go on from there, to the button that books it.
+  Window.focus("plan")
   Window.scroll_into_view("plan")
 }
 

@@ -16,7 +16,7 @@ pub view PlanPanel() {
 
   trip = subject.itinerary else return
 
-  <section id="plan" class="panel" aria-labelledby="plan-title">
+  <section id="plan" class="panel" aria-labelledby="plan-title" tabindex="-1">
     <header>
       <hgroup>
         <h2 id="plan-title">"If “{subject.name}” arrives {time_text(trip.plan.arrival)}"</h2>
