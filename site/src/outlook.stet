@@ -8,7 +8,10 @@ pub live arrivals = forecast.period(store.current.cluster, store.now)
 pub live patch_forecast = Forecast.of(store.current.cluster, store.current.patch, @arrivals)
 pub live stuck_jobs = advice.stuck_jobs(store.current)
 pub live distant_freezes = forecast.distant_freezes(store.current.cluster, @arrivals)
-pub live distant_steps = forecast.distant_steps(store.current.cluster, store.current.patch, @arrivals)
+
+pub live distant_steps =
+  forecast.distant_steps(store.current.cluster, store.current.patch, @arrivals)
+
 pub live bookings = schedule.bookings(store.current, store.this_hour)
 pub live clashing = @bookings.filter(booking => not booking.clashes.is_empty())
 

@@ -90,8 +90,7 @@ pub data Cluster {
   spare: Spare,
   freezes: List<Freeze>,
   booked: List<BookedStep> = [],
-}
-  where 1 <= servers.size <= max_servers
+} where 1 <= servers.size <= max_servers
 
 pub Scope is Json
 pub Server is Json
@@ -152,6 +151,9 @@ pub spec fn is_dated(cluster: Cluster, span: Span) -> Bool {
 // All that makes one week differ from another.
 pub fn Cluster.dated(self) -> List<Span> {
   claim every span: Span { result.has(span) == is_dated(self, span) }
+  claim every booked in @booked {
+    any span in result { span.from == booked.start and span.until == end_of(booked) }
+  }
 
   @freezes.map(freeze => freeze.span()) + @booked.map(booked => booked.span())
 }

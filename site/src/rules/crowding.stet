@@ -1,6 +1,6 @@
 // Finds the next start at which a copy can be spared too. A booked step that's down uses one up,
 // whichever server it's on, so that depends on the bookings and on the plan's own steps so far.
-import ./cluster { down_at, fits }
+import ./cluster { BookedStep, down_at, end_of, fits, takes_copy }
 import ./openings { Openings }
 import ./plan { Step, held_at }
 
@@ -12,12 +12,15 @@ pub spec fn is_crowded(openings: Openings, steps: [Step], hour: Int) -> Bool {
     and booked_down + held_at(openings.work, steps, hour) >= openings.cluster.spare
 }
 
-// Whether this server's step fits at `start`, and has a copy to spare for all of its hours.
+// Whether the bookings leave a copy to spare for all the hours of a step at `start`.
+pub spec fn has_copy(openings: Openings, steps: [Step], start: Int) -> Bool {
+  every hour in start..start + openings.work.hours + openings.work.undo {
+    not is_crowded(openings, steps, hour)
+  }
+}
+
 pub spec fn can_start(openings: Openings, steps: [Step], server: Size, start: Int) -> Bool {
-  fits(openings.cluster, openings.work, server, start)
-    and every hour in start..start + openings.work.hours + openings.work.undo {
-      not is_crowded(openings, steps, hour)
-    }
+  fits(openings.cluster, openings.work, server, start) and has_copy(openings, steps, start)
 }
 
 // Whether `start` is the first hour, from `from` on, at which this server can follow these steps.
@@ -41,9 +44,19 @@ pub fn next_start(openings: Openings, steps: [Step], server: Size, from: Int) ->
 
   var start = from
   loop {
+    // It only goes round again while some booked step is still to end.
+    decreases openings.cluster.booked.sum(booked => max(0, end_of(booked) - start))
+    invariant start >= from
+    invariant every earlier in from..start { not can_start(openings, steps, server, earlier) }
+
     start = openings.next_start(server, start)
     hour = crowded_hour(openings, steps, start) else return start
-    start = first_end(openings, steps, hour)
+    end = first_end(openings, steps, hour)
+    prove every later in start..end { not has_copy(openings, steps, later) } by {
+      prove is_crowded(openings, steps, max(later, hour))
+    }
+
+    start = end
   }
 }
 
@@ -64,7 +77,7 @@ fn crowded_hour(openings: Openings, steps: [Step], start: Int) -> Int? {
   spec end = start + openings.work.hours + openings.work.undo
   claim match result {
     some(hour) => start <= hour < end and is_crowded(openings, steps, hour)
-    none => every hour in start..end { not is_crowded(openings, steps, hour) }
+    none => has_copy(openings, steps, start)
   }
 
   for booked in openings.cluster.booked {
@@ -73,7 +86,31 @@ fn crowded_hour(openings: Openings, steps: [Step], start: Int) -> Int? {
     if is_shared and has_no_spare(openings, steps, hour) { return hour }
   }
 
+  prove every hour in start..end { not is_crowded(openings, steps, hour) } by {
+    crowding_has_a_start(openings, steps, start, hour)
+  }
+
   none
+}
+
+// An hour can only be more crowded than the one before if a booked step begins in it.
+proof fn crowding_has_a_start(openings: Openings, steps: [Step], start: Int, hour: Int) {
+  require start <= hour and every step in steps { step.start <= start }
+  claim if is_crowded(openings, steps, hour) {
+    any booked in openings.cluster.booked {
+      first = max(start, booked.start)
+      first <= hour and takes_copy(booked, first) and is_crowded(openings, steps, first)
+    }
+  }
+
+  decreases hour - start
+
+  booked = openings.cluster.booked
+  if hour > start and every it in booked { not (it.start == hour and takes_copy(it, hour)) } {
+    prove down_at(booked, hour) <= down_at(booked, hour - 1)
+    prove held_at(openings.work, steps, hour) <= held_at(openings.work, steps, hour - 1)
+    crowding_has_a_start(openings, steps, start, hour - 1)
+  }
 }
 
 // When the first of the copies that are down in a crowded hour comes back.
@@ -82,14 +119,37 @@ fn first_end(openings: Openings, steps: [Step], hour: Int) -> Int {
   claim result > hour and every later in hour..result { is_crowded(openings, steps, later) }
 
   var end = Int.max_value()
-  for booked in openings.cluster.booked {
+  for at, booked in openings.cluster.booked {
+    invariant end > hour and every seen in openings.cluster.booked[..at] {
+      if takes_copy(seen, hour) { end <= end_of(seen) }
+    }
+
     if booked.is_down_at(hour) { end = min(end, booked.until()) }
   }
 
-  for step in steps {
+  spec booked_end = end
+  for at, step in steps {
+    invariant hour < end <= booked_end and every seen in steps[..at] {
+      seen_end = seen.start + openings.work.hours + openings.work.undo
+      seen_end <= hour or end <= seen_end
+    }
+
     until = step.start + openings.work.length()
     if until > hour { end = min(end, until) }
   }
 
+  prove every later in hour..end { is_crowded(openings, steps, later) } by {
+    stays_down(openings.cluster.booked, hour, later)
+    prove held_at(openings.work, steps, later) >= held_at(openings.work, steps, hour)
+  }
+
   end
+}
+
+proof fn stays_down(booked: [BookedStep], hour: Int, later: Int) {
+  require every step in booked {
+    if takes_copy(step, hour) { takes_copy(step, later) }
+  }
+
+  claim down_at(booked, hour) <= down_at(booked, later)
 }

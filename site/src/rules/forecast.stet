@@ -1,7 +1,7 @@
 // How long some work would wait, for each hour at which it might arrive.
 import ./calendar { Span }
 import ./cluster {
-  BookedStep, Cluster, Freeze, Work, applies_to, bears_on, end_of, is_dated, thawed,
+  BookedStep, Cluster, Freeze, Work, applies_to, bears_on, down_at, end_of, is_dated, thawed,
 }
 import ./plan { Plan, Planner, Step, has_no_plan, is_in_order, is_safe, is_soonest, is_wait }
 import ./shifts
@@ -243,8 +243,10 @@ pub fn Forecast.percent_within(self, target: Int) -> Int {
 }
 
 // The worst wait in the headline or in a chart is the true wait for the hour that it names. Unless
-// there's a distant freeze to warn of, no arrival from now on waits longer, however far off.
+// there's a distant freeze or booking to warn of, no arrival from now on waits longer, however far
+// off. A job's chart takes its period from the `whole` cluster, which has the job's own booking.
 pub proof fn worst_wait_is_the_worst(
+  whole: Cluster,
   cluster: Cluster,
   work: Work,
   now: Int,
@@ -253,9 +255,11 @@ pub proof fn worst_wait_is_the_worst(
 ) {
   require now >= 0
 
-  spec arrivals = period(cluster, now)
+  spec arrivals = period(whole, now)
   claim if Forecast.of(cluster, work, arrivals) returns some(forecast) {
-    is_covered = arrival < arrivals.until or distant_freezes(cluster, arrivals).is_empty()
+    is_covered = arrival < arrivals.until
+      or (distant_freezes(cluster, arrivals).is_empty()
+        and distant_steps(cluster, work, arrivals).is_empty())
     now <= forecast.worst_arrival() < arrivals.until
       and is_wait(cluster, work, forecast.worst_arrival(), forecast.worst())
       and if arrival >= now and is_covered and is_wait(cluster, work, arrival, wait) {
@@ -266,23 +270,33 @@ pub proof fn worst_wait_is_the_worst(
   if Forecast.of(cluster, work, arrivals) returns some(forecast)
       and arrival >= now
       and is_wait(cluster, work, arrival, wait) {
-    if arrival >= arrivals.until and distant_freezes(cluster, arrivals).is_empty() {
+    if arrival >= arrivals.until
+        and distant_freezes(cluster, arrivals).is_empty()
+        and distant_steps(cluster, work, arrivals).is_empty() {
       offset = (arrival - now) % week_hours
       shifts.later_is_no_worse(cluster, work, now + offset, forecast.waits[offset], arrival, wait)
     }
   }
 }
 
-// No figure looks better for there being more freezes, wherever and whenever those are.
-pub proof fn freezes_never_flatter(
+// Whether the two differ only in that `more` has other freezes and booked steps as well.
+spec fn adds_to(fewer: Cluster, more: Cluster) -> Bool {
+  more.servers == fewer.servers
+    and more.spare == fewer.spare
+    and (every freeze in fewer.freezes { more.freezes.has(freeze) })
+    and more.booked.size >= fewer.booked.size
+    and more.booked[..fewer.booked.size] == fewer.booked
+}
+
+// No figure looks better for there being more freezes or bookings, wherever and whenever those are.
+pub proof fn additions_never_flatter(
   fewer: Cluster,
   more: Cluster,
   work: Work,
   now: Int,
   target: Int,
 ) {
-  require now >= 0 and more.servers == fewer.servers and more.spare == fewer.spare
-  require every freeze in fewer.freezes { more.freezes.has(freeze) }
+  require now >= 0 and adds_to(fewer, more)
 
   claim if Forecast.of(fewer, work, period(fewer, now)) returns some(before)
       and Forecast.of(more, work, period(more, now)) returns some(after) {
@@ -296,16 +310,16 @@ pub proof fn freezes_never_flatter(
     // The worst arrival from before is still among those that are tried.
     prove before.waits.size <= after.waits.size
     worst = before.worst_offset()
-    freezes_only_delay(fewer, more, work, now + worst, before.waits[worst], after.waits[worst])
+    additions_only_delay(fewer, more, work, now + worst, before.waits[worst], after.waits[worst])
     prove every at, wait in before.year_waits { wait <= after.year_waits[at] } by {
-      freezes_only_delay(fewer, more, work, now + at, wait, after.year_waits[at])
+      additions_only_delay(fewer, more, work, now + at, wait, after.year_waits[at])
     }
 
     longer_waits_score_worse(before.year_waits, after.year_waits, target)
   }
 }
 
-proof fn freezes_only_delay(
+proof fn additions_only_delay(
   fewer: Cluster,
   more: Cluster,
   work: Work,
@@ -313,11 +327,12 @@ proof fn freezes_only_delay(
   before: Int,
   after: Int,
 ) {
-  require more.servers == fewer.servers and more.spare == fewer.spare
-  require every freeze in fewer.freezes { more.freezes.has(freeze) }
+  require adds_to(fewer, more)
   require is_wait(fewer, work, arrival, before) and is_wait(more, work, arrival, after)
   claim before <= after
 
+  prove more.booked == fewer.booked + more.booked[fewer.booked.size..]
+  prove every hour: Int { down_at(fewer.booked, hour) <= down_at(more.booked, hour) }
   prove every steps: List<Step> {
     if is_safe(more, work, arrival, steps) { is_safe(fewer, work, arrival, steps) }
   }

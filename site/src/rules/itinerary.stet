@@ -1,7 +1,7 @@
 // A plan as it's shown to a person, with the reason for each of its delays.
 import ./calendar { Span }
-import ./cluster { BookedStep, Cluster, Freeze, Server, Work, end_of, is_for }
-import ./crowding { has_no_spare, is_crowded }
+import ./cluster { BookedStep, Cluster, Freeze, Server, Work, end_of, is_booked, is_for }
+import ./crowding { can_start, has_no_spare, is_crowded }
 import ./openings { Openings, fits_pattern }
 import ./plan { Plan, Planner, Step, is_prompt, is_safe, is_wait, turn_after }
 import ./week { Access, painted }
@@ -133,6 +133,14 @@ fn leg(planner: Planner, plan: Plan, at: Size) -> Leg {
   server = cluster.servers[step.server]
   turn = planner.next_turn(plan.steps[..at], plan.arrival)
   waiting = Span { from: turn, until: step.start }
+  prove every start in turn..step.start {
+    if fits_pattern(server.week, plan.work, start) {
+      has_a_cause(planner.openings, plan.steps[..at], server, start)
+    }
+  } by {
+    lost_window_has_a_cause(planner.openings, plan.steps[..at], step.server, start)
+  }
+
   Leg {
     server,
     waiting,
@@ -144,6 +152,26 @@ fn leg(planner: Planner, plan: Plan, at: Size) -> Leg {
     gave_way_to: cluster.booked.filter(
       booked => takes_window(planner.openings, plan.steps[..at], step.server, booked, waiting)
     ),
+  }
+}
+
+spec fn has_a_cause(openings: Openings, earlier: [Step], server: Server, start: Int) -> Bool {
+  (any freeze in openings.cluster.freezes { spoils(freeze, server, openings.work, start) })
+    or any booked in openings.cluster.booked { takes(openings, earlier, booked, server, start) }
+}
+
+proof fn lost_window_has_a_cause(openings: Openings, earlier: [Step], server: Size, start: Int) {
+  require server < openings.cluster.servers.size
+  require fits_pattern(openings.cluster.servers[server].week, openings.work, start)
+  require not can_start(openings, earlier, server, start)
+  claim has_a_cause(openings, earlier, openings.cluster.servers[server], start)
+
+  prove every hour in start..start + openings.work.hours + openings.work.undo {
+    if is_crowded(openings, earlier, hour) or is_booked(openings.cluster, server, hour) {
+      any booked in openings.cluster.booked {
+        blocks(openings, earlier, booked, openings.cluster.servers[server], hour)
+      }
+    }
   }
 }
 

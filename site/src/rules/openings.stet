@@ -190,7 +190,13 @@ fn Openings.release(self, server: Size, start: Int) -> Int? {
 
   for booked in @cluster.booked {
     is_in_the_way = booked.start < start + @work.length() and start < booked.until()
-    if is_in_the_way and booked.server_id == @cluster.servers[server].id { return booked.until() }
+    if is_in_the_way and booked.server_id == @cluster.servers[server].id {
+      prove every later in start..end_of(booked) { not fits(@cluster, @work, server, later) } by {
+        prove is_booked(@cluster, server, max(later, booked.start))
+      }
+
+      return booked.until()
+    }
   }
 
   none

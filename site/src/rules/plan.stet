@@ -1,7 +1,7 @@
 // Takes a job through the standbys and then the main server, and proves that the plan is safe.
 import ./calendar { Span }
 import ./cluster { Cluster, Work, down_at, fits, max_servers }
-import ./crowding { is_next_start }
+import ./crowding { has_copy, is_next_start }
 import ./openings { Openings, has_window, never_fits }
 import ./order { Order }
 import ./rivals
@@ -74,8 +74,18 @@ fn has_enough_copies(cluster: Cluster, work: Work, steps: [Step]) -> Bool {
   proved require work.impact == :downtime
   claim result == leaves_booked_copies(cluster, work, steps)
 
-  for step in steps {
+  for at, step in steps {
+    invariant every done in steps[..at] {
+      every hour in done.start..done.start + work.hours + work.undo {
+        held_at(work, steps, hour) + down_at(cluster.booked, hour) <= cluster.spare
+      }
+    }
+
     for hour in step.start..step.start + work.length() {
+      invariant every earlier in step.start..hour {
+        held_at(work, steps, earlier) + down_at(cluster.booked, earlier) <= cluster.spare
+      }
+
       own_down = steps.count(other => other.start <= hour < other.start + work.length())
       booked_down = cluster.booked.count(booked => booked.is_down_at(hour))
       if own_down + booked_down > cluster.spare { return false }
@@ -112,6 +122,20 @@ pub type Planner { pub readonly openings: Openings, pub readonly at_once: Size }
   claim @at_once >= 1
   claim if @openings.work.impact == :downtime { @at_once == @openings.cluster.spare }
   claim if @openings.work.impact != :downtime { @at_once == max_servers }
+
+// How many steps may be under way at this hour, once the bookings have had their copies.
+pub spec fn places_at(planner: Planner, hour: Int) -> Int {
+  claim 0 <= result <= planner.at_once
+
+  if planner.openings.work.impact != :downtime { return planner.at_once }
+  max(0, planner.at_once - down_at(planner.openings.cluster.booked, hour))
+}
+
+pub spec fn keeps_to_places(planner: Planner, steps: [Step]) -> Bool {
+  every hour: Int {
+    held_at(planner.openings.work, steps, hour) <= places_at(planner, hour)
+  }
+}
 
 // Returns none if the work never fits.
 pub fn Planner.of(cluster: Cluster, work: Work) -> Planner? {
@@ -159,6 +183,7 @@ pub fn Planner.plan(self, arrival: Int) -> Plan {
   var steps = @place_standbys(search.best_order(self, arrival), arrival)
   start = crowding.next_start(@openings, steps, main, @next_turn(steps, arrival))
   proof rivals.main_is_soonest(self, arrival, steps, start)
+  proof takes_a_place(self, steps, Step { server: main, start })
   steps.push(Step { server: main, start })
   Plan { arrival, work: @openings.work, steps }
 }
@@ -174,13 +199,15 @@ fn Planner.place_standbys(self, order: Order, arrival: Int) -> List<Step> {
   }
 
   claim is_in_order(result) and is_prompt(self, arrival, result)
-  claim every hour: Int { held_at(work, result, hour) <= @at_once }
+  claim keeps_to_places(self, result)
 
   var steps = List<Step>()
   for server in order.standbys {
+    invariant is_in_order(steps) and keeps_to_places(self, steps)
+
     turn = @next_turn(steps, arrival)
     step = Step { server, start: crowding.next_start(@openings, steps, server, turn) }
-    proof stays_within(work, steps, step, @at_once)
+    proof takes_a_place(self, steps, step)
     steps.push(step)
   }
 
@@ -191,6 +218,9 @@ fn Planner.place_standbys(self, order: Order, arrival: Int) -> List<Step> {
 // comes free when the step that's `at_once` back has ended. The main server waits for them all.
 pub fn Planner.next_turn(self, steps: [Step], arrival: Int) -> Int {
   claim result == turn_after(self, arrival, steps)
+  claim if is_in_order(steps) {
+    every step in steps { step.start <= result }
+  }
 
   last = steps.last() else return arrival
   places = if steps.size == @openings.cluster.main() { 1 } else { @at_once }
@@ -240,9 +270,24 @@ pub spec fn is_in_order(steps: [Step]) -> Bool {
   }
 }
 
+// A step has a place if it waits for its turn, and for the bookings to leave it a copy.
+pub proof fn takes_a_place(planner: Planner, steps: [Step], next: Step) {
+  spec work = planner.openings.work
+
+  require is_in_order(steps) and keeps_to_places(planner, steps)
+  require has_copy(planner.openings, steps, next.start)
+  require if steps.size >= planner.at_once {
+    steps[steps.size - planner.at_once].start + work.hours + work.undo <= next.start
+  }
+
+  claim keeps_to_places(planner, steps + [next])
+
+  stays_within(work, steps, next, planner.at_once)
+}
+
 // When a step starts after the one that's `limit` back has ended, only those in between can
 // overlap it.
-pub proof fn stays_within(work: Work, steps: [Step], next: Step, limit: Int) {
+proof fn stays_within(work: Work, steps: [Step], next: Step, limit: Int) {
   require limit >= 1 and is_in_order(steps)
   require every hour: Int { held_at(work, steps, hour) <= limit }
   require if steps.size >= limit {

@@ -3,12 +3,12 @@
 // A rival is any way at all of placing the standbys, in any order and with any gaps. If a rival
 // beats a deadline, it still does when its earliest step is moved up to the first window that's
 // open to it. So a rival can be turned, a step at a time, into an order that the search tries.
-import ./cluster { fits }
-import ./openings { is_first_start }
+import ./cluster { Work, fits }
+import ./crowding { can_start, has_copy, is_next_start }
 import ./order { Order }
 import ./plan {
-  Planner, Step, held_at, is_in_order, is_prompt, is_safe, is_soonest, main_turn, standby_turn,
-  stays_within,
+  Planner, Step, held_at, is_in_order, is_prompt, is_safe, is_soonest, main_turn, places_at,
+  standby_turn, takes_a_place,
 }
 
 // Whether this server is a standby that has none of these steps.
@@ -41,11 +41,13 @@ spec fn beats(planner: Planner, arrival: Int, steps: [Step], rival: [Step], dead
       }
     })
     and every hour: Int {
-      held_at(work, steps, hour) + left_held_at(planner, steps, rival, hour) <= planner.at_once
+      held_at(work, steps, hour) + left_held_at(planner, steps, rival, hour)
+        <= places_at(planner, hour)
     }
 }
 
-// A rival can't start a standby before its turn, when every place is still taken.
+// A rival can't start a standby before its turn, when every place is still taken, nor in hours
+// that these steps and the bookings leave no copy for.
 proof fn waits_for_turn(
   planner: Planner,
   arrival: Int,
@@ -57,6 +59,14 @@ proof fn waits_for_turn(
   require beats(planner, arrival, steps, rival, deadline)
   require rival.has(step) and is_left(planner, steps, step.server)
   claim step.start >= standby_turn(planner, arrival, steps)
+  claim can_start(planner.openings, steps, step.server, step.start)
+
+  work = planner.openings.work
+  prove every hour in step.start..step.start + work.hours + work.undo {
+    held_at(work, steps, hour) < places_at(planner, hour)
+  } by {
+    prove left_held_at(planner, steps, rival, hour) >= 1
+  }
 
   if step.start < standby_turn(planner, arrival, steps) {
     ended = steps.size - planner.at_once
@@ -96,16 +106,16 @@ proof fn still_beats(
 
   require beats(planner, arrival, steps, rival, deadline)
     and is_earliest(planner, steps, rival, first)
-  require is_left(planner, steps, next.server)
+  require is_left(planner, steps, next.server) and has_copy(planner.openings, steps, next.start)
   require standby_turn(planner, arrival, steps) <= next.start <= first.start
   require next.server == first.server or next.start + work.hours + work.undo <= first.start
 
   claim beats(planner, arrival, steps + [next], rival, deadline)
 
-  stays_within(work, steps, next, planner.at_once)
+  takes_a_place(planner, steps, next)
   prove every hour: Int {
     held_at(work, steps + [next], hour) + left_held_at(planner, steps + [next], rival, hour)
-      <= planner.at_once
+      <= places_at(planner, hour)
   } by {
     // Until the rival's earliest step, only these steps hold a place. From then on, the next step
     // holds one only when the rival's step for the same standby did.
@@ -126,7 +136,7 @@ pub spec fn are_choices(planner: Planner, arrival: Int, steps: [Step], choices: 
     and is_in_order(choices)
     and (every choice in choices {
       is_left(planner, steps, choice.server)
-        and is_first_start(planner.openings, choice.server, turn, choice.start)
+        and is_next_start(planner.openings, steps, choice.server, turn, choice.start)
     })
     and every server in 0..planner.openings.cluster.main() {
       if is_left(planner, steps, server) {
@@ -194,17 +204,34 @@ spec fn earliest(planner: Planner, steps: [Step], rival: [Step]) -> Step {
 // left.
 pub spec fn is_hopeful(planner: Planner, arrival: Int, steps: [Step], hoped: [Step]) -> Bool {
   hoped.size >= steps.size and hoped[..steps.size] == steps and every at in steps.size..hoped.size {
-    is_hopeful_start(planner, steps, standby_turn(planner, arrival, hoped[..at]), hoped[at].start)
+    is_hopeful_start(planner, arrival, steps, hoped[..at], hoped[at].start)
   }
 }
 
-spec fn is_hopeful_start(planner: Planner, steps: [Step], turn: Int, start: Int) -> Bool {
-  start >= turn and every server in 0..planner.openings.cluster.main() {
-    if is_left(planner, steps, server) {
-      every hour in turn..start {
-        not fits(planner.openings.cluster, planner.openings.work, server, hour)
+spec fn is_hopeful_start(
+  planner: Planner,
+  arrival: Int,
+  steps: [Step],
+  earlier: [Step],
+  start: Int,
+) -> Bool {
+  turn = standby_turn(planner, arrival, earlier)
+  start >= turn
+    and has_copy(planner.openings, earlier, start)
+    and every server in 0..planner.openings.cluster.main() {
+      if is_left(planner, steps, server) {
+        every hour in turn..start { not can_start(planner.openings, earlier, server, hour) }
       }
     }
+}
+
+// How many places are taken depends on when the steps start, and not on whose they are.
+proof fn same_starts_hold_alike(work: Work, a: [Step], b: [Step], hour: Int) {
+  require a.size == b.size and every at, step in a { step.start == b[at].start }
+  claim held_at(work, a, hour) == held_at(work, b, hour)
+
+  if a.size > 0 {
+    same_starts_hold_alike(work, a[..a.size - 1], b[..a.size - 1], hour)
   }
 }
 
@@ -244,6 +271,13 @@ proof fn stays_behind(
     one_is_left(planner, moved)
     first = earliest(planner, moved, rival)
     waits_for_turn(planner, arrival, moved, rival, deadline, first)
+    (work, earlier) = (planner.openings.work, hoped[..moved.size])
+    prove every hour: Int { held_at(work, moved, hour) == held_at(work, earlier, hour) } by {
+      same_starts_hold_alike(work, moved, earlier, hour)
+    }
+
+    prove is_hopeful_start(planner, arrival, steps, earlier, hoped[moved.size].start)
+    prove can_start(planner.openings, earlier, first.server, first.start)
     next = Step { server: first.server, start: hoped[moved.size].start }
     still_beats(planner, arrival, moved, rival, deadline, first, next)
     stays_behind(planner, arrival, steps, hoped, moved + [next], rival)
@@ -306,8 +340,10 @@ pub proof fn main_is_soonest(planner: Planner, arrival: Int, steps: [Step], star
   spec work = planner.openings.work
 
   require if steps.last() is some(last) { cannot_beat(planner, arrival, [], last.start) }
-  require is_first_start(
+  require steps.size == cluster.main() and is_in_order(steps)
+  require is_next_start(
     planner.openings,
+    steps,
     cluster.main(),
     main_turn(planner, arrival, steps),
     start,

@@ -2,7 +2,9 @@
 import json
 import random
 import ./calendar { Hour }
-import ./cluster { BookedHour, BookedStep, Cluster, Freeze, Scope, Server, Spare, UndoHours, Work, WorkHours }
+import ./cluster {
+  BookedHour, BookedStep, Cluster, Freeze, Scope, Server, Spare, UndoHours, Work, WorkHours,
+}
 import ./plan { Planner }
 import ./week { Access, Impact, Week }
 import ./workspace { Job, Workspace }

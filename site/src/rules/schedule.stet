@@ -11,12 +11,14 @@ pub spec fn still_to_end(cluster: Cluster, this_hour: Int) -> [BookedStep] {
 }
 
 // The steps that aren't over, by their start and then in the servers' order.
-pub fn upcoming(cluster: Cluster, this_hour: Int) -> List<BookedStep> {
-  claim is_permutation(result, still_to_end(cluster, this_hour))
+pub fn upcoming(workspace: Workspace, this_hour: Int) -> List<BookedStep> {
+  claim is_permutation(result, still_to_end(workspace.cluster, this_hour))
   claim every at in 1..result.size { result[at - 1].start <= result[at].start }
 
+  cluster = workspace.cluster
   cluster.booked.filter(step => step.until() > this_hour).sorted_by(step => {
-    (step.start, cluster.servers.find_where(server => server.id == step.server_id) else 0)
+    position = cluster.servers.find_where(server => server.id == step.server_id)
+    (step.start, position else panic("a workspace's booked steps are on its own servers"))
   })
 }
 
@@ -93,7 +95,11 @@ pub fn Booking.of(cluster: Cluster, job: Job, this_hour: Int) -> Booking? {
   if ahead.is_empty() { return Booking { job, start, is_past: true, clashes: [] } }
 
   var clashes = List<Clash>()
-  for step in ahead {
+  for at, step in ahead {
+    invariant clashes.is_empty() == every seen in ahead[..at] {
+      not has_lost_its_window(cluster, seen) and not is_one_too_many(cluster, seen, this_hour)
+    }
+
     clashes.append(window_clashes(cluster, step))
     if overfull_hour(cluster, step, this_hour) is some(hour) { clashes.push(:too_many_down(hour)) }
   }

@@ -97,14 +97,14 @@ test "a booking keeps its first start, and is past once its last undo time ends"
   expect hours.map(
     hour => (bookings(workspace, hour)[0].start, bookings(workspace, hour)[0].is_past)
   ) == [(120, false), (120, false), (120, false), (120, true)]
-  expect hours.map(hour => Int(upcoming(workspace.cluster, hour).size)) == [3, 2, 1, 0]
+  expect hours.map(hour => Int(upcoming(workspace, hour).size)) == [3, 2, 1, 0]
 }
 
 test "steps that start together are listed in the servers' order, whatever their ids" {
   var workspace = booked_trio(["C", "B", "A"], spare: 2)
-  expect upcoming(workspace.cluster, 9).map(step => step.server_id) == [11, 12, 10]
+  expect upcoming(workspace, 9).map(step => step.server_id) == [11, 12, 10]
   workspace.make_main(11)
-  expect upcoming(workspace.cluster, 9).map(step => step.server_id) == [12, 11, 10]
+  expect upcoming(workspace, 9).map(step => step.server_id) == [12, 11, 10]
 }
 
 fn flagged_ids(workspace: Workspace, this_hour: Int) -> List<Int> {

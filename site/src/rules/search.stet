@@ -3,7 +3,7 @@
 // the plan is safe, because an Order can only be a rearrangement of the standbys.
 import ./crowding
 import ./order { Order }
-import ./plan { Planner, Step, is_prompt }
+import ./plan { Planner, Step, is_in_order, is_prompt }
 import ./rivals { are_choices, cannot_beat, follows, is_hopeful, starts_by }
 
 // `steps` are those of the first standbys in `order`. `best_start` is when the last standby starts
@@ -32,7 +32,7 @@ pub fn best_order(planner: Planner, arrival: Int) -> Order {
 fn Search.explore(edit self, planner: Planner) {
   proved require @order.standbys.size == planner.openings.cluster.main()
     and @order.standbys.size > 0
-  proved require is_prompt(planner, @arrival, @steps)
+  proved require is_in_order(@steps) and is_prompt(planner, @arrival, @steps)
   proved require starts_by(planner, @arrival, @best, @best_start)
   proved require if @steps.last() is some(last) { last.start <= @best_start }
   claim @order.standbys.size == old @order.standbys.size
@@ -80,6 +80,7 @@ fn Search.explore(edit self, planner: Planner) {
 // The steps that could come next, earliest first.
 fn Search.choices(self, planner: Planner) -> List<Step> {
   proved require @steps.size < @order.standbys.size == planner.openings.cluster.main()
+  proved require is_in_order(@steps)
   claim are_choices(planner, @arrival, @steps, result)
 
   turn = planner.next_turn(@steps, @arrival)
@@ -95,11 +96,13 @@ fn Search.choices(self, planner: Planner) -> List<Step> {
 // order beats that, so the search can stop once it has done as well.
 fn Search.hopeful_last_start(self, planner: Planner) -> Int {
   proved require @steps.size < @order.standbys.size == planner.openings.cluster.main()
+  proved require is_in_order(@steps)
   claim cannot_beat(planner, @arrival, @steps, result)
 
   var steps = copy @steps, start = @arrival
   while steps.size < @order.standbys.size {
     invariant is_hopeful(planner, @arrival, @steps, steps) and steps.size <= @order.standbys.size
+    invariant is_in_order(steps)
     invariant if steps.size > @steps.size { start == steps[steps.size - 1].start }
 
     turn = planner.next_turn(steps, @arrival)

@@ -1,13 +1,16 @@
-// Why a plan can be moved by whole weeks, wherever there's no freeze. Nothing here runs.
-import ./cluster { Cluster, Work, applies_to, fits, thawed }
+// Why a plan can be moved by whole weeks, clear of freezes and bookings. Nothing here runs.
+import ./cluster { Cluster, Work, applies_to, bears_on, down_at, end_of, fits, thawed }
 import ./plan { Step, held_at, is_safe, is_soonest, is_wait }
 import ./week { painted, week_hours }
 
-// Whether no freeze, on any of the cluster's servers, touches these hours.
-pub spec fn is_clear(cluster: Cluster, from: Int, until: Int) -> Bool {
-  every freeze in cluster.freezes {
+// Whether these hours meet no freeze or booked step that could hold up the work.
+pub spec fn is_clear(cluster: Cluster, work: Work, from: Int, until: Int) -> Bool {
+  (every freeze in cluster.freezes {
     freeze.until <= from or until <= freeze.from or not applies_to(freeze, cluster)
-  }
+  })
+    and every booked in cluster.booked {
+      end_of(booked) <= from or until <= booked.start or not bears_on(booked, cluster, work)
+    }
 }
 
 spec fn shifted(steps: [Step], hours: Int) -> [Step] {
@@ -31,7 +34,7 @@ proof fn holds_shift(work: Work, steps: [Step], hours: Int, hour: Int) {
 proof fn fit_shifts(source: Cluster, target: Cluster, work: Work, step: Step, hours: Int) {
   require source.servers == target.servers and hours.floor_mod(week_hours) == 0
   require fits(source, work, step.server, step.start)
-  require is_clear(target, step.start + hours, step.start + hours + work.hours + work.undo)
+  require is_clear(target, work, step.start + hours, step.start + hours + work.hours + work.undo)
   claim fits(target, work, step.server, step.start + hours)
 
   week = source.servers[step.server].week
@@ -40,7 +43,7 @@ proof fn fit_shifts(source: Cluster, target: Cluster, work: Work, step: Step, ho
   }
 }
 
-// A safe plan is still safe some weeks away, under other freezes, if none of those touches it.
+// A safe plan is still safe some weeks away, if no freeze or booking there touches it.
 proof fn plan_shifts(
   source: Cluster,
   target: Cluster,
@@ -54,7 +57,7 @@ proof fn plan_shifts(
 
   spec main_start = steps[steps.size - 1].start
 
-  require is_clear(target, arrival + hours, main_start + hours + work.hours + work.undo)
+  require is_clear(target, work, arrival + hours, main_start + hours + work.hours + work.undo)
 
   // These keep every hour within an Int.
   require arrival >= 0 and arrival + hours >= 0 and main_start + hours <= Int.max_value()
@@ -67,19 +70,24 @@ proof fn plan_shifts(
   }
 
   if work.impact == :downtime {
-    prove every hour: Int { held_at(work, shifted(steps, hours), hour) <= target.spare } by {
+    prove every hour: Int {
+      held_at(work, shifted(steps, hours), hour)
+        <= max(0, target.spare - down_at(target.booked, hour))
+    } by {
       holds_shift(work, steps, hours, hour)
+      prove held_at(work, steps, hour - hours) == 0 or down_at(target.booked, hour) == 0
     }
   }
 }
 
-// If no freeze touches the usual plan for an arrival's slot, that's the best plan for the arrival.
+// If nothing dated touches the usual plan for an arrival's slot, that's the best plan for the
+// arrival.
 pub proof fn usual_wait_stands(cluster: Cluster, work: Work, arrival: Int, wait: Int) {
   spec slot = arrival % week_hours
 
   require 0 <= arrival <= Int.max_value() and arrival + wait + work.undo <= Int.max_value()
   require is_wait(thawed(cluster), work, slot, wait)
-  require is_clear(cluster, arrival, arrival + wait + work.undo)
+  require is_clear(cluster, work, arrival, arrival + wait + work.undo)
 
   claim is_wait(cluster, work, arrival, wait)
 
@@ -105,7 +113,7 @@ pub proof fn usual_wait_stands(cluster: Cluster, work: Work, arrival: Int, wait:
   }
 }
 
-// An arrival after the last freeze can use the plan of an earlier one at the same hour of the week.
+// An arrival after all that's dated can use an earlier one's plan for the same hour of the week.
 pub proof fn later_is_no_worse(
   cluster: Cluster,
   work: Work,
@@ -117,6 +125,10 @@ pub proof fn later_is_no_worse(
   require 0 <= arrival <= later and (later - arrival) % week_hours == 0
   require every freeze in cluster.freezes {
     freeze.until <= later or not applies_to(freeze, cluster)
+  }
+
+  require every booked in cluster.booked {
+    end_of(booked) <= later or not bears_on(booked, cluster, work)
   }
 
   require is_wait(cluster, work, arrival, wait) and is_wait(cluster, work, later, later_wait)

@@ -1,7 +1,8 @@
 // Everything that the administrator has entered, and each way in which she can change it.
 import json { Json }
 import ./cluster {
-  BookedHour, BookedStep, Cluster, Freeze, Scope, Server, Spare, Work, end_of, is_for, max_servers,
+  BookedHour, BookedStep, Cluster, Freeze, Scope, Server, Spare, Work, end_of, is_booked, is_for,
+  max_servers,
 }
 import ./plan { Step, is_safe, is_still_safe }
 import ./request { Request }
@@ -350,7 +351,7 @@ pub fn Workspace.book(edit self, job: Job, server_ids: [Int], steps: [Step], now
     and is_still_safe(part, job.work, now, steps)
     and steps.all(step => BookedHour.of(step.start) is not none)
   if not is_valid { return false }
-  @cluster.booked = part.booked + steps.map(step => BookedStep {
+  added = steps.map(step => BookedStep {
     job_id: job.id,
     server_id: server_ids[step.server],
     start: BookedHour(step.start),
@@ -358,7 +359,51 @@ pub fn Workspace.book(edit self, job: Job, server_ids: [Int], steps: [Step], now
     is_main: step.server == part.main(),
   })
 
+  proof additions_are_apart(part, job, server_ids, steps, now, added)
+  @cluster.booked = part.booked + added
   true
+}
+
+// A safe plan has one step for each server, in hours for which that isn't booked.
+proof fn additions_are_apart(
+  part: Cluster,
+  job: Job,
+  server_ids: [Int],
+  steps: [Step],
+  now: Int,
+  added: [BookedStep],
+) {
+  require part.servers.map(server => server.id) == server_ids and are_distinct(server_ids)
+  require is_safe(part, job.work, now, steps) and are_apart(part.booked)
+  require every other in part.booked { other.job_id != job.id }
+  require added.size == steps.size
+    and every at, step in steps { fixes(added[at], job, server_ids, step) }
+
+  claim every later in 0..part.booked.size + added.size {
+    every earlier in 0..later {
+      is_apart((part.booked + added)[earlier], (part.booked + added)[later])
+    }
+  }
+
+  has_each_once(steps)
+  prove every at, step in steps {
+    every other in part.booked { is_apart(other, added[at]) }
+  } by {
+    hour = max(step.start, other.start)
+    prove hour >= end_of(added[at]) or not is_booked(part, step.server, hour)
+  }
+}
+
+proof fn has_each_once(steps: [Step]) {
+  require every server in 0..steps.size {
+    any step in steps { step.server == server }
+  }
+
+  claim every later in 0..steps.size {
+    every earlier in 0..later { steps[earlier].server != steps[later].server }
+  }
+
+  pigeonhole(range_list(0, steps.size), server => server, steps.map(step => Int(step.server)))
 }
 
 pub fn Workspace.cancel_booking(edit self, job_id: Int) {

@@ -56,7 +56,12 @@ fn advised_slot(server: Server) -> Int? {
 }
 
 fn remove(server: Server) {
-  own = if outlook.bookings.is_empty() { "jobs and freezes" } else { "jobs, freezes and booked steps" }
+  own = if outlook.bookings.is_empty() {
+    "jobs and freezes"
+  } else {
+    "jobs, freezes and booked steps"
+  }
+
   toasts.show("Removed {server.name}, with its own {own}. Undo brings it back.")
   store.change(it => it.remove_standby(server.id))
 }

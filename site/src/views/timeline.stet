@@ -35,7 +35,9 @@ pub view Timeline(trip: Itinerary, freezes: [Freeze], booked: [BookedStep]) {
       if trip.legs.any(leg => leg.server.id == server.id) { continue }
       if booked.any(it => it.server_id == server.id and it.span().overlap(@span) is not none) {
         <div class="name muted">{server.name}</div>
-        <div class="track other"><BookedBars server_id={server.id} span={@span} booked={booked}/></div>
+        <div class="track other">
+          <BookedBars server_id={server.id} span={@span} booked={booked}/>
+        </div>
       }
     }
   </div>
