@@ -280,7 +280,7 @@ pub proof fn worst_wait_is_the_worst(
 }
 
 // Whether the two differ only in that `more` has other freezes and booked steps as well.
-spec fn adds_to(fewer: Cluster, more: Cluster) -> Bool {
+pub spec fn adds_to(fewer: Cluster, more: Cluster) -> Bool {
   more.servers == fewer.servers
     and more.spare == fewer.spare
     and (every freeze in fewer.freezes { more.freezes.has(freeze) })

@@ -31,11 +31,11 @@ pub type Clash =
   | other_servers
   | other_main
 
-spec fn meets(freeze: Freeze, server: Server, step: BookedStep) -> Bool {
+pub spec fn meets(freeze: Freeze, server: Server, step: BookedStep) -> Bool {
   is_for(freeze.scope, server) and freeze.from < end_of(step) and step.start < freeze.until
 }
 
-spec fn has_lost_its_window(cluster: Cluster, step: BookedStep) -> Bool {
+pub spec fn has_lost_its_window(cluster: Cluster, step: BookedStep) -> Bool {
   any server in cluster.servers {
     server.id == step.server_id
       and (not fits_pattern(server.week, step.work, step.start)
@@ -43,20 +43,20 @@ spec fn has_lost_its_window(cluster: Cluster, step: BookedStep) -> Bool {
   }
 }
 
-spec fn is_one_too_many(cluster: Cluster, step: BookedStep, this_hour: Int) -> Bool {
+pub spec fn is_one_too_many(cluster: Cluster, step: BookedStep, this_hour: Int) -> Bool {
   any hour in step.start..end_of(step) {
     takes_copy(step, hour) and down_at(still_to_end(cluster, this_hour), hour) > cluster.spare
   }
 }
 
-spec fn is_on_other_servers(cluster: Cluster, job: Job) -> Bool {
+pub spec fn is_on_other_servers(cluster: Cluster, job: Job) -> Bool {
   any server in cluster.servers {
     is_for(job.scope, server)
       != any step in cluster.booked { step.job_id == job.id and step.server_id == server.id }
   }
 }
 
-spec fn has_another_main(cluster: Cluster, job: Job) -> Bool {
+pub spec fn has_another_main(cluster: Cluster, job: Job) -> Bool {
   job.scope == :everywhere and any step in cluster.booked {
     step.job_id == job.id
       and step.is_main != (step.server_id == cluster.servers[cluster.servers.size - 1].id)

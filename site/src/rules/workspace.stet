@@ -364,6 +364,18 @@ pub fn Workspace.book(edit self, job: Job, server_ids: [Int], steps: [Step], now
   true
 }
 
+// What the workspace would be once that plan was booked, if it can be.
+pub fn Workspace.with_booking(
+  self,
+  job: Job,
+  server_ids: [Int],
+  steps: [Step],
+  now: Int,
+) -> Workspace? {
+  var trial = copy self
+  if trial.book(job, server_ids, steps, now) { trial } else { none }
+}
+
 // A safe plan has one step for each server, in hours for which that isn't booked.
 proof fn additions_are_apart(
   part: Cluster,

@@ -12,7 +12,7 @@ import ../store { time_text }
 import ./warnings { Warning, distant_warning }
 
 pub view BookPlan(job: Job, server_ids: [Int], steps: [Step]) {
-  live booked = cluster_with(job, server_ids, steps)
+  live booked = store.current.with_booking(job, server_ids, steps, store.now)?.cluster
   live effect = @booked.map(effect_text)
   live warning = if outlook.patch_forecast is not none and @booked is some(cluster) {
     warning_text(cluster)
@@ -38,11 +38,6 @@ pub view BookPlan(job: Job, server_ids: [Int], steps: [Step]) {
     </p>
   </footer>
   <Warning text={@warning}/>
-}
-
-fn cluster_with(job: Job, server_ids: [Int], steps: [Step]) -> Cluster? {
-  var trial = copy store.current
-  if trial.book(job, server_ids, steps, store.now) { trial.cluster } else { none }
 }
 
 fn effect_text(booked: Cluster) -> Text {
