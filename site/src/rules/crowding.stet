@@ -107,6 +107,7 @@ proof fn crowding_has_a_start(openings: Openings, steps: [Step], start: Int, hou
 
   booked = openings.cluster.booked
   if hour > start and every it in booked { not (it.start == hour and takes_copy(it, hour)) } {
+    // Nothing begins in this hour, so all that's down in it was down in the one before.
     prove down_at(booked, hour) <= down_at(booked, hour - 1)
     prove held_at(openings.work, steps, hour) <= held_at(openings.work, steps, hour - 1)
     crowding_has_a_start(openings, steps, start, hour - 1)
@@ -138,18 +139,5 @@ fn first_end(openings: Openings, steps: [Step], hour: Int) -> Int {
     if until > hour { end = min(end, until) }
   }
 
-  prove every later in hour..end { is_crowded(openings, steps, later) } by {
-    stays_down(openings.cluster.booked, hour, later)
-    prove held_at(openings.work, steps, later) >= held_at(openings.work, steps, hour)
-  }
-
   end
-}
-
-proof fn stays_down(booked: [BookedStep], hour: Int, later: Int) {
-  require every step in booked {
-    if takes_copy(step, hour) { takes_copy(step, later) }
-  }
-
-  claim down_at(booked, hour) <= down_at(booked, later)
 }

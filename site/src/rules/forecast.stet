@@ -332,7 +332,6 @@ proof fn additions_only_delay(
   claim before <= after
 
   prove more.booked == fewer.booked + more.booked[fewer.booked.size..]
-  prove every hour: Int { down_at(fewer.booked, hour) <= down_at(more.booked, hour) }
   prove every steps: List<Step> {
     if is_safe(more, work, arrival, steps) { is_safe(fewer, work, arrival, steps) }
   }

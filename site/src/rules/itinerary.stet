@@ -165,14 +165,6 @@ proof fn lost_window_has_a_cause(openings: Openings, earlier: [Step], server: Si
   require fits_pattern(openings.cluster.servers[server].week, openings.work, start)
   require not can_start(openings, earlier, server, start)
   claim has_a_cause(openings, earlier, openings.cluster.servers[server], start)
-
-  prove every hour in start..start + openings.work.hours + openings.work.undo {
-    if is_crowded(openings, earlier, hour) or is_booked(openings.cluster, server, hour) {
-      any booked in openings.cluster.booked {
-        blocks(openings, earlier, booked, openings.cluster.servers[server], hour)
-      }
-    }
-  }
 }
 
 fn holds_up(openings: Openings, server: Size, freeze: Freeze, waiting: Span) -> Bool {

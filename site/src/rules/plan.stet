@@ -82,10 +82,6 @@ fn has_enough_copies(cluster: Cluster, work: Work, steps: [Step]) -> Bool {
     }
 
     for hour in step.start..step.start + work.length() {
-      invariant every earlier in step.start..hour {
-        held_at(work, steps, earlier) + down_at(cluster.booked, earlier) <= cluster.spare
-      }
-
       own_down = steps.count(other => other.start <= hour < other.start + work.length())
       booked_down = cluster.booked.count(booked => booked.is_down_at(hour))
       if own_down + booked_down > cluster.spare { return false }
@@ -183,7 +179,6 @@ pub fn Planner.plan(self, arrival: Int) -> Plan {
   var steps = @place_standbys(search.best_order(self, arrival), arrival)
   start = crowding.next_start(@openings, steps, main, @next_turn(steps, arrival))
   proof rivals.main_is_soonest(self, arrival, steps, start)
-  proof takes_a_place(self, steps, Step { server: main, start })
   steps.push(Step { server: main, start })
   Plan { arrival, work: @openings.work, steps }
 }

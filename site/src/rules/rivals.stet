@@ -61,13 +61,6 @@ proof fn waits_for_turn(
   claim step.start >= standby_turn(planner, arrival, steps)
   claim can_start(planner.openings, steps, step.server, step.start)
 
-  work = planner.openings.work
-  prove every hour in step.start..step.start + work.hours + work.undo {
-    held_at(work, steps, hour) < places_at(planner, hour)
-  } by {
-    prove left_held_at(planner, steps, rival, hour) >= 1
-  }
-
   if step.start < standby_turn(planner, arrival, steps) {
     ended = steps.size - planner.at_once
     prove held_at(planner.openings.work, steps[ended..], step.start) == planner.at_once
@@ -225,16 +218,6 @@ spec fn is_hopeful_start(
     }
 }
 
-// How many places are taken depends on when the steps start, and not on whose they are.
-proof fn same_starts_hold_alike(work: Work, a: [Step], b: [Step], hour: Int) {
-  require a.size == b.size and every at, step in a { step.start == b[at].start }
-  claim held_at(work, a, hour) == held_at(work, b, hour)
-
-  if a.size > 0 {
-    same_starts_hold_alike(work, a[..a.size - 1], b[..a.size - 1], hour)
-  }
-}
-
 // No rival does better than standbys that could use each other's windows.
 pub proof fn hope_is_bound(planner: Planner, arrival: Int, steps: [Step], hoped: [Step]) {
   require is_hopeful(planner, arrival, steps, hoped)
@@ -271,12 +254,11 @@ proof fn stays_behind(
     one_is_left(planner, moved)
     first = earliest(planner, moved, rival)
     waits_for_turn(planner, arrival, moved, rival, deadline, first)
-    (work, earlier) = (planner.openings.work, hoped[..moved.size])
-    prove every hour: Int { held_at(work, moved, hour) == held_at(work, earlier, hour) } by {
-      same_starts_hold_alike(work, moved, earlier, hour)
-    }
 
-    prove is_hopeful_start(planner, arrival, steps, earlier, hoped[moved.size].start)
+    // How many places are taken depends on when the steps start, and not on whose they are.
+    (work, earlier) = (planner.openings.work, hoped[..moved.size])
+    prove every hour: Int { held_at(work, moved, hour) == held_at(work, earlier, hour) }
+
     prove can_start(planner.openings, earlier, first.server, first.start)
     next = Step { server: first.server, start: hoped[moved.size].start }
     still_beats(planner, arrival, moved, rival, deadline, first, next)

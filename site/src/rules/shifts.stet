@@ -75,7 +75,6 @@ proof fn plan_shifts(
         <= max(0, target.spare - down_at(target.booked, hour))
     } by {
       holds_shift(work, steps, hours, hour)
-      prove held_at(work, steps, hour - hours) == 0 or down_at(target.booked, hour) == 0
     }
   }
 }

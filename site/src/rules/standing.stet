@@ -135,13 +135,6 @@ proof fn new_steps_are_sound(
   }
 
   prove if job.scope == :everywhere { part.servers == whole.servers }
-  prove every server in part.servers {
-    any step in added { step.server_id == server.id }
-  }
-
-  prove every step in added {
-    any server in part.servers { step.server_id == server.id }
-  }
 }
 
 proof fn keeps_its_window(whole: Cluster, part: Cluster, at: Size, step: BookedStep) {
@@ -175,18 +168,11 @@ proof fn new_booking_is_unflagged(
   require are_sound(after, job, added) and have_copies(after, added)
   claim not is_flagged(after, job, this_hour)
 
-  prove every hour: Int {
-    down_at(still_to_end(after, this_hour), hour) <= down_at(after.booked, hour)
-  }
-
   prove every step in added {
     every hour: Int {
       if takes_copy(step, hour) { down_at(added, hour) > 0 }
     }
   }
-
-  prove every step in added { not is_one_too_many(after, step, this_hour) }
-  prove not is_on_other_servers(after, job) and not has_another_main(after, job)
 }
 
 proof fn others_gain_no_flag(
