@@ -67,32 +67,42 @@ These hold for every cluster, job and arrival hour, on any call that doesn't pan
 
 **Plans**
 
-- Every plan keeps the three rules. It gives each server one step, none before the arrival, and the main server's last (`is_safe` in site/src/rules/plan.stet).
+- Every plan keeps the three rules, counting the copies that are booked down, and uses no hour for which its server is booked. It gives each server one step, none before the arrival, and the main server's last (`is_safe` in site/src/rules/plan.stet).
 - No plan that keeps those rules is done sooner, whatever its order and its gaps (`is_soonest`).
-- A freeze or a job applies to just the servers that it names, and a job is planned against every freeze.
-- The rows under a plan have its servers and its hours, in its order. A row names just those freezes that spoiled a window while its server waited, and they account for every window that it passed up.
+- A freeze or a job applies to just the servers that it names, and a job is planned against every freeze and every booking but its own.
+- The rows under a plan have its servers and its hours, in its order. A row has just those freezes and booked steps that took a window while its server waited, and they account for every window that it passed up.
 
 **The answers**
 
-- Each wait in the chart is that of the soonest plan for its hour. The average and the share that's done within the target are those of such waits for the next 8,736 hours, and the worst with no freezes is that of a week of them.
-- More freezes never give a shorter worst wait, a lower average or a larger share (`freezes_never_flatter` in site/src/rules/forecast.stet).
-- The worst wait is the true wait for the hour that it names, and no arrival that's tried waits longer. Unless there's a freeze to warn of, nor does any later one, however far off, for the patch or for a job (`worst_wait_is_the_worst` in site/src/rules/forecast.stet). The freezes to warn of end over 54 weeks away and apply to one of the work's servers, and the first of them starts first. That each place shows the warning is only tested.
+- Each wait in the chart is that of the soonest plan for its hour. The average and the share that's done within the target are those of such waits for the next 8,736 hours, and the worst with no freezes is that of a week of them with no freezes or bookings.
+- More freezes or bookings never give a shorter worst wait, a lower average or a larger share (`additions_never_flatter` in site/src/rules/forecast.stet). Booking a job again frees its old hours, and so may.
+- The worst wait is the true wait for the hour that it names, and no arrival that's tried waits longer. Unless there's a freeze or a booking to warn of, nor does any later one, however far off, for the patch or for a job (`worst_wait_is_the_worst` in site/src/rules/forecast.stet). Those to warn of end over 54 weeks away and could hold up the work, and the first of each kind starts first. Which of those two is named, and that each place shows the warning, is only tested.
 - Work is said never to fit just when one of its servers has no window for it, or it needs downtime and no copy can be spared. Then no plan could keep the rules.
 - The hours that a server is said to lack are the closed hours of one window, and no window lacks fewer.
 - Of the hours that were weighed, none does better than the one that's advised, and each that's advised does some good. Choosing and weighing them is only tested.
+
+**Bookings**
+
+- A plan is booked just when its job and that job's servers are as they were, it still keeps every rule, and no step starts before now, or some 400 years after the year 9999. Just its steps are then booked, and otherwise nothing changes.
+- No server has two booked steps at once, whether they're flagged or not.
+- The booked steps that aren't flagged or over keep the three rules together, in every hour (`unflagged_steps_keep_the_rules` in site/src/rules/standing.stet).
+- A new booking has no flag, and brings none on any other (`booking_breaks_nothing`, in the same file).
+- A booking is flagged just when one of the reasons above holds, and is past just when all its undo times are over. Which reasons are shown is only tested.
+- No edit moves a booked step. One is only lost when its job is booked again, canceled or removed, or its standby is removed. Opening a file, starting again and Undo aren't covered.
+- The schedule has just the steps that aren't over, by their start. The order of ties is only tested.
 
 **Changes**
 
 - Painting changes that block on that server, and nothing else. "Paint it in" opens the hours that were asked for, no further than was asked, and takes nothing away.
 - A freeze is only lost when it's removed, when it's replaced just as its form found it, or when its own standby is removed. Every other edit keeps it. Opening a file, starting again and Undo replace the whole workspace, and aren't covered.
-- No job or freeze is for a server that isn't there, and no two of a kind share an id.
+- No job, freeze or booked step is for a server that isn't there, every booked step has its job, and no two servers, jobs or freezes share an id.
 - A date and a time of day land on their own weekday and hour of the painted week. "Now" is rounded up to a whole hour for planning, and down for telling which hour is under way.
 
 The proofs stop at site/src/rules. Nothing proves that the page passes those functions the right values, or draws what they return.
 
 ## What's checked as it runs
 
-- A file, or what the browser saved, is refused if it has a number out of range, a repeated id, or a job or a freeze for a server that isn't there.
+- A file, or what the browser saved, is refused if it has a number out of range, a repeated id, a job, a freeze or a booked step for a server that isn't there, a booked step with no job, or two on one server at once or for one job.
 - An overflow or a bad index stops that action or view with an error. It isn't proved that there are none.
 
 ## What's only tested
@@ -101,17 +111,18 @@ The proofs stop at site/src/rules. Nothing proves that the page passes those fun
 - The ties that go to the smaller concession, and the hours that are marked as too short.
 - Turning hours into text, including the dates in a plan's rows, and whether a freeze is said to be in force.
 - When the page says that the only copy goes down.
+- The start that's shown for a booking, the worst wait beside "Book this plan", the count of those that clash, and the copied schedule.
 - All that's drawn, and the gestures, forms, Undo, saving and two tabs at once. Page tests read back the figures, the warnings, the chart and the timeline. Taps have only been tried on Chromium's emulated touch screen.
 
-In case a claim has misread a rule, waits are also compared with a plain model that goes an hour at a time (site/src/rules/model.tests). Its clusters have up to six servers, windows all over the week, and freezes of up to three weeks.
+In case a claim has misread a rule, waits are also compared with a plain model that goes an hour at a time (site/src/rules/model.tests). Its clusters have up to six servers, windows all over the week, freezes of up to three weeks, and up to 16 booked steps.
 
-The pauses in the search for the best hour are tested with a stopwatch that stands in for a slow machine (site/src/outlook.tests). Its speed was measured by hand. Six servers with 30 to 50 freezes over a year took two to four seconds. Painted at random, with 100 freezes or more, they can take over a minute, and hold the page for up to a second at a time.
+The pauses in the search for the best hour are tested with a stopwatch that stands in for a slow machine (site/src/outlook.tests). Its speed was measured by hand. Six servers with 30 to 50 freezes over a year took two to four seconds. Painted at random, with 100 freezes or more, they can take over a minute, and hold the page for up to a second at a time. Booked steps cost more than freezes: 50 of them over a year took two to three times as long as 50 freezes, and 300 took more than half a minute.
 
 That the last strokes outlast a killed browser was also only tried by hand.
 
 ## The code
 
-site/src/rules has the rules, with no vars or views. Of its files, rivals.stet and shifts.stet are only proofs, and never run. store.stet, outlook.stet and subject.stet hold the state, presses.stet tells when a press was meant for a menu or a form, and site/src/views draws it all.
+site/src/rules has the rules, with no vars or views. Of its files, rivals.stet, shifts.stet and standing.stet are only proofs, and never run. store.stet, outlook.stet and subject.stet hold the state, presses.stet tells when a press was meant for a menu or a form, and site/src/views draws it all.
 
 It uses Stet's look, data table, undo history, dialogs, menus, toasts, tooltips, shortcuts, file button and icons. These parts were left out:
 
