@@ -116,7 +116,7 @@ The proofs stop at site/src/rules. Nothing proves that the page passes those fun
 
 In case a claim has misread a rule, waits are also compared with a plain model that goes an hour at a time (site/src/rules/model.tests). Its clusters have up to six servers, windows all over the week, freezes of up to three weeks, and up to 16 booked steps.
 
-The pauses in the search for the best hour are tested with a stopwatch that stands in for a slow machine (site/src/outlook.tests). Its speed was measured by hand. Six servers with 30 to 50 freezes over a year took two to four seconds. Painted at random, with 100 freezes or more, they can take over a minute, and hold the page for up to a second at a time. Booked steps cost more than freezes: 50 of them over a year took two to three times as long as 50 freezes, and 300 took more than half a minute.
+The pauses in the search for the best hour are tested with a stopwatch that stands in for a slow machine (site/src/outlook.tests). Its speed was measured by hand. Six servers with 30 to 50 freezes over a year took two to four seconds. Painted at random, with 100 freezes or more, they can take over a minute, and hold the page for up to a second at a time. A booked step costs two to three times what a freeze does. In a page test, six servers with 300 booked steps over a year took under two minutes, which is two or three seconds for each hour that's weighed.
 
 That the last strokes outlast a killed browser was also only tried by hand.
 
