@@ -16,6 +16,7 @@ It's written in Stet, whose pages are experimental. It has only been tried in Ch
 3. Read the three answers. "Paint it in" tries an hour, Undo takes it back, and "Copy a message" words the request.
 4. Drag along the chart to see the plan for any arrival hour, with the reason for each delay.
 5. Press "Book this plan" under a job's plan, and everything else is planned around it. The Schedule lists what's booked, and "Copy the schedule" gives it as text.
+6. For "same time next week?", press "Put off a week" beside the booking in the list of jobs.
 
 ## The rules
 
@@ -24,6 +25,7 @@ It's written in Stet, whose pages are experimental. It has only been tried in Ch
 - A dated freeze always overrides the weekly pattern.
 - Booked steps that aren't flagged or over keep those three rules together, and no server has two at once. No plan would break that if it were booked.
 - A booking never moves or vanishes unless you ask.
+- A step that's put off keeps its server, its weekday, its time of day and its length. Putting off one booking never moves or removes another.
 - Adding a booking or a freeze never makes the patch's figures look better.
 
 The brief left the rest open, and this is what was decided.
@@ -59,7 +61,16 @@ The brief left the rest open, and this is what was decided.
 - Removing a job removes its booking. Removing a standby removes that server's steps, and a booking that has no others. That flags nothing by itself, but the spare copy that goes with the standby can leave too many booked down, and then those are flagged. The standby's own jobs take their bookings along, wherever those were.
 - A booking whose undo times are all over reads "Past" until it's canceled or replaced.
 - The schedule lists the steps that aren't over, by their start and then in the servers' order, with the hours that were booked and today's names.
-- A click or a tap that was meant for a menu or a form books nothing and cancels nothing, just as it paints nothing.
+- A click or a tap that was meant for a menu or a form books nothing, puts nothing off and cancels nothing, just as it paints nothing.
+
+### Putting a booking off
+
+- "Put off a week" starts each of a booking's steps 168 hours later, with the kind and hours that were booked, whatever the job needs now. The page gives the new start of the earliest step that moved.
+- A step whose start has passed by the time of the press stays where it is. A booking with no other step has no button.
+- Each press is saved, and is one step for Undo. Quick presses all count, so a double click on the button is two weeks.
+- A booking moves even if it then meets a freeze or leaves too many copies down. It's flagged as after any edit, and so is any other that's down then. Another press can take it past the clash. Like booking again, it frees the old hours, so the patch's figures may get better.
+- No server has two steps at once, and that outranks the button. If a step would land on another booking's hours on its own server, none of the steps moves, and the page names the booking that's in the way. "Plan again" can take it further.
+- Nothing moves either, and the page says why, if another tab has changed or canceled that booking's steps just before the press, if the last start has only just passed, or if a step would start too late to be saved, some 400 years after the year 9999.
 
 ## What's proved
 
