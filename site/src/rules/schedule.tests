@@ -136,6 +136,23 @@ fn expect_sound(workspace: Workspace, this_hour: Int) {
   expect down.all((_, count) => count <= cluster.spare)
 }
 
+// The booked steps after a job's are put off, going an hour at a time from the ticket's words.
+fn put_off_by_hand(booked: [BookedStep], job_id: Int, now: Int) -> List<BookedStep> {
+  var after = List<BookedStep>(), held = Set<(Int, Int)>()
+  for was in booked {
+    var step = copy was
+    if step.job_id == job_id and step.start >= now { step.start += 7 * 24 }
+    for hour in step.start..step.start + step.work.hours + step.work.undo {
+      if held.has((step.server_id, hour)) { return booked }
+      held.add((step.server_id, hour))
+    }
+
+    after.push(step)
+  }
+
+  after
+}
+
 test "through any edits, bookings stay put, and those that aren't flagged keep the rules" (
   seed: u64,
 ) {
@@ -150,12 +167,12 @@ test "through any edits, bookings stay put, and those that aren't flagged keep t
   })
 
   var workspace = workspace_of(cluster, downtime(2, 1), jobs: jobs)
-  for _ in 0..40 {
+  for _ in 0..50 {
     job = copy workspace.jobs[rng.below(workspace.jobs.size)]
     server = copy workspace.cluster.servers[rng.below(workspace.cluster.servers.size)]
     (from, slot) = (Hour(this_hour + rng.below(300)), Slot(rng.below(168)))
     var kept = copy workspace.cluster.booked
-    match rng.below(16) {
+    match rng.below(20) {
       0 => workspace.save_freeze(freeze(from, from + 1 + rng.below(48)))
       1 => workspace.paint(server.id, Block { anchor: slot, corner: 0 }, Access.all[rng.below(3)])
       2 => workspace.set_spare(rng.below(4))
@@ -169,6 +186,11 @@ test "through any edits, bookings stay put, and those that aren't flagged keep t
           workspace.cluster.server(it.server_id) is not none
             and workspace.jobs.any(other => other.id == it.job_id)
         })
+      }
+      8..=11 => {
+        (seen, now) = (workspace.booking_of(job.id), this_hour + rng.below(2))
+        _ = workspace.put_off(job.id, seen, now)
+        kept = put_off_by_hand(kept, job.id, now)
       }
       else => {
         flagged = flagged_ids(workspace, this_hour)

@@ -425,6 +425,94 @@ pub fn Workspace.cancel_booking(edit self, job_id: Int) {
   @cluster.booked.retain(step => step.job_id != job_id)
 }
 
+// Whether this step is that job's, and its start hasn't passed.
+spec fn is_movable(step: BookedStep, job_id: Int, now: Int) -> Bool {
+  step.job_id == job_id and step.start >= now
+}
+
+pub fn Workspace.steps_to_put_off(self, job_id: Int, now: Int) -> List<BookedStep> {
+  claim result == @cluster.booked.filter(step => is_movable(step, job_id, now))
+
+  @cluster.booked.filter(step => step.job_id == job_id and step.start >= now)
+}
+
+// Whether another job has this step's server in any of its hours a week later.
+spec fn is_in_the_way(other: BookedStep, step: BookedStep) -> Bool {
+  other.job_id != step.job_id
+    and other.server_id == step.server_id
+    and other.start < end_of(step) + 168
+    and step.start + 168 < end_of(other)
+}
+
+// What came of putting a booking off. `start` is the new start of the earliest step that moved.
+pub type PutOff = moved(start: Int) | changed | all_started | too_far | taken(by: BookedStep)
+
+// Starts a booking's steps a week later, apart from those whose start has passed. `seen` is the
+// booking as it was shown. Any clash but two steps on one server is left for the flags to show.
+pub fn Workspace.put_off(edit self, job_id: Int, seen: [BookedStep], now: Int) -> PutOff {
+  spec before = old @cluster.booked
+  spec is_as_seen = before.filter(step => step.job_id == job_id) == seen
+  spec movable = before.filter(step => is_movable(step, job_id, now))
+  claim (result is :moved(_))
+    == (is_as_seen and movable.size > 0 and every step in movable {
+      step.start + 168 < 91_000_000 and every other in before { not is_in_the_way(other, step) }
+    })
+
+  claim match result {
+    :moved(start) => (any step in movable { start == step.start + 168 })
+      and every step in movable { start <= step.start + 168 }
+    :changed => not is_as_seen
+    :all_started => movable.size == 0
+    :too_far => any step in movable { step.start + 168 >= 91_000_000 }
+    :taken(other) => before.has(other) and any step in movable { is_in_the_way(other, step) }
+  }
+
+  claim result is :moved(_) or self == old self
+  claim has_same_work(old self, self) and is_rebooked(old @cluster, @cluster)
+  claim @cluster.booked.size == before.size
+  claim every at, was in before {
+    is_moved = result is :moved(_) and is_movable(was, job_id, now)
+    @cluster.booked[at].start == was.start + if is_moved { 168 } else { 0 }
+  }
+
+  // Each step keeps its server, its weekday, its time of day and its length.
+  claim every at, was in before {
+    step = @cluster.booked[at]
+    step == BookedStep { ..was, start: step.start } and step.start % 168 == was.start % 168
+  }
+
+  // No other booking moves or is lost.
+  claim every was in before { was.job_id == job_id or @cluster.booked.has(was) }
+
+  // A step that waited for another's undo time still does, so the main server stays last.
+  claim every first, a in before {
+    every second, b in before {
+      if a.job_id == b.job_id and end_of(a) <= b.start {
+        end_of(@cluster.booked[first]) <= @cluster.booked[second].start
+      }
+    }
+  }
+
+  if @booking_of(job_id) != seen { return :changed }
+  steps = @steps_to_put_off(job_id, now)
+  earliest = steps.map(step => Int(step.start)).min() else return :all_started
+  for step in steps {
+    start = BookedHour.of(step.start + week_hours) else return :too_far
+    for other in @cluster.booked {
+      is_at_once = other.start < step.until() + week_hours and start < other.until()
+      if other.job_id != job_id and other.server_id == step.server_id and is_at_once {
+        return :taken(other)
+      }
+    }
+  }
+
+  @cluster.booked = @cluster.booked.map(step => {
+    if steps.has(step) { BookedStep { ..step, start: step.start + week_hours } } else { step }
+  })
+
+  :moved(earliest + week_hours)
+}
+
 // Replaces a freeze if that's still there as it was, or else adds this one with an id of its own.
 // An id isn't enough to go by, since another tab may have given it to a new freeze.
 pub fn Workspace.save_freeze(edit self, freeze: Freeze, replacing: Freeze? = none) {
