@@ -92,6 +92,24 @@ pub fn book_job(tab: BrowserTab, job: Str, hours_ahead: Int = 0) {
 // What the list of jobs says of each one's start, as in "Booked Sat 6 Mar 00:00", with no flag.
 pub fn job_starts(tab: BrowserTab) -> List<Text> {
   tab.texts(css("#jobs td:nth-child(2)")).map(cell => {
-    cell.cut_text("Clashes").0.cut_text("Plan again").0.cut_text("Cancel the booking").0.trim()
+    start = cell.cut_text("Clashes").0.cut_text("Plan again").0.cut_text("Put off a week").0
+    start.cut_text("Cancel the booking").0.trim()
   })
+}
+
+pub fn copied(tab: BrowserTab) -> Text {
+  tab.click("Copy the schedule")
+  tab.copied() else panic("nothing was copied")
+}
+
+// Has the first tab's storage change to what another browser saved, without telling that tab.
+pub fn save_unheard(tab: BrowserTab, other: BrowserTab) {
+  tab.store(:unsent, "workspace", other.stored(:unsent, "workspace"), is_heard: false)
+}
+
+pub fn second_browser(tab: BrowserTab) -> BrowserTab {
+  other = open_tab("/", browser: "other")
+  other.store(:unsent, "workspace", tab.stored(:unsent, "workspace"))
+  other.reload()
+  other
 }

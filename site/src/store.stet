@@ -6,7 +6,7 @@ import ./rules/calendar
 import ./rules/cluster { BookedStep }
 import ./rules/example
 import ./rules/plan { Step }
-import ./rules/workspace { Job, Workspace }
+import ./rules/workspace { Job, PutOff, Workspace }
 
 var moment = Clock.now()
 
@@ -73,6 +73,14 @@ pub fn book(job: Job, server_ids: [Int], steps: [Step]) -> Bool {
   // The plan that's shown next has to start late enough.
   if not is_booked { @moment = pressed_at }
   is_booked
+}
+
+// `seen` is the booking as it was shown. This reads the clock too, since a start may just have passed.
+pub fn put_off(job_id: Int, seen: [BookedStep]) -> PutOff {
+  @moment = Clock.now()
+  var outcome = PutOff.changed
+  change(it => outcome = it.put_off(job_id, seen, @now))
+  outcome
 }
 
 pub fn go_back() {

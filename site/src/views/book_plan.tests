@@ -1,7 +1,9 @@
 import test_tabs { BrowserTab, css, open_tab, wait }
 import ../rules/cluster { Work }
 import ../rules/samples { trio }
-import ../steps { add_freeze, book_job, job_starts, open_with, show_plan, worst_wait }
+import ../steps {
+  add_freeze, book_job, job_starts, open_with, save_unheard, second_browser, show_plan, worst_wait,
+}
 
 with test_tabs
 
@@ -90,18 +92,6 @@ test "but it's booked if only its arrival has passed" {
   wait(30s)
   tab.click("Book this plan")
   expect job_starts(tab)[0] == "Booked Sat 6 Mar 00:00" and not tab.is_visible(refusal)
-}
-
-// Has the first tab's storage change to what another browser saved, without telling that tab.
-fn save_unheard(tab: BrowserTab, other: BrowserTab) {
-  tab.store(:unsent, "workspace", other.stored(:unsent, "workspace"), is_heard: false)
-}
-
-fn second_browser(tab: BrowserTab) -> BrowserTab {
-  other = open_tab("/", browser: "other")
-  other.store(:unsent, "workspace", tab.stored(:unsent, "workspace"))
-  other.reload()
-  other
 }
 
 test "a plan that another tab has just spoiled isn't booked, and that tab's work is kept" {

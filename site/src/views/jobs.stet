@@ -104,6 +104,15 @@ view Booked(row: JobRow, booking: Booking) {
           "Plan again"
         </button>
       }
+      if not store.current.steps_to_put_off(row.id, store.now).is_empty() {
+        <button
+          class="link"
+          aria-label="Put off a week: {row.name}"
+          on.click={if presses.is_meant(event) { put_off(row) }}
+        >
+          "Put off a week"
+        </button>
+      }
       <button
         class="link"
         aria-label="Cancel the booking of {row.name}"
@@ -113,6 +122,25 @@ view Booked(row: JobRow, booking: Booking) {
       </button>
     </p>
   </div>
+}
+
+fn put_off(row: JobRow) {
+  (name, seen) = (copy row.name, store.current.booking_of(row.id))
+  reason: Text = match store.put_off(row.id, seen) {
+    :moved(start) => {
+      toasts.show("Put off “{name}” to {time_text(start)}. Undo brings it back.")
+      return
+    }
+    :changed => "another tab has changed or canceled that booking"
+    :all_started => "every step's start has passed"
+    :too_far => "a week later is too far off to be saved"
+    :taken(other) => {
+      server = scope_text(:only(other.server_id))
+      "“{store.job_name(other)}” is booked on {server} for {time_text(other.start)}"
+    }
+  }
+
+  toasts.show("Nothing was moved, since {reason}.", kind: :error)
 }
 
 fn cancel_booking(row: JobRow) {

@@ -3,7 +3,8 @@ import ../rules/cluster { Freeze }
 import ../rules/samples { all_job, book, trio }
 import ../rules/workspace { Job }
 import ../steps {
-  add_freeze, book_job, job_starts, open_with, paint_hour, sat, show_plan, start_hour, worst_wait,
+  add_freeze, book_job, copied, job_starts, open_with, paint_hour, sat, show_plan, start_hour,
+  worst_wait,
 }
 
 with test_tabs
@@ -18,11 +19,6 @@ fn schedule(tab: BrowserTab) -> List<Text> {
 fn flags(tab: BrowserTab, panel: Str) -> List<Text> { tab.texts(css("#{panel} .clashes")) }
 
 fn headline_warnings(tab: BrowserTab) -> List<Text> { tab.texts(css("#worst-wait .warning")) }
-
-fn copied(tab: BrowserTab) -> Text {
-  tab.click("Copy the schedule")
-  tab.copied() else panic("nothing was copied")
-}
 
 fn expect_no_clash(tab: BrowserTab) {
   expect tab.count(css(".clashes")) == 0 and headline_warnings(tab).is_empty()

@@ -1,0 +1,215 @@
+import test_tabs { BrowserTab, css, open_tab, wait }
+import ../rules/samples { all_job, book, downtime, job_named, trio }
+import ../rules/workspace { Job, Workspace }
+import ../steps {
+  add_freeze, book_job, copied, job_starts, open_with, save_unheard, second_browser, start_hour,
+  worst_wait,
+}
+
+with test_tabs
+
+// From the start of the tests' clock until Sat 6 Mar 00:00.
+const until_saturday = 111h
+
+fn open_booked(names: [Str], take workspace: Workspace = trio()) -> BrowserTab {
+  for name in names { book(edit workspace, name, arrival: start_hour) }
+  open_with(workspace)
+}
+
+fn trio_and_all() -> Workspace {
+  var workspace = trio()
+  workspace.save_job(all_job)
+  workspace
+}
+
+fn reopen_after(tab: BrowserTab, time: Duration) -> BrowserTab {
+  tab.close()
+  wait(time)
+  open_tab("/")
+}
+
+fn put_off(tab: BrowserTab, job: Str) { tab.click("Put off a week: {job}") }
+
+fn says_moved(tab: BrowserTab, job: Str, start: Str) -> Bool {
+  tab.is_visible("Put off “{job}” to {start}. Undo brings it back.")
+}
+
+fn saved(tab: BrowserTab) -> Text? { tab.stored(:unsent, "workspace") }
+
+test "case 1: each press adds a week, is saved, and is one step for Undo" {
+  tab = open_booked(["A"])
+  put_off(tab, "A")
+  expect tab.is_visible("Put off “A” to Sat 13 Mar 00:00. Undo brings it back.")
+  expect job_starts(tab)
+    == ["Booked Sat 13 Mar 00:00", "Could start Sat 6 Mar 00:00", "Could start Sat 6 Mar 00:00"]
+  expect worst_wait(tab) == "20 d 22 h if it arrives Sat 6 Mar 04:00"
+  expect tab.texts(css(".reading")) == ["Sat 6 Mar 04:00 waits 20 d 22 h"]
+  put_off(tab, "A")
+  expect says_moved(tab, "A", "Sat 20 Mar 00:00")
+  expect job_starts(tab)[0] == "Booked Sat 20 Mar 00:00"
+  expect job_starts(second_browser(tab))[0] == "Booked Sat 20 Mar 00:00"
+  tab.click("Undo")
+  expect job_starts(tab)[0] == "Booked Sat 13 Mar 00:00"
+  tab.reload()
+  expect job_starts(tab)[0] == "Booked Sat 13 Mar 00:00"
+}
+
+test "case 2: the other booking stays, and the week that's freed can be used" {
+  tab = open_booked(["A", "B"])
+  put_off(tab, "B")
+  expect job_starts(tab)[2] == "Could start Sat 13 Mar 00:00"
+  expect copied(tab) == """
+    Sat 6 Mar 00:00 to Sat 6 Mar 06:00 UTC, db1: A (4 h of downtime + 2 h to undo)
+    Sat 20 Mar 00:00 to Sat 20 Mar 06:00 UTC, db2: B (4 h of downtime + 2 h to undo)
+    """
+}
+
+test "case 3: putting a booking off can shorten the worst wait" {
+  tab = open_tab("/")
+  book_job(tab, "Reindex orders", hours_ahead: 26 * 24 - 7)
+  expect tab.texts(css("#plan h2")) == ["If “Reindex orders” arrives Sat 27 Mar 02:00"]
+  expect job_starts(tab)[0] == "Booked Sun 28 Mar 00:00"
+  expect worst_wait(tab).starts_with("21 d 23 h ")
+  put_off(tab, "Reindex orders")
+  expect job_starts(tab)[0] == "Booked Sun 4 Apr 00:00"
+  expect worst_wait(tab).starts_with("14 d 23 h ")
+}
+
+test "case 4: every step moves, in the same order" {
+  tab = open_booked(["All"], workspace: trio_and_all())
+  put_off(tab, "All")
+  expect says_moved(tab, "All", "Sat 13 Mar 00:00")
+  expect job_starts(tab)[0] == "Could start Sat 6 Mar 00:00"
+  expect copied(tab) == """
+    Sat 13 Mar 00:00 to Sat 13 Mar 03:00 UTC, db1: All (2 h of downtime + 1 h to undo)
+    Sat 13 Mar 03:00 to Sat 13 Mar 06:00 UTC, db2: All (2 h of downtime + 1 h to undo)
+    Sat 20 Mar 00:00 to Sat 20 Mar 03:00 UTC, db3: All (2 h of downtime + 1 h to undo)
+    """
+}
+
+test "case 5: the steps whose start has passed stay" {
+  tab = reopen_after(open_booked(["All"], workspace: trio_and_all()), until_saturday + 4h + 30m)
+  put_off(tab, "All")
+  expect says_moved(tab, "All", "Sat 20 Mar 00:00")
+  expect job_starts(tab)[0] == "Could start Sat 13 Mar 00:00"
+  expect job_starts(tab)[3] == "Booked Sat 6 Mar 00:00"
+  expect copied(tab) == """
+    Sat 6 Mar 03:00 to Sat 6 Mar 06:00 UTC, db2: All (2 h of downtime + 1 h to undo)
+    Sat 20 Mar 00:00 to Sat 20 Mar 03:00 UTC, db3: All (2 h of downtime + 1 h to undo)
+    """
+}
+
+test "case 6: only a booking with a step still to start has the button" {
+  tab = reopen_after(open_booked(["A"]), until_saturday - 30m)
+  for (pause, state, has_button) in [
+    (0m, "Booked", true),
+    (1h, "Booked", false),
+    (6h, "Past", false),
+  ] {
+    wait(pause)
+    expect job_starts(tab)[0] == "{state} Sat 6 Mar 00:00"
+    expect ["A", "B", "C"].map(job => tab.is_visible("Put off a week: {job}"))
+      == [has_button, false, false]
+  }
+}
+
+test "case 7: nothing moves if another tab has just canceled or changed the booking" {
+  tab = open_booked(["A"])
+  other = second_browser(tab)
+  match each(0..4) {
+    0 => other.click("Cancel the booking of A")
+    1 => other.click("Remove A")
+    2 => book_job(other, "A", hours_ahead: 400)
+    else => put_off(other, "A")
+  }
+
+  save_unheard(tab, other)
+  put_off(tab, "A")
+  expect tab.is_visible(
+    "Nothing was moved, since another tab has changed or canceled that booking."
+  )
+  expect job_starts(tab) == job_starts(other) and saved(tab) == saved(other)
+}
+
+test "two tabs that put off different bookings at once keep both moves" {
+  tab = open_booked(["A", "B"])
+  other = second_browser(tab)
+  put_off(other, "B")
+  save_unheard(tab, other)
+  put_off(tab, "A")
+  expect job_starts(tab)[..2] == ["Booked Sat 13 Mar 00:00", "Booked Sat 20 Mar 00:00"]
+}
+
+test "a step whose start has passed stays, even before the page has noticed the time" {
+  tab = reopen_after(open_booked(["A"]), until_saturday - 20s)
+  wait(30s)
+  put_off(tab, "A")
+  expect tab.is_visible("Nothing was moved, since every step's start has passed.")
+  expect job_starts(tab)[0] == "Booked Sat 6 Mar 00:00" and tab.is_disabled("Undo")
+  expect not tab.is_visible("Put off a week: A")
+}
+
+test "a booking isn't put off onto another on its server, even one that's only just been made" {
+  var workspace = trio()
+  workspace.save_job(Job { ..job_named(workspace, "A"), name: "Next" })
+  tab = open_booked(["A"], workspace: workspace)
+  other = second_browser(tab)
+  book_job(other, "Next")
+  save_unheard(tab, other)
+  if each(true, false) { tab.reload() }
+  put_off(tab, "A")
+  expect tab.is_visible("Nothing was moved, since “Next” is booked on db1 for Sat 13 Mar 00:00.")
+  expect saved(tab) == saved(other) and tab.is_disabled("Undo")
+}
+
+test "a booking that's put off into a freeze or a crowd is flagged, until it's put off again" {
+  tab = open_booked(["A", "B"])
+  add_freeze(tab, "Stocktake", "2027-03-20", "2027-03-20")
+  crowd: Text = "Clashes More copies are booked down than can be spared at Sat 13 Mar 00:00."
+  weeks: List<(Int, List<Text>)> = [
+    (13, [crowd, crowd]),
+    (20, ["Clashes It meets the freeze “Stocktake” on db1."]),
+    (27, []),
+  ]
+  for (day, flags) in weeks {
+    put_off(tab, "A")
+    expect job_starts(tab)[..2] == ["Booked Sat {day} Mar 00:00", "Booked Sat 13 Mar 00:00"]
+    expect tab.texts(css("#jobs .clashes")) == flags
+  }
+}
+
+test "it keeps the server and hours that were booked, though the job now needs others" {
+  var workspace = trio()
+  book(edit workspace, "A", arrival: start_hour)
+  a = job_named(workspace, "A")
+  workspace.save_job(Job { ..a, scope: :only(11), work: downtime(9, 0) }, replacing: a)
+  tab = open_with(workspace)
+  put_off(tab, "A")
+  expect job_starts(tab)[0] == "Booked Sat 13 Mar 00:00"
+  expect copied(tab)
+    == "Sat 13 Mar 00:00 to Sat 13 Mar 06:00 UTC, db1: A (4 h of downtime + 2 h to undo) CLASHES"
+}
+
+test "the figures, the chart and the best hour are those of a booking made for that week" {
+  (moved, direct) = (open_tab("/"), open_tab("/", browser: "other"))
+  book_job(moved, "Reindex orders", hours_ahead: 26 * 24 - 7)
+  advice = moved.texts(css("#best-hour"))
+  put_off(moved, "Reindex orders")
+
+  // The chart only reaches that far once there's a booking in the week before.
+  for days in [26, 33] {
+    book_job(direct, "Reindex orders", hours_ahead: days * 24 - 7)
+  }
+
+  expect job_starts(direct)[0] == "Booked Sun 4 Apr 00:00"
+  for tab in [moved, direct] { tab.type("Work to chart", "Urgent patch") }
+  expect moved.texts(css("#best-hour")) != advice
+  expect moved.texts(css("main")) == direct.texts(css("main"))
+}
+
+test "the keys can put a booking off, again and again" {
+  tab = open_booked(["A"])
+  tab.focus("Plan again: A")
+  for key in ["tab", "enter", "enter", "space"] { tab.press(key) }
+  expect job_starts(tab)[0] == "Booked Sat 27 Mar 00:00" and tab.is_focused("Put off a week: A")
+}
