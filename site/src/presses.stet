@@ -9,6 +9,9 @@ const double_tap_ms = 500.0
 // second of one closing. A mouse needs no timing, since the browser counts its clicks.
 pub var is_stray = false
 
+// The number of presses so far, which tells whether one came straight after another.
+pub var count = 0
+
 var was_open_at_press = false
 var last_open: F64? = none
 
@@ -32,6 +35,7 @@ fn note_closing() { @last_open = window.performance.now() }
 
 // These go by the events' own times, since a busy page may hear of a tap long after it was made.
 pub fn note_press(press: PointerEvent) {
+  @count += 1
   is_soon_after = @last_open is some(time) and press.time_stamp - time <= double_tap_ms
   @is_stray = @was_open_at_press or (is_soon_after and (press.touch or press.pen))
 }

@@ -75,7 +75,8 @@ pub fn book(job: Job, server_ids: [Int], steps: [Step]) -> Bool {
   is_booked
 }
 
-// `seen` is the booking as it was shown. This reads the clock too, since a start may just have passed.
+// `seen` is the booking as it was shown. This reads the clock too, since a start may just have
+// passed.
 pub fn put_off(job_id: Int, seen: [BookedStep]) -> PutOff {
   @moment = Clock.now()
   var outcome = PutOff.changed

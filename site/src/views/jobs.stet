@@ -105,13 +105,7 @@ view Booked(row: JobRow, booking: Booking) {
         </button>
       }
       if not store.current.steps_to_put_off(row.id, store.now).is_empty() {
-        <button
-          class="link"
-          aria-label="Put off a week: {row.name}"
-          on.click={if presses.is_meant(event) { put_off(row) }}
-        >
-          "Put off a week"
-        </button>
+        <PutOffButton row={row}/>
       }
       <button
         class="link"
@@ -122,6 +116,22 @@ view Booked(row: JobRow, booking: Booking) {
       </button>
     </p>
   </div>
+}
+
+view PutOffButton(row: JobRow) {
+  var last_press: Int? = none
+
+  fn press(click: PointerEvent) {
+    // Each press adds a week, so a double click's second counts if its first was here too.
+    is_repeat = click.click_count > 1 and @last_press == presses.count - 1
+    if not is_repeat and not presses.is_meant(click) { return }
+    if click.click_count > 0 { @last_press = presses.count }
+    put_off(row)
+  }
+
+  <button class="link" aria-label="Put off a week: {row.name}" on.click={press(event)}>
+    "Put off a week"
+  </button>
 }
 
 fn put_off(row: JobRow) {

@@ -213,3 +213,21 @@ test "the keys can put a booking off, again and again" {
   for key in ["tab", "enter", "enter", "space"] { tab.press(key) }
   expect job_starts(tab)[0] == "Booked Sat 27 Mar 00:00" and tab.is_focused("Put off a week: A")
 }
+
+test "a double click is two presses, and two steps for Undo" {
+  tab = open_booked(["A"])
+  tab.resize(1440, 900)
+  tab.double_click("Put off a week: A")
+  expect job_starts(tab)[0] == "Booked Sat 20 Mar 00:00"
+  tab.click("Undo")
+  expect job_starts(tab)[0] == "Booked Sat 13 Mar 00:00"
+}
+
+test "a click or a double click that closes a menu puts nothing off, even after one that did" {
+  tab = open_booked(["A"])
+  tab.resize(1440, 2400)
+  put_off(tab, "A")
+  tab.click("File")
+  if each(true, false) { put_off(tab, "A") } else { tab.double_click("Put off a week: A") }
+  expect job_starts(tab)[0] == "Booked Sat 13 Mar 00:00"
+}
