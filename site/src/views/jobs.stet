@@ -1,4 +1,5 @@
 // The list of long jobs, and whether each of them fits or is booked.
+import browser
 import fields
 import icons { Icon }
 import extra/data_table { actions_column, column }
@@ -125,13 +126,31 @@ view PutOffButton(row: JobRow) {
     // Each press adds a week, so a double click's second counts if its first was here too.
     is_repeat = click.click_count > 1 and @last_press == presses.count - 1
     if not is_repeat and not presses.is_meant(click) { return }
-    if click.click_count > 0 { @last_press = presses.count }
+    if click.click_count > 0 {
+      @last_press = presses.count
+      hold_in_place("#put-off-{row.id}")
+    }
+
     put_off(row)
   }
 
-  <button class="link" aria-label="Put off a week: {row.name}" on.click={press(event)}>
+  <button id="put-off-{row.id}" class="link" aria-label="Put off a week: {row.name}" on.click={press(event)}>
     "Put off a week"
   </button>
+}
+
+// The plan and the flags above a button change their height, and the next press would miss it.
+action hold_in_place(selector: Text) {
+  restart if running
+
+  before = top_of(selector) else return
+  await next_draw()
+  after = top_of(selector) else return
+  window.scroll_by(top: after - before)
+}
+
+fn top_of(selector: Str) -> F64? {
+  document.query_selector(selector)?.get_bounding_client_rect().top
 }
 
 fn put_off(row: JobRow) {

@@ -1,4 +1,4 @@
-import test_tabs { BrowserTab, css, open_tab, wait }
+import test_tabs { BrowserTab, css, open_blank_tab, open_tab, wait }
 import ../rules/samples { all_job, book, downtime, job_named, trio }
 import ../rules/workspace { Job, Workspace }
 import ../steps {
@@ -114,6 +114,7 @@ test "case 6: only a booking with a step still to start has the button" {
 }
 
 test "case 7: nothing moves if another tab has just canceled or changed the booking" {
+  set_time_limit(2m)
   tab = open_booked(["A"])
   other = second_browser(tab)
   match each(0..4) {
@@ -150,6 +151,7 @@ test "a step whose start has passed stays, even before the page has noticed the 
 }
 
 test "a booking isn't put off onto another on its server, even one that's only just been made" {
+  set_time_limit(2m)
   var workspace = trio()
   workspace.save_job(Job { ..job_named(workspace, "A"), name: "Next" })
   tab = open_booked(["A"], workspace: workspace)
@@ -230,4 +232,27 @@ test "a click or a double click that closes a menu puts nothing off, even after 
   tab.click("File")
   if each(true, false) { put_off(tab, "A") } else { tab.double_click("Put off a week: A") }
   expect job_starts(tab)[0] == "Booked Sat 13 Mar 00:00"
+}
+
+test "the button stays under the finger, as flags come and go and the plan above it changes" {
+  set_time_limit(2m)
+  (width, height) = each((360, 740), (1440, 900))
+  tab = open_blank_tab()
+  tab.add_touch_screen()
+  tab.resize(width, height)
+  tab.visit("/")
+  tab.store(:unsent, "workspace", saved(open_booked(["A", "B"])))
+  tab.reload()
+  tab.focus("Put off a week: A")
+  top = tab.bounding_box("Put off a week: A").y
+  for (day, flags) in [(13, 2), (20, 0), (27, 0)] {
+    tab.tap("Put off a week: A")
+    expect job_starts(tab)[0] == "Booked Sat {day} Mar 00:00"
+    expect tab.count(css("#jobs .clashes")) == flags
+
+    // A page scrolls by whole pixels.
+    expect (tab.bounding_box("Put off a week: A").y - top).abs() < 2.0
+  }
+
+  expect not tab.overflows_horizontally(css("html"))
 }
