@@ -444,6 +444,21 @@ spec fn is_in_the_way(other: BookedStep, step: BookedStep) -> Bool {
     and step.start + 168 < end_of(other)
 }
 
+fn first_in_the_way(booked: [BookedStep], step: BookedStep) -> BookedStep? {
+  claim if result is some(other) {
+    booked.has(other) and is_in_the_way(other, step)
+  } else {
+    every other in booked { not is_in_the_way(other, step) }
+  }
+
+  booked.first_where(other => {
+    other.job_id != step.job_id
+      and other.server_id == step.server_id
+      and other.start < step.until() + week_hours
+      and step.start + week_hours < other.until()
+  })
+}
+
 // What came of putting a booking off. `start` is the new start of the earliest step that moved.
 pub type PutOff = moved(start: Int) | changed | all_started | too_far | taken(by: BookedStep)
 
@@ -496,21 +511,41 @@ pub fn Workspace.put_off(edit self, job_id: Int, seen: [BookedStep], now: Int) -
   if @booking_of(job_id) != seen { return :changed }
   steps = @steps_to_put_off(job_id, now)
   earliest = steps.map(step => Int(step.start)).min() else return :all_started
-  for step in steps {
-    start = BookedHour.of(step.start + week_hours) else return :too_far
-    for other in @cluster.booked {
-      is_at_once = other.start < step.until() + week_hours and start < other.until()
-      if other.job_id != job_id and other.server_id == step.server_id and is_at_once {
-        return :taken(other)
-      }
+  for at, step in steps {
+    invariant every done in steps[..at] {
+      done.start + 168 < 91_000_000 and every other in before { not is_in_the_way(other, done) }
     }
+
+    if BookedHour.of(step.start + week_hours) is none { return :too_far }
+    if first_in_the_way(@cluster.booked, step) is some(other) { return :taken(other) }
   }
 
-  @cluster.booked = @cluster.booked.map(step => {
+  after = @cluster.booked.map(step => {
     if steps.has(step) { BookedStep { ..step, start: step.start + week_hours } } else { step }
   })
 
+  proof moves_keep_apart(@cluster.booked, after, job_id, now)
+  @cluster.booked = after
   :moved(earliest + week_hours)
+}
+
+// A job has one step on each server, so only another job's could be in a step's way.
+proof fn moves_keep_apart(before: [BookedStep], after: [BookedStep], job_id: Int, now: Int) {
+  require are_apart(before) and after.size == before.size
+  require every at, was in before {
+    after[at] == BookedStep { ..was, start: after[at].start }
+      and after[at].start == was.start + if is_movable(was, job_id, now) { 168 } else { 0 }
+  }
+
+  require every step in before {
+    every other in before {
+      not (is_movable(step, job_id, now) and is_in_the_way(other, step))
+    }
+  }
+
+  claim every later in 0..after.size {
+    every earlier in 0..later { is_apart(after[earlier], after[later]) }
+  }
 }
 
 // Replaces a freeze if that's still there as it was, or else adds this one with an id of its own.

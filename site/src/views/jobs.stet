@@ -134,7 +134,12 @@ view PutOffButton(row: JobRow) {
     put_off(row)
   }
 
-  <button id="put-off-{row.id}" class="link" aria-label="Put off a week: {row.name}" on.click={press(event)}>
+  <button
+    id="put-off-{row.id}"
+    class="link"
+    aria-label="Put off a week: {row.name}"
+    on.click={press(event)}
+  >
     "Put off a week"
   </button>
 }
