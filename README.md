@@ -54,7 +54,7 @@ The brief left the rest open, and this is what was decided.
 - A booked step holds its server, against work of either kind, until its undo time ends. A downtime step is also a copy down, on the main server too, and whichever servers the other work is on. Spare copies that are left over may be used.
 - Every plan is the soonest that keeps to the bookings. Its row names those that took a window from its server, by holding it or by using up the spare copies. "Worst with no freezes" leaves bookings out too, and says so if there are any.
 - A booked step that ends after the 54 weeks is warned of as a freeze is, and in the list of jobs. A job's chart and timeline only show or warn of a step on one of its servers or, if both are downtime, on any. The worst wait beside "Book this plan" has the warning that it would get.
-- No edit moves a booking, or is refused because of one. It's flagged "Clashes", and still holds its hours, while a step whose undo time isn't over:
+- No edit moves a booking, or is refused because of one, apart from putting one off (below). It's flagged "Clashes", and still holds its hours, while a step whose undo time isn't over:
   - meets a freeze, or isn't held by its window, even in an hour that has passed;
   - is down when more copies are booked down than can be spared. Steps that are over don't count toward that;
   - or is for a job whose servers, kind or hours differ from those booked. For a job on every server, that includes a new standby or another main server. Names don't count.
@@ -67,7 +67,7 @@ The brief left the rest open, and this is what was decided.
 
 - "Put off a week" starts each of a booking's steps 168 hours later, with the kind and hours that were booked, whatever the job needs now. The page gives the new start of the earliest step that moved.
 - A step whose start has passed by the time of the press stays where it is. A booking with no other step has no button.
-- Each press is saved, and is one step for Undo. Quick presses all count, so a double click on the button is two weeks.
+- Each press is saved, and is one step for Undo. Quick presses all count, so a double click on the button is two weeks. The page scrolls to keep the button under the pointer if what's above it changes height.
 - A booking moves even if it then meets a freeze or leaves too many copies down. It's flagged as after any edit, and so is any other that's down then. Another press can take it past the clash. Like booking again, it frees the old hours, so the patch's figures may get better.
 - No server has two steps at once, and that outranks the button. If a step would land on another booking's hours on its own server, none of the steps moves, and the page names the booking that's in the way. "Plan again" can take it further.
 - Nothing moves either, and the page says why, if another tab has changed or canceled that booking's steps just before the press, if the last start has only just passed, or if a step would start too late to be saved, some 400 years after the year 9999.
@@ -99,7 +99,9 @@ These hold for every cluster, job and arrival hour, on any call that doesn't pan
 - The booked steps that aren't flagged or over keep the three rules together, in every hour (`unflagged_steps_keep_the_rules` in site/src/rules/standing.stet).
 - A new booking has no flag, and brings none on any other (`booking_breaks_nothing`, in the same file).
 - A booking is flagged just when one of the reasons above holds, and is past just when all its undo times are over. Which reasons are shown is only tested.
-- No edit moves a booked step. One is only lost when its job is booked again, canceled or removed, or its standby is removed. Opening a file, starting again and Undo aren't covered.
+- A booking is put off just when it's the one that was shown, it has a step still to start, and no such step would land on another booking on its server or start too late to be saved. Just those steps then move, by 168 hours, and otherwise nothing changes. The new start that's returned is the earliest of theirs, and a reason for refusing is a true one (`put_off` in site/src/rules/workspace.stet).
+- A step that's put off keeps its server, its weekday, its time of day, its kind and its hours. No other booking moves or is lost. A step that came after another of its booking's still does, so the main server stays last.
+- No other edit moves a booked step. One is only lost when its job is booked again, canceled or removed, or its standby is removed. Opening a file, starting again and Undo aren't covered.
 - The schedule has just the steps that aren't over, by their start. The order of ties is only tested.
 
 **Changes**
@@ -123,9 +125,10 @@ The proofs stop at site/src/rules. Nothing proves that the page passes those fun
 - Turning hours into text, including the dates in a plan's rows, and whether a freeze is said to be in force.
 - When the page says that the only copy goes down.
 - The start that's shown for a booking, the worst wait beside "Book this plan", the count of those that clash, and the copied schedule.
+- When "Put off a week" is shown, what the page says after a press, and that the button stays under the pointer.
 - All that's drawn, and the gestures, forms, Undo, saving and two tabs at once. Page tests read back the figures, the warnings, the chart and the timeline. Taps have only been tried on Chromium's emulated touch screen.
 
-In case a claim has misread a rule, waits are also compared with a plain model that goes an hour at a time (site/src/rules/model.tests). Its clusters have up to six servers, windows all over the week, freezes of up to three weeks, and up to 16 booked steps.
+In case a claim has misread a rule, waits are also compared with a plain model that goes an hour at a time (site/src/rules/model.tests). Its clusters have up to six servers, windows all over the week, freezes of up to three weeks, and up to 16 booked steps. Putting off is compared with such a model too, among random edits (site/src/rules/schedule.tests).
 
 The pauses in the search for the best hour are tested with a stopwatch that stands in for a slow machine (site/src/outlook.tests). Its speed was measured by hand. Six servers with 30 to 50 freezes over a year took two to four seconds. Painted at random, with 100 freezes or more, they can take over a minute, and hold the page for up to a second at a time. A booked step costs two to three times what a freeze does. In a page test, six servers with 300 booked steps over a year took under two minutes, which is two or three seconds for each hour that's weighed.
 
