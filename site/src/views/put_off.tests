@@ -164,6 +164,16 @@ test "a booking isn't put off onto another on its server, even one that's only j
   expect saved(tab) == saved(other) and tab.is_disabled("Undo")
 }
 
+test "a booking in the last week that can be saved stays where it is" {
+  var workspace = trio()
+  book(edit workspace, "A", arrival: 91_000_000 - 168)
+  tab = open_with(workspace)
+  before = saved(tab)
+  tab.press_in("Put off a week: A", "enter")
+  expect tab.is_visible("Nothing was moved, since a week later is too far off to be saved.")
+  expect saved(tab) == before
+}
+
 test "a booking that's put off into a freeze or a crowd is flagged, until it's put off again" {
   tab = open_booked(["A", "B"])
   add_freeze(tab, "Stocktake", "2027-03-20", "2027-03-20")
