@@ -80,26 +80,28 @@ These hold for every cluster, job and arrival hour, on any call that doesn't pan
 
 - Every plan keeps the three rules, counting the copies that are booked down, and uses no hour for which its server is booked. It gives each server one step, none before the arrival, and the main server's last (`is_safe` in site/src/rules/plan.stet).
 - No plan that keeps those rules is done sooner, whatever its order and its gaps (`is_soonest`).
-- A freeze or a job applies to just the servers that it names, and a job is planned against every freeze and every booking but its own.
-- The rows under a plan have its servers and its hours, in its order. A row has just those freezes and booked steps that took a window while its server waited, and they account for every window that it passed up.
+- A freeze or a job applies to just the servers that it names, and a job is planned against every freeze and every other job's booking.
+- A job's plan ignores its own booking, even a step that's under way. So its new plan can take a copy down while its old booking still has another down.
+- The rows under a plan have its servers and its hours, in its order. A row blames a freeze or a booked step just when that took a window while its server waited. No window is passed up without one to blame.
 
 **The answers**
 
-- Each wait in the chart is that of the soonest plan for its hour. The average and the share that's done within the target are those of such waits for the next 8,736 hours, and the worst with no freezes is that of a week of them with no freezes or bookings.
-- More freezes or bookings never give a shorter worst wait, a lower average or a larger share (`additions_never_flatter` in site/src/rules/forecast.stet). Booking a job again frees its old hours, and so may.
-- The worst wait is the true wait for the hour that it names, and no arrival that's tried waits longer. Unless there's a freeze or a booking to warn of, nor does any later one, however far off, for the patch or for a job (`worst_wait_is_the_worst` in site/src/rules/forecast.stet). Those to warn of end over 54 weeks away and could hold up the work, and the first of each kind starts first. Which of those two is named, and that each place shows the warning, is only tested.
+- Each wait in the chart is that of the soonest plan for its hour. The average and the share that's done within the target come from such waits, for every hour of the next 52 weeks. "Worst with no freezes" is the longest for a week of arrivals, with no freezes or bookings.
+- More freezes or bookings never give a shorter worst wait, a lower average or a larger share (`additions_never_flatter` in site/src/rules/forecast.stet). Booking a job again or putting it off frees its old hours, so the figures may then get better.
+- The worst wait is the true wait for the hour that it names, and no arrival that's tried waits longer. Unless there's a freeze or a booking to warn of, nor does any later one, however far off, for the patch or for a job (`worst_wait_is_the_worst` in site/src/rules/forecast.stet).
+- A freeze or a booking is only one to warn of if it ends over 54 weeks away and could hold up the work. Which one a warning names, and that each place shows it, is only tested.
 - Work is said never to fit just when one of its servers has no window for it, or it needs downtime and no copy can be spared. Then no plan could keep the rules.
 - The hours that a server is said to lack are the closed hours of one window, and no window lacks fewer.
-- Of the hours that were weighed, none does better than the one that's advised, and each that's advised does some good. Choosing and weighing them is only tested.
+- Of the extra hours that were tried, none scores better than the one that's advised, and each that's advised scores better than asking for nothing. Choosing which to try, and working out their scores, is only tested.
 
 **Bookings**
 
-- A plan is booked just when its job and that job's servers are as they were, it still keeps every rule, and no step starts before now, or some 400 years after the year 9999. Just its steps are then booked, and otherwise nothing changes.
+- A plan is booked just when its job and that job's servers are as they were, it still keeps every rule, and no step starts before now or too late to be saved. Its steps then replace the job's old booking, and nothing else changes. A refusal changes nothing.
 - No server has two booked steps at once, whether they're flagged or not.
 - The booked steps that aren't flagged or over keep the three rules together, in every hour (`unflagged_steps_keep_the_rules` in site/src/rules/standing.stet).
-- A new booking has no flag, and brings none on any other (`booking_breaks_nothing`, in the same file).
-- A booking is flagged just when one of the reasons above holds, and is past just when all its undo times are over. Which reasons are shown is only tested.
-- A booking is put off just when it's the one that was shown, it has a step still to start, and no such step would land on another booking on its server or start too late to be saved. Just those steps then move, by 168 hours, and otherwise nothing changes. The new start that's returned is the earliest of theirs, and a reason for refusing is a true one (`put_off` in site/src/rules/workspace.stet).
+- A new booking has no flag, and brings none on any other (`booking_breaks_nothing`, in the same file). Putting one off can bring flags, on it and on others.
+- A booking is flagged just when one of the reasons above holds, and is past just when all its undo times are over. Gathering the bookings into the page's list, and which reasons are shown, is only tested.
+- A booking is put off just when it's the one that was shown, it has a step still to start, and no such step would land on another booking on its server or start too late to be saved. Those steps then move by 168 hours, and nothing else changes. The new start that's given is the earliest of theirs. A refusal changes nothing, and its reason is a true one (`put_off` in site/src/rules/workspace.stet).
 - A step that's put off keeps its server, its weekday, its time of day, its kind and its hours. No other booking moves or is lost. A step that came after another of its booking's still does, so the main server stays last.
 - No other edit moves a booked step. One is only lost when its job is booked again, canceled or removed, or its standby is removed. Opening a file, starting again and Undo aren't covered.
 - The schedule has just the steps that aren't over, by their start. The order of ties is only tested.
@@ -108,10 +110,11 @@ These hold for every cluster, job and arrival hour, on any call that doesn't pan
 
 - Painting changes that block on that server, and nothing else. "Paint it in" opens the hours that were asked for, no further than was asked, and takes nothing away.
 - A freeze is only lost when it's removed, when it's replaced just as its form found it, or when its own standby is removed. Every other edit keeps it. Opening a file, starting again and Undo replace the whole workspace, and aren't covered.
-- No job, freeze or booked step is for a server that isn't there, every booked step has its job, and no two servers, jobs or freezes share an id.
-- A date and a time of day land on their own weekday and hour of the painted week. "Now" is rounded up to a whole hour for planning, and down for telling which hour is under way.
+- No job, freeze or booked step is for a server that isn't there, every booked step has its job, and no two of a kind share an id.
+- A date and a time from 00:00 to 23:00 land on their own weekday and hour of the painted week. That a freeze which ends at 24:00 takes in all of its last day is only tested.
+- "Now" is rounded up to a whole hour for planning, and down for telling which hour is under way.
 
-The proofs stop at site/src/rules. Nothing proves that the page passes those functions the right values, or draws what they return.
+The proofs stop at site/src/rules. Nothing proves that a press makes the change that you meant, that the page passes those functions the right values, or that it draws what they return.
 
 ## What's checked as it runs
 
@@ -125,7 +128,7 @@ The proofs stop at site/src/rules. Nothing proves that the page passes those fun
 - Turning hours into text, including the dates in a plan's rows, and whether a freeze is said to be in force.
 - When the page says that the only copy goes down.
 - The start that's shown for a booking, the worst wait beside "Book this plan", the count of those that clash, and the copied schedule.
-- When "Put off a week" is shown, what the page says after a press, and that the button stays under the pointer.
+- When "Put off a week" is shown, what the page says after a press, and that the button doesn't move up or down. It can still move sideways (REVIEWS.md).
 - All that's drawn, and the gestures, forms, Undo, saving and two tabs at once. Page tests read back the figures, the warnings, the chart and the timeline. Taps have only been tried on Chromium's emulated touch screen.
 
 In case a claim has misread a rule, waits are also compared with a plain model that goes an hour at a time (site/src/rules/model.tests). Its clusters have up to six servers, windows all over the week, freezes of up to three weeks, and up to 16 booked steps. Putting off is compared with such a model too, among random edits (site/src/rules/schedule.tests).
