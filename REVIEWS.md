@@ -34,3 +34,40 @@ I saw each of these. They follow README.md, or it doesn't rule them out.
 7. **Are 200 steps of Undo enough?** After 205 presses, Undo stopped five short. README.md and "Replace your cluster?" only say that it lasts until a reload or another tab's save.
 8. **May the messages cover the button on a phone?** At 390 × 844, with the button 150 px from the bottom, two presses' messages covered it, and the next two taps did nothing.
 9. **Is the search for the best hour fast enough?** With six servers and 12 freezes, a press restarted a search of 4 s with 72 booked steps, 12 s with 150 and 36 s with 300. The last held the page for up to 1.6 s at a time.
+
+## 9 January 2027, a second look
+
+The code hasn't changed since the review above, so its two bugs are still open. I drove the built page in headless Chromium, and looked where that review didn't. The clock and "the trio" are as above.
+
+These showed nothing wrong:
+
+- The best hour, its runners-up, its promised gain and the jobs that never fit all matched a model of my own that grants every hour in turn. That was on 100 random clusters of up to four servers, with freezes and bookings.
+- After each of 150 random presses, the answers, the lists and the weeks matched a freshly loaded tab's.
+- The last edits outlasted a killed browser, even just after an earlier version's save was brought along.
+- I also tried Back after another tab's save, blocked storage, a held Enter, Ctrl+Z in a form, dates typed key by key, time zones from UTC−8 to UTC+14, a page left open into the next year, and a saved file with odd names, a byte order mark or CRLF.
+- With six servers and one freeze of 11 months, or until 9999, the best hour took about 2 s.
+
+I didn't try a real phone, a browser with a window, other browsers or a screen reader.
+
+### Bugs
+
+**3. A click that closes a drop-down list also paints the hour that it lands on.**
+
+- Input: the example, at 1440 × 900. Click "Copies that may be down at once", so that its list opens. Leave the number alone, and close the list by clicking Thu 02:00 in the week of orders-main, just above it.
+- Right answer: the list closes, and the worst wait is still 14 d 23 h. README.md says that no hour is painted by a click or a tap that closes a menu, and that such a click books nothing, puts nothing off and cancels nothing. The same click with the File menu open paints nothing.
+- What it did: that hour went from "Reduced service only" to "Free for downtime", and the worst wait fell to 9 d 1 h. There was no message, and it was still so after a reload. So the page plans downtime in an hour that no team agreed to. Undo only helps if she notices.
+- Also seen: with an emulated tap, and with the chart's list of jobs. A click that closed that list also worked "Paint it in", "Book this plan", "Put off a week" and "Cancel the booking". The last three ignored a click that closed the File menu.
+- The browser draws these lists, and some systems may keep the closing click from the page.
+
+Bug 2 above reaches freezes too. A click that closes the File menu removes a freeze if it lands on that freeze's Remove.
+
+### For the owner to decide
+
+I saw each of these, and README.md doesn't clearly rule them out.
+
+10. **Should a pinch or a swipe on a week paint?** In the trio at 390 × 844, an hour is 13 px wide. Spreading two fingers on a week didn't zoom, and painted 30 hours free. A swipe up didn't scroll, and painted 21. Neither gives a message, and the weeks fill most of a phone's first screen.
+11. **Should scrolling past the chart change the plan?** At 390 × 844, open A's "Could start Sat 6 Mar 00:00", and then scroll with a swipe that starts on the chart. The page scrolled, but the arrival jumped to Sat 20 Mar 23:00, and "Book this plan" booked Sat 27 Mar. The plan did show the new dates.
+12. **Should the weeks work in a high-contrast theme?** With forced colors emulated, every hour is an empty box, whether it's free, reduced or untouchable. The chart's freezes and the chosen brush's label can hardly be seen.
+13. **Should servers with long names be told apart?** At 1440 px, the weeks of "prod-orders-postgres-replica-eu-west-1a" and "…-1b" are both headed "prod-orders-postgres-replica-eu-wes…", with no room left for the team. The timeline cuts them shorter still. It would be easy to paint or remove the wrong one.
+14. **Should "A copy of db1" warn if another tab removes db1?** The choice goes blank, and the first Save adds a standby that's all untouchable, with no message. README.md promises a warning for "the server that a form is about".
+15. **Should a damaged save be offered back?** With the browser's save cut short, the page says so and shows the example. After the next stroke the old text is still kept in the browser, but nothing on the page mentions it or can get it out.
