@@ -1,6 +1,6 @@
 // One gesture does one thing. A stray stroke would allow downtime that no team has agreed to.
 import test_tabs { BoundingBox, BrowserTab, css, open_blank_tab, open_tab, wait }
-import ./steps { cell, fri, slots_drawn }
+import ./steps { cell, fri, saved, slots_drawn }
 
 with test_tabs
 
@@ -95,8 +95,6 @@ test "a double tap on a menu's item doesn't paint the hour beneath it, and a lat
   tap_at(tab, item)
   expect slots_drawn(tab, 1, "free").is_empty() and slots_drawn(tab, 3, "free").size == 15
 }
-
-fn saved(tab: BrowserTab) -> Text? { tab.stored(:unsent, "workspace") }
 
 // Taps on the orders-main week until just short of half a second has passed, and once after that.
 fn expect_half_a_second_of_no_paint(tab: BrowserTab) {

@@ -1,9 +1,9 @@
 // Steps that the page tests share. Their clock starts at exactly 09:00 on Monday 1 March 2027. In
 // the example, orders-main has the id 1, orders-dr has 2 and orders-reports has 3.
 import json
-import test_tabs { BrowserTab, css, open_tab }
+import test_tabs { BrowserTab, css, open_tab, wait }
 import ./rules/calendar { Span, dated_text }
-import ./rules/samples { cluster_of, downtime, week_with, workspace_of }
+import ./rules/samples { book, cluster_of, downtime, trio, week_with, workspace_of }
 import ./rules/workspace { Workspace }
 
 pub const mon = 0
@@ -18,6 +18,9 @@ pub const sun = 144
 pub const start_hour = 740_040 * 24 + 9
 
 expect dated_text(Span { from: start_hour, until: start_hour + 1 }) == "Mon 1 Mar 2027, 09:00–10:00"
+
+// From then until Sat 6 Mar 00:00.
+pub const until_saturday = 111h
 
 pub fn cell(server_id: Int, slot: Int) -> Text { css("#hour-{server_id}-{slot}") }
 
@@ -69,6 +72,19 @@ pub fn open_with(workspace: Workspace) -> BrowserTab {
   tab.reload()
   tab
 }
+
+pub fn open_booked(names: [Str], take workspace: Workspace = trio()) -> BrowserTab {
+  for name in names { book(edit workspace, name, arrival: start_hour) }
+  open_with(workspace)
+}
+
+pub fn reopen_after(tab: BrowserTab, time: Duration) -> BrowserTab {
+  tab.close()
+  wait(time)
+  open_tab("/")
+}
+
+pub fn saved(tab: BrowserTab) -> Text? { tab.stored(:unsent, "workspace") }
 
 // One server that's only free on Sat 00:00–06:00, with the example's patch and target.
 pub fn open_lone_server() -> BrowserTab {

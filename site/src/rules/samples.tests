@@ -70,6 +70,12 @@ pub fn trio(spare: Spare = 1) -> Workspace {
 // Its id in the trio will be 4.
 pub const all_job = Job { id: 0, name: "All", scope: :everywhere, work: downtime(2, 1) }
 
+pub fn trio_and_all() -> Workspace {
+  var workspace = trio()
+  workspace.save_job(all_job)
+  workspace
+}
+
 pub fn job_named(workspace: Workspace, name: Str) -> Job {
   workspace.jobs.first_where(job => job.name == name) else panic("there's no job called {name}")
 }

@@ -1,40 +1,18 @@
 import test_tabs { BrowserTab, css, open_blank_tab, open_tab, wait }
-import ../rules/samples { all_job, book, downtime, job_named, trio }
-import ../rules/workspace { Job, Workspace }
+import ../rules/samples { book, downtime, job_named, trio, trio_and_all }
+import ../rules/workspace { Job }
 import ../steps {
-  add_freeze, book_job, copied, job_starts, open_with, save_unheard, second_browser, start_hour,
-  worst_wait,
+  add_freeze, book_job, copied, job_starts, open_booked, open_with, reopen_after, save_unheard, saved,
+  second_browser, start_hour, until_saturday, worst_wait,
 }
 
 with test_tabs
-
-// From the start of the tests' clock until Sat 6 Mar 00:00.
-const until_saturday = 111h
-
-fn open_booked(names: [Str], take workspace: Workspace = trio()) -> BrowserTab {
-  for name in names { book(edit workspace, name, arrival: start_hour) }
-  open_with(workspace)
-}
-
-fn trio_and_all() -> Workspace {
-  var workspace = trio()
-  workspace.save_job(all_job)
-  workspace
-}
-
-fn reopen_after(tab: BrowserTab, time: Duration) -> BrowserTab {
-  tab.close()
-  wait(time)
-  open_tab("/")
-}
 
 fn put_off(tab: BrowserTab, job: Str) { tab.click("Put off a week: {job}") }
 
 fn says_moved(tab: BrowserTab, job: Str, start: Str) -> Bool {
   tab.is_visible("Put off “{job}” to {start}. Undo brings it back.")
 }
-
-fn saved(tab: BrowserTab) -> Text? { tab.stored(:unsent, "workspace") }
 
 test "case 1: each press adds a week, is saved, and is one step for Undo" {
   tab = open_booked(["A"])
