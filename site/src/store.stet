@@ -2,7 +2,7 @@
 import json
 import storage
 import extra/undo
-import ./rules/calendar
+import ./rules/calendar { Present }
 import ./rules/cluster { BookedStep }
 import ./rules/example
 import ./rules/plan { Step }
@@ -10,11 +10,13 @@ import ./rules/workspace { Job, PutOff, Workspace }
 
 var moment = Clock.now()
 
+pub live present = Present.at(@moment)
+
 // The next whole hour, which is the soonest that anything can start.
-pub live now = calendar.hour_from(@moment)
+pub live now = @present.now
 
 // The hour that's under way, which tells what day it is and which freezes are in force.
-pub live this_hour = calendar.hour_during(@moment)
+pub live this_hour = @present.this_hour
 
 pub fn time_text(hour: Int) -> Text { calendar.time_text(hour, @this_hour) }
 
@@ -68,7 +70,7 @@ pub fn change(make_change: fn(edit Workspace)) {
 pub fn book(job: Job, server_ids: [Int], steps: [Step]) -> Bool {
   pressed_at = Clock.now()
   var is_booked = false
-  change(it => is_booked = it.book(job, server_ids, steps, calendar.hour_from(pressed_at)))
+  change(it => is_booked = it.book(job, server_ids, steps, Present.at(pressed_at)))
 
   // The plan that's shown next has to start late enough.
   if not is_booked { @moment = pressed_at }

@@ -46,6 +46,20 @@ pub fn hour_during(moment: Moment) -> Int {
   moment.ms().floor_div(hour_ms) + days_before_1970 * 24
 }
 
+// The time, in whole hours. `this_hour` is the one that's under way, and `now` is the first whose
+// start hasn't passed. They're only the same on the stroke of the hour.
+pub data Present { this_hour: Int, now: Int } where this_hour <= now <= this_hour + 1
+
+pub fn Present.at(moment: Moment) -> Present {
+  spec ms = moment.ms() + days_before_1970 * 24 * 3_600_000
+  claim every hour: Int {
+    (hour < result.now) == (hour * 3_600_000 < ms)
+      and (result.this_hour < hour) == (ms < hour * 3_600_000)
+  }
+
+  Present { this_hour: hour_during(moment), now: hour_from(moment) }
+}
+
 pub fn hour_of(date: Date, hour_of_day: Int) -> Hour? {
   // A dated hour meets the weekly pattern on its own weekday, at its own time of day.
   claim if date.year >= 1 and 0 <= hour_of_day < 24 {

@@ -1,6 +1,6 @@
 // The servers, the freezes and the booked steps, and what they permit together at any dated hour.
 import json { Json }
-import ./calendar { Hour, Span }
+import ./calendar { Hour, Present, Span }
 import ./week { Access, Impact, Week, painted, permits }
 
 // The planner weighs every order of the standbys, so it can't take many.
@@ -67,6 +67,11 @@ pub fn BookedStep.until(self) -> Int {
 }
 
 pub fn BookedStep.span(self) -> Span { Span { from: @start, until: @until() } }
+
+// Whether its start has passed, and its undo time hasn't ended.
+pub spec fn is_under_way(booked: BookedStep, present: Present) -> Bool {
+  booked.start < present.now and present.this_hour < end_of(booked)
+}
 
 pub spec fn takes_copy(booked: BookedStep, hour: Int) -> Bool {
   booked.work.impact == :downtime and booked.start <= hour < end_of(booked)

@@ -1,7 +1,7 @@
 // Small clusters for the tests of the rules. Their hours count from the calendar's first Monday.
 import json
 import random
-import ./calendar { Hour }
+import ./calendar { Hour, Present }
 import ./cluster {
   BookedHour, BookedStep, Cluster, Freeze, Scope, Server, Spare, UndoHours, Work, WorkHours,
 }
@@ -80,12 +80,19 @@ pub fn job_named(workspace: Workspace, name: Str) -> Job {
   workspace.jobs.first_where(job => job.name == name) else panic("there's no job called {name}")
 }
 
+pub fn on_the_hour(hour: Int) -> Present { Present { this_hour: hour, now: hour } }
+
 // Books a job's plan for this arrival, as the page does. A job that never fits is left alone.
 pub fn book(edit workspace: Workspace, name: Str, arrival: Int = 9) {
   job = job_named(workspace, name)
   cluster = workspace.cluster_for(job)
   planner = Planner.of(cluster, job.work) else return
-  expect workspace.book(job, cluster.servers.map(it => it.id), planner.plan(arrival).steps, arrival)
+  expect workspace.book(
+    job,
+    cluster.servers.map(it => it.id),
+    planner.plan(arrival).steps,
+    on_the_hour(arrival),
+  )
 }
 
 type Early = Int where 0 <= it <= 13

@@ -1,7 +1,10 @@
 // Why a booking with no flag can be trusted, and why booking flags nothing. Nothing here runs.
-import ./cluster { BookedStep, Cluster, down_at, end_of, fits, is_for, is_frozen, takes_copy }
+import ./calendar { Present }
+import ./cluster {
+  BookedStep, Cluster, down_at, end_of, fits, is_for, is_frozen, is_under_way, takes_copy,
+}
 import ./forecast { adds_to }
-import ./plan { Step, held_at, is_safe }
+import ./plan { Planner, Step, held_at, is_safe }
 import ./schedule {
   has_another_main, has_lost_its_window, is_flagged, is_on_other_servers, is_one_too_many, is_over,
   meets, still_to_end,
@@ -37,6 +40,33 @@ pub proof fn unflagged_steps_keep_the_rules(workspace: Workspace, this_hour: Int
     <= down_at(still_to_end(cluster, this_hour), hour)
 }
 
+// No job's plan takes down a copy that can't be spared, or a server that's held, given all the work
+// that's under way. It doesn't matter which job that work is for.
+pub proof fn plans_keep_to_work_under_way(
+  workspace: Workspace,
+  job: Job,
+  present: Present,
+  arrival: Int,
+  hour: Int,
+) {
+  spec under_way = workspace.cluster.booked.filter(step => is_under_way(step, present))
+  claim if workspace.cluster_for(job) returns part
+      and Planner.of(part, job.work) returns some(planner)
+      and planner.plan(arrival) returns plan {
+    held = held_at(job.work, plan.steps, hour)
+    (job.work.impact != :downtime
+        or held == 0
+        or held + down_at(under_way, hour) <= workspace.cluster.spare)
+      and every step in plan.steps {
+        every other in under_way {
+          other.server_id != part.servers[step.server].id
+            or not (step.start <= hour < step.start + job.work.hours + job.work.undo
+              and other.start <= hour < end_of(other))
+        }
+      }
+  }
+}
+
 // A booking starts out with no flag, and brings none on any other. A job's first booking only adds
 // to the cluster, so by `additions_never_flatter` it makes none of the patch's figures look better.
 pub proof fn booking_breaks_nothing(
@@ -44,11 +74,11 @@ pub proof fn booking_breaks_nothing(
   job: Job,
   server_ids: [Int],
   steps: [Step],
-  now: Int,
+  present: Present,
   this_hour: Int,
   other: Job,
 ) {
-  claim if before.with_booking(job, server_ids, steps, now) returns some(after) {
+  claim if before.with_booking(job, server_ids, steps, present) returns some(after) {
     not is_flagged(after.cluster, job, this_hour)
       and (if other.id != job.id and is_flagged(after.cluster, other, this_hour) {
         is_flagged(before.cluster, other, this_hour)
@@ -58,7 +88,7 @@ pub proof fn booking_breaks_nothing(
       }
   }
 
-  if before.with_booking(job, server_ids, steps, now) returns some(after) {
+  if before.with_booking(job, server_ids, steps, present) returns some(after) {
     part = before.cluster_for(job)
     added = after.cluster.booked[part.booked.size..]
     prove after.cluster.booked == part.booked + added
@@ -69,7 +99,7 @@ pub proof fn booking_breaks_nothing(
       takes_as_many(job, server_ids, steps, added, hour)
     }
 
-    new_steps_are_sound(after.cluster, part, job, server_ids, steps, now, added)
+    new_steps_are_sound(after.cluster, part, job, server_ids, steps, present.now, added)
     new_booking_is_unflagged(after.cluster, part.booked, added, job, this_hour)
     if other.id != job.id {
       others_gain_no_flag(before.cluster, after.cluster, added, job.id, other, this_hour)

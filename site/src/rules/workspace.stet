@@ -1,8 +1,9 @@
 // Everything that the administrator has entered, and each way in which she can change it.
 import json { Json }
+import ./calendar { Present }
 import ./cluster {
   BookedHour, BookedStep, Cluster, Freeze, Scope, Server, Spare, Work, end_of, is_booked, is_for,
-  max_servers,
+  is_under_way, max_servers,
 }
 import ./plan { Step, is_safe, is_still_safe }
 import ./request { Request }
@@ -326,12 +327,18 @@ pub spec fn fixes(booked: BookedStep, job: Job, server_ids: [Int], step: Step) -
 
 // Fixes the steps of a plan that was made for this job on these servers, in place of any booking
 // that it has. It returns false if that plan can't be followed any longer.
-pub fn Workspace.book(edit self, job: Job, server_ids: [Int], steps: [Step], now: Int) -> Bool {
+pub fn Workspace.book(
+  edit self,
+  job: Job,
+  server_ids: [Int],
+  steps: [Step],
+  present: Present,
+) -> Bool {
   spec others = (old @cluster.booked).filter(step => step.job_id != job.id)
   claim result
     == ((old @jobs).has(job)
       and (old self).cluster_for(job).servers.map(server => server.id) == server_ids
-      and is_safe((old self).cluster_for(job), job.work, now, steps)
+      and is_safe((old self).cluster_for(job), job.work, present.now, steps)
       and every step in steps { 0 <= step.start < 91_000_000 })
   claim if not result { self == old self }
 
@@ -345,10 +352,15 @@ pub fn Workspace.book(edit self, job: Job, server_ids: [Int], steps: [Step], now
       }
   }
 
+  // No step leaves the schedule while its server is still held for it.
+  claim every was in old @cluster.booked {
+    if is_under_way(was, present) { @cluster.booked.has(was) }
+  }
+
   if not @jobs.has(job) { return false }
   part = @cluster_for(job)
   is_valid = part.servers.map(server => server.id) == server_ids
-    and is_still_safe(part, job.work, now, steps)
+    and is_still_safe(part, job.work, present.now, steps)
     and steps.all(step => BookedHour.of(step.start) is not none)
   if not is_valid { return false }
   added = steps.map(step => BookedStep {
@@ -359,7 +371,7 @@ pub fn Workspace.book(edit self, job: Job, server_ids: [Int], steps: [Step], now
     is_main: step.server == part.main(),
   })
 
-  proof additions_are_apart(part, job, server_ids, steps, now, added)
+  proof additions_are_apart(part, job, server_ids, steps, present.now, added)
   @cluster.booked = part.booked + added
   true
 }
@@ -370,10 +382,10 @@ pub fn Workspace.with_booking(
   job: Job,
   server_ids: [Int],
   steps: [Step],
-  now: Int,
+  present: Present,
 ) -> Workspace? {
   var trial = copy self
-  if trial.book(job, server_ids, steps, now) { trial } else { none }
+  if trial.book(job, server_ids, steps, present) { trial } else { none }
 }
 
 // A safe plan has one step for each server, in hours for which that isn't booked.

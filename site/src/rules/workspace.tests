@@ -1,5 +1,6 @@
 import ./samples {
-  all_job, book, booked, cluster_of, downtime, freeze, job_named, slowdown, trio, workspace_of,
+  all_job, book, booked, cluster_of, downtime, freeze, job_named, on_the_hour, slowdown, trio,
+  workspace_of,
 }
 
 // The servers' ids are 10, 11 and 12, and the last is the main one.
@@ -124,13 +125,14 @@ test "a plan that can't be followed any longer isn't booked, and the old booking
     6 => workspace.save_job(Job { ..a, scope: :only(11) }, replacing: a)
     7 => workspace.remove_job(a.id)
     else => {
-      expect workspace.book(a, [10], steps, now) and booked_steps(workspace) == [(1, 10, 120)]
+      expect workspace.book(a, [10], steps, on_the_hour(now))
+        and booked_steps(workspace) == [(1, 10, 120)]
       return
     }
   }
 
   before = copy workspace
-  expect not workspace.book(a, [10], steps, now) and workspace == before
+  expect not workspace.book(a, [10], steps, on_the_hour(now)) and workspace == before
 }
 
 test "nor is a plan for every server, once there's another standby or another main server" {
@@ -138,14 +140,14 @@ test "nor is a plan for every server, once there's another standby or another ma
   workspace.save_job(all_job)
   steps = List.filled_by(3, at => Step { server: at, start: [120, 123, 288][at] })
   var unchanged = copy workspace
-  expect unchanged.book(job_named(workspace, "All"), [10, 11, 12], steps, 9)
+  expect unchanged.book(job_named(workspace, "All"), [10, 11, 12], steps, on_the_hour(9))
   if each(true, false) {
     workspace.make_main(10)
   } else {
     workspace.add_standby("db4", "", Week.filled(:free))
   }
 
-  expect not workspace.book(job_named(workspace, "All"), [10, 11, 12], steps, 9)
+  expect not workspace.book(job_named(workspace, "All"), [10, 11, 12], steps, on_the_hour(9))
 }
 
 test "a standby takes just its own steps with it, and a job takes its whole booking" {

@@ -12,7 +12,7 @@ import ../store { time_text }
 import ./warnings { Warning, distant_warning }
 
 pub view BookPlan(job: Job, server_ids: [Int], steps: [Step]) {
-  live booked = store.current.with_booking(job, server_ids, steps, store.now)?.cluster
+  live booked = store.current.with_booking(job, server_ids, steps, store.present)?.cluster
   live effect = @booked.map(effect_text)
   live warning = if outlook.patch_forecast is not none and @booked is some(cluster) {
     warning_text(cluster)

@@ -2,8 +2,8 @@ import test_tabs { BrowserTab, css, open_blank_tab, open_tab, wait }
 import ../rules/samples { book, downtime, job_named, trio, trio_and_all }
 import ../rules/workspace { Job }
 import ../steps {
-  add_freeze, book_job, copied, job_starts, open_booked, open_with, reopen_after, save_unheard, saved,
-  second_browser, start_hour, until_saturday, worst_wait,
+  add_freeze, book_job, copied, job_starts, open_booked, open_with, reopen_after, save_unheard,
+  saved, second_browser, start_hour, until_saturday, worst_wait,
 }
 
 with test_tabs

@@ -1,7 +1,7 @@
 // A job that's planned again while one of its own steps is under way.
 import test_tabs { BrowserTab, css, wait }
 import ../rules/plan { Step }
-import ../rules/samples { job_named, trio_and_all }
+import ../rules/samples { job_named, on_the_hour, trio_and_all }
 import ../steps {
   copied, job_starts, open_booked, open_with, reopen_after, save_unheard, saved, second_browser,
   show_plan, start_hour, until_saturday,
@@ -19,7 +19,7 @@ fn open_all_at(time: Duration) -> BrowserTab {
     Step { server: 0, start: saturday + 3 },
     Step { server: 2, start: saturday + 168 },
   ]
-  expect workspace.book(job_named(workspace, "All"), [10, 11, 12], steps, start_hour)
+  expect workspace.book(job_named(workspace, "All"), [10, 11, 12], steps, on_the_hour(start_hour))
   reopen_after(open_with(workspace), until_saturday + time)
 }
 
