@@ -21,7 +21,7 @@ It's written in Stet, whose pages are experimental. It has only been tried in Ch
 ## The rules
 
 - A step is placed only where it and its undo time fit in one unbroken window.
-- A plan never takes down more copies than the cluster can spare.
+- A plan never takes down more copies than the cluster can spare, counting every booked step that's under way, even the job's own.
 - A dated freeze always overrides the weekly pattern.
 - Booked steps that aren't flagged or over keep those three rules together, and no server has two at once. No plan would break that if it were booked.
 - A booking never moves or vanishes unless you ask.
@@ -49,7 +49,8 @@ The brief left the rest open, and this is what was decided.
 ### Bookings
 
 - "Book this plan" fixes the steps shown, for any job and arrival hour, and says beforehand what the patch's worst wait would be. The patch can't be booked.
-- A job has one booking at most. Its own plan and chart ignore that, so booking again replaces it. Every chart covers the same arrivals, though, so a job's own booking can lengthen its chart.
+- A step is under way once its start has passed, until its undo time ends. A job that has one, by the clock at the press, can't be booked again. The page says so beside the button and after a press, with when the last such step ends. The booking can still be canceled or put off.
+- A job has one booking at most, and booking again replaces it. Its own plan and chart keep to its steps that are under way, and ignore its others. They go by a clock that's read once a minute. Every chart covers the same arrivals, though, so a job's own booking can lengthen its chart.
 - Nothing is booked, and the page says so, if by the time of the press the first step's start has passed, or another tab has changed the job or which servers it's on, or has made the plan break a rule. A plan that's only no longer the soonest is still booked.
 - A booked step holds its server, against work of either kind, until its undo time ends. A downtime step is also a copy down, on the main server too, and whichever servers the other work is on. Spare copies that are left over may be used.
 - Every plan is the soonest that keeps to the bookings. Its row names those that took a window from its server, by holding it or by using up the spare copies. "Worst with no freezes" leaves bookings out too, and says so if there are any.
@@ -81,7 +82,7 @@ These hold for every cluster, job and arrival hour, on any call that doesn't pan
 - Every plan keeps the three rules, counting the copies that are booked down, and uses no hour for which its server is booked. It gives each server one step, none before the arrival, and the main server's last (`is_safe` in site/src/rules/plan.stet).
 - No plan that keeps those rules is done sooner, whatever its order and its gaps (`is_soonest`).
 - A freeze or a job applies to just the servers that it names, and a job is planned against every freeze and every other job's booking.
-- A job's plan ignores its own booking, even a step that's under way. So its new plan can take a copy down while its old booking still has another down.
+- Of a job's own steps, its plan keeps to just those that are under way. So no plan takes a server or a copy that work under way still needs, whichever job that's for (`plans_keep_to_work_under_way` in site/src/rules/standing.stet).
 - The rows under a plan have its servers and its hours, in its order. A row blames a freeze or a booked step just when that took a window while its server waited. No window is passed up without one to blame.
 
 **The answers**
@@ -96,7 +97,8 @@ These hold for every cluster, job and arrival hour, on any call that doesn't pan
 
 **Bookings**
 
-- A plan is booked just when its job and that job's servers are as they were, it still keeps every rule, and no step starts before now or too late to be saved. Its steps then replace the job's old booking, and nothing else changes. A refusal changes nothing.
+- A plan is booked just when its job and that job's servers are as they were, the job has no step under way, the plan still keeps every rule, and no step starts before now or too late to be saved. Its steps then replace the job's old booking, and nothing else changes. A refusal changes nothing.
+- Booking never takes a step that's under way off the schedule. The time that's given for a job under way is when the last such step ends.
 - No server has two booked steps at once, whether they're flagged or not.
 - The booked steps that aren't flagged or over keep the three rules together, in every hour (`unflagged_steps_keep_the_rules` in site/src/rules/standing.stet).
 - A new booking has no flag, and brings none on any other (`booking_breaks_nothing`, in the same file). Putting one off can bring flags, on it and on others.

@@ -66,13 +66,14 @@ pub fn change(make_change: fn(edit Workspace)) {
   @slot.set(next)
 }
 
-// Returns false if the plan no longer holds. It reads the clock, since `now` may be a minute old.
+// Returns false if the plan no longer holds, or the job has a step under way. It reads the clock,
+// since `present` may be a minute old.
 pub fn book(job: Job, server_ids: [Int], steps: [Step]) -> Bool {
   pressed_at = Clock.now()
   var is_booked = false
   change(it => is_booked = it.book(job, server_ids, steps, Present.at(pressed_at)))
 
-  // The plan that's shown next has to start late enough.
+  // The reason that's given, and the plan that's shown next, have to go by that time too.
   if not is_booked { @moment = pressed_at }
   is_booked
 }

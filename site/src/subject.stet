@@ -14,7 +14,7 @@ pub live name = @job?.name else "Urgent patch"
 pub live work = @job?.work else store.current.patch
 
 pub live cluster = if @job is some(job) {
-  store.current.cluster_for(job)
+  store.current.cluster_for(job, store.present)
 } else {
   store.current.cluster
 }
@@ -28,7 +28,7 @@ pub live forecast = if @job is none {
 pub live distant_freezes = forecast.distant_freezes(@cluster, outlook.arrivals)
 pub live distant_steps = forecast.distant_steps(@cluster, @work, outlook.arrivals)
 
-// The booked steps that could hold it up. A job's cluster leaves out its own.
+// The booked steps that could hold it up. Of a job's own, that's those that are under way.
 pub live booked = @cluster.booked.filter(step => @cluster.competes_with(step, @work))
 
 // Until an hour is chosen, or once it has passed, this follows the worst one.

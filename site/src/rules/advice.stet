@@ -1,5 +1,5 @@
 // Finds the extra hour that's most worth asking for, by granting each in turn and planning again.
-import ./calendar { Span }
+import ./calendar { Present, Span }
 import ./cluster { Server, Work, is_for }
 import ./forecast { Forecast }
 import ./openings { has_window }
@@ -37,9 +37,18 @@ pub fn stuck_jobs(workspace: Workspace) -> List<Job> {
   claim result == workspace.jobs.filter(job => is_stuck(workspace, job))
 
   // She's never told to give up on a job that could be done.
-  claim every job in result { has_no_plan(workspace.cluster_for(job), job.work) }
+  claim every job in result {
+    every present: Present { has_no_plan(workspace.cluster_for(job, present), job.work) }
+  }
 
-  workspace.jobs.filter(job => Planner.of(workspace.cluster_for(job), job.work) is none)
+  stuck = workspace.jobs.filter(job => Planner.of(workspace.part_for(job), job.work) is none)
+  prove every job in stuck {
+    every present: Present { has_no_plan(workspace.cluster_for(job, present), job.work) }
+  } by {
+    prove Planner.of(workspace.cluster_for(job, present), job.work) is none
+  }
+
+  stuck
 }
 
 // An hour that could be asked for, on the server that has this id.

@@ -73,6 +73,12 @@ pub spec fn is_under_way(booked: BookedStep, present: Present) -> Bool {
   booked.start < present.now and present.this_hour < end_of(booked)
 }
 
+pub fn BookedStep.is_under_way(self, present: Present) -> Bool {
+  claim result == is_under_way(self, present)
+
+  @start < present.now and present.this_hour < @until()
+}
+
 pub spec fn takes_copy(booked: BookedStep, hour: Int) -> Bool {
   booked.work.impact == :downtime and booked.start <= hour < end_of(booked)
 }

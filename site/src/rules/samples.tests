@@ -85,7 +85,7 @@ pub fn on_the_hour(hour: Int) -> Present { Present { this_hour: hour, now: hour 
 // Books a job's plan for this arrival, as the page does. A job that never fits is left alone.
 pub fn book(edit workspace: Workspace, name: Str, arrival: Int = 9) {
   job = job_named(workspace, name)
-  cluster = workspace.cluster_for(job)
+  cluster = workspace.cluster_for(job, on_the_hour(arrival))
   planner = Planner.of(cluster, job.work) else return
   expect workspace.book(
     job,

@@ -1,8 +1,9 @@
 import random
-import ./calendar { Hour }
+import ./calendar { Hour, Present }
+import ./plan { Planner, Step }
 import ./samples {
-  all_job, book, downtime, freeze, job_named, scattered, scattered_work, slowdown, trio,
-  workspace_of,
+  all_job, book, downtime, freeze, job_named, on_the_hour, scattered, scattered_work, slowdown,
+  trio, workspace_of,
 }
 import ./week { Access, Block, Slot, Week }
 
@@ -153,6 +154,40 @@ fn put_off_by_hand(booked: [BookedStep], job_id: Int, now: Int) -> List<BookedSt
   after
 }
 
+// Plans a job and asks to book it, and checks both against the work that's under way.
+fn plan_again(edit workspace: Workspace, job: Job, present: Present, arrival: Int) {
+  cluster = workspace.cluster_for(job, present)
+  planner = Planner.of(cluster, job.work) else return
+  steps = planner.plan(arrival).steps
+  under_way = workspace.cluster.booked.filter(it => {
+    it.start < present.now and present.this_hour < it.start + it.work.hours + it.work.undo
+  })
+
+  length = job.work.hours + job.work.undo
+  for step in steps {
+    for hour in step.start..step.start + length {
+      held = under_way.filter(it => hour < it.start + it.work.hours + it.work.undo)
+      down = held.count(it => it.work.impact == :downtime)
+        + steps.count(it => it.start <= hour < it.start + length)
+      expect job.work.impact == :slowdown or down <= cluster.spare
+      expect held.all(it => it.server_id != cluster.servers[step.server].id)
+    }
+  }
+
+  is_booked = workspace.book(job, cluster.servers.map(it => it.id), steps, present)
+  expect is_booked == under_way.all(it => it.job_id != job.id)
+}
+
+test "a job is under way from when a step's start has passed until the last such step ends" {
+  var workspace = booked_trio([], spare: 2)
+  steps = List.filled_by(3, at => Step { server: at, start: [121, 120, 288][at] })
+  expect workspace.book(job_named(workspace, "All"), [10, 11, 12], steps, on_the_hour(9))
+  hours = [(119, 120), (120, 120), (120, 121), (121, 122), (123, 124), (124, 124), (288, 289)]
+  expect hours.map(((this_hour, now)) => workspace.under_way_until(4, Present { this_hour, now }))
+    == [none, none, 123, 124, 124, none, 291]
+  expect workspace.under_way_until(1, on_the_hour(122)) is none
+}
+
 test "through any edits, bookings stay put, and those that aren't flagged keep the rules" (
   seed: u64,
 ) {
@@ -172,7 +207,7 @@ test "through any edits, bookings stay put, and those that aren't flagged keep t
     server = copy workspace.cluster.servers[rng.below(workspace.cluster.servers.size)]
     (from, slot) = (Hour(this_hour + rng.below(300)), Slot(rng.below(168)))
     var kept = copy workspace.cluster.booked
-    match rng.below(20) {
+    match rng.below(21) {
       0 => workspace.save_freeze(freeze(from, from + 1 + rng.below(48)))
       1 => workspace.paint(server.id, Block { anchor: slot, corner: 0 }, Access.all[rng.below(3)])
       2 => workspace.set_spare(rng.below(4))
@@ -180,6 +215,11 @@ test "through any edits, bookings stay put, and those that aren't flagged keep t
       4 => workspace.add_standby("new", "", server.week)
       5 => workspace.save_job(Job { ..job, work: scattered_work(u64(from)) }, replacing: job)
       6 => this_hour += rng.below(100)
+      12 => {
+        // The time seldom falls in a step by chance.
+        next = upcoming(workspace, this_hour).first()
+        this_hour = max(this_hour, (next?.start else 0) + rng.below(3))
+      }
       7 => {
         workspace.remove_standby(server.id)
         kept.retain(it => {
@@ -194,7 +234,8 @@ test "through any edits, bookings stay put, and those that aren't flagged keep t
       }
       else => {
         flagged = flagged_ids(workspace, this_hour)
-        book(edit workspace, job.name, arrival: this_hour + rng.below(24))
+        present = Present { this_hour, now: this_hour + rng.below(2) }
+        plan_again(edit workspace, job, present, present.now + rng.below(24))
         expect flagged_ids(workspace, this_hour).all(id => flagged.has(id))
         if workspace.cluster.booked != kept {
           expect not flagged_ids(workspace, this_hour).has(job.id)

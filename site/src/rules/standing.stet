@@ -1,7 +1,8 @@
 // Why a booking with no flag can be trusted, and why booking flags nothing. Nothing here runs.
 import ./calendar { Present }
 import ./cluster {
-  BookedStep, Cluster, down_at, end_of, fits, is_for, is_frozen, is_under_way, takes_copy,
+  BookedStep, Cluster, down_at, end_of, fits, is_booked, is_for, is_frozen, is_under_way,
+  takes_copy,
 }
 import ./forecast { adds_to }
 import ./plan { Planner, Step, held_at, is_safe }
@@ -50,20 +51,31 @@ pub proof fn plans_keep_to_work_under_way(
   hour: Int,
 ) {
   spec under_way = workspace.cluster.booked.filter(step => is_under_way(step, present))
-  claim if workspace.cluster_for(job) returns part
+  claim if workspace.cluster_for(job, present) returns part
       and Planner.of(part, job.work) returns some(planner)
       and planner.plan(arrival) returns plan {
-    held = held_at(job.work, plan.steps, hour)
-    (job.work.impact != :downtime
-        or held == 0
-        or held + down_at(under_way, hour) <= workspace.cluster.spare)
-      and every step in plan.steps {
-        every other in under_way {
-          other.server_id != part.servers[step.server].id
-            or not (step.start <= hour < step.start + job.work.hours + job.work.undo
-              and other.start <= hour < end_of(other))
-        }
+    every step in plan.steps {
+      if step.start <= hour < step.start + job.work.hours + job.work.undo {
+        down = held_at(job.work, plan.steps, hour) + down_at(under_way, hour)
+        (job.work.impact != :downtime or down <= workspace.cluster.spare)
+          and every other in under_way {
+            other.server_id != part.servers[step.server].id
+              or not (other.start <= hour < end_of(other))
+          }
       }
+    }
+  }
+
+  if workspace.cluster_for(job, present) returns part
+      and Planner.of(part, job.work) returns some(planner)
+      and planner.plan(arrival) returns plan {
+    prove every other in under_way { part.booked.has(other) }
+    prove down_at(under_way, hour) <= down_at(part.booked, hour)
+    prove every step in plan.steps {
+      if step.start <= hour < step.start + job.work.hours + job.work.undo {
+        not is_booked(part, step.server, hour) and held_at(job.work, plan.steps, hour) >= 1
+      }
+    }
   }
 }
 
@@ -89,7 +101,7 @@ pub proof fn booking_breaks_nothing(
   }
 
   if before.with_booking(job, server_ids, steps, present) returns some(after) {
-    part = before.cluster_for(job)
+    part = before.cluster_for(job, present)
     added = after.cluster.booked[part.booked.size..]
     prove after.cluster.booked == part.booked + added
 

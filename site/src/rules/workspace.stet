@@ -106,20 +106,42 @@ fn unused_id(ids: [Int]) -> Int {
   id
 }
 
-pub fn Workspace.cluster_for(self, job: Job) -> Cluster {
-  // A job is planned on its own servers, against every freeze and every booking but its own.
+// The cluster with just a job's servers, which is enough to tell whether it ever fits.
+pub fn Workspace.part_for(self, job: Job) -> Cluster {
+  @cluster.within(job.scope) else panic("a workspace's jobs are for its own servers")
+}
+
+pub fn Workspace.cluster_for(self, job: Job, present: Present) -> Cluster {
+  // A job is planned on its own servers, against every freeze, every other job's booking, and its
+  // own steps that are under way.
   claim result.servers == @cluster.servers.filter(server => is_for(job.scope, server))
   claim result.freezes == @cluster.freezes and result.spare == @cluster.spare
-  claim result.booked == @cluster.booked.filter(step => step.job_id != job.id)
+  claim result.booked
+    == @cluster.booked.filter(step => step.job_id != job.id or is_under_way(step, present))
 
-  var part = @cluster.within(job.scope) else panic("a workspace's jobs are for its own servers")
-  part.booked.retain(step => step.job_id != job.id)
+  var part = @part_for(job)
+  part.booked.retain(step => step.job_id != job.id or step.is_under_way(present))
   part
 }
 
 // It's empty if the job isn't booked.
 pub fn Workspace.booking_of(self, job_id: Int) -> List<BookedStep> {
   @cluster.booked.filter(step => step.job_id == job_id)
+}
+
+// When the last of a job's steps that are under way ends. It's none if there are none.
+pub fn Workspace.under_way_until(self, job_id: Int, present: Present) -> Int? {
+  spec under_way =
+    @cluster.booked.filter(step => step.job_id == job_id and is_under_way(step, present))
+  claim if result is some(end) {
+    (any step in under_way { end_of(step) == end })
+      and every step in under_way { end_of(step) <= end }
+  } else {
+    under_way.size == 0
+  }
+
+  steps = @cluster.booked.filter(step => step.job_id == job_id and step.is_under_way(present))
+  steps.map(step => step.until()).max()
 }
 
 // Servers are named by their ids, and a change to one that another tab has removed does nothing.
@@ -326,7 +348,8 @@ pub spec fn fixes(booked: BookedStep, job: Job, server_ids: [Int], step: Step) -
 }
 
 // Fixes the steps of a plan that was made for this job on these servers, in place of any booking
-// that it has. It returns false if that plan can't be followed any longer.
+// that it has. It returns false if that plan can't be followed any longer, or if the job has a
+// step under way.
 pub fn Workspace.book(
   edit self,
   job: Job,
@@ -337,8 +360,11 @@ pub fn Workspace.book(
   spec others = (old @cluster.booked).filter(step => step.job_id != job.id)
   claim result
     == ((old @jobs).has(job)
-      and (old self).cluster_for(job).servers.map(server => server.id) == server_ids
-      and is_safe((old self).cluster_for(job), job.work, present.now, steps)
+      and (every step in old @cluster.booked {
+        step.job_id != job.id or not is_under_way(step, present)
+      })
+      and (old self).cluster_for(job, present).servers.map(server => server.id) == server_ids
+      and is_safe((old self).cluster_for(job, present), job.work, present.now, steps)
       and every step in steps { 0 <= step.start < 91_000_000 })
   claim if not result { self == old self }
 
@@ -357,8 +383,8 @@ pub fn Workspace.book(
     if is_under_way(was, present) { @cluster.booked.has(was) }
   }
 
-  if not @jobs.has(job) { return false }
-  part = @cluster_for(job)
+  if not @jobs.has(job) or @under_way_until(job.id, present) is not none { return false }
+  part = @cluster_for(job, present)
   is_valid = part.servers.map(server => server.id) == server_ids
     and is_still_safe(part, job.work, present.now, steps)
     and steps.all(step => BookedHour.of(step.start) is not none)

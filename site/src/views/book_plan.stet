@@ -22,6 +22,7 @@ pub view BookPlan(job: Job, server_ids: [Int], steps: [Step]) {
 
   live replaced = outlook.booking_of(job.id)
 
+  // The button is never disabled, since a step may have ended since the page last read the clock.
   <footer id="book">
     <button
       class="primary"
@@ -31,9 +32,13 @@ pub view BookPlan(job: Job, server_ids: [Int], steps: [Step]) {
       <Icon name={icons.calendar_check}/>"Book this plan"
     </button>
     <p id="book-effect">
-      {@effect else ""}
-      if @replaced is some(booking) {
-        " It would replace this job's booking for {time_text(booking.start)}."
+      if store.current.under_way_until(job.id, store.present) is some(end) {
+        "A step is under way until {time_text(end)}, so this job can't be booked again yet."
+      } else {
+        {@effect else ""}
+        if @replaced is some(booking) {
+          " It would replace this job's booking for {time_text(booking.start)}."
+        }
       }
     </p>
   </footer>
@@ -58,9 +63,14 @@ fn warning_text(booked: Cluster) -> Text? {
 }
 
 fn book(job: Job, server_ids: [Int], steps: [Step]) {
-  news = "Booked “{job.name}” for {time_text(steps[0].start)}."
+  (id, news) = (job.id, "Booked “{job.name}” for {time_text(steps[0].start)}.")
   if store.book(job, server_ids, steps) {
     toasts.show(news, kind: :success)
+  } else if store.current.under_way_until(id, store.present) is some(end) {
+    toasts.show(
+      "Nothing was booked, since a step is under way until {time_text(end)}.",
+      kind: :error,
+    )
   } else {
     toasts.show(
       "Nothing was booked, since the clock or another tab has made that plan invalid.",

@@ -206,7 +206,8 @@ fn remove(row: JobRow) {
 }
 
 fn row_of(job: Job) -> JobRow {
-  start = Planner.of(store.current.cluster_for(job), job.work)?.plan(store.now).steps[0].start
+  start = Planner.of(store.current.cluster_for(job, store.present), job.work)
+    ?.plan(store.now).steps[0].start
   JobRow {
     id: job.id,
     name: job.name,

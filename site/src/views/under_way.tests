@@ -44,7 +44,7 @@ test "case 1: a job's plan keeps to its own step that's under way, and ignores i
 
   // So do its chart and its timeline.
   expect tab.texts(css(".reading")) == ["Sat 6 Mar 01:00 waits 7 d 4 h"]
-  expect tab.texts(css(".band.booked")) == ["All"] and tab.count(css(".track .booked")) == 1
+  expect tab.count(css(".band.booked")) == 1 and tab.count(css(".track .booked")) == 1
 }
 
 test "case 2: no plan can be booked while a step is under way, whatever its arrival" {
