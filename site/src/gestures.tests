@@ -1,6 +1,6 @@
 // One gesture does one thing. A stray stroke would allow downtime that no team has agreed to.
 import test_tabs { BoundingBox, BrowserTab, css, open_blank_tab, open_tab, wait }
-import ./steps { cell, fri, saved, slots_drawn }
+import ./steps { book_job, cell, fri, saved, slots_drawn, thu, worst_wait }
 
 with test_tabs
 
@@ -206,4 +206,47 @@ test "quick taps from one hour to the next paint them all" {
   for slot in fri + 10..fri + 13 { tab.tap(cell(3, slot)) }
   expect slots_drawn(tab, 3, "free").filter(slot => slot / 24 == fri / 24)
     == [fri + 10, fri + 11, fri + 12]
+}
+
+const spare_list = "Copies that may be down at once"
+
+fn press(tab: BrowserTab, target: Str, is_tap: Bool) {
+  if is_tap { tab.tap(target) } else { tab.click(target) }
+}
+
+test "a click or a tap that closes a drop-down list paints nothing, and a later one does" {
+  set_time_limit(3m)
+  (tab, is_tap) = (open_on_touch_screen(1440, 900), each(false, true))
+  press(tab, spare_list, is_tap)
+  for (label, wait_text) in [
+    ("Reduced service only", "14 d 23 h "),
+    ("Free for downtime", "9 d 1 h "),
+  ] {
+    wait(1s)
+    press(tab, cell(1, thu + 2), is_tap)
+    expect tab.name_of(cell(1, thu + 2)) == "Thu 02:00–03:00: {label}"
+    expect worst_wait(tab).starts_with(wait_text)
+  }
+}
+
+test "a click that closes the chart's list paints, books, puts off and cancels nothing" {
+  set_time_limit(3m)
+  tab = open_tab("/")
+  tab.resize(1440, 2400)
+  book_job(tab, "Swap disks", hours_ahead: 168)
+  tab.click("Now")
+  before = saved(tab)
+  button = each(
+    "Paint it in",
+    "Book this plan",
+    "Put off a week: Swap disks",
+    "Cancel the booking of Swap disks",
+  )
+  tab.click("Work to chart")
+  wait(1s)
+  tab.click(button)
+  expect saved(tab) == before
+  wait(1s)
+  tab.click(button)
+  expect saved(tab) != before
 }
