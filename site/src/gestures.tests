@@ -1,6 +1,6 @@
 // One gesture does one thing. A stray stroke would allow downtime that no team has agreed to.
-import test_tabs { BoundingBox, BrowserTab, css, open_blank_tab, open_tab, wait }
-import ./steps { book_job, cell, fri, saved, slots_drawn, thu, worst_wait }
+import test_tabs { BoundingBox, BrowserTab, css, open_tab, wait }
+import ./steps { book_job, cell, fri, open_on_touch_screen, saved, slots_drawn, thu, worst_wait }
 
 with test_tabs
 
@@ -66,14 +66,6 @@ test "a double click on a week paints its hour, and a click can be followed by a
   tab.drag(cell(3, fri + 10), cell(3, fri + 11))
   expect slots_drawn(tab, 3, "free").filter(slot => slot / 24 == fri / 24)
     == [fri + 3, fri + 10, fri + 11]
-}
-
-fn open_on_touch_screen(width: Int, height: Int) -> BrowserTab {
-  tab = open_blank_tab()
-  tab.add_touch_screen()
-  tab.resize(width, height)
-  tab.visit("/")
-  tab
 }
 
 // Taps the middle of a box, whatever is there by now.

@@ -1,7 +1,7 @@
 // Steps that the page tests share. Their clock starts at exactly 09:00 on Monday 1 March 2027. In
 // the example, orders-main has the id 1, orders-dr has 2 and orders-reports has 3.
 import json
-import test_tabs { BrowserTab, css, open_tab, wait }
+import test_tabs { BrowserTab, css, open_blank_tab, open_tab, wait }
 import ./rules/calendar { Span, dated_text }
 import ./rules/samples { book, cluster_of, downtime, trio, week_with, workspace_of }
 import ./rules/workspace { Workspace }
@@ -70,6 +70,14 @@ pub fn open_with(workspace: Workspace) -> BrowserTab {
   tab = open_tab("/")
   tab.store(:unsent, "workspace", json.encode(workspace))
   tab.reload()
+  tab
+}
+
+pub fn open_on_touch_screen(width: Int, height: Int) -> BrowserTab {
+  tab = open_blank_tab()
+  tab.add_touch_screen()
+  tab.resize(width, height)
+  tab.visit("/")
   tab
 }
 

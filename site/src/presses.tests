@@ -1,0 +1,101 @@
+// Tries every kind of press, on all that could be harmed, with each menu and list open in turn.
+import test_tabs { BoundingBox, BrowserTab, css, wait }
+import ./steps { book_job, cell, open_on_touch_screen, saved, thu }
+
+with test_tabs
+
+type Press = click | slow_click | double_click | drag | tap | swipe
+
+// The whole page shows, with a booking, and a plan that would replace it.
+fn open_in_full() -> BrowserTab {
+  tab = open_on_touch_screen(1440, 2400)
+  book_job(tab, "Swap disks", hours_ahead: 168)
+  tab.click("Now")
+  wait(20s)
+  tab
+}
+
+// Presses the middle of a box, whatever gets the press.
+fn press_at(tab: BrowserTab, box: BoundingBox, press: Press) {
+  page = css(".page")
+  origin = tab.bounding_box(page)
+  (x, y) = (box.x + box.width / 2.0 - origin.x, box.y + box.height / 2.0 - origin.y)
+  if press is :tap | :swipe {
+    tab.finger_down(page, x, y)
+    if press == :swipe { tab.finger_move(page, x + 25.0, y) }
+    tab.finger_up()
+    return
+  }
+
+  tab.point_at(page, x, y)
+  if press == :double_click { return tab.double_click(page) }
+  tab.pointer_down()
+  if press == :slow_click { wait(1s) }
+  if press == :drag { tab.point_at(page, x + 25.0, y) }
+  tab.pointer_up()
+}
+
+fn menus_and_lists(tab: BrowserTab) -> List<BoundingBox> {
+  [tab.bounding_box("File"), tab.bounding_box("More for orders-dr")]
+    + tab.bounding_boxes(css("select"))
+}
+
+test "no press that closes a menu or a list changes anything, wherever it lands" {
+  set_time_limit(3m)
+  (tab, press) = (open_in_full(), each(Press.all))
+  before = saved(tab)
+  targets = [
+    cell(1, thu + 2),
+    "Paint it in",
+    "Book this plan",
+    "Put off a week: Swap disks",
+    "Cancel the booking of Swap disks",
+  ]
+  for opener in menus_and_lists(tab) {
+    for target in targets {
+      press_at(tab, opener, if press is :tap | :swipe { :tap } else { :click })
+      wait(1s)
+      press_at(tab, tab.bounding_box(target), press)
+      expect saved(tab) == before
+      wait(1s)
+    }
+  }
+
+  // With nothing open, the same press does paint.
+  press_at(tab, tab.bounding_box(targets[0]), press)
+  expect saved(tab) != before
+}
+
+const spare_list = "Copies that may be down at once"
+
+test "so it is when the keys opened the list, or it's closed at once" {
+  set_time_limit(3m)
+  tab = open_on_touch_screen(1440, 900)
+  if each(true, false) {
+    tab.press_in(spare_list, "space")
+    wait(1s)
+  } else {
+    tab.click(spare_list)
+  }
+
+  tab.click(cell(1, thu + 2))
+  expect saved(tab) is none
+  tab.click(cell(1, thu + 15))
+  expect saved(tab) is not none
+}
+
+test "a list that has already been closed doesn't cost a click" {
+  set_time_limit(3m)
+  tab = open_on_touch_screen(1440, 900)
+  tab.click(spare_list)
+  wait(1s)
+  match each(0..3) {
+    0 => tab.press("escape")
+    1 => tab.press("enter")
+    else => tab.click(spare_list)
+  }
+
+  wait(200ms)
+  tab.click(cell(1, thu + 2))
+  expect saved(tab) is not none
+}
