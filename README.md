@@ -42,7 +42,8 @@ The brief left the rest open, and this is what was decided.
 - The best hour is the one that lets the patch fit, or else cuts its worst wait most. Ties go to the one that lets more jobs fit, then to the lower average wait, and then to the smaller concession. That average, and "some would be done sooner", go by the same 52 weeks. A job's own waits aren't weighed.
 - The page keeps responding while it searches for the best hour, and then advises on the workspace as it is by then.
 - If another tab changes or removes a job or a freeze while its form is open, Save adds yours and replaces nothing, so two edits of one are both kept. If it changes the patch, or the server that a form is about, the first Save only says so, and a second goes ahead.
-- No hour is painted by a click or a tap that was meant for a menu or a form, either on a week or by a button such as "Paint it in". That means one that closes it, a double click's second, and any tap in the half second after. A later tap paints, and so do quick taps from one hour to the next. So does a drag, which has to go over 10 px to count as one.
+- No hour is painted by a click or a tap that was meant for a menu, a drop-down list or a form, either on a week or by a button such as "Paint it in". That means one that closes it, a double click's second, and any tap in the half second after. A later tap paints, and so do quick taps from one hour to the next. So does a drag, which has to go over 10 px to count as one, unless it began with a menu or a list open.
+- The browser draws the drop-down lists. The page can only tell that one is open where the browser has CSS's `:open`, as Chromium does from version 133. In any other, a click or a tap that closes a list without a choice still acts on what it lands on, if the browser passes it to the page.
 - Opening a file or starting again asks first, unless there's only the example or an empty cluster to lose. Undo lasts until the page is reloaded or another tab saves.
 - A cluster has up to six servers, since the planner weighs every order of the standbys. Removing a standby removes its own jobs and freezes, and one spare copy if there's more than one.
 
@@ -62,7 +63,7 @@ The brief left the rest open, and this is what was decided.
 - Removing a job removes its booking. Removing a standby removes that server's steps, and a booking that has no others. That flags nothing by itself, but the spare copy that goes with the standby can leave too many booked down, and then those are flagged. The standby's own jobs take their bookings along, wherever those were.
 - A booking whose undo times are all over reads "Past" until it's canceled or replaced.
 - The schedule lists the steps that aren't over, by their start and then in the servers' order, with the hours that were booked and today's names.
-- A click or a tap that was meant for a menu or a form books nothing, puts nothing off and cancels nothing, just as it paints nothing.
+- A click or a tap that was meant for a menu, a list or a form books nothing, puts nothing off and cancels nothing, just as it paints nothing.
 
 ### Putting a booking off
 
@@ -141,7 +142,7 @@ That the last strokes outlast a killed browser was also only tried by hand.
 
 ## The code
 
-site/src/rules has the rules, with no vars or views. Of its files, rivals.stet, shifts.stet and standing.stet are only proofs, and never run. store.stet, outlook.stet and subject.stet hold the state, presses.stet tells when a press was meant for a menu or a form, and site/src/views draws it all.
+site/src/rules has the rules, with no vars or views. Of its files, rivals.stet, shifts.stet and standing.stet are only proofs, and never run. store.stet, outlook.stet and subject.stet hold the state, presses.stet tells when a press was meant for a menu, a list or a form, and site/src/views draws it all.
 
 It uses Stet's look, data table, undo history, dialogs, menus, toasts, tooltips, shortcuts, file button and icons. These parts were left out:
 

@@ -223,8 +223,9 @@ test "a click or a tap that closes a drop-down list paints nothing, and a later 
 
 test "a click that closes the chart's list paints, books, puts off and cancels nothing" {
   set_time_limit(3m)
-  tab = open_tab("/")
-  tab.resize(1440, 2400)
+
+  // The simulated browser has no lists to open, and a touch screen takes the test to Chromium.
+  tab = open_on_touch_screen(1440, 2400)
   book_job(tab, "Swap disks", hours_ahead: 168)
   tab.click("Now")
   before = saved(tab)

@@ -1,9 +1,15 @@
-// Tells when a press was meant for a menu or a form. Those go away at the first tap of a double
-// tap, and the second lands on whatever was beneath.
+// Tells when a press was meant for a menu, a drop-down list or a form. Those go away at the first
+// tap of a double tap, and the second lands on whatever was beneath.
 import browser
 
 const menus_and_forms = "[aria-haspopup][aria-expanded=true], dialog[open]"
 const double_tap_ms = 500.0
+
+// In a browser that doesn't know `:open`, the `:is` makes this match nothing, and not throw.
+const open_lists = "select:is(:open)"
+
+// How long after the browser has closed a list the page may hear of the press that closed it.
+const list_lag = 100ms
 
 // Whether the latest press was made with one of them open, or is a tap that came within half a
 // second of one closing. A mouse needs no timing, since the browser counts its clicks.
@@ -12,23 +18,53 @@ pub var is_stray = false
 // The number of presses so far, which tells whether one came straight after another.
 pub var count = 0
 
-var was_open_at_press = false
+// Whether one of them was open as the latest press began.
+pub var was_open_at_press = false
+
+var was_list_open = false
 var last_open: F64? = none
 
 task listen {
   // This has to capture, since a popover has closed by the time that the page hears of the press.
-  window.on_pointerdown(
-    _ => @was_open_at_press = document.query_selector(menus_and_forms) is not none,
-    capture: true,
-  )
+  window.on_pointerdown(_ => note_what_is_open(), capture: true)
+
+  // No event says that a list has opened, so this looks after each that could open or close one.
+  window.on_click(click => if is_on_list(click) { watch_list() }, capture: true)
+  window.on_keydown(key => if is_on_list(key) { watch_list() }, capture: true)
+  window.on_keyup(key => if is_on_list(key) { watch_list() }, capture: true)
 
   // The page isn't told of a tap on a phone's own list of choices, or on its keyboard's Go.
-  window.on_change(
-    change => if change.target?.as<HTMLSelectElement>() is not none { note_closing() },
-    capture: true,
-  )
+  window.on_change(change => if is_on_list(change) { note_closing() }, capture: true)
   window.on_submit(_ => note_closing(), capture: true)
   await until false
+}
+
+fn is_on_list(event: Event) -> Bool { event.target?.as<HTMLSelectElement>() is not none }
+
+fn is_showing(selector: Str) -> Bool { document.query_selector(selector) is not none }
+
+// The browser closes a list before it tells the page of a mouse's press, so it's too late to look
+// then.
+action watch_list() {
+  restart if running
+
+  @was_list_open = is_showing(open_lists)
+  _ = await Window.next_frame()
+  while is_showing(open_lists) {
+    @was_list_open = true
+    _ = await Window.next_frame()
+  }
+
+  if not @was_list_open { return }
+  note_closing()
+  await sleep(list_lag)
+  @was_list_open = false
+}
+
+fn note_what_is_open() {
+  @was_open_at_press = @was_list_open or is_showing(open_lists) or is_showing(menus_and_forms)
+  watch_list.stop()
+  @was_list_open = false
 }
 
 fn note_closing() { @last_open = window.performance.now() }

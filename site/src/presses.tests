@@ -57,6 +57,9 @@ test "no press that closes a menu or a list changes anything, wherever it lands"
       wait(1s)
       press_at(tab, tab.bounding_box(target), press)
       expect saved(tab) == before
+
+      // A swipe leaves a server's menu open.
+      tab.press("escape")
       wait(1s)
     }
   }

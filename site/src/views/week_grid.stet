@@ -28,6 +28,9 @@ pub view WeekGrid(server: Server, patch: Work, brush: Access, advised: Int?, on.
 
   fn begin(pointer: PointerEvent) {
     if pointer.button != 0 or @dragging_pointer is not none { return }
+
+    // A press that closes a menu or a list paints nothing, even if it goes on to drag.
+    if presses.was_open_at_press { return }
     slot = slot_under(pointer)
     (@selection, @dragging_pointer, @is_using_keys) =
       (Block { anchor: slot, corner: slot }, pointer.id, false)
