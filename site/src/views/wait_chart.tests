@@ -1,5 +1,6 @@
 import test_tabs { BrowserTab, css, open_tab, wait }
-import ../steps { book_job }
+import ../rules/samples { trio }
+import ../steps { add_freeze, book_job, job_starts, open_with, reopen_after, show_plan }
 
 with test_tabs
 
@@ -51,13 +52,47 @@ test "the dot and the target are drawn at their hours" {
   expect (tab.bounding_box(css(".target")).y - plot.y - plot.height * 216.0 / 384.0).abs() < 1.5
 }
 
-test "an hour that has passed is let go" {
+test "a chosen hour that has passed becomes the one that Now gives" {
   tab = open_tab("/")
   tab.click("Now")
   wait(62m)
-  expect reading(tab) == "Sat 13 Mar 05:00 waits 14 d 23 h"
+  expect reading(tab) == "Mon 1 Mar 11:00 waits 5 d 17 h"
   tab.click("Now")
   expect reading(tab) == "Mon 1 Mar 11:00 waits 5 d 17 h"
+  tab.click("Worst hour")
+  wait(62m)
+  expect reading(tab) == "Sat 13 Mar 05:00 waits 14 d 23 h"
+}
+
+fn title(tab: BrowserTab) -> Text { tab.texts(css("#plan h2")).join("") }
+
+test "a job's plan that's read past the hour still books the soonest week" {
+  tab = reopen_after(open_with(trio()), 58m)
+  tab.click("Sat 6 Mar 00:00, show the plan for A")
+  expect title(tab) == "If “A” arrives Mon 1 Mar 10:00"
+  wait(4m)
+  expect title(tab) == "If “A” arrives Mon 1 Mar 11:00"
+  tab.click("Book this plan")
+  expect job_starts(tab)[0] == "Booked Sat 6 Mar 00:00"
+}
+
+test "a chosen hour that's still ahead stays" {
+  tab = reopen_after(open_with(trio()), 58m)
+  show_plan(tab, "A", hours_ahead: 8 * 24 + 2)
+  for pause in [0m, 4m] {
+    wait(pause)
+    expect title(tab) == "If “A” arrives Tue 9 Mar 12:00"
+  }
+}
+
+test "one that the chart no longer reaches becomes its last, until it's reached again" {
+  tab = open_with(trio())
+  add_freeze(tab, "Stocktake", "2027-05-01", "2027-05-01")
+  show_plan(tab, "A", hours_ahead: 50 * 24)
+  tab.press_in("Remove Stocktake", "enter")
+  expect title(tab) == "If “A” arrives Mon 29 Mar 08:00"
+  tab.click("Undo")
+  expect title(tab) == "If “A” arrives Tue 20 Apr 09:00"
 }
 
 // Swapping the disks takes six of Saturday's seven hours, so 02:00 is too late.
