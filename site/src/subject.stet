@@ -1,6 +1,6 @@
 // What the chart and the plan are about: the patch or one of the jobs, and one hour of arrival.
 import ./outlook
-import ./rules/forecast { Forecast }
+import ./rules/forecast { Forecast, shown_arrival }
 import ./rules/itinerary { Itinerary }
 import ./rules/plan { Planner }
 import ./store
@@ -31,12 +31,8 @@ pub live distant_steps = forecast.distant_steps(@cluster, @work, outlook.arrival
 // The booked steps that could hold it up. Of a job's own, that's those that are under way.
 pub live booked = @cluster.booked.filter(step => @cluster.competes_with(step, @work))
 
-// Until an hour is chosen, or once it has passed, this follows the worst one.
-pub live arrival = if @chosen_arrival is some(hour) and outlook.arrivals.has(hour) {
-  hour
-} else {
-  @forecast?.worst_arrival() else store.now
-}
+pub live arrival =
+  shown_arrival(@chosen_arrival, outlook.arrivals, @forecast?.worst_arrival() else store.now)
 
 live planner = Planner.of(@cluster, @work)
 pub live itinerary = @planner.map(planner => Itinerary.of(planner, @arrival))

@@ -49,6 +49,21 @@ pub fn period(cluster: Cluster, now: Int) -> Span {
   Span { from: now, until: now + min(weeks, max_weeks) * week_hours }
 }
 
+// The arrival whose plan is shown. The period moves with the clock and changes with the workspace.
+pub fn shown_arrival(chosen: Int?, arrivals: Span, worst: Int) -> Int {
+  require arrivals.from < arrivals.until
+  claim if chosen is none { result == worst }
+
+  // Once she has chosen an hour, the chart has none that's nearer to it than the one that's shown.
+  claim if chosen is some(hour) {
+    arrivals.from <= result < arrivals.until and every other in arrivals.from..arrivals.until {
+      (result - hour).abs() <= (other - hour).abs()
+    }
+  }
+
+  if chosen is some(hour) and arrivals.has(hour) { hour } else { worst }
+}
+
 // An arrival that isn't tried could meet one of these, and wait longer than the worst that's shown.
 pub fn distant_freezes(cluster: Cluster, arrivals: Span) -> List<Freeze> {
   claim every freeze in result {
