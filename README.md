@@ -26,6 +26,7 @@ It's written in Stet, whose pages are experimental. It has only been tried in Ch
 - Booked steps that aren't flagged or over keep those three rules together, and no server has two at once. No plan would break that if it were booked.
 - A booking never moves or vanishes unless you ask.
 - A step that's put off keeps its server, its weekday, its time of day and its length. Putting off one booking never moves or removes another.
+- The clock never swaps the arrival that you chose for the worst one.
 - Adding a booking or a freeze never makes the patch's figures look better.
 
 The brief left the rest open, and this is what was decided.
@@ -38,6 +39,7 @@ The brief left the rest open, and this is what was decided.
 - A wait runs from the arrival until the last server's work is done.
 - The average and the share that's done within the target cover the arrivals of the next 52 weeks (8,736 hours), whatever the freezes and bookings.
 - For the worst wait and the chart, arrivals are tried from now until a week after the last freeze or booked step, for 4 to 54 weeks. Plans keep to any later one.
+- The chart and the plan follow the worst arrival until you choose an hour, and again after "Worst hour" or choosing other work to chart. A chosen hour that has passed gives way to the one that "Now" gives. One that's beyond the chart gives way to the chart's last, for as long as the chart doesn't reach it.
 - The worst wait may not count a freeze that ends after those 54 weeks. The page warns of that beside the worst wait, with the advised hour, at the end of its copied message, with the chart and in the list of freezes. Of several, a warning names the one that starts first. A job's chart only warns of a freeze on one of the job's servers.
 - The best hour is the one that lets the patch fit, or else cuts its worst wait most. Ties go to the one that lets more jobs fit, then to the lower average wait, and then to the smaller concession. That average, and "some would be done sooner", go by the same 52 weeks. A job's own waits aren't weighed.
 - The page keeps responding while it searches for the best hour, and then advises on the workspace as it is by then.
@@ -91,6 +93,7 @@ These hold for every cluster, job and arrival hour, on any call that doesn't pan
 - Each wait in the chart is that of the soonest plan for its hour. The average and the share that's done within the target come from such waits, for every hour of the next 52 weeks. "Worst with no freezes" is the longest for a week of arrivals, with no freezes or bookings.
 - More freezes or bookings never give a shorter worst wait, a lower average or a larger share (`additions_never_flatter` in site/src/rules/forecast.stet). Booking a job again or putting it off frees its old hours, so the figures may then get better.
 - The worst wait is the true wait for the hour that it names, and no arrival that's tried waits longer. Unless there's a freeze or a booking to warn of, nor does any later one, however far off, for the patch or for a job (`worst_wait_is_the_worst` in site/src/rules/forecast.stet).
+- Once an hour is chosen, the arrival that's shown is the chart's nearest to it, whichever is the worst (`shown_arrival` in site/src/rules/forecast.stet).
 - A freeze or a booking is only one to warn of if it ends over 54 weeks away and could hold up the work. Which one a warning names, and that each place shows it, is only tested.
 - Work is said never to fit just when one of its servers has no window for it, or it needs downtime and no copy can be spared. Then no plan could keep the rules.
 - The hours that a server is said to lack are the closed hours of one window, and no window lacks fewer.

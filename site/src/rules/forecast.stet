@@ -61,7 +61,8 @@ pub fn shown_arrival(chosen: Int?, arrivals: Span, worst: Int) -> Int {
     }
   }
 
-  if chosen is some(hour) and arrivals.has(hour) { hour } else { worst }
+  hour = chosen else return worst
+  hour.clamp(arrivals.from, arrivals.until - 1)
 }
 
 // An arrival that isn't tried could meet one of these, and wait longer than the worst that's shown.
