@@ -1,10 +1,8 @@
 // Tries every kind of press, on all that could be harmed, with each menu and list open in turn.
 import test_tabs { BoundingBox, BrowserTab, css, wait }
-import ./steps { book_job, cell, open_on_touch_screen, saved, thu }
+import ./steps { Press, book_job, cell, open_on_touch_screen, press_at, saved, thu }
 
 with test_tabs
-
-type Press = click | slow_click | double_click | drag | tap | swipe
 
 // The whole page shows, with a booking, and a plan that would replace it.
 fn open_in_full() -> BrowserTab {
@@ -13,26 +11,6 @@ fn open_in_full() -> BrowserTab {
   tab.click("Now")
   wait(20s)
   tab
-}
-
-// Presses the middle of a box, whatever gets the press.
-fn press_at(tab: BrowserTab, box: BoundingBox, press: Press) {
-  page = css(".page")
-  origin = tab.bounding_box(page)
-  (x, y) = (box.x + box.width / 2.0 - origin.x, box.y + box.height / 2.0 - origin.y)
-  if press is :tap | :swipe {
-    tab.finger_down(page, x, y)
-    if press == :swipe { tab.finger_move(page, x + 25.0, y) }
-    tab.finger_up()
-    return
-  }
-
-  tab.point_at(page, x, y)
-  if press == :double_click { return tab.double_click(page) }
-  tab.pointer_down()
-  if press == :slow_click { wait(1s) }
-  if press == :drag { tab.point_at(page, x + 25.0, y) }
-  tab.pointer_up()
 }
 
 fn menus_and_lists(tab: BrowserTab) -> List<BoundingBox> {

@@ -1,7 +1,7 @@
 // Steps that the page tests share. Their clock starts at exactly 09:00 on Monday 1 March 2027. In
 // the example, orders-main has the id 1, orders-dr has 2 and orders-reports has 3.
 import json
-import test_tabs { BrowserTab, css, open_blank_tab, open_tab, wait }
+import test_tabs { BoundingBox, BrowserTab, css, open_blank_tab, open_tab, wait }
 import ./rules/calendar { Span, dated_text }
 import ./rules/samples { book, cluster_of, downtime, trio, week_with, workspace_of }
 import ./rules/workspace { Workspace }
@@ -66,10 +66,14 @@ pub fn add_job(tab: BrowserTab, name: Str, hours: Int) {
   tab.click("Save")
 }
 
-pub fn open_with(workspace: Workspace) -> BrowserTab {
-  tab = open_tab("/")
+pub fn load(tab: BrowserTab, workspace: Workspace) {
   tab.store(:unsent, "workspace", json.encode(workspace))
   tab.reload()
+}
+
+pub fn open_with(workspace: Workspace) -> BrowserTab {
+  tab = open_tab("/")
+  load(tab, workspace)
   tab
 }
 
@@ -81,9 +85,35 @@ pub fn open_on_touch_screen(width: Int, height: Int) -> BrowserTab {
   tab
 }
 
-pub fn open_booked(names: [Str], take workspace: Workspace = trio()) -> BrowserTab {
+pub type Press = click | slow_click | double_click | drag | tap | swipe
+
+// Presses the middle of a box, whatever gets the press.
+pub fn press_at(tab: BrowserTab, box: BoundingBox, press: Press) {
+  page = css(".page")
+  origin = tab.bounding_box(page)
+  (x, y) = (box.x + box.width / 2.0 - origin.x, box.y + box.height / 2.0 - origin.y)
+  if press is :tap | :swipe {
+    tab.finger_down(page, x, y)
+    if press == :swipe { tab.finger_move(page, x + 25.0, y) }
+    tab.finger_up()
+    return
+  }
+
+  tab.point_at(page, x, y)
+  if press == :double_click { return tab.double_click(page) }
+  tab.pointer_down()
+  if press == :slow_click { wait(1s) }
+  if press == :drag { tab.point_at(page, x + 25.0, y) }
+  tab.pointer_up()
+}
+
+pub fn with_booked(names: [Str], take workspace: Workspace = trio()) -> Workspace {
   for name in names { book(edit workspace, name, arrival: start_hour) }
-  open_with(workspace)
+  workspace
+}
+
+pub fn open_booked(names: [Str], workspace: Workspace = trio()) -> BrowserTab {
+  open_with(with_booked(names, workspace: workspace))
 }
 
 pub fn reopen_after(tab: BrowserTab, time: Duration) -> BrowserTab {

@@ -1,9 +1,10 @@
-import test_tabs { BrowserTab, css, open_blank_tab, open_tab, wait }
+import test_tabs { BoundingBox, BrowserTab, css, open_tab, wait }
 import ../rules/samples { book, downtime, job_named, trio, trio_and_all }
 import ../rules/workspace { Job }
 import ../steps {
-  add_freeze, book_job, copied, job_starts, open_booked, open_with, reopen_after, save_unheard,
-  saved, second_browser, start_hour, until_saturday, worst_wait,
+  Press, add_freeze, book_job, copied, job_starts, load, open_booked, open_on_touch_screen,
+  open_with, press_at, reopen_after, save_unheard, saved, second_browser, start_hour,
+  until_saturday, with_booked, worst_wait,
 }
 
 with test_tabs
@@ -225,12 +226,8 @@ test "a click or a double click that closes a menu puts nothing off, even after 
 test "the button stays under the finger, as flags come and go and the plan above it changes" {
   set_time_limit(2m)
   (width, height) = each((360, 740), (1440, 900))
-  tab = open_blank_tab()
-  tab.add_touch_screen()
-  tab.resize(width, height)
-  tab.visit("/")
-  tab.store(:unsent, "workspace", saved(open_booked(["A", "B"])))
-  tab.reload()
+  tab = open_on_touch_screen(width, height)
+  load(tab, with_booked(["A", "B"]))
   tab.focus("Put off a week: A")
   top = tab.bounding_box("Put off a week: A").y
   for (day, flags) in [(13, 2), (20, 0), (27, 0)] {
@@ -243,4 +240,25 @@ test "the button stays under the finger, as flags come and go and the plan above
   }
 
   expect not tab.overflows_horizontally(css("html"))
+}
+
+test "two presses in one spot are two weeks, though the first makes a clash" {
+  set_time_limit(3m)
+  (width, height, along, press) = each(
+    (1024, 768, 0.5, Press.click),
+    (1024, 768, 0.5, Press.double_click),
+    (1440, 900, 0.8, Press.click),
+    (1920, 1080, 0.8, Press.click),
+    (820, 1180, 0.5, Press.tap),
+  )
+  tab = open_on_touch_screen(width, height)
+  load(tab, with_booked(["A", "B"]))
+  tab.focus("Put off a week: A")
+  button = tab.bounding_box("Put off a week: A")
+  spot = BoundingBox { ..button, x: button.x + button.width * along, width: 0.0 }
+  press_at(tab, spot, press)
+  wait(1s)
+  if press != :double_click { press_at(tab, spot, press) }
+  expect job_starts(tab)[..2] == ["Booked Sat 20 Mar 00:00", "Booked Sat 13 Mar 00:00"]
+  expect tab.count(css(".clashes")) == 0
 }
