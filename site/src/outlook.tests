@@ -2,7 +2,7 @@ import test_tabs { BrowserTab, becomes_true, css, open_tab, wait }
 import ./rules/calendar { Hour }
 import ./rules/cluster { Cluster, Freeze, Scope }
 import ./rules/samples { downtime, freeze, scattered, workspace_of }
-import ./steps { open_with, paint_hour, start_hour }
+import ./steps { book_job, open_with, paint_hour, start_hour }
 
 with test_tabs, Stopwatch = SlowStopwatch {}
 
@@ -71,4 +71,21 @@ test "the real stopwatch follows the clock" {
   start = RealStopwatch {}.micros()
   wait(40ms)
   expect RealStopwatch {}.micros() - start == 40_000
+}
+
+test "advice that comes late doesn't move “Put off a week” from under the pointer" {
+  set_time_limit(3m)
+  tab = open_tab("/")
+  tab.resize(900, 2100)
+  book_job(tab, "Swap disks")
+  _ = final_advice(tab)
+
+  // The advice has to be in view, or the browser itself makes up for it.
+  tab.scroll_by(css(".top-bar"), 0.0, tab.bounding_box(css(".page")).y + each(0.0, 150.0))
+  top = tab.bounding_box("Put off a week: Swap disks").y
+  tab.click("Put off a week: Swap disks")
+  expect is_searching(tab)
+  _ = final_advice(tab)
+  wait(100ms)
+  expect (tab.bounding_box("Put off a week: Swap disks").y - top).abs() < 2.0
 }

@@ -1,5 +1,5 @@
 import test_tabs { BoundingBox, BrowserTab, css, open_tab, wait }
-import ../rules/samples { book, downtime, job_named, trio, trio_and_all }
+import ../rules/samples { book, downtime, freeze, job_named, trio, trio_and_all }
 import ../rules/workspace { Job }
 import ../steps {
   Press, add_freeze, book_job, copied, job_starts, load, open_booked, open_on_touch_screen,
@@ -261,4 +261,38 @@ test "two presses in one spot are two weeks, though the first makes a clash" {
   if press != :double_click { press_at(tab, spot, press) }
   expect job_starts(tab)[..2] == ["Booked Sat 20 Mar 00:00", "Booked Sat 13 Mar 00:00"]
   expect tab.count(css(".clashes")) == 0
+}
+
+// Taps the button's spot, and checks that it's still there once the page has settled.
+fn expect_week_added(tab: BrowserTab, button: BoundingBox, start: Str) {
+  press_at(tab, button, :tap)
+  wait(20s)
+  expect job_starts(tab)[1] == "Booked Sat {start} 00:00"
+  after = tab.bounding_box("Put off a week: B")
+  expect (after.x - button.x).abs() < 1.0 and (after.y - button.y).abs() < 2.0
+}
+
+// A window this tall shows the whole page, and so can't scroll.
+const tall = 3200
+
+test "at any size, and at the page's end, the button stays put as flags come and go" {
+  set_time_limit(3m)
+  (width, height) =
+    each((320, 640), (600, 900), (740, 1400), (900, tall), (1040, 1900), (1280, 720), (2560, 1440))
+  tab = open_on_touch_screen(width, height)
+
+  // B meets the freeze, then nothing, then A in the row above it, and then nothing.
+  var workspace = with_booked(["B"])
+  book(edit workspace, "A", arrival: start_hour + 2 * 168)
+  workspace.save_freeze(freeze(start_hour + 111, start_hour + 112))
+  load(tab, workspace)
+  tab.scroll_by(css(".top-bar"), 0.0, 9000.0)
+
+  // In a low window, it has to come back a little for the button to show.
+  tab.scroll_by(css(".top-bar"), 0.0, min(tab.bounding_box("Put off a week: B").y - 100.0, 0.0))
+  button = tab.bounding_box("Put off a week: B")
+  for (start, flags) in [("13 Mar", 0), ("20 Mar", 2), ("27 Mar", 0)] {
+    expect_week_added(tab, button, start)
+    expect tab.count(css("#jobs .clashes")) == flags
+  }
 }
