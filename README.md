@@ -70,8 +70,8 @@ The brief left the rest open, and this is what was decided.
 ### Putting a booking off
 
 - "Put off a week" starts each of a booking's steps 168 hours later, with the kind and hours that were booked, whatever the job needs now. The page gives the new start of the earliest step that moved.
-- A step whose start has passed by the time of the press stays where it is. A booking with no other step has no button.
-- Each press is saved, and is one step for Undo. Quick presses all count, so a double click on the button is two weeks. The page scrolls to keep the button under the pointer if what's above it changes height.
+- A step whose start has passed by the time of the press stays where it is. A booking with no other step has no button, and its place is left empty.
+- Each press is saved, and is one step for Undo. Quick presses all count, so a double click on the button is two weeks. The button stays under the pointer, at any size of window. The page scrolls if what's above it changes height, and takes on a margin where it can't scroll far enough. On a small screen, the messages may still cover it.
 - A booking moves even if it then meets a freeze or leaves too many copies down. It's flagged as after any edit, and so is any other that's down then. Another press can take it past the clash. Like booking again, it frees the old hours, so the patch's figures may get better.
 - No server has two steps at once, and that outranks the button. If a step would land on another booking's hours on its own server, none of the steps moves, and the page names the booking that's in the way. "Plan again" can take it further.
 - Nothing moves either, and the page says why, if another tab has changed or canceled that booking's steps just before the press, if the last start has only just passed, or if a step would start too late to be saved, some 400 years after the year 9999.
@@ -134,7 +134,7 @@ The proofs stop at site/src/rules. Nothing proves that a press makes the change 
 - Turning hours into text, including the dates in a plan's rows, and whether a freeze is said to be in force.
 - When the page says that the only copy goes down.
 - The start that's shown for a booking, the worst wait beside "Book this plan", the count of those that clash, and the copied schedule.
-- When "Put off a week" is shown, what the page says after a press, and that the button doesn't move up or down. It can still move sideways (REVIEWS.md).
+- When "Put off a week" is shown, what the page says after a press, and that the button stays under the pointer, in windows from 320 to 2560 px wide.
 - All that's drawn, and the gestures, forms, Undo, saving and two tabs at once. Page tests read back the figures, the warnings, the chart and the timeline. Taps have only been tried on Chromium's emulated touch screen.
 
 In case a claim has misread a rule, waits are also compared with a plain model that goes an hour at a time (site/src/rules/model.tests). Its clusters have up to six servers, windows all over the week, freezes of up to three weeks, and up to 16 booked steps. Putting off is compared with such a model too, among random edits (site/src/rules/schedule.tests).

@@ -17,6 +17,12 @@
 
 html, body { background: var(--desk); }
 
+/* A scroll bar that came and went would move the buttons sideways. */
+html { scrollbar-gutter: stable; }
+
+/* It takes in any margin that steady.stet gives to main. */
+.page { display: flow-root; }
+
 .page > main {
   display: grid;
   grid-template-columns: minmax(0, 1fr);
@@ -76,6 +82,12 @@ html, body { background: var(--desk); }
 
 .lists { display: grid; grid-template-columns: repeat(auto-fit, minmax(min(34rem, 100%), 1fr)); gap: 0.9rem; }
 .panel td, .panel .empty, .panel .alert { overflow-wrap: anywhere; }
+
+/* Columns that went by their contents would move "Put off a week" as flags come and go. */
+#jobs table:has(.booking) { table-layout: fixed; }
+#jobs table:has(.booking) th:first-child { width: 32%; }
+#jobs table:has(.booking) td { white-space: normal; }
+
 .two-lines b { font-weight: 600; }
 .two-lines small { display: block; font-weight: 400; color: var(--muted-foreground); }
 

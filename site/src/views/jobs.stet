@@ -1,5 +1,4 @@
 // The list of long jobs, and whether each of them fits or is booked.
-import browser
 import fields
 import icons { Icon }
 import extra/data_table { actions_column, column }
@@ -13,6 +12,7 @@ import ../store { time_text }
 import ../subject
 import ./clashes { Clashes }
 import ./forms { RowButtons, scope_text }
+import ./steady
 import ./work_forms { JobForm, new_job }
 
 // `start` is none if the job never fits.
@@ -107,6 +107,8 @@ view Booked(row: JobRow, booking: Booking) {
       }
       if not store.current.steps_to_put_off(row.id, store.now).is_empty() {
         <PutOffButton row={row}/>
+      } else {
+        <span class="no-put-off"></span>
       }
       <button
         class="link"
@@ -128,7 +130,7 @@ view PutOffButton(row: JobRow) {
     if not is_repeat and not presses.is_meant(click) { return }
     if click.click_count > 0 {
       @last_press = presses.count
-      hold_in_place("#put-off-{row.id}")
+      steady.hold_in_place("#put-off-{row.id}")
     }
 
     put_off(row)
@@ -142,20 +144,6 @@ view PutOffButton(row: JobRow) {
   >
     "Put off a week"
   </button>
-}
-
-// The plan and the flags above a button change their height, and the next press would miss it.
-action hold_in_place(selector: Text) {
-  restart if running
-
-  before = top_of(selector) else return
-  await next_draw()
-  after = top_of(selector) else return
-  window.scroll_by(top: after - before)
-}
-
-fn top_of(selector: Str) -> F64? {
-  document.query_selector(selector)?.get_bounding_client_rect().top
 }
 
 fn put_off(row: JobRow) {

@@ -296,3 +296,16 @@ test "at any size, and at the page's end, the button stays put as flags come and
     expect tab.count(css("#jobs .clashes")) == flags
   }
 }
+
+test "when a press finds that the start has passed, the next in that spot cancels nothing" {
+  tab = reopen_after(open_booked(["A"]), until_saturday - 20s)
+  tab.focus("Put off a week: A")
+  button = tab.bounding_box("Put off a week: A")
+  wait(30s)
+  for _ in 0..2 {
+    press_at(tab, button, :click)
+    wait(1s)
+  }
+
+  expect job_starts(tab)[0] == "Booked Sat 6 Mar 00:00" and not tab.is_visible("Put off a week: A")
+}
