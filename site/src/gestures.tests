@@ -1,6 +1,9 @@
 // One gesture does one thing. A stray stroke would allow downtime that no team has agreed to.
 import test_tabs { BoundingBox, BrowserTab, css, open_tab, wait }
-import ./steps { book_job, cell, fri, open_on_touch_screen, saved, slots_drawn, thu, worst_wait }
+import ./steps {
+  book_job, cell, fri, job_starts, load, open_on_touch_screen, saved, slots_drawn, thu, with_booked,
+  worst_wait,
+}
 
 with test_tabs
 
@@ -242,4 +245,29 @@ test "a click that closes the chart's list paints, books, puts off and cancels n
   wait(1s)
   tab.click(button)
   expect saved(tab) != before
+}
+
+test "a second tap that was meant for a form removes nothing, and a later one does" {
+  set_time_limit(3m)
+  tab = open_on_touch_screen(390, 844)
+  load(tab, with_booked(["A"]))
+  for step in ["Edit A", "Save"] { tab.tap(step) }
+  wait(450ms)
+  tab.tap("Remove A")
+  expect job_starts(tab)[0] == "Booked Sat 6 Mar 00:00"
+  wait(1s)
+  tab.tap("Remove A")
+  expect job_starts(tab) == ["Sat 6 Mar 00:00", "Sat 6 Mar 00:00"]
+}
+
+test "a click that closes the File menu removes nothing, and a later one or a key does" {
+  set_time_limit(3m)
+  tab = open_tab("/")
+  tab.resize(1440, 2400)
+  remove = each("Remove Audit", "Remove Swap disks")
+  tab.click("File")
+  tab.click(remove)
+  expect tab.is_visible(remove) and saved(tab) is none
+  if each(true, false) { tab.click(remove) } else { tab.press_in(remove, "enter") }
+  expect not tab.is_visible(remove)
 }
