@@ -80,3 +80,31 @@ test "a list that has already been closed doesn't cost a click" {
   tab.click(cell(1, thu + 2))
   expect saved(tab) is not none
 }
+
+test "no button on the page changes anything for a press that closes a list" {
+  set_time_limit(5m)
+  (tab, press) = (open_in_full(), each(Press.click, Press.double_click))
+
+  // This leaves something to redo, as well as to undo.
+  for step in ["Remove Audit", "Undo"] { tab.press_in(step, "enter") }
+  wait(20s)
+  before = saved(tab)
+  buttons = css(".top-bar button, main button")
+  for at in 0..tab.bounding_boxes(buttons).size {
+    tab.click("Work to chart")
+    press_at(tab, tab.bounding_boxes(buttons)[at], press)
+    expect saved(tab) == before
+
+    // It may have opened a menu or a form.
+    tab.press("escape")
+    wait(1s)
+  }
+}
+
+test "nor does the button that only the example has" {
+  tab = open_on_touch_screen(1440, 900)
+  for step in ["File", "Start your own"] { tab.click(step) }
+  expect saved(tab) is none
+  tab.click("Start your own")
+  expect saved(tab) is not none
+}
