@@ -26,6 +26,7 @@ It's written in Stet, whose pages are experimental. It has only been tried in Ch
 - Booked steps that aren't flagged or over keep those three rules together, and no server has two at once. No plan would break that if it were booked.
 - A booking never moves or vanishes unless you ask.
 - A step that's put off keeps its server, its weekday, its time of day and its length. Putting off one booking never moves or removes another.
+- A press that closes a menu, a list or a form never paints, books, puts off, cancels or removes what lies beneath it. Some browsers set a limit on this for lists (below).
 - The clock never swaps the arrival that you chose for the worst one.
 - Adding a booking or a freeze never makes the patch's figures look better.
 
@@ -45,6 +46,7 @@ The brief left the rest open, and this is what was decided.
 - The page keeps responding while it searches for the best hour, and then advises on the workspace as it is by then.
 - If another tab changes or removes a job or a freeze while its form is open, Save adds yours and replaces nothing, so two edits of one are both kept. If it changes the patch, or the server that a form is about, the first Save only says so, and a second goes ahead.
 - No hour is painted by a click or a tap that was meant for a menu, a drop-down list or a form, either on a week or by a button such as "Paint it in". That means one that closes it, a double click's second, and any tap in the half second after. A later tap paints, and so do quick taps from one hour to the next. So does a drag, which has to go over 10 px to count as one, unless it began with a menu or a list open.
+- Nor does such a click or tap book, put off, cancel or remove anything. Undo, Redo and "Start your own" ignore it too, since they could do any of those. A later one works, and so do the keys.
 - The browser draws the drop-down lists. The page can only tell that one is open where the browser has CSS's `:open`, as Chromium does from version 133. In any other, a click or a tap that closes a list without a choice still acts on what it lands on, if the browser passes it to the page.
 - Opening a file or starting again asks first, unless there's only the example or an empty cluster to lose. Undo lasts until the page is reloaded or another tab saves.
 - A cluster has up to six servers, since the planner weighs every order of the standbys. Removing a standby removes its own jobs and freezes, and one spare copy if there's more than one.
@@ -65,7 +67,6 @@ The brief left the rest open, and this is what was decided.
 - Removing a job removes its booking. Removing a standby removes that server's steps, and a booking that has no others. That flags nothing by itself, but the spare copy that goes with the standby can leave too many booked down, and then those are flagged. The standby's own jobs take their bookings along, wherever those were.
 - A booking whose undo times are all over reads "Past" until it's canceled or replaced.
 - The schedule lists the steps that aren't over, by their start and then in the servers' order, with the hours that were booked and today's names.
-- A click or a tap that was meant for a menu, a list or a form books nothing, puts nothing off and cancels nothing, just as it paints nothing.
 
 ### Putting a booking off
 

@@ -271,3 +271,12 @@ test "a click that closes the File menu removes nothing, and a later one or a ke
   if each(true, false) { tab.click(remove) } else { tab.press_in(remove, "enter") }
   expect not tab.is_visible(remove)
 }
+
+test "a double click on Undo or Redo is two steps" {
+  tab = open_tab("/")
+  for freeze in ["Audit", "Product launch"] { tab.click("Remove {freeze}") }
+  tab.double_click("Undo")
+  expect tab.count(css("#freezes .row-buttons")) == 2
+  tab.double_click("Redo")
+  expect tab.count(css("#freezes .row-buttons")) == 0
+}

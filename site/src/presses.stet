@@ -85,3 +85,12 @@ pub fn note_lift(lift: PointerEvent) {
 pub fn is_meant(click: PointerEvent) -> Bool {
   click.click_count == 0 or (click.click_count == 1 and not @is_stray)
 }
+
+// The same, for a button whose quick presses all count. A double click's second is meant if its
+// first was. The button keeps `last_press`, which tells whether that first one was on it too.
+pub fn is_meant_each_time(click: PointerEvent, edit last_press: Int?) -> Bool {
+  is_repeat = click.click_count > 1 and last_press == @count - 1
+  if not is_repeat and not is_meant(click) { return false }
+  if click.click_count > 0 { last_press = @count }
+  true
+}

@@ -95,9 +95,10 @@ test "no button on the page changes anything for a press that closes a list" {
     press_at(tab, tab.bounding_boxes(buttons)[at], press)
     expect saved(tab) == before
 
-    // It may have opened a menu or a form.
+    // It may have opened a form, or a menu that a double click has taken the keys from.
     tab.press("escape")
     wait(1s)
+    press_at(tab, tab.bounding_box(css("h1")), :click)
   }
 }
 

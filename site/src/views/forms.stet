@@ -1,6 +1,7 @@
 // The parts that the forms share.
 import icons { Icon }
 import widgets/dialog
+import ../presses
 import ../rules/cluster { Scope, Server }
 import ../store
 
@@ -71,12 +72,11 @@ pub view RowButtons(name: Str, on.change, on.remove) {
     >
       <Icon name={icons.pencil}/>
     </button>
-    // The next row moves up under the pointer, so a double click would remove that too.
     <button
       class="ghost icon small"
       aria-label="Remove {name}"
       data-tip="Remove"
-      on.click={if event.click_count < 2 { on.remove() }}
+      on.click={if presses.is_meant(event) { on.remove() }}
     >
       <Icon name={icons.trash_2}/>
     </button>

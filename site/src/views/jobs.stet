@@ -125,14 +125,8 @@ view PutOffButton(row: JobRow) {
   var last_press: Int? = none
 
   fn press(click: PointerEvent) {
-    // Each press adds a week, so a double click's second counts if its first was here too.
-    is_repeat = click.click_count > 1 and @last_press == presses.count - 1
-    if not is_repeat and not presses.is_meant(click) { return }
-    if click.click_count > 0 {
-      @last_press = presses.count
-      steady.hold_in_place("#put-off-{row.id}")
-    }
-
+    if not presses.is_meant_each_time(click, edit @last_press) { return }
+    if click.click_count > 0 { steady.hold_in_place("#put-off-{row.id}") }
     put_off(row)
   }
 

@@ -1,8 +1,11 @@
 import icons { Icon }
+import ../presses
 import ../store
 import ./file_menu { FileMenu, start_empty }
 
 pub view TopBar(on.help) {
+  var last_press: Int? = none
+
   <header class="top-bar">
     <h1><Icon name={icons.paint_roller}/>"Maintenance Window Painter"</h1>
     <p class="muted roomy-only">"How long could an urgent patch be left waiting?"</p>
@@ -10,7 +13,9 @@ pub view TopBar(on.help) {
       if store.is_example {
         <p class="example roomy-only">
           "This is an example. "
-          <button class="link" on.click={start_empty()}>"Start your own"</button>
+          <button class="link" on.click={if presses.is_meant(event) { start_empty() }}>
+            "Start your own"
+          </button>
         </p>
       }
       <FileMenu/>
@@ -19,7 +24,7 @@ pub view TopBar(on.help) {
         aria-label="Undo"
         data-tip="Undo"
         disabled={not store.can_undo}
-        on.click={store.go_back()}
+        on.click={if presses.is_meant_each_time(event, edit @last_press) { store.go_back() }}
       >
         <Icon name={icons.undo_2}/>
       </button>
@@ -28,7 +33,7 @@ pub view TopBar(on.help) {
         aria-label="Redo"
         data-tip="Redo"
         disabled={not store.can_redo}
-        on.click={store.go_forward()}
+        on.click={if presses.is_meant_each_time(event, edit @last_press) { store.go_forward() }}
       >
         <Icon name={icons.redo_2}/>
       </button>
