@@ -29,6 +29,7 @@ task listen {
   window.on_pointerdown(_ => note_what_is_open(), capture: true)
 
   // No event says that a list has opened, so this looks after each that could open or close one.
+  window.on_mousedown(press => if is_on_list(press) { watch_list() }, capture: true)
   window.on_click(click => if is_on_list(click) { watch_list() }, capture: true)
   window.on_keydown(key => if is_on_list(key) { watch_list() }, capture: true)
   window.on_keyup(key => if is_on_list(key) { watch_list() }, capture: true)

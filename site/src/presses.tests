@@ -49,14 +49,23 @@ test "no press that closes a menu or a list changes anything, wherever it lands"
 
 const spare_list = "Copies that may be down at once"
 
-test "so it is when the keys opened the list, or it's closed at once" {
+test "so it is however the list was opened, and however soon it's closed" {
   set_time_limit(3m)
   tab = open_on_touch_screen(1440, 900)
-  if each(true, false) {
-    tab.press_in(spare_list, "space")
-    wait(1s)
-  } else {
-    tab.click(spare_list)
+  match each(0..3) {
+    0 => tab.click(spare_list)
+    1 => {
+      tab.press_in(spare_list, "space")
+      wait(1s)
+    }
+    else => {
+      // This press slides off the list before it's let go, so the list gets no click.
+      tab.point_at(spare_list, 5.0, 5.0)
+      tab.pointer_down()
+      wait(200ms)
+      tab.point_at(spare_list, 5.0, -10.0)
+      tab.pointer_up()
+    }
   }
 
   tab.click(cell(1, thu + 2))
