@@ -48,14 +48,14 @@ The brief left the rest open, and this is what was decided.
 - No hour is painted by a click or a tap that was meant for a menu, a drop-down list or a form, either on a week or by a button such as "Paint it in". That means one that closes it, a double click's second, and any tap in the half second after. A later tap paints, and so do quick taps from one hour to the next. So does a drag, which has to go over 10 px to count as one, unless it began with a menu or a list open.
 - Nor does such a click or tap book, put off, cancel or remove anything. Undo, Redo and "Start your own" ignore it too, since they could do any of those. A later one works, and so do the keys.
 - The browser draws the drop-down lists. The page can only tell that one is open where the browser has CSS's `:open`, as Chromium does from version 133. In any other, a click or a tap that closes a list without a choice still acts on what it lands on, if the browser passes it to the page.
-- Opening a file or starting again asks first, unless there's only the example or an empty cluster to lose. Undo lasts until the page is reloaded or another tab saves.
+- Opening a file or starting again asks first, unless there's only the example or an empty cluster to lose. Undo goes back up to 200 steps, and lasts until the page is reloaded or another tab saves.
 - A cluster has up to six servers, since the planner weighs every order of the standbys. Removing a standby removes its own jobs and freezes, and one spare copy if there's more than one.
 
 ### Bookings
 
 - "Book this plan" fixes the steps shown, for any job and arrival hour, and says beforehand what the patch's worst wait would be. The patch can't be booked.
 - A step is under way once its start has passed, until its undo time ends. A job that has one, by the clock at the press, can't be booked again. The page says so beside the button and after a press, with when the last such step ends. The booking can still be canceled or put off.
-- A job has one booking at most, and booking again replaces it. Its own plan and chart keep to its steps that are under way, and ignore its others. They go by a clock that's read once a minute. Every chart covers the same arrivals, though, so a job's own booking can lengthen its chart.
+- A job has one booking at most, and booking again replaces it. Its own plan and chart keep to its steps that are under way, and ignore its others. The page reads the clock once a minute, so a plan may ignore a step for its first minute, though it can't be booked then. Every chart covers the same arrivals, though, so a job's own booking can lengthen its chart.
 - Nothing is booked, and the page says so, if by the time of the press the first step's start has passed, or another tab has changed the job or which servers it's on, or has made the plan break a rule. A plan that's only no longer the soonest is still booked.
 - A booked step holds its server, against work of either kind, until its undo time ends. A downtime step is also a copy down, on the main server too, and whichever servers the other work is on. Spare copies that are left over may be used.
 - Every plan is the soonest that keeps to the bookings. Its row names those that took a window from its server, by holding it or by using up the spare copies. "Worst with no freezes" leaves bookings out too, and says so if there are any.
@@ -136,7 +136,7 @@ The proofs stop at site/src/rules. Nothing proves that a press makes the change 
 - When the page says that the only copy goes down.
 - The start that's shown for a booking, the worst wait beside "Book this plan", the count of those that clash, and the copied schedule.
 - When "Put off a week" is shown, what the page says after a press, and that the button stays under the pointer, in windows from 320 to 2560 px wide.
-- All that's drawn, and the gestures, forms, Undo, saving and two tabs at once. Page tests read back the figures, the warnings, the chart and the timeline. Taps have only been tried on Chromium's emulated touch screen.
+- All that's drawn, and the gestures, forms, Undo, saving and two tabs at once. Page tests read back the figures, the warnings, the chart and the timeline. Taps have only been tried on Chromium's emulated touch screen, and drop-down lists only in headless Chromium. A press that closes a list is tried on every button that the example shows once it has a booking (site/src/presses.tests).
 
 In case a claim has misread a rule, waits are also compared with a plain model that goes an hour at a time (site/src/rules/model.tests). Its clusters have up to six servers, windows all over the week, freezes of up to three weeks, and up to 16 booked steps. Putting off is compared with such a model too, among random edits (site/src/rules/schedule.tests).
 

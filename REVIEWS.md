@@ -1,5 +1,7 @@
 # Reviews
 
+Bugs 1 to 3 below have been fixed, and so have the faults in questions 1 and 2. The owner has settled the other questions as the page behaves. README.md says what holds today.
+
 ## 9 January 2027, after "Put off a week"
 
 I read the code and its claims, and drove the built page in Chromium, with a mouse, keys and an emulated touch screen, from 360 to 1920 px wide. I tried repeated presses, two tabs, Undo, an hour passing, a booking under way, odd numbers in a form, full storage, a list of 60 jobs, and files that were cut short, empty, nested or opened twice. On 60 random clusters of up to five servers, with freezes and a booking just put off, the worst wait, the average and the share all matched a model of my own. I found no wrong plan or figure. I didn't try a real phone or a killed browser.
