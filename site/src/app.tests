@@ -1,9 +1,7 @@
-import test_tabs { BrowserTab, css, open_blank_tab, open_tab, role, wait }
-import ./steps { mon, paint_hour, tue }
+import test_tabs { css, open_blank_tab, open_tab, role, wait }
+import ./page_helpers { count_free, mon, paint_hour, save_unheard, saved, tue }
 
 with test_tabs
-
-fn count_free(tab: BrowserTab) -> Int { tab.count(css("[aria-label='Week of orders-main'] .free")) }
 
 test "each stroke is one step to undo and redo, and one that changes nothing is none" {
   tab = open_tab("/")
@@ -30,7 +28,7 @@ test "nor can it if this tab hasn't heard of that work yet" {
   (tab, other) = (open_tab("/"), open_tab("/", browser: "other"))
   paint_hour(tab, "orders-main", mon)
   for slot in [mon, tue] { paint_hour(other, "orders-main", slot) }
-  tab.store(:unsent, "workspace", other.stored(:unsent, "workspace"), is_heard: false)
+  save_unheard(tab, other)
   tab.click("Undo")
   expect count_free(tab) == 8
 }
@@ -86,7 +84,7 @@ test "a stroke is saved where it outlasts a crash" {
 test "what an earlier version saved is opened, and never replaces later work" {
   (tab, other) = (open_blank_tab(), open_tab("/", browser: "other"))
   paint_hour(other, "orders-main", mon)
-  tab.store(:local, "workspace", other.stored(:unsent, "workspace"))
+  tab.store(:local, "workspace", saved(other))
   tab.visit("/")
   expect count_free(tab) == 7
   paint_hour(tab, "orders-main", tue)
@@ -97,7 +95,7 @@ test "what an earlier version saved is opened, and never replaces later work" {
 test "and it's still opened when there's no room to copy it" {
   (tab, other) = (open_blank_tab(), open_tab("/", browser: "other"))
   paint_hour(other, "orders-main", mon)
-  tab.store(:local, "workspace", other.stored(:unsent, "workspace"))
+  tab.store(:local, "workspace", saved(other))
   tab.set_storage_full(true)
   tab.visit("/")
   expect count_free(tab) == 7

@@ -1,7 +1,7 @@
 // Reads the page's dates as a person would, who takes one with no year to be in this year.
 import test_tabs { BrowserTab, css, open_tab }
 import time
-import ./steps { add_freeze }
+import ./page_helpers { add_freeze }
 
 with test_tabs
 

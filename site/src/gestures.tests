@@ -1,8 +1,8 @@
 // One gesture does one thing. A stray stroke would allow downtime that no team has agreed to.
-import test_tabs { BoundingBox, BrowserTab, css, open_tab, wait }
-import ./steps {
-  book_job, cell, fri, job_starts, load, open_on_touch_screen, saved, slots_drawn, thu, with_booked,
-  worst_wait,
+import test_tabs { BrowserTab, css, open_tab, wait }
+import ./page_helpers {
+  book_job, cell, fri, job_starts, load, open_on_touch_screen, press_at, saved, slots_drawn,
+  spare_list, thu, with_booked, worst_wait,
 }
 
 with test_tabs
@@ -19,20 +19,12 @@ test "a click that closes a menu paints nothing, and the next one does" {
   tab = open_tab("/")
   for (menu, slot) in [("File", fri + 10), ("More for orders-main", fri + 12)] {
     tab.click(menu)
-    click_at(tab, cell(2, slot))
+    press_at(tab, tab.bounding_box(cell(2, slot)), :click)
     expect tab.count(css("[aria-expanded=true]")) == 0
     expect not slots_drawn(tab, 2, "free").has(slot)
-    click_at(tab, cell(2, slot))
+    press_at(tab, tab.bounding_box(cell(2, slot)), :click)
     expect slots_drawn(tab, 2, "free").has(slot)
   }
-}
-
-// Clicks where the target is, whatever gets the click.
-fn click_at(tab: BrowserTab, target: Str) {
-  (box, page) = (tab.bounding_box(target), tab.bounding_box(css(".page")))
-  tab.point_at(css(".page"), box.x - page.x + 5.0, box.y - page.y + 5.0)
-  tab.pointer_down()
-  tab.pointer_up()
 }
 
 // Each of these goes away at its first click, and may leave a week under the pointer.
@@ -59,7 +51,7 @@ test "a double click on whatever covers a week saves just what a single click do
 
   once.click(steps[steps.size - 1])
   twice.double_click(steps[steps.size - 1])
-  expect twice.stored(:unsent, "workspace") == once.stored(:unsent, "workspace")
+  expect saved(twice) == saved(once)
 }
 
 test "a double click on a week paints its hour, and a click can be followed by a drag" {
@@ -71,23 +63,16 @@ test "a double click on a week paints its hour, and a click can be followed by a
     == [fri + 3, fri + 10, fri + 11]
 }
 
-// Taps the middle of a box, whatever is there by now.
-fn tap_at(tab: BrowserTab, box: BoundingBox) {
-  page = tab.bounding_box(css(".page"))
-  tab.finger_down(css(".page"), box.x + box.width / 2.0 - page.x, box.y + box.height / 2.0 - page.y)
-  tab.finger_up()
-}
-
 test "a double tap on a menu's item doesn't paint the hour beneath it, and a later tap does" {
   set_time_limit(3m)
   tab = open_on_touch_screen(390, 844)
   tab.tap("More for orders-main")
   item = tab.bounding_box("Clear the week")
-  tap_at(tab, item)
-  tap_at(tab, item)
+  press_at(tab, item, :tap)
+  press_at(tab, item, :tap)
   expect slots_drawn(tab, 1, "free").is_empty() and slots_drawn(tab, 3, "free").size == 14
   wait(1s)
-  tap_at(tab, item)
+  press_at(tab, item, :tap)
   expect slots_drawn(tab, 1, "free").is_empty() and slots_drawn(tab, 3, "free").size == 15
 }
 
@@ -146,7 +131,7 @@ test "so it is when a slow tap outside a menu closes it" {
 test "and when a choice closes a list, or the keyboard's Go closes a form" {
   set_time_limit(3m)
   tab = open_on_touch_screen(390, 844)
-  tab.type("Copies that may be down at once", "2")
+  tab.type(spare_list, "2")
   expect_half_a_second_of_no_paint(tab)
   tab.tap("Undo")
   tab.tap("Edit Audit")
@@ -202,8 +187,6 @@ test "quick taps from one hour to the next paint them all" {
   expect slots_drawn(tab, 3, "free").filter(slot => slot / 24 == fri / 24)
     == [fri + 10, fri + 11, fri + 12]
 }
-
-const spare_list = "Copies that may be down at once"
 
 fn press(tab: BrowserTab, target: Str, is_tap: Bool) {
   if is_tap { tab.tap(target) } else { tab.click(target) }

@@ -2,7 +2,7 @@ import test_tabs { BrowserTab, becomes_true, css, open_tab, wait }
 import ./rules/calendar { Hour }
 import ./rules/cluster { Cluster, Freeze, Scope }
 import ./rules/samples { downtime, freeze, scattered, workspace_of }
-import ./steps { book_job, open_with, paint_hour, start_hour }
+import ./page_helpers { book_job, open_with, paint_hour, start_hour }
 
 with test_tabs, Stopwatch = SlowStopwatch {}
 

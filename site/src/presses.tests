@@ -1,6 +1,8 @@
 // Tries every kind of press, on all that could be harmed, with each menu and list open in turn.
 import test_tabs { BoundingBox, BrowserTab, css, wait }
-import ./steps { Press, book_job, cell, open_on_touch_screen, press_at, saved, thu }
+import ./page_helpers {
+  Press, book_job, cell, open_on_touch_screen, press_at, saved, spare_list, thu,
+}
 
 with test_tabs
 
@@ -46,8 +48,6 @@ test "no press that closes a menu or a list changes anything, wherever it lands"
   press_at(tab, tab.bounding_box(targets[0]), press)
   expect saved(tab) != before
 }
-
-const spare_list = "Copies that may be down at once"
 
 test "so it is however the list was opened, and however soon it's closed" {
   set_time_limit(3m)

@@ -52,8 +52,8 @@ pub fn workspace_of(cluster: Cluster, patch: Work, jobs: List<Job> = []) -> Work
   json.try_decode<Workspace>(text) else panic("the sample contradicts itself")
 }
 
-// The ticket's trio: the standbys db1 and db2 and the main server db3, whose ids are 10 to 12, and
-// which are free on Sat 00:00–06:00. The jobs A, B and C, with ids 1 to 3, are on each in turn.
+// The trio is the standbys db1 and db2 and the main server db3, whose ids are 10 to 12, and which
+// are free on Sat 00:00–06:00. The jobs A, B and C, with ids 1 to 3, are on each in turn.
 pub fn trio(spare: Spare = 1) -> Workspace {
   var cluster = cluster_of(List.filled(3, week_with([(120, 6)])), spare: spare)
   var jobs = List<Job>()

@@ -137,7 +137,7 @@ fn expect_sound(workspace: Workspace, this_hour: Int) {
   expect down.all((_, count) => count <= cluster.spare)
 }
 
-// The booked steps after a job's are put off, going an hour at a time from the ticket's words.
+// The booked steps after a job's are put off, going an hour at a time from README.md's words.
 fn put_off_by_hand(booked: [BookedStep], job_id: Int, now: Int) -> List<BookedStep> {
   var after = List<BookedStep>(), held = Set<(Int, Int)>()
   for was in booked {

@@ -1,5 +1,5 @@
 import ./samples {
-  all_job, book, booked, cluster_of, downtime, freeze, job_named, on_the_hour, slowdown, trio,
+  book, booked, cluster_of, downtime, freeze, job_named, on_the_hour, slowdown, trio, trio_and_all,
   workspace_of,
 }
 
@@ -136,8 +136,7 @@ test "a plan that can't be followed any longer isn't booked, and the old booking
 }
 
 test "nor is a plan for every server, once there's another standby or another main server" {
-  var workspace = trio()
-  workspace.save_job(all_job)
+  var workspace = trio_and_all()
   steps = List.filled_by(3, at => Step { server: at, start: [120, 123, 288][at] })
   var unchanged = copy workspace
   expect unchanged.book(job_named(workspace, "All"), [10, 11, 12], steps, on_the_hour(9))
@@ -151,8 +150,7 @@ test "nor is a plan for every server, once there's another standby or another ma
 }
 
 test "a standby takes just its own steps with it, and a job takes its whole booking" {
-  var workspace = trio()
-  workspace.save_job(all_job)
+  var workspace = trio_and_all()
   for name in ["All", "B"] { book(edit workspace, name) }
   expect booked_steps(workspace) == [(4, 10, 120), (4, 11, 123), (4, 12, 288), (2, 11, 456)]
   workspace.remove_standby(11)
@@ -185,8 +183,7 @@ fn put_off(edit workspace: Workspace, name: Str, now: Int = 9) -> PutOff {
 }
 
 test "a booking is put off by a week, apart from the steps whose start has passed" {
-  var workspace = trio()
-  workspace.save_job(all_job)
+  var workspace = trio_and_all()
   for name in ["All", "A"] { book(edit workspace, name) }
   (now, outcome, starts) = each(
     (120, PutOff.moved(288), [288, 291, 456]),
@@ -214,8 +211,7 @@ test "a booking isn't put off if it's no longer the one that was shown" {
 }
 
 test "no step moves if one would share even an hour of its server with another booking" {
-  var workspace = trio()
-  workspace.save_job(all_job)
+  var workspace = trio_and_all()
   book(edit workspace, "All")
 
   // The main server's step would hold it from 456 to 459, and this would hold it for two hours.

@@ -1,10 +1,11 @@
-import json
 import test_tabs { css, open_tab }
 import ../rules/cluster { Work }
 import ../rules/samples { cluster_of, downtime, workspace_of }
 import ../rules/week { Week }
 import ../rules/workspace { Job }
-import ../steps { add_freeze, add_job, open_lone_server, paint_hour, slots_drawn, sun, thu }
+import ../page_helpers {
+  add_freeze, add_job, open_lone_server, open_with, paint_hour, slots_drawn, sun, thu,
+}
 
 with test_tabs
 
@@ -68,13 +69,11 @@ test "a double click paints one hour, and not the next advice too" {
 
 // A second free hour would halve this job's worst wait, but only the patch's waits are weighed.
 test "when no hour helps the patch, the page doesn't say that of the jobs' waits too" {
-  tab = open_tab("/")
   var week = Week.filled(:reduced)
   week.hours[0] = :free
   job = Job { id: 1, name: "Restart", scope: :everywhere, work: downtime(1, 0) }
   patch = Work { impact: :slowdown, hours: 1, undo: 0 }
-  tab.store(:unsent, "workspace", json.encode(workspace_of(cluster_of([week]), patch, jobs: [job])))
-  tab.reload()
+  tab = open_with(workspace_of(cluster_of([week]), patch, jobs: [job]))
   expect tab.texts(css("#best-hour p"))
     == ["No single hour helps", "None would shorten the patch's wait, or let another job fit."]
 }

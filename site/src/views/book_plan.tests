@@ -1,21 +1,20 @@
-import test_tabs { BrowserTab, css, open_tab, wait }
+import test_tabs { css, open_tab, wait }
 import ../rules/cluster { Work }
 import ../rules/samples { trio }
-import ../steps {
-  add_freeze, book_job, job_starts, open_with, save_unheard, second_browser, show_plan, worst_wait,
+import ../page_helpers {
+  add_freeze, book_job, booking_effect, job_starts, open_with, reopen_after, save_unheard, saved,
+  second_browser, show_plan, until_saturday, worst_wait,
 }
 
 with test_tabs
 
 const refusal = "Nothing was booked, since the clock or another tab has made that plan invalid."
 
-fn effect(tab: BrowserTab) -> Text { tab.texts(css("#book-effect")).join("") }
-
 test "case 1: each job is planned around the bookings, which outlast a reload and can be undone" {
   tab = open_with(trio())
   expect worst_wait(tab).starts_with("13 d 22 h ")
   show_plan(tab, "A")
-  expect effect(tab) == "The patch's worst wait would become 18 d 17 h."
+  expect booking_effect(tab) == "The patch's worst wait would become 18 d 17 h."
   tab.click("Book this plan")
   expect worst_wait(tab).starts_with("18 d 17 h ")
   expect job_starts(tab)
@@ -55,7 +54,7 @@ test "a job's own plan ignores its booking, and booking again replaces it" {
   expect job_starts(tab)[0] == "Booked Sat 13 Mar 00:00"
   expect tab.texts(css("#plan td"))[2] == "Sat 13 Mar 00:00"
   tab.click("Plan again: A")
-  expect effect(tab)
+  expect booking_effect(tab)
     == "The patch's worst wait would become 18 d 17 h. It would replace this job's booking for Sat 13 Mar 00:00."
   tab.click("Book this plan")
   expect job_starts(tab)[..2] == ["Booked Sat 6 Mar 00:00", "Could start Sat 13 Mar 00:00"]
@@ -68,16 +67,13 @@ test "a job can be booked when the patch never fits" {
   workspace.set_patch(Work { ..workspace.patch, hours: 9 }, 168)
   tab = open_with(workspace)
   show_plan(tab, "A")
-  expect effect(tab) == "The patch never fits, with or without this booking."
+  expect booking_effect(tab) == "The patch never fits, with or without this booking."
   tab.click("Book this plan")
   expect job_starts(tab)[0] == "Booked Sat 6 Mar 00:00"
 }
 
 test "a plan whose start has passed isn't booked, even before the page has noticed the time" {
-  tab = open_with(trio())
-  tab.close()
-  wait(111h - 20s)
-  late = open_tab("/")
+  late = reopen_after(open_with(trio()), until_saturday - 20s)
   show_plan(late, "A")
   expect late.texts(css("#plan td"))[2] == "Sat 6 Mar 00:00"
   wait(30s)
@@ -107,7 +103,7 @@ test "a plan that another tab has just spoiled isn't booked, and that tab's work
   save_unheard(tab, other)
   tab.click("Book this plan")
   expect tab.is_visible(refusal) and job_starts(tab) == job_starts(other)
-  expect tab.stored(:unsent, "workspace") == other.stored(:unsent, "workspace")
+  expect saved(tab) == saved(other)
 }
 
 test "two tabs that book at once keep both bookings, if the plans leave room for each other" {

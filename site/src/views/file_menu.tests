@@ -1,5 +1,5 @@
 import test_tabs { BrowserTab, css, open_tab, wait }
-import ../steps { book_job, job_starts, mon, paint_hour, worst_wait }
+import ../page_helpers { book_job, job_starts, mon, paint_hour, saved, worst_wait }
 
 with test_tabs
 
@@ -21,7 +21,7 @@ test "a file that one browser saves opens in another" {
   choose(tab, "Save as a file")
   open_file(other, tab.downloads()[0].body)
   expect worst_wait(other) == "9 d 1 h if it arrives Tue 16 Mar 03:00"
-  expect other.stored(:unsent, "workspace") == tab.stored(:unsent, "workspace")
+  expect saved(other) == saved(tab)
 }
 
 test "a file has the bookings too" {

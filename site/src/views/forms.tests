@@ -1,6 +1,6 @@
 // A form can stay open for as long as she likes, while another tab goes on changing things.
 import test_tabs { BrowserTab, css, open_tab, wait }
-import ../steps { problem }
+import ../page_helpers { problem }
 
 with test_tabs
 

@@ -1,20 +1,13 @@
 import test_tabs { BrowserTab, css, open_blank_tab, open_tab, wait }
-import ../steps { problem, worst_wait }
+import ../page_helpers { add_freeze, fill_in_freeze, problem, worst_wait }
 
 with test_tabs
 
 fn listed(tab: BrowserTab) -> List<Text> { tab.texts(css("#freezes .two-lines")) }
 
-fn begin_freeze(tab: BrowserTab, name: Str, first_day: Str, last_day: Str) {
-  tab.click("Add a freeze")
-  tab.type("Name", name)
-  tab.type("First day", first_day)
-  tab.type("Last day", last_day)
-}
-
 test "a freeze takes in its last day, is listed by date, and overrides the week" {
   tab = open_tab("/")
-  begin_freeze(tab, " Stocktake ", "2027-03-27", "2027-03-28")
+  fill_in_freeze(tab, " Stocktake ", "2027-03-27", "2027-03-28")
   tab.type("Servers", "Only orders-main")
   tab.click("Save")
   expect listed(tab) == [
@@ -43,8 +36,7 @@ test "a freeze is kept to the hour" {
 
 test "a form's mistakes are explained, and one that's abandoned leaves nothing behind" {
   tab = open_tab("/")
-  begin_freeze(tab, " ", "2027-05-02", "")
-  tab.click("Save")
+  add_freeze(tab, " ", "2027-05-02", "")
   expect problem(tab) == "Give the freeze a name."
   tab.type("Name", "Backwards")
   tab.click("Save")
@@ -74,8 +66,7 @@ test "a freeze says if it's over, in force, or too far off for the worst wait to
     ("Far", "2030-01-01", "2030-03-01"),
   ] {
     expect tab.count(css("#worst-wait .warning")) == 0
-    begin_freeze(tab, name, first, last)
-    tab.click("Save")
+    add_freeze(tab, name, first, last)
   }
 
   notes = notes_of(tab)
@@ -87,8 +78,7 @@ test "a freeze says if it's over, in force, or too far off for the worst wait to
 
 test "a freeze that lasts for thousands of years is still planned around" {
   tab = open_tab("/")
-  begin_freeze(tab, "Typo", "2027-03-01", "9999-01-01")
-  tab.click("Save")
+  add_freeze(tab, "Typo", "2027-03-01", "9999-01-01")
   expect tab.has_text(css("#plan"), "held up by “Typo”")
 }
 
@@ -98,15 +88,14 @@ test "a form that's left open can't overwrite a freeze that another tab has adde
 
   // The new freeze gets the id that the audit had.
   second.click("Remove Audit")
-  begin_freeze(second, "Stocktake", "2027-03-27", "2027-03-28")
-  second.click("Save")
+  add_freeze(second, "Stocktake", "2027-03-27", "2027-03-28")
   wait(1s)
   first.click("Save")
   expect first.texts(css("#freezes b")) == ["Product launch", "Stocktake", "Audit"]
 }
 
 fn add_hours(tab: BrowserTab, day: Str, from: Int, until: Int) {
-  begin_freeze(tab, "From {from}", day, day)
+  fill_in_freeze(tab, "From {from}", day, day)
   tab.type("From (UTC)", "{from.zero_pad(2)}:00")
   tab.type("Until (UTC)", "{until.zero_pad(2)}:00")
   tab.click("Save")

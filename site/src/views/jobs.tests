@@ -1,5 +1,5 @@
 import test_tabs { BrowserTab, css, open_tab, wait }
-import ../steps { add_freeze, problem, worst_wait }
+import ../page_helpers { add_freeze, problem, worst_wait }
 
 with test_tabs
 

@@ -1,11 +1,9 @@
 import test_tabs { BrowserTab, css, open_tab, wait }
-import ../steps { cell, fri, mon, paint_hour, sat, slots_drawn, sun, thu, tue }
+import ../page_helpers { cell, count_free, fri, mon, paint_hour, sat, slots_drawn, sun, thu, tue }
 
 with test_tabs
 
 const main_free: List<Int> = [thu + 3, thu + 4, sun + 2, sun + 3, sun + 4, sun + 5]
-
-fn count_free(tab: BrowserTab) -> Int { tab.count(css("[aria-label='Week of orders-main'] .free")) }
 
 fn main_caption(tab: BrowserTab) -> Text { tab.texts(css(".caption"))[2] }
 

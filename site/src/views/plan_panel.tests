@@ -1,7 +1,7 @@
 import test_tabs { BrowserTab, css, open_tab }
-import ../rules/samples { all_job, trio }
+import ../rules/samples { trio, trio_and_all }
 import ../rules/week { Block }
-import ../steps { add_freeze, book_job, open_with, show_plan, worst_wait }
+import ../page_helpers { add_freeze, book_job, open_with, show_plan, worst_wait }
 
 with test_tabs
 
@@ -119,9 +119,7 @@ test "case 4: booked reduced service holds up the patch, and the figures and the
 }
 
 test "a row names a booking once, and the timeline draws each of its steps on its own server" {
-  var workspace = trio()
-  workspace.save_job(all_job)
-  tab = open_with(workspace)
+  tab = open_with(trio_and_all())
   tab.resize(1440, 900)
   book_job(tab, "All")
   expect tab.count(css(".booked")) == 0

@@ -1,8 +1,8 @@
 import test_tabs { BoundingBox, BrowserTab, css, open_tab, wait }
 import ../rules/samples { book, downtime, freeze, job_named, trio, trio_and_all }
 import ../rules/workspace { Job }
-import ../steps {
-  Press, add_freeze, book_job, copied, job_starts, load, open_booked, open_on_touch_screen,
+import ../page_helpers {
+  Press, add_freeze, book_job, copied_schedule, job_starts, load, open_booked, open_on_touch_screen,
   open_with, press_at, reopen_after, save_unheard, saved, second_browser, start_hour,
   until_saturday, with_booked, worst_wait,
 }
@@ -37,7 +37,7 @@ test "case 2: the other booking stays, and the week that's freed can be used" {
   tab = open_booked(["A", "B"])
   put_off(tab, "B")
   expect job_starts(tab)[2] == "Could start Sat 13 Mar 00:00"
-  expect copied(tab) == """
+  expect copied_schedule(tab) == """
     Sat 6 Mar 00:00 to Sat 6 Mar 06:00 UTC, db1: A (4 h of downtime + 2 h to undo)
     Sat 20 Mar 00:00 to Sat 20 Mar 06:00 UTC, db2: B (4 h of downtime + 2 h to undo)
     """
@@ -59,7 +59,7 @@ test "case 4: every step moves, in the same order" {
   put_off(tab, "All")
   expect says_moved(tab, "All", "Sat 13 Mar 00:00")
   expect job_starts(tab)[0] == "Could start Sat 6 Mar 00:00"
-  expect copied(tab) == """
+  expect copied_schedule(tab) == """
     Sat 13 Mar 00:00 to Sat 13 Mar 03:00 UTC, db1: All (2 h of downtime + 1 h to undo)
     Sat 13 Mar 03:00 to Sat 13 Mar 06:00 UTC, db2: All (2 h of downtime + 1 h to undo)
     Sat 20 Mar 00:00 to Sat 20 Mar 03:00 UTC, db3: All (2 h of downtime + 1 h to undo)
@@ -72,7 +72,7 @@ test "case 5: the steps whose start has passed stay" {
   expect says_moved(tab, "All", "Sat 20 Mar 00:00")
   expect job_starts(tab)[0] == "Could start Sat 13 Mar 00:00"
   expect job_starts(tab)[3] == "Booked Sat 6 Mar 00:00"
-  expect copied(tab) == """
+  expect copied_schedule(tab) == """
     Sat 6 Mar 03:00 to Sat 6 Mar 06:00 UTC, db2: All (2 h of downtime + 1 h to undo)
     Sat 20 Mar 00:00 to Sat 20 Mar 03:00 UTC, db3: All (2 h of downtime + 1 h to undo)
     """
@@ -177,7 +177,7 @@ test "it keeps the server and hours that were booked, though the job now needs o
   tab = open_with(workspace)
   put_off(tab, "A")
   expect job_starts(tab)[0] == "Booked Sat 13 Mar 00:00"
-  expect copied(tab)
+  expect copied_schedule(tab)
     == "Sat 13 Mar 00:00 to Sat 13 Mar 06:00 UTC, db1: A (4 h of downtime + 2 h to undo) CLASHES"
 }
 

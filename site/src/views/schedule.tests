@@ -1,10 +1,10 @@
 import test_tabs { BrowserTab, css, open_tab, wait }
 import ../rules/cluster { Freeze }
-import ../rules/samples { all_job, book, trio }
+import ../rules/samples { all_job, book, trio, trio_and_all }
 import ../rules/workspace { Job }
-import ../steps {
-  add_freeze, book_job, copied, job_starts, open_with, paint_hour, sat, show_plan, start_hour,
-  worst_wait,
+import ../page_helpers {
+  add_freeze, book_job, booking_effect, copied_schedule, fill_in_freeze, job_starts, open_with,
+  paint_hour, reopen_after, sat, show_plan, spare_list, start_hour, until_saturday, worst_wait,
 }
 
 with test_tabs
@@ -22,7 +22,7 @@ fn headline_warnings(tab: BrowserTab) -> List<Text> { tab.texts(css("#worst-wait
 
 fn expect_no_clash(tab: BrowserTab) {
   expect tab.count(css(".clashes")) == 0 and headline_warnings(tab).is_empty()
-  expect not copied(tab).contains("CLASHES")
+  expect not copied_schedule(tab).contains("CLASHES")
 }
 
 test "case 2: with a copy fewer to spare, both bookings clash until one is booked again" {
@@ -32,7 +32,7 @@ test "case 2: with a copy fewer to spare, both bookings clash until one is booke
   book_job(tab, "B")
   expect job_starts(tab)[2] == "Could start Sat 13 Mar 00:00"
   expect_no_clash(tab)
-  tab.type("Copies that may be down at once", "1")
+  tab.type(spare_list, "1")
   expect job_starts(tab)[..2] == ["Booked Sat 6 Mar 00:00", "Booked Sat 6 Mar 00:00"]
   flag: Text = "Clashes More copies are booked down than can be spared at Sat 6 Mar 00:00."
   for panel in ["jobs", "schedule"] { expect flags(tab, panel) == List.filled(2, flag) }
@@ -56,7 +56,7 @@ fn expect_stays(tab: BrowserTab, reason: Str?, name: Str = "Swap disks") {
   if reason is some(sentence) {
     for panel in ["jobs", "schedule"] { expect flags(tab, panel) == ["Clashes {sentence}"] }
     expect headline_warnings(tab) == ["1 booking clashes. See the schedule."]
-    expect copied(tab) == "{line} CLASHES"
+    expect copied_schedule(tab) == "{line} CLASHES"
   } else {
     expect_no_clash(tab)
   }
@@ -70,10 +70,8 @@ test "case 5: no edit moves a booking, and those that spoil it flag it" {
   set_time_limit(2m)
   tab = open_tab("/")
   book_job(tab, "Swap disks")
-  tab.click("Add a freeze")
-  tab.type("Name", "Stocktake")
+  fill_in_freeze(tab, "Stocktake", "2027-03-06", "2027-03-06")
   tab.type("Servers", "Only orders-dr")
-  for field in ["First day", "Last day"] { tab.type(field, "2027-03-06") }
   tab.type("From (UTC)", "05:00")
   tab.type("Until (UTC)", "06:00")
   tab.click("Save")
@@ -91,9 +89,7 @@ test "case 5: no edit moves a booking, and those that spoil it flag it" {
 }
 
 test "case 6: a job on every server clashes with a new standby, and not with one fewer" {
-  var workspace = trio()
-  workspace.save_job(all_job)
-  tab = open_with(workspace)
+  tab = open_with(trio_and_all())
   book_job(tab, "All")
   steps: List<Text> = [
     "All | db1 | Sat 6 Mar 00:00 | Sat 6 Mar 02:00 | Sat 6 Mar 03:00",
@@ -106,7 +102,7 @@ test "case 6: a job on every server clashes with a new standby, and not with one
   tab.click("Save")
   expect flags(tab, "jobs") == ["Clashes The job's servers differ from those booked."]
   expect headline_warnings(tab) == ["1 booking clashes. See the schedule."]
-  expect copied(tab).lines().count(line => line.ends_with(" CLASHES")) == 3
+  expect copied_schedule(tab).lines().count(line => line.ends_with(" CLASHES")) == 3
 
   // A flagged booking still holds its hours.
   expect schedule(tab) == steps and job_starts(tab)[0] == "Could start Sat 20 Mar 00:00"
@@ -125,9 +121,7 @@ test "case 6: a job on every server clashes with a new standby, and not with one
 test "case 7: a booking holds until its undo time ends, and is then past" {
   first = open_with(trio())
   book_job(first, "A")
-  first.close()
-  wait(113h + 30m)
-  tab = open_tab("/")
+  tab = reopen_after(first, until_saturday + 2h + 30m)
   tab.click("Now")
   expect tab.texts(css(".reading")) == ["Sat 6 Mar 03:00 waits 13 d 23 h"]
   tab.click("Cancel the booking of A")
@@ -148,7 +142,7 @@ test "case 8: the copied schedule has a line for each step, with ties in the ser
   tab = open_tab("/")
   for job in ["Reindex orders", "Swap disks"] {
     show_plan(tab, job)
-    expect tab.texts(css("#book-effect")) == ["The patch's worst wait would stay at 14 d 23 h."]
+    expect booking_effect(tab) == "The patch's worst wait would stay at 14 d 23 h."
     tab.click("Book this plan")
     expect worst_wait(tab).starts_with("14 d 23 h ")
   }
@@ -168,7 +162,7 @@ test "the copy has every step, though the table has pages" {
   }
 
   tab = open_with(workspace)
-  expect schedule(tab).size == 25 and copied(tab).lines().size == 30
+  expect schedule(tab).size == 25 and copied_schedule(tab).lines().size == 30
 }
 
 test "bookings and their flags fit a phone, even with long names" {

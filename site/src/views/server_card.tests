@@ -1,5 +1,5 @@
 import test_tabs { BrowserTab, css, open_tab, wait }
-import ../steps { problem, slots_drawn, worst_wait }
+import ../page_helpers { problem, slots_drawn, spare_list, worst_wait }
 
 with test_tabs
 
@@ -36,10 +36,10 @@ test "the plan takes down as many copies as can be spared, and no more" {
   starts = css("#plan td:nth-child(3)")
   expect tab.texts(starts)
     == ["Tue 2 Mar 01:00", "Wed 3 Mar 20:00", "Sat 6 Mar 10:00", "Sun 7 Mar 02:00"]
-  tab.type("Copies that may be down at once", "2")
+  tab.type(spare_list, "2")
   expect tab.texts(starts)
     == ["Tue 2 Mar 01:00", "Wed 3 Mar 20:00", "Wed 3 Mar 20:00", "Sun 7 Mar 02:00"]
-  tab.type("Copies that may be down at once", "0")
+  tab.type(spare_list, "0")
   expect tab.texts(css("#worst-wait li"))
     == ["The cluster can't spare any copy, so none may go down."]
   expect tab.texts(css("#stuck-jobs .answer")) == ["3 of 4"]

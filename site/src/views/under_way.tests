@@ -2,9 +2,9 @@
 import test_tabs { BrowserTab, css, wait }
 import ../rules/plan { Step }
 import ../rules/samples { job_named, on_the_hour, trio_and_all }
-import ../steps {
-  copied, job_starts, open_booked, open_with, reopen_after, save_unheard, saved, second_browser,
-  show_plan, start_hour, until_saturday,
+import ../page_helpers {
+  booking_effect, copied_schedule, job_starts, open_booked, open_with, reopen_after, save_unheard,
+  saved, second_browser, show_plan, start_hour, until_saturday,
 }
 
 with test_tabs
@@ -25,14 +25,13 @@ fn open_all_at(time: Duration) -> BrowserTab {
 
 fn starts(tab: BrowserTab) -> List<Text> { tab.texts(css("#plan td:nth-child(3)")) }
 
-fn effect(tab: BrowserTab) -> Text { tab.texts(css("#book-effect")).join("") }
-
 fn expect_refusal(tab: BrowserTab, until: Str) {
   before = saved(tab)
   tab.click("Book this plan")
   expect saved(tab) == before
   expect tab.is_visible("Nothing was booked, since a step is under way until {until}.")
-  expect effect(tab) == "A step is under way until {until}, so this job can't be booked again yet."
+  expect booking_effect(tab)
+    == "A step is under way until {until}, so this job can't be booked again yet."
 }
 
 test "case 1: a job's plan keeps to its own step that's under way, and ignores its others" {
@@ -60,7 +59,7 @@ test "case 2: it can be booked again once that step's undo time is over" {
   tab = open_all_at(6h + 30m)
   tab.click("Plan again: All")
   tab.click("Book this plan")
-  expect copied(tab) == """
+  expect copied_schedule(tab) == """
     Sat 13 Mar 00:00 to Sat 13 Mar 03:00 UTC, db1: All (2 h of downtime + 1 h to undo)
     Sat 13 Mar 03:00 to Sat 13 Mar 06:00 UTC, db2: All (2 h of downtime + 1 h to undo)
     Sat 20 Mar 00:00 to Sat 20 Mar 03:00 UTC, db3: All (2 h of downtime + 1 h to undo)
@@ -70,7 +69,7 @@ test "case 2: it can be booked again once that step's undo time is over" {
 test "and even before the page has noticed that it's over" {
   tab = open_all_at(6h - 20s)
   tab.click("Plan again: All")
-  expect effect(tab).starts_with("A step is under way until Sat 6 Mar 06:00")
+  expect booking_effect(tab).starts_with("A step is under way until Sat 6 Mar 06:00")
   wait(30s)
   tab.click("Book this plan")
   expect job_starts(tab)[3] == "Booked Sat 13 Mar 00:00"

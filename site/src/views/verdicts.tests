@@ -1,5 +1,5 @@
 import test_tabs { BrowserTab, css, open_tab }
-import ../steps { add_freeze, open_lone_server, paint_hour, slots_drawn, sun }
+import ../page_helpers { add_freeze, open_lone_server, paint_hour, slots_drawn, sun }
 
 with test_tabs
 

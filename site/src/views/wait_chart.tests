@@ -1,6 +1,6 @@
 import test_tabs { BrowserTab, css, open_tab, wait }
 import ../rules/samples { trio }
-import ../steps { add_freeze, book_job, job_starts, open_with, reopen_after, show_plan }
+import ../page_helpers { add_freeze, book_job, job_starts, open_with, reopen_after, show_plan }
 
 with test_tabs
 

@@ -6,8 +6,8 @@ import ../rules/example
 import ../rules/samples { book, cluster_of, week_with, workspace_of }
 import ../rules/week { Impact }
 import ../rules/workspace { Job }
-import ../steps {
-  add_freeze, add_job, open_lone_server, open_with, show_plan, start_hour, worst_wait,
+import ../page_helpers {
+  add_freeze, add_job, open_lone_server, open_with, show_plan, spare_list, start_hour, worst_wait,
 }
 
 with test_tabs
@@ -162,7 +162,7 @@ test "that's only said of the example once every standby has been removed" {
   }
 
   expect says_only_copy(tab) == (true, true)
-  expect tab.value("Copies that may be down at once") == "1"
+  expect tab.value(spare_list) == "1"
 }
 
 test "the warning is shown just when the work would leave no copy up" {

@@ -1,5 +1,6 @@
-// Steps that the page tests share. Their clock starts at exactly 09:00 on Monday 1 March 2027. In
-// the example, orders-main has the id 1, orders-dr has 2 and orders-reports has 3.
+// Helpers that the page tests share. Their clock starts at exactly 09:00 on Monday 1 March 2027. In
+// the example, orders-main has the id 1, orders-dr has 2 and orders-reports has 3. The smaller
+// clusters, such as the trio, are in rules/samples.tests.
 import json
 import test_tabs { BoundingBox, BrowserTab, css, open_blank_tab, open_tab, wait }
 import ./rules/calendar { Span, dated_text }
@@ -22,6 +23,8 @@ expect dated_text(Span { from: start_hour, until: start_hour + 1 }) == "Mon 1 Ma
 // From then until Sat 6 Mar 00:00.
 pub const until_saturday = 111h
 
+pub const spare_list = "Copies that may be down at once"
+
 pub fn cell(server_id: Int, slot: Int) -> Text { css("#hour-{server_id}-{slot}") }
 
 // The slots of a server's week that are drawn with this class.
@@ -32,6 +35,11 @@ pub fn slots_drawn(tab: BrowserTab, server_id: Int, class: Str) -> List<Int> {
   }
 
   slots
+}
+
+// How many of orders-main's hours are drawn as free. The example starts with six.
+pub fn count_free(tab: BrowserTab) -> Int {
+  tab.count(css("[aria-label='Week of orders-main'] .free"))
 }
 
 // Paints one hour with the keys, which needs no layout.
@@ -49,12 +57,16 @@ pub fn worst_wait(tab: BrowserTab) -> Text { tab.texts(css("#worst-wait .answer"
 // What's wrong with the form that's open.
 pub fn problem(tab: BrowserTab) -> Text { tab.texts(css("dialog [role=alert]")).join("") }
 
-// A freeze on every server, for whole days.
-pub fn add_freeze(tab: BrowserTab, name: Str, first_day: Str, last_day: Str) {
+// Leaves the form open, with a freeze on every server for whole days.
+pub fn fill_in_freeze(tab: BrowserTab, name: Str, first_day: Str, last_day: Str) {
   tab.click("Add a freeze")
   tab.type("Name", name)
   tab.type("First day", first_day)
   tab.type("Last day", last_day)
+}
+
+pub fn add_freeze(tab: BrowserTab, name: Str, first_day: Str, last_day: Str) {
+  fill_in_freeze(tab, name, first_day, last_day)
   tab.click("Save")
 }
 
@@ -107,6 +119,7 @@ pub fn press_at(tab: BrowserTab, box: BoundingBox, press: Press) {
   tab.pointer_up()
 }
 
+// Books each of these jobs in turn, for as soon as it can start.
 pub fn with_booked(names: [Str], take workspace: Workspace = trio()) -> Workspace {
   for name in names { book(edit workspace, name, arrival: start_hour) }
   workspace
@@ -116,6 +129,7 @@ pub fn open_booked(names: [Str], workspace: Workspace = trio()) -> BrowserTab {
   open_with(with_booked(names, workspace: workspace))
 }
 
+// Lets time pass with the page closed, so that the page next reads the clock a minute after that.
 pub fn reopen_after(tab: BrowserTab, time: Duration) -> BrowserTab {
   tab.close()
   wait(time)
@@ -138,6 +152,9 @@ pub fn show_plan(tab: BrowserTab, job: Str, hours_ahead: Int = 0) {
   if hours_ahead > 0 { tab.type("Arrival hour", "{hours_ahead}") }
 }
 
+// What's said beside "Book this plan".
+pub fn booking_effect(tab: BrowserTab) -> Text { tab.texts(css("#book-effect")).join("") }
+
 pub fn book_job(tab: BrowserTab, job: Str, hours_ahead: Int = 0) {
   show_plan(tab, job, hours_ahead: hours_ahead)
   tab.click("Book this plan")
@@ -151,19 +168,20 @@ pub fn job_starts(tab: BrowserTab) -> List<Text> {
   })
 }
 
-pub fn copied(tab: BrowserTab) -> Text {
+pub fn copied_schedule(tab: BrowserTab) -> Text {
   tab.click("Copy the schedule")
   tab.copied() else panic("nothing was copied")
 }
 
 // Has the first tab's storage change to what another browser saved, without telling that tab.
 pub fn save_unheard(tab: BrowserTab, other: BrowserTab) {
-  tab.store(:unsent, "workspace", other.stored(:unsent, "workspace"), is_heard: false)
+  tab.store(:unsent, "workspace", saved(other), is_heard: false)
 }
 
+// Another browser, which starts with what this tab has saved and shares nothing with it after that.
 pub fn second_browser(tab: BrowserTab) -> BrowserTab {
   other = open_tab("/", browser: "other")
-  other.store(:unsent, "workspace", tab.stored(:unsent, "workspace"))
+  other.store(:unsent, "workspace", saved(tab))
   other.reload()
   other
 }
