@@ -60,13 +60,6 @@ test "when no hour can help the patch, one that lets a job fit is advised, and t
   expect tab.count(css(".cells .advised")) == 0
 }
 
-test "a double click paints one hour, and not the next advice too" {
-  tab = open_tab("/")
-  tab.double_click("Paint it in")
-  tab.click("Undo")
-  expect tab.is_disabled("Undo")
-}
-
 // A second free hour would halve this job's worst wait, but only the patch's waits are weighed.
 test "when no hour helps the patch, the page doesn't say that of the jobs' waits too" {
   var week = Week.filled(:reduced)

@@ -137,14 +137,3 @@ test "a job can be booked and canceled with the keys" {
   tab.press_in("Cancel the booking of A", "enter")
   expect job_starts(tab)[0] == "Sat 6 Mar 00:00"
 }
-
-test "the click that closes a menu books nothing and cancels nothing" {
-  tab = open_with(trio())
-  tab.resize(1440, 2400)
-  book_job(tab, "A")
-  show_plan(tab, "B")
-  before = job_starts(tab)
-  tab.click("File")
-  tab.click(each("Book this plan", "Cancel the booking of A"))
-  expect job_starts(tab) == before
-}

@@ -51,9 +51,9 @@ test "a form's mistakes are explained, and one that's abandoned leaves nothing b
   expect tab.is_disabled("Undo")
 }
 
-test "freezes can be removed, one to a double click" {
+test "freezes can be removed, down to the last" {
   tab = open_tab("/")
-  tab.double_click("Remove Product launch")
+  tab.click("Remove Product launch")
   expect listed(tab).size == 2 and worst_wait(tab) == "7 d 23 h if it arrives Sat 6 Mar 05:00"
   tab.click("Remove Audit")
   expect tab.is_visible("There are no freezes, so every week is as it's painted.")

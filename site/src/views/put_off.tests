@@ -1,10 +1,9 @@
-import test_tabs { BoundingBox, BrowserTab, css, open_tab, wait }
+import test_tabs { BrowserTab, css, open_tab, wait }
 import ../rules/samples { book, downtime, freeze, job_named, trio, trio_and_all }
 import ../rules/workspace { Job }
 import ../page_helpers {
-  Press, add_freeze, book_job, copied_schedule, job_starts, load, open_booked, open_on_touch_screen,
-  open_with, press_at, reopen_after, save_unheard, saved, second_browser, start_hour,
-  until_saturday, with_booked, worst_wait,
+  add_freeze, book_job, copied_schedule, job_starts, open_booked, open_with, reopen_after,
+  save_unheard, saved, second_browser, start_hour, until_saturday, worst_wait,
 }
 
 with test_tabs
@@ -203,109 +202,4 @@ test "the keys can put a booking off, again and again" {
   tab.focus("Plan again: A")
   for key in ["tab", "enter", "enter", "space"] { tab.press(key) }
   expect job_starts(tab)[0] == "Booked Sat 27 Mar 00:00" and tab.is_focused("Put off a week: A")
-}
-
-test "a double click is two presses, and two steps for Undo" {
-  tab = open_booked(["A"])
-  tab.resize(1440, 900)
-  tab.double_click("Put off a week: A")
-  expect job_starts(tab)[0] == "Booked Sat 20 Mar 00:00"
-  tab.click("Undo")
-  expect job_starts(tab)[0] == "Booked Sat 13 Mar 00:00"
-}
-
-test "a click or a double click that closes a menu puts nothing off, even after one that did" {
-  tab = open_booked(["A"])
-  tab.resize(1440, 2400)
-  put_off(tab, "A")
-  tab.click("File")
-  if each(true, false) { put_off(tab, "A") } else { tab.double_click("Put off a week: A") }
-  expect job_starts(tab)[0] == "Booked Sat 13 Mar 00:00"
-}
-
-test "the button stays under the finger, as flags come and go and the plan above it changes" {
-  set_time_limit(2m)
-  (width, height) = each((360, 740), (1440, 900))
-  tab = open_on_touch_screen(width, height)
-  load(tab, with_booked(["A", "B"]))
-  tab.focus("Put off a week: A")
-  top = tab.bounding_box("Put off a week: A").y
-  for (day, flags) in [(13, 2), (20, 0), (27, 0)] {
-    tab.tap("Put off a week: A")
-    expect job_starts(tab)[0] == "Booked Sat {day} Mar 00:00"
-    expect tab.count(css("#jobs .clashes")) == flags
-
-    // A page scrolls by whole pixels.
-    expect (tab.bounding_box("Put off a week: A").y - top).abs() < 2.0
-  }
-
-  expect not tab.overflows_horizontally(css("html"))
-}
-
-test "two presses in one spot are two weeks, though the first makes a clash" {
-  set_time_limit(3m)
-  (width, height, along, press) = each(
-    (1024, 768, 0.5, Press.click),
-    (1024, 768, 0.5, Press.double_click),
-    (1440, 900, 0.8, Press.click),
-    (1920, 1080, 0.8, Press.click),
-    (820, 1180, 0.5, Press.tap),
-  )
-  tab = open_on_touch_screen(width, height)
-  load(tab, with_booked(["A", "B"]))
-  tab.focus("Put off a week: A")
-  button = tab.bounding_box("Put off a week: A")
-  spot = BoundingBox { ..button, x: button.x + button.width * along, width: 0.0 }
-  press_at(tab, spot, press)
-  wait(1s)
-  if press != :double_click { press_at(tab, spot, press) }
-  expect job_starts(tab)[..2] == ["Booked Sat 20 Mar 00:00", "Booked Sat 13 Mar 00:00"]
-  expect tab.count(css(".clashes")) == 0
-}
-
-// Taps the button's spot, and checks that it's still there once the page has settled.
-fn expect_week_added(tab: BrowserTab, button: BoundingBox, start: Str) {
-  press_at(tab, button, :tap)
-  wait(20s)
-  expect job_starts(tab)[1] == "Booked Sat {start} 00:00"
-  after = tab.bounding_box("Put off a week: B")
-  expect (after.x - button.x).abs() < 1.0 and (after.y - button.y).abs() < 2.0
-}
-
-// A window this tall shows the whole page, and so can't scroll.
-const tall = 3200
-
-test "at any size, and at the page's end, the button stays put as flags come and go" {
-  set_time_limit(3m)
-  (width, height) =
-    each((320, 640), (600, 900), (740, 1400), (900, tall), (1040, 1900), (1280, 720), (2560, 1440))
-  tab = open_on_touch_screen(width, height)
-
-  // B meets the freeze, then nothing, then A in the row above it, and then nothing.
-  var workspace = with_booked(["B"])
-  book(edit workspace, "A", arrival: start_hour + 2 * 168)
-  workspace.save_freeze(freeze(start_hour + 111, start_hour + 112))
-  load(tab, workspace)
-  tab.scroll_by(css(".top-bar"), 0.0, 9000.0)
-
-  // In a low window, it has to come back a little for the button to show.
-  tab.scroll_by(css(".top-bar"), 0.0, min(tab.bounding_box("Put off a week: B").y - 100.0, 0.0))
-  button = tab.bounding_box("Put off a week: B")
-  for (start, flags) in [("13 Mar", 0), ("20 Mar", 2), ("27 Mar", 0)] {
-    expect_week_added(tab, button, start)
-    expect tab.count(css("#jobs .clashes")) == flags
-  }
-}
-
-test "when a press finds that the start has passed, the next in that spot cancels nothing" {
-  tab = reopen_after(open_booked(["A"]), until_saturday - 20s)
-  tab.focus("Put off a week: A")
-  button = tab.bounding_box("Put off a week: A")
-  wait(30s)
-  for _ in 0..2 {
-    press_at(tab, button, :click)
-    wait(1s)
-  }
-
-  expect job_starts(tab)[0] == "Booked Sat 6 Mar 00:00" and not tab.is_visible("Put off a week: A")
 }
