@@ -24,7 +24,7 @@ test "Undo can't erase another tab's work" {
   expect first.is_disabled("Undo") and second.is_enabled("Undo")
 }
 
-test "nor can it if this tab hasn't heard of that work yet" {
+test "Undo can't erase another tab's work that this tab hasn't heard of yet" {
   (tab, other) = (open_tab("/"), open_tab("/", browser: "other"))
   paint_hour(tab, "orders-main", mon)
   for slot in [mon, tue] { paint_hour(other, "orders-main", slot) }
@@ -92,7 +92,7 @@ test "what an earlier version saved is opened, and never replaces later work" {
   expect count_free(tab) == 8
 }
 
-test "and it's still opened when there's no room to copy it" {
+test "what an earlier version saved is opened even when there's no room to copy it" {
   (tab, other) = (open_blank_tab(), open_tab("/", browser: "other"))
   paint_hour(other, "orders-main", mon)
   tab.store(:local, "workspace", saved(other))

@@ -42,7 +42,7 @@ test "every time that's shown reads as the hour that it stands for, in whatever 
     == List.filled(2, moment("2027-03-01T09:00:00Z") + 1h * last)
 }
 
-test "so does the worst arrival, when that's next year" {
+test "a worst arrival that's next year is shown with its year" {
   tab = open_tab("/")
   add_freeze(tab, "Long", "2028-02-01", "2028-03-01")
   expect times(tab, "#worst-wait .answer") == [moment("2028-01-29T05:00:00Z")]

@@ -63,7 +63,7 @@ test "the waits are the model's, before, among and after long freezes" (seed: u6
   }
 }
 
-test "the year's waits are the model's too, wherever the period ends" (seed: u64) {
+test "the year's waits are the model's, wherever the period ends" (seed: u64) {
   set_time_limit(2m)
   (cluster, work) = (scattered(seed, 1 + Int(seed % 6)), scattered_work(seed))
   forecast = Forecast.of(cluster, work, Span { from: 100, until: 101 }) else return

@@ -71,7 +71,7 @@ test "the wait is the model's, on up to six servers with scattered windows and l
   }
 }
 
-test "and it's the model's among bookings, with any number of copies to spare" (seed: u64) {
+test "the wait is the model's among bookings, with any number of copies to spare" (seed: u64) {
   set_time_limit(3m)
   (work, arrival) = (scattered_work(seed), Int(seed % 336))
   for server_count in 1..=6 {
@@ -82,7 +82,7 @@ test "and it's the model's among bookings, with any number of copies to spare" (
   }
 }
 
-test "and where servers and bookings compete for the same few hours" (
+test "the wait is the model's where servers and bookings compete for the same few hours" (
   drawn: Drawn,
   seed: u64,
   arrival: Arrival,

@@ -135,7 +135,7 @@ test "a plan that can't be followed any longer isn't booked, and the old booking
   expect not workspace.book(a, [10], steps, on_the_hour(now)) and workspace == before
 }
 
-test "nor is a plan for every server, once there's another standby or another main server" {
+test "a plan for every server isn't booked once there's a new standby or another main server" {
   var workspace = trio_and_all()
   steps = List.filled_by(3, at => Step { server: at, start: [120, 123, 288][at] })
   var unchanged = copy workspace

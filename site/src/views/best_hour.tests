@@ -34,7 +34,7 @@ test "painting an hour in gives the wait that was promised, and Undo brings the 
   expect tab.texts(css("#worst-wait .answer")) == ["9 d 2 h if it arrives Tue 16 Mar 03:00"]
 }
 
-test "the message asks for the hour, and says why" {
+test "the copied message asks for the best hour, and says why" {
   tab = open_tab("/")
   tab.click("Copy a message")
   expect tab.copied()
@@ -61,7 +61,7 @@ test "when no hour can help the patch, one that lets a job fit is advised, and t
 }
 
 // A second free hour would halve this job's worst wait, but only the patch's waits are weighed.
-test "when no hour helps the patch, the page doesn't say that of the jobs' waits too" {
+test "when no hour helps the patch, the page doesn't say that none would shorten a job's wait" {
   var week = Week.filled(:reduced)
   week.hours[0] = :free
   job = Job { id: 1, name: "Restart", scope: :everywhere, work: downtime(1, 0) }

@@ -10,7 +10,7 @@ with test_tabs
 
 const refusal = "Nothing was booked, since the clock or another tab has made that plan invalid."
 
-test "case 1: each job is planned around the bookings, which outlast a reload and can be undone" {
+test "each job is planned around the bookings, which outlast a reload and can be undone" {
   tab = open_with(trio())
   expect worst_wait(tab).starts_with("13 d 22 h ")
   show_plan(tab, "A")
@@ -82,7 +82,7 @@ test "a plan whose start has passed isn't booked, even before the page has notic
   expect job_starts(late)[0] == "Sat 13 Mar 00:00"
 }
 
-test "but it's booked if only its arrival has passed" {
+test "a plan is still booked if only its arrival has passed" {
   tab = open_with(trio())
   show_plan(tab, "A")
   wait(30s)

@@ -24,7 +24,7 @@ test "a file that one browser saves opens in another" {
   expect saved(other) == saved(tab)
 }
 
-test "a file has the bookings too" {
+test "a saved file has the bookings" {
   (tab, other) = (open_tab("/"), open_tab("/", browser: "other"))
   book_job(tab, "Swap disks")
   choose(tab, "Save as a file")
@@ -32,7 +32,7 @@ test "a file has the bookings too" {
   expect job_starts(other)[1] == "Booked Sat 6 Mar 00:00"
 }
 
-test "some other file changes nothing" {
+test "opening a file that this page didn't save changes nothing" {
   tab = open_tab("/")
   open_file(tab, `{"cluster": {"servers": []}}`)
   expect tab.is_visible("That isn't a file that this page saved, so nothing was changed.")

@@ -69,7 +69,7 @@ test "no form's Save takes back another tab's change, or moves anything to anoth
   expect not other.has_text(css(".lists"), "eu")
 }
 
-test "she's told once that her server has been renamed, and can then save" {
+test "a form says once that another tab has renamed its server, and can then be saved" {
   (tab, other) = (open_tab("/"), open_tab("/"))
   take_steps(tab, ["Edit Audit", "Name=Tax audit"])
   take_steps(other, ["More for orders-reports", "Rename…", "Name=reports", "Save"])

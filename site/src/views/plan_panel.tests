@@ -78,7 +78,7 @@ test "a long wait isn't put down to a short freeze alone" {
 // Each row's server, its delay and its start.
 fn delays(tab: BrowserTab) -> List<Text> { steps(tab).chunks(5).map(row => row[..3].join(" | ")) }
 
-test "case 3: a booking on the main server leaves the standbys one copy, and the row names it" {
+test "a booking on the main server leaves the standbys one copy, and the row names it" {
   var workspace = trio(spare: 2)
   workspace.paint(12, Block { anchor: 0, corner: 167 }, :free)
   tab = open_with(workspace)
@@ -95,7 +95,7 @@ test "case 3: a booking on the main server leaves the standbys one copy, and the
   ]
 }
 
-test "case 4: booked reduced service holds up the patch, and the figures and the advice follow" {
+test "booked reduced service holds up the patch, and the figures and the advice follow" {
   tab = open_tab("/")
   expect tab.texts(css("#worst-wait dt"))[0] == "Worst with no freezes"
   usual_worst = tab.texts(css("#worst-wait dd"))[0]

@@ -14,7 +14,7 @@ fn says_moved(tab: BrowserTab, job: Str, start: Str) -> Bool {
   tab.is_visible("Put off “{job}” to {start}. Undo brings it back.")
 }
 
-test "case 1: each press adds a week, is saved, and is one step for Undo" {
+test "each press of “Put off a week” adds a week, is saved, and is one step for Undo" {
   tab = open_booked(["A"])
   put_off(tab, "A")
   expect tab.is_visible("Put off “A” to Sat 13 Mar 00:00. Undo brings it back.")
@@ -32,7 +32,7 @@ test "case 1: each press adds a week, is saved, and is one step for Undo" {
   expect job_starts(tab)[0] == "Booked Sat 13 Mar 00:00"
 }
 
-test "case 2: the other booking stays, and the week that's freed can be used" {
+test "putting one booking off leaves another where it is, and frees its week" {
   tab = open_booked(["A", "B"])
   put_off(tab, "B")
   expect job_starts(tab)[2] == "Could start Sat 13 Mar 00:00"
@@ -42,7 +42,7 @@ test "case 2: the other booking stays, and the week that's freed can be used" {
     """
 }
 
-test "case 3: putting a booking off can shorten the worst wait" {
+test "putting a booking off can shorten the worst wait" {
   tab = open_tab("/")
   book_job(tab, "Reindex orders", hours_ahead: 26 * 24 - 7)
   expect tab.texts(css("#plan h2")) == ["If “Reindex orders” arrives Sat 27 Mar 02:00"]
@@ -53,7 +53,7 @@ test "case 3: putting a booking off can shorten the worst wait" {
   expect worst_wait(tab).starts_with("14 d 23 h ")
 }
 
-test "case 4: every step moves, in the same order" {
+test "putting a booking off moves every step, and keeps their order" {
   tab = open_booked(["All"], workspace: trio_and_all())
   put_off(tab, "All")
   expect says_moved(tab, "All", "Sat 13 Mar 00:00")
@@ -65,7 +65,7 @@ test "case 4: every step moves, in the same order" {
     """
 }
 
-test "case 5: the steps whose start has passed stay" {
+test "putting a booking off leaves the steps whose start has passed" {
   tab = reopen_after(open_booked(["All"], workspace: trio_and_all()), until_saturday + 4h + 30m)
   put_off(tab, "All")
   expect says_moved(tab, "All", "Sat 20 Mar 00:00")
@@ -77,7 +77,7 @@ test "case 5: the steps whose start has passed stay" {
     """
 }
 
-test "case 6: only a booking with a step still to start has the button" {
+test "only a booking with a step still to start has “Put off a week”" {
   tab = reopen_after(open_booked(["A"]), until_saturday - 30m)
   for (pause, state, has_button) in [
     (0m, "Booked", true),
@@ -91,7 +91,7 @@ test "case 6: only a booking with a step still to start has the button" {
   }
 }
 
-test "case 7: nothing moves if another tab has just canceled or changed the booking" {
+test "nothing is put off if another tab has just canceled or changed the booking" {
   set_time_limit(2m)
   tab = open_booked(["A"])
   other = second_browser(tab)
@@ -119,7 +119,7 @@ test "two tabs that put off different bookings at once keep both moves" {
   expect job_starts(tab)[..2] == ["Booked Sat 13 Mar 00:00", "Booked Sat 20 Mar 00:00"]
 }
 
-test "a step whose start has passed stays, even before the page has noticed the time" {
+test "a step whose start has passed isn't put off, even before the page has noticed the time" {
   tab = reopen_after(open_booked(["A"]), until_saturday - 20s)
   wait(30s)
   put_off(tab, "A")
@@ -168,7 +168,7 @@ test "a booking that's put off into a freeze or a crowd is flagged, until it's p
   }
 }
 
-test "it keeps the server and hours that were booked, though the job now needs others" {
+test "a step that's put off keeps its server and hours, though its job now needs others" {
   var workspace = trio()
   book(edit workspace, "A", arrival: start_hour)
   a = job_named(workspace, "A")
@@ -180,7 +180,7 @@ test "it keeps the server and hours that were booked, though the job now needs o
     == "Sat 13 Mar 00:00 to Sat 13 Mar 06:00 UTC, db1: A (4 h of downtime + 2 h to undo) CLASHES"
 }
 
-test "the figures, the chart and the best hour are those of a booking made for that week" {
+test "a booking that's put off gives the figures, chart and advice of one made for that week" {
   (moved, direct) = (open_tab("/"), open_tab("/", browser: "other"))
   book_job(moved, "Reindex orders", hours_ahead: 26 * 24 - 7)
   advice = moved.texts(css("#best-hour"))

@@ -25,7 +25,7 @@ fn expect_no_clash(tab: BrowserTab) {
   expect not copied_schedule(tab).contains("CLASHES")
 }
 
-test "case 2: with a copy fewer to spare, both bookings clash until one is booked again" {
+test "with a copy fewer to spare, both bookings clash until one is booked again" {
   tab = open_with(trio(spare: 2))
   book_job(tab, "A")
   expect job_starts(tab)[1] == "Could start Sat 6 Mar 00:00"
@@ -66,7 +66,7 @@ fn expect_stays(tab: BrowserTab, reason: Str?, name: Str = "Swap disks") {
   expect_no_clash(tab)
 }
 
-test "case 5: no edit moves a booking, and those that spoil it flag it" {
+test "no edit moves a booking, and those that spoil it flag it" {
   set_time_limit(2m)
   tab = open_tab("/")
   book_job(tab, "Swap disks")
@@ -88,7 +88,7 @@ test "case 5: no edit moves a booking, and those that spoil it flag it" {
   expect_stays(tab, none, name: "New disks")
 }
 
-test "case 6: a job on every server clashes with a new standby, and not with one fewer" {
+test "a job on every server clashes with a new standby, and not with one fewer" {
   tab = open_with(trio_and_all())
   book_job(tab, "All")
   steps: List<Text> = [
@@ -118,7 +118,7 @@ test "case 6: a job on every server clashes with a new standby, and not with one
   expect schedule(tab).is_empty()
 }
 
-test "case 7: a booking holds until its undo time ends, and is then past" {
+test "a booking holds until its undo time ends, and is then past" {
   first = open_with(trio())
   book_job(first, "A")
   tab = reopen_after(first, until_saturday + 2h + 30m)
@@ -138,7 +138,7 @@ test "case 7: a booking holds until its undo time ends, and is then past" {
   expect job_starts(tab)[0] == "Sat 13 Mar 00:00"
 }
 
-test "case 8: the copied schedule has a line for each step, with ties in the servers' order" {
+test "the copied schedule has a line for each step, with ties in the servers' order" {
   tab = open_tab("/")
   for job in ["Reindex orders", "Swap disks"] {
     show_plan(tab, job)
@@ -154,7 +154,7 @@ test "case 8: the copied schedule has a line for each step, with ties in the ser
     """
 }
 
-test "the copy has every step, though the table has pages" {
+test "the copied schedule has every step, though the table has pages" {
   var workspace = trio()
   for number in 0..10 {
     workspace.save_job(Job { ..all_job, name: "{number}" })

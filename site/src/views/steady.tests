@@ -8,7 +8,7 @@ import ../rules/samples { book, freeze }
 
 with test_tabs
 
-test "the button stays under the finger, as flags come and go and the plan above it changes" {
+test "“Put off a week” stays under the finger, as flags come and go and the plan above changes" {
   set_time_limit(2m)
   (width, height) = each((360, 740), (1440, 900))
   tab = open_on_touch_screen(width, height)
@@ -27,7 +27,7 @@ test "the button stays under the finger, as flags come and go and the plan above
   expect not tab.overflows_horizontally(css("html"))
 }
 
-test "two presses in one spot are two weeks, though the first makes a clash" {
+test "two presses of “Put off a week” in one spot are two weeks, though the first makes a clash" {
   set_time_limit(3m)
   (width, height, along, press) = each(
     (1024, 768, 0.5, Press.click),
@@ -60,7 +60,7 @@ fn expect_week_added(tab: BrowserTab, button: BoundingBox, start: Str) {
 // A window this tall shows the whole page, and so can't scroll.
 const tall = 3200
 
-test "at any size, and at the page's end, the button stays put as flags come and go" {
+test "at any size, and at the page's end, “Put off a week” stays put as flags come and go" {
   set_time_limit(3m)
   (width, height) =
     each((320, 640), (600, 900), (740, 1400), (900, tall), (1040, 1900), (1280, 720), (2560, 1440))
@@ -82,7 +82,7 @@ test "at any size, and at the page's end, the button stays put as flags come and
   }
 }
 
-test "when a press finds that the start has passed, the next in that spot cancels nothing" {
+test "when it's too late to put a booking off, a second press in that spot cancels nothing" {
   tab = reopen_after(open_booked(["A"]), until_saturday - 20s)
   tab.focus("Put off a week: A")
   button = tab.bounding_box("Put off a week: A")

@@ -34,7 +34,7 @@ fn expect_refusal(tab: BrowserTab, until: Str) {
     == "A step is under way until {until}, so this job can't be booked again yet."
 }
 
-test "case 1: a job's plan keeps to its own step that's under way, and ignores its others" {
+test "a job's plan keeps to its own step that's under way, and ignores its others" {
   tab = open_all_at(30m)
   tab.click("Plan again: All")
   expect tab.texts(css("#plan h2")) == ["If “All” arrives Sat 6 Mar 01:00"]
@@ -46,7 +46,7 @@ test "case 1: a job's plan keeps to its own step that's under way, and ignores i
   expect tab.count(css(".band.booked")) == 1 and tab.count(css(".track .booked")) == 1
 }
 
-test "case 2: no plan can be booked while a step is under way, whatever its arrival" {
+test "a job can't be booked again while one of its steps is under way, whatever the arrival" {
   set_time_limit(2m)
   (time, until, steps) = each((30m, "03:00", 3), (2h + 59m, "03:00", 3), (3h + 30m, "06:00", 2))
   tab = open_all_at(time)
@@ -55,7 +55,7 @@ test "case 2: no plan can be booked while a step is under way, whatever its arri
   expect tab.count(css("#schedule tbody tr")) == steps
 }
 
-test "case 2: it can be booked again once that step's undo time is over" {
+test "a job can be booked again once the undo time of its step under way is over" {
   tab = open_all_at(6h + 30m)
   tab.click("Plan again: All")
   tab.click("Book this plan")
@@ -66,7 +66,7 @@ test "case 2: it can be booked again once that step's undo time is over" {
     """
 }
 
-test "and even before the page has noticed that it's over" {
+test "a job can be booked again before the page has noticed that its step is over" {
   tab = open_all_at(6h - 20s)
   tab.click("Plan again: All")
   expect booking_effect(tab).starts_with("A step is under way until Sat 6 Mar 06:00")
@@ -75,7 +75,7 @@ test "and even before the page has noticed that it's over" {
   expect job_starts(tab)[3] == "Booked Sat 13 Mar 00:00"
 }
 
-test "case 3: a booking can be replaced until its start has passed" {
+test "a booking can be replaced until its start has passed" {
   tab = reopen_after(open_booked(["A"]), until_saturday - 30m)
   show_plan(tab, "A", hours_ahead: 1)
   expect tab.texts(css("#plan h2")) == ["If “A” arrives Sat 6 Mar 01:00"]
@@ -83,7 +83,7 @@ test "case 3: a booking can be replaced until its start has passed" {
   expect job_starts(tab)[0] == "Booked Sat 13 Mar 00:00"
 }
 
-test "case 3: it goes by the clock at the press, and canceling still frees the job" {
+test "a step is under way by the clock at the press, and canceling still frees its job" {
   tab = reopen_after(open_booked(["A"]), until_saturday - 20s)
   show_plan(tab, "A", hours_ahead: 1)
   expect starts(tab) == ["Sat 13 Mar 00:00"]

@@ -85,7 +85,7 @@ test "a chosen hour that's still ahead stays" {
   }
 }
 
-test "one that the chart no longer reaches becomes its last, until it's reached again" {
+test "a chosen hour that the chart no longer reaches becomes its last, until it's reached again" {
   tab = open_with(trio())
   add_freeze(tab, "Stocktake", "2027-05-01", "2027-05-01")
   show_plan(tab, "A", hours_ahead: 50 * 24)

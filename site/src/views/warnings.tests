@@ -150,7 +150,7 @@ test "downtime on a lone server is said to take down the only copy" {
   expect says_only_copy(tab) == (false, true)
 }
 
-test "that's only said of the example once every standby has been removed" {
+test "the example only warns of taking down the only copy once every standby has been removed" {
   tab = open_tab("/")
   expect says_only_copy(tab) == (false, false)
   tab.type("Work to chart", "Swap disks")
@@ -165,7 +165,7 @@ test "that's only said of the example once every standby has been removed" {
   expect tab.value(spare_list) == "1"
 }
 
-test "the warning is shown just when the work would leave no copy up" {
+test "the warning about the only copy is shown just when the work would leave none up" {
   set_time_limit(3m)
   (server_count, spare) = each((1, 0), (1, 1), (1, 2), (2, 1), (3, 2))
   (impact, hours) = each((Impact.downtime, 2), (Impact.downtime, 9), (Impact.slowdown, 2))
