@@ -1,5 +1,7 @@
 import test_tabs { css, open_blank_tab, open_tab, role, wait }
-import ./page_helpers { count_free, mon, paint_hour, save_unheard, saved, tue }
+import ./page_helpers {
+  count_free, mon, open_empty_cluster, paint_hour, save_unheard, saved, spare_list, tue,
+}
 
 with test_tabs
 
@@ -14,6 +16,15 @@ test "each stroke is one step to undo and redo, and one that changes nothing is 
   tab.press("ctrl+shift+z")
   tab.reload()
   expect count_free(tab) == 7
+}
+
+test "Undo goes back 200 steps, and no further" {
+  set_time_limit(3m)
+  tab = open_empty_cluster()
+  tab.reload()
+  for change in 0..201 { tab.type(spare_list, "{change % 2}") }
+  for _ in 0..200 { tab.click("Undo") }
+  expect tab.value(spare_list) == "0" and tab.is_disabled("Undo")
 }
 
 test "Undo can't erase another tab's work" {

@@ -89,6 +89,12 @@ pub fn open_with(workspace: Workspace) -> BrowserTab {
   tab
 }
 
+pub fn open_empty_cluster() -> BrowserTab {
+  tab = open_tab("/")
+  for step in ["File", "Start an empty cluster"] { tab.click(step) }
+  tab
+}
+
 pub fn open_on_touch_screen(width: Int, height: Int) -> BrowserTab {
   tab = open_blank_tab()
   tab.add_touch_screen()

@@ -4,7 +4,8 @@ import ../rules/samples { cluster_of, downtime, workspace_of }
 import ../rules/week { Week }
 import ../rules/workspace { Job }
 import ../page_helpers {
-  add_freeze, add_job, open_lone_server, open_with, paint_hour, slots_drawn, sun, thu,
+  add_freeze, add_job, open_empty_cluster, open_lone_server, open_with, paint_hour, sat,
+  slots_drawn, sun, thu, worst_wait,
 }
 
 with test_tabs
@@ -83,4 +84,32 @@ test "some patches would be done sooner only if they arrive in the next 52 weeks
   add_job(tab, "Long", 6)
   expect tab.texts(css("#best-hour .gain"))
     == ["Ask its team for downtime. {gain}“Long” would fit."]
+}
+
+test "no hour is advised for a week with none free, or with all free, and each says why" {
+  tab = open_empty_cluster()
+  expect tab.texts(css("#best-hour p"))
+    == ["No single hour helps", "One more hour wouldn't be enough for the patch to fit."]
+
+  tab.focus("Week of db-main")
+  for key in ["shift+end"] + List.filled(6, "shift+down") + ["space", "tab"] { tab.press(key) }
+  expect tab.texts(css(".caption")) == ["Free all week"]
+  expect worst_wait(tab) == "2 h if it arrives Mon 1 Mar 09:00"
+  expect tab.texts(css("#best-hour p"))
+    == ["No single hour helps", "None would shorten the patch's wait, or let another job fit."]
+}
+
+test "an hour that lets a job fit is advised, and then the next that lets the patch fit" {
+  tab = open_empty_cluster()
+  paint_hour(tab, "db-main", sat)
+  add_job(tab, "Restart", 1)
+  expect tab.texts(css("#best-hour p"))
+    == ["Fri 23:00–24:00 on db-main", "Ask its team for downtime. “Restart” would fit."]
+  expect tab.texts(css("#best-hour li")) == ["Sat 01:00–02:00 on db-main fits “Restart”"]
+  tab.click("Paint it in")
+  expect tab.is_visible("Painted Fri 23:00–24:00 on db-main.")
+  expect tab.texts(css("#best-hour p")) == [
+    "Fri 22:00–23:00 on db-main",
+    "Ask its team for downtime. An urgent patch would fit, with a worst wait of 7 d 1 h.",
+  ]
 }

@@ -1,5 +1,6 @@
 import test_tabs { BrowserTab, css, open_blank_tab, open_tab, wait }
-import ../page_helpers { add_freeze, fill_in_freeze, problem, worst_wait }
+import ../page_helpers { add_freeze, fill_in_freeze, open_with, problem, worst_wait }
+import ../rules/samples { trio }
 
 with test_tabs
 
@@ -133,4 +134,12 @@ test "at any time of day, what's said of now and of tomorrow agrees with the clo
 
   tab.click("Add a freeze")
   expect tab.value("First day") == "2027-03-03"
+}
+
+test "a freeze can't last to the very end of the year 9999" {
+  tab = open_with(trio())
+  fill_in_freeze(tab, "Forever", "2027-03-01", "9999-12-31")
+  tab.type("Until (UTC)", "24:00")
+  tab.click("Save")
+  expect problem(tab) == "Its last day is too far off." and tab.is_disabled("Undo")
 }

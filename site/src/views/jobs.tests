@@ -1,5 +1,6 @@
 import test_tabs { BrowserTab, css, open_tab, wait }
-import ../page_helpers { add_freeze, problem, worst_wait }
+import ../page_helpers { add_freeze, book_job, open_with, problem, worst_wait }
+import ../rules/samples { trio }
 
 with test_tabs
 
@@ -97,4 +98,29 @@ test "a job that's frozen out for five years isn't offered for this Saturday" {
   tab = open_tab("/")
   add_freeze(tab, "Typo", "2027-03-01", "2032-03-01")
   expect starts(tab)[..2] == ["Sat 6 Mar 2032 00:00", "Sat 6 Mar 2032 00:00"]
+}
+
+test "booking, canceling and removing a job each say what they did" {
+  tab = open_with(trio())
+  book_job(tab, "A")
+  expect tab.is_visible("Booked “A” for Sat 6 Mar 00:00.")
+  tab.click("Cancel the booking of A")
+  expect tab.is_visible("Canceled the booking of “A”. Undo brings it back.")
+  tab.click("Undo")
+  tab.click("Remove A")
+  expect tab.is_visible("Removed “A”, with its booking. Undo brings it back.")
+  tab.click("Remove B")
+  expect tab.is_visible("Removed “B”. Undo brings it back.")
+}
+
+test "the target has to be from an hour to a year" {
+  tab = open_with(trio())
+  tab.click("Change the patch")
+  tab.type("Target in hours", each("0", "8761"))
+  tab.click("Save")
+  expect problem(tab) == "The target has to be from 1 to 8,760 whole hours."
+  tab.type("Target in hours", "8760")
+  tab.click("Save")
+  expect tab.texts(css("#worst-wait dt"))[2] == "Done within 365 d"
+  expect tab.texts(css("#worst-wait dd"))[2] == "100%"
 }

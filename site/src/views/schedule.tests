@@ -188,3 +188,17 @@ test "bookings and their flags fit a phone, even with long names" {
     expect not tab.overflows_horizontally(css("#{panel} table"))
   }
 }
+
+test "a job with no undo time says so in the list, its plan, the schedule and the copy" {
+  tab = open_with(trio())
+  tab.click("Edit A")
+  tab.type("Hours to undo it", "0")
+  tab.click("Save")
+  expect tab.texts(css("#jobs .two-lines small"))[0] == "db1 · 4 h of downtime, with no undo"
+  show_plan(tab, "A")
+  expect tab.texts(css("#plan td"))[2..] == ["Sat 6 Mar 00:00", "Sat 6 Mar 04:00", "No undo time"]
+  tab.click("Book this plan")
+  expect schedule(tab) == ["A | db1 | Sat 6 Mar 00:00 | Sat 6 Mar 04:00 | Sat 6 Mar 04:00"]
+  expect copied_schedule(tab)
+    == "Sat 6 Mar 00:00 to Sat 6 Mar 04:00 UTC, db1: A (4 h of downtime, with no undo)"
+}

@@ -1,5 +1,6 @@
 import test_tabs { BrowserTab, css, open_tab, wait }
-import ../page_helpers { problem, slots_drawn, spare_list, worst_wait }
+import ../page_helpers { book_job, open_with, problem, slots_drawn, spare_list, worst_wait }
+import ../rules/samples { trio }
 
 with test_tabs
 
@@ -97,4 +98,18 @@ test "a job isn't saved for a server that another tab has just removed" {
   wait(1s)
   tab.click("Save")
   expect problem(tab) == "That server has been removed. Choose another."
+}
+
+test "removing a standby says what went with it, and leaves the other servers' jobs" {
+  tab = open_with(trio())
+  choose(tab, "db2", "Remove")
+  expect tab.is_visible("Removed db2, with its own jobs and freezes. Undo brings it back.")
+  tab.click("Undo")
+  book_job(tab, "A")
+  expect tab.texts(css("#schedule b")) == ["A"]
+  choose(tab, "db1", "Remove")
+  expect tab.is_visible(
+    "Removed db1, with its own jobs, freezes and booked steps. Undo brings it back."
+  )
+  expect tab.texts(css("#jobs b")) == ["B", "C"] and tab.count(css("#schedule b")) == 0
 }
