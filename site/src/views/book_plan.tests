@@ -90,6 +90,15 @@ test "a plan is still booked if only its arrival has passed" {
   expect job_starts(tab)[0] == "Booked Sat 6 Mar 00:00" and not tab.is_visible(refusal)
 }
 
+test "the worst wait after booking is the one that was promised, though the hour has just turned" {
+  tab = open_with(trio())
+  show_plan(tab, "A")
+  wait(30s)
+  expect booking_effect(tab) == "The patch's worst wait would become 18 d 17 h."
+  tab.click("Book this plan")
+  expect worst_wait(tab) == "18 d 17 h if it arrives Mon 1 Mar 09:00"
+}
+
 test "a plan that another tab has just spoiled isn't booked, and that tab's work is kept" {
   tab = open_with(trio())
   other = second_browser(tab)

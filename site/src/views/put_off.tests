@@ -128,6 +128,15 @@ test "a step whose start has passed isn't put off, even before the page has noti
   expect not tab.is_visible("Put off a week: A")
 }
 
+test "putting a booking off brings the page's clock up to date" {
+  tab = open_booked(["A"])
+  tab.click("Now")
+  wait(30s)
+  expect tab.has_text(css("#plan h2"), "arrives Mon 1 Mar 09:00")
+  put_off(tab, "A")
+  expect tab.has_text(css("#plan h2"), "arrives Mon 1 Mar 10:00")
+}
+
 test "a booking isn't put off onto another on its server, even one that's only just been made" {
   set_time_limit(2m)
   var workspace = trio()
