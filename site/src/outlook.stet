@@ -4,7 +4,7 @@ import ./rules/forecast { Forecast }
 import ./rules/schedule { Booking }
 import ./store
 
-pub live arrivals = forecast.period(store.current.cluster, store.now)
+pub live arrivals = forecast.period(store.current.cluster, store.present)
 pub live patch_forecast = Forecast.of(store.current.cluster, store.current.patch, @arrivals)
 pub live stuck_jobs = advice.stuck_jobs(store.current)
 pub live distant_freezes = forecast.distant_freezes(store.current.cluster, @arrivals)
@@ -12,7 +12,7 @@ pub live distant_freezes = forecast.distant_freezes(store.current.cluster, @arri
 pub live distant_steps =
   forecast.distant_steps(store.current.cluster, store.current.patch, @arrivals)
 
-pub live bookings = schedule.bookings(store.current, store.this_hour)
+pub live bookings = schedule.bookings(store.current, store.present)
 pub live clashing = @bookings.filter(booking => not booking.clashes.is_empty())
 
 pub fn booking_of(job_id: Int) -> Booking? { @bookings.first_where(it => it.job.id == job_id) }

@@ -10,15 +10,10 @@ import ./rules/workspace { Job, PutOff, Workspace }
 
 var moment = Clock.now()
 
+// The time as the page shows it, which may be a minute old.
 pub live present = Present.at(@moment)
 
-// The next whole hour, which is the soonest that anything can start.
-pub live now = @present.now
-
-// The hour that's under way, which tells what day it is and which freezes are in force.
-pub live this_hour = @present.this_hour
-
-pub fn time_text(hour: Int) -> Text { calendar.time_text(hour, @this_hour) }
+pub fn time_text(hour: Int) -> Text { calendar.time_text(hour, @present) }
 
 task keep_time {
   loop {
@@ -33,7 +28,7 @@ var history = undo.History<Workspace>.new(max_steps: 200)
 // Of the browser's areas, only `:unsent` keeps the last minute's saves through a crash.
 live slot = storage.slot(
   "workspace",
-  example.workspace(@now),
+  example.workspace(@present),
   area: :unsent,
   on.outside_change: @history.clear(),
 )
@@ -66,24 +61,30 @@ pub fn change(make_change: fn(edit Workspace)) {
   @slot.set(next)
 }
 
-// Returns false if the plan no longer holds, or the job has a step under way. It reads the clock,
-// since `present` may be a minute old.
-pub fn book(job: Job, server_ids: [Int], steps: [Step]) -> Bool {
+// Makes a change that goes by the clock at the press, since a step's start may just have passed.
+// It returns that moment, for the page to catch up with.
+fn change_by_the_clock(make_change: fn(edit Workspace, Present)) -> Moment {
   pressed_at = Clock.now()
-  var is_booked = false
-  change(it => is_booked = it.book(job, server_ids, steps, Present.at(pressed_at)))
+  change(it => make_change(edit it, Present.at(pressed_at)))
+  pressed_at
+}
 
-  // The reason that's given, and the plan that's shown next, have to go by that time too.
+// Returns false if the plan no longer holds, or the job has a step under way.
+pub fn book(job: Job, server_ids: [Int], steps: [Step]) -> Bool {
+  var is_booked = false
+  pressed_at = change_by_the_clock((it, time) => is_booked = it.book(job, server_ids, steps, time))
+
+  // A refusal's reason, and the plan that's shown next, have to go by that time too. A booking
+  // leaves the page's time alone, so that the worst wait is the one that was promised.
   if not is_booked { @moment = pressed_at }
   is_booked
 }
 
-// `seen` is the booking as it was shown. This reads the clock too, since a start may just have
-// passed.
+// `seen` is the booking as it was shown.
 pub fn put_off(job_id: Int, seen: [BookedStep]) -> PutOff {
-  @moment = Clock.now()
   var outcome = PutOff.changed
-  change(it => outcome = it.put_off(job_id, seen, @now))
+  pressed_at = change_by_the_clock((it, time) => outcome = it.put_off(job_id, seen, time))
+  @moment = pressed_at
   outcome
 }
 

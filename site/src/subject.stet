@@ -31,8 +31,11 @@ pub live distant_steps = forecast.distant_steps(@cluster, @work, outlook.arrival
 // The booked steps that could hold it up. Of a job's own, that's those that are under way.
 pub live booked = @cluster.booked.filter(step => @cluster.competes_with(step, @work))
 
-pub live arrival =
-  shown_arrival(@chosen_arrival, outlook.arrivals, @forecast?.worst_arrival() else store.now)
+pub live arrival = shown_arrival(
+  @chosen_arrival,
+  outlook.arrivals,
+  @forecast?.worst_arrival() else store.present.now,
+)
 
 live planner = Planner.of(@cluster, @work)
 pub live itinerary = @planner.map(planner => Itinerary.of(planner, @arrival))

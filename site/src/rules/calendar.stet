@@ -47,7 +47,8 @@ pub fn hour_during(moment: Moment) -> Int {
 }
 
 // The time, in whole hours. `this_hour` is the one that's under way, and `now` is the first whose
-// start hasn't passed. They're only the same on the stroke of the hour.
+// start hasn't passed. They're only the same on the stroke of the hour. They're easily swapped, so
+// whatever needs the time takes a whole Present, and picks its own.
 pub data Present { this_hour: Int, now: Int } where this_hour <= now <= this_hour + 1
 
 pub fn Present.at(moment: Moment) -> Present {
@@ -93,9 +94,9 @@ fn year_of(hour: Int) -> Int {
   date_of(on_calendar).year
 }
 
-// The year is left out only if it's the one that `today` is in.
-pub fn time_text(hour: Int, today: Int) -> Text {
-  year = if year_of(hour) == year_of(today) { "" } else { " {year_of(hour)}" }
+// The year is left out only if it's the present one.
+pub fn time_text(hour: Int, present: Present) -> Text {
+  year = if year_of(hour) == year_of(present.this_hour) { "" } else { " {year_of(hour)}" }
   "{format("%a %-d %b", hour)}{year} {clock_text(hour)}"
 }
 

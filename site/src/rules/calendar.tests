@@ -1,4 +1,6 @@
-fn at(text: Str) -> Int { hour_from(time.parse(text) else panic("that isn't a time")) }
+fn present_at(text: Str) -> Present { Present.at(time.parse(text) else panic("that isn't a time")) }
+
+fn at(text: Str) -> Int { present_at(text).now }
 
 test "an hour's remainder is its slot in the week" {
   expect at("2027-01-04T00:00:00Z") % 168 == 0
@@ -6,7 +8,7 @@ test "an hour's remainder is its slot in the week" {
 }
 
 test "part of an hour is rounded up, so nothing is planned in the past" {
-  today = at("2027-01-08T00:00:00Z")
+  today = present_at("2027-01-08T00:00:00Z")
   expect time_text(at("2027-01-08T17:00:00Z"), today) == "Fri 8 Jan 17:00"
   expect time_text(at("2027-01-08T17:00:01Z"), today) == "Fri 8 Jan 18:00"
   expect time_text(at("2027-12-31T23:30:00Z"), today) == "Sat 1 Jan 2028 00:00"
@@ -38,8 +40,8 @@ expect [0, 23, 24, 49].map(length_text) == ["0 h", "23 h", "1 d", "2 d 1 h"]
 expect Span { from: 0, until: 5 }.overlap(Span { from: 5, until: 9 }) is none
 
 test "a plan that waits for a freeze in the year 9999 is still shown at its own hours" {
-  eve = at("9999-12-31T23:00:00Z")
-  expect [0, 1, 12, 60 * 24].map(later => time_text(eve + later, eve)) == [
+  (eve, present) = (at("9999-12-31T23:00:00Z"), present_at("9999-12-31T23:00:00Z"))
+  expect [0, 1, 12, 60 * 24].map(later => time_text(eve + later, present)) == [
     "Fri 31 Dec 23:00",
     "Sat 1 Jan 10000 00:00",
     "Sat 1 Jan 10000 11:00",

@@ -1,5 +1,5 @@
 // The cluster that a first visit shows. Its freezes are dated from today, so they're always ahead.
-import ./calendar { Hour }
+import ./calendar { Hour, Present }
 import ./cluster { Freeze, Scope, Work }
 import ./week { Access, Block, Slot, Week, week_hours }
 import ./workspace { Job, Workspace, unsaved }
@@ -46,7 +46,7 @@ fn freeze(name: Str, scope: Scope, from: Int, days: Int) -> Freeze {
   Freeze { id: unsaved, name, scope, from: Hour(from), until: Hour(from + days * 24) }
 }
 
-pub fn workspace(now: Int) -> Workspace {
+pub fn workspace(present: Present) -> Workspace {
   var example = Workspace()
   (main, recovery, reports) = (1, 2, 3)
   example.rename_server(main, "orders-main", "Checkout")
@@ -76,7 +76,7 @@ pub fn workspace(now: Int) -> Workspace {
 
   example.save_job(job("Major upgrade", :everywhere, Work { impact: :downtime, hours: 4, undo: 2 }))
 
-  monday = now - now % week_hours
+  monday = present.now - present.now % week_hours
   example.save_freeze(freeze("Product launch", :everywhere, monday + 18 * 24, 3))
   example.save_freeze(freeze("Audit", :only(reports), monday + 29 * 24, 3))
   example

@@ -1,5 +1,5 @@
 // How long some work would wait, for each hour at which it might arrive.
-import ./calendar { Span }
+import ./calendar { Present, Span }
 import ./cluster {
   BookedStep, Cluster, Freeze, Work, applies_to, bears_on, down_at, end_of, is_dated, thawed,
 }
@@ -14,7 +14,8 @@ const year_hours = year_weeks * week_hours
 
 // The arrivals to try. They run from now until a whole week after the last freeze or booked step,
 // since every later one repeats that week. Those that are over a year away have to wait their turn.
-pub fn period(cluster: Cluster, now: Int) -> Span {
+pub fn period(cluster: Cluster, present: Present) -> Span {
+  spec now = present.now
   claim result.from == now and 4 * 168 <= result.until - now <= 54 * 168
   claim every freeze in cluster.freezes {
     if freeze.from < now + 54 * 168 { result.until >= min(freeze.until + 168, now + 54 * 168) }
@@ -41,12 +42,12 @@ pub fn period(cluster: Cluster, now: Int) -> Span {
 
   var weeks = min_weeks
   for span in cluster.dated() {
-    if span.from < now + max_weeks * week_hours {
-      weeks = max(weeks, (span.until - now).ceil_div(week_hours) + 1)
+    if span.from < present.now + max_weeks * week_hours {
+      weeks = max(weeks, (span.until - present.now).ceil_div(week_hours) + 1)
     }
   }
 
-  Span { from: now, until: now + min(weeks, max_weeks) * week_hours }
+  Span { from: present.now, until: present.now + min(weeks, max_weeks) * week_hours }
 }
 
 // The arrival whose plan is shown. The period moves with the clock and changes with the workspace.
@@ -265,13 +266,15 @@ pub proof fn worst_wait_is_the_worst(
   whole: Cluster,
   cluster: Cluster,
   work: Work,
-  now: Int,
+  present: Present,
   arrival: Int,
   wait: Int,
 ) {
+  spec now = present.now
+
   require now >= 0
 
-  spec arrivals = period(whole, now)
+  spec arrivals = period(whole, present)
   claim if Forecast.of(cluster, work, arrivals) returns some(forecast) {
     is_covered = arrival < arrivals.until
       or (distant_freezes(cluster, arrivals).is_empty()
@@ -309,20 +312,22 @@ pub proof fn additions_never_flatter(
   fewer: Cluster,
   more: Cluster,
   work: Work,
-  now: Int,
+  present: Present,
   target: Int,
 ) {
+  spec now = present.now
+
   require now >= 0 and adds_to(fewer, more)
 
-  claim if Forecast.of(fewer, work, period(fewer, now)) returns some(before)
-      and Forecast.of(more, work, period(more, now)) returns some(after) {
+  claim if Forecast.of(fewer, work, period(fewer, present)) returns some(before)
+      and Forecast.of(more, work, period(more, present)) returns some(after) {
     after.worst() >= before.worst()
       and after.average() >= before.average()
       and after.percent_within(target) <= before.percent_within(target)
   }
 
-  if Forecast.of(fewer, work, period(fewer, now)) returns some(before)
-      and Forecast.of(more, work, period(more, now)) returns some(after) {
+  if Forecast.of(fewer, work, period(fewer, present)) returns some(before)
+      and Forecast.of(more, work, period(more, present)) returns some(after) {
     // The worst arrival from before is still among those that are tried.
     prove before.waits.size <= after.waits.size
     worst = before.worst_offset()

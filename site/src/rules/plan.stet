@@ -1,5 +1,5 @@
 // Takes a job through the standbys and then the main server, and proves that the plan is safe.
-import ./calendar { Span }
+import ./calendar { Present, Span }
 import ./cluster { Cluster, Work, down_at, fits, max_servers }
 import ./crowding { has_copy, is_next_start }
 import ./openings { Openings, has_window, never_fits }
@@ -55,8 +55,8 @@ pub spec fn is_safe(cluster: Cluster, work: Work, arrival: Int, steps: [Step]) -
 }
 
 // Checks a plan that was made earlier, against the cluster and the time as they are now.
-pub fn is_still_safe(cluster: Cluster, work: Work, now: Int, steps: [Step]) -> Bool {
-  claim result == is_safe(cluster, work, now, steps)
+pub fn is_still_safe(cluster: Cluster, work: Work, present: Present, steps: [Step]) -> Bool {
+  claim result == is_safe(cluster, work, present.now, steps)
 
   if steps.size != cluster.servers.size { return false }
   for server in 0..cluster.servers.size {
@@ -64,7 +64,7 @@ pub fn is_still_safe(cluster: Cluster, work: Work, now: Int, steps: [Step]) -> B
   }
 
   main = cluster.main()
-  steps.all(step => step.start >= now and cluster.has_room(work, step.server, step.start))
+  steps.all(step => step.start >= present.now and cluster.has_room(work, step.server, step.start))
     and steps[main].server == main
     and steps[..main].all(step => step.start + work.length() <= steps[main].start)
     and (work.impact != :downtime or has_enough_copies(cluster, work, steps))

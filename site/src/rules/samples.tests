@@ -82,6 +82,8 @@ pub fn job_named(workspace: Workspace, name: Str) -> Job {
 
 pub fn on_the_hour(hour: Int) -> Present { Present { this_hour: hour, now: hour } }
 
+pub fn partway_through(hour: Int) -> Present { Present { this_hour: hour, now: hour + 1 } }
+
 // Books a job's plan for this arrival, as the page does. A job that never fits is left alone.
 pub fn book(edit workspace: Workspace, name: Str, arrival: Int = 9) {
   job = job_named(workspace, name)

@@ -1,22 +1,24 @@
 // How each booking stands as the workspace and the time change. Nothing here moves one.
+import ./calendar { Present }
 import ./cluster { BookedStep, Cluster, Freeze, Server, down_at, end_of, is_for, takes_copy }
 import ./openings { fits_pattern }
 import ./workspace { Job, Workspace }
 
-// Throughout, `this_hour` is the hour that's under way.
-pub spec fn is_over(step: BookedStep, this_hour: Int) -> Bool { end_of(step) <= this_hour }
+pub spec fn is_over(step: BookedStep, present: Present) -> Bool {
+  end_of(step) <= present.this_hour
+}
 
-pub spec fn still_to_end(cluster: Cluster, this_hour: Int) -> [BookedStep] {
-  cluster.booked.filter(step => not is_over(step, this_hour))
+pub spec fn still_to_end(cluster: Cluster, present: Present) -> [BookedStep] {
+  cluster.booked.filter(step => not is_over(step, present))
 }
 
 // The steps that aren't over, by their start and then in the servers' order.
-pub fn upcoming(workspace: Workspace, this_hour: Int) -> List<BookedStep> {
-  claim is_permutation(result, still_to_end(workspace.cluster, this_hour))
+pub fn upcoming(workspace: Workspace, present: Present) -> List<BookedStep> {
+  claim is_permutation(result, still_to_end(workspace.cluster, present))
   claim every at in 1..result.size { result[at - 1].start <= result[at].start }
 
   cluster = workspace.cluster
-  cluster.booked.filter(step => step.until() > this_hour).sorted_by(step => {
+  cluster.booked.filter(step => step.until() > present.this_hour).sorted_by(step => {
     position = cluster.servers.find_where(server => server.id == step.server_id)
     (step.start, position else panic("a workspace's booked steps are on its own servers"))
   })
@@ -43,9 +45,9 @@ pub spec fn has_lost_its_window(cluster: Cluster, step: BookedStep) -> Bool {
   }
 }
 
-pub spec fn is_one_too_many(cluster: Cluster, step: BookedStep, this_hour: Int) -> Bool {
+pub spec fn is_one_too_many(cluster: Cluster, step: BookedStep, present: Present) -> Bool {
   any hour in step.start..end_of(step) {
-    takes_copy(step, hour) and down_at(still_to_end(cluster, this_hour), hour) > cluster.spare
+    takes_copy(step, hour) and down_at(still_to_end(cluster, present), hour) > cluster.spare
   }
 }
 
@@ -63,12 +65,12 @@ pub spec fn has_another_main(cluster: Cluster, job: Job) -> Bool {
   }
 }
 
-pub spec fn is_flagged(cluster: Cluster, job: Job, this_hour: Int) -> Bool {
+pub spec fn is_flagged(cluster: Cluster, job: Job, present: Present) -> Bool {
   any step in cluster.booked {
     step.job_id == job.id
-      and not is_over(step, this_hour)
+      and not is_over(step, present)
       and (has_lost_its_window(cluster, step)
-        or is_one_too_many(cluster, step, this_hour)
+        or is_one_too_many(cluster, step, present)
         or step.work != job.work
         or is_on_other_servers(cluster, job)
         or has_another_main(cluster, job))
@@ -79,29 +81,29 @@ pub spec fn is_flagged(cluster: Cluster, job: Job, this_hour: Int) -> Bool {
 pub data Booking { job: Job, start: Int, is_past: Bool, clashes: List<Clash> }
 
 // Returns none if the job isn't booked.
-pub fn Booking.of(cluster: Cluster, job: Job, this_hour: Int) -> Booking? {
+pub fn Booking.of(cluster: Cluster, job: Job, present: Present) -> Booking? {
   claim (result is none) == every step in cluster.booked { step.job_id != job.id }
   claim if result is some(booking) {
     booking.job == job
-      and booking.clashes.is_empty() != is_flagged(cluster, job, this_hour)
+      and booking.clashes.is_empty() != is_flagged(cluster, job, present)
       and booking.is_past == every step in cluster.booked {
-        if step.job_id == job.id { is_over(step, this_hour) }
+        if step.job_id == job.id { is_over(step, present) }
       }
   }
 
   steps = cluster.booked.filter(step => step.job_id == job.id)
   start = try steps.map(step => Int(step.start)).min()
-  ahead = steps.filter(step => step.until() > this_hour)
+  ahead = steps.filter(step => step.until() > present.this_hour)
   if ahead.is_empty() { return Booking { job, start, is_past: true, clashes: [] } }
 
   var clashes = List<Clash>()
   for at, step in ahead {
     invariant clashes.is_empty() == every seen in ahead[..at] {
-      not has_lost_its_window(cluster, seen) and not is_one_too_many(cluster, seen, this_hour)
+      not has_lost_its_window(cluster, seen) and not is_one_too_many(cluster, seen, present)
     }
 
     clashes.append(window_clashes(cluster, step))
-    if overfull_hour(cluster, step, this_hour) is some(hour) { clashes.push(:too_many_down(hour)) }
+    if overfull_hour(cluster, step, present) is some(hour) { clashes.push(:too_many_down(hour)) }
   }
 
   if ahead.any(step => step.work != job.work) { clashes.push(:other_work) }
@@ -130,11 +132,12 @@ fn window_clashes(cluster: Cluster, step: BookedStep) -> List<Clash> {
 }
 
 // The first hour in which this step is down and more copies are than can be spared.
-fn overfull_hour(cluster: Cluster, step: BookedStep, this_hour: Int) -> Int? {
-  claim (result is not none) == is_one_too_many(cluster, step, this_hour)
+fn overfull_hour(cluster: Cluster, step: BookedStep, present: Present) -> Int? {
+  claim (result is not none) == is_one_too_many(cluster, step, present)
 
   for hour in step.start..step.until() {
-    down = cluster.booked.count(other => other.is_down_at(hour) and other.until() > this_hour)
+    down =
+      cluster.booked.count(other => other.is_down_at(hour) and other.until() > present.this_hour)
     if step.is_down_at(hour) and down > cluster.spare { return hour }
   }
 
@@ -158,6 +161,6 @@ fn server_clash(cluster: Cluster, job: Job) -> Clash? {
 }
 
 // The jobs' bookings, in the jobs' order.
-pub fn bookings(workspace: Workspace, this_hour: Int) -> List<Booking> {
-  workspace.jobs.filter_map(job => Booking.of(workspace.cluster, job, this_hour))
+pub fn bookings(workspace: Workspace, present: Present) -> List<Booking> {
+  workspace.jobs.filter_map(job => Booking.of(workspace.cluster, job, present))
 }

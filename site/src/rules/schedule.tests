@@ -2,14 +2,14 @@ import random
 import ./calendar { Hour, Present }
 import ./plan { Planner, Step }
 import ./samples {
-  all_job, book, downtime, freeze, job_named, on_the_hour, scattered, scattered_work, slowdown,
-  trio, workspace_of,
+  all_job, book, downtime, freeze, job_named, on_the_hour, partway_through, scattered,
+  scattered_work, slowdown, trio, workspace_of,
 }
 import ./week { Access, Block, Slot, Week }
 
 // Each booking's clashes, in the jobs' order.
 fn clashes(workspace: Workspace, this_hour: Int = 9) -> List<List<Clash>> {
-  bookings(workspace, this_hour).map(booking => booking.clashes)
+  bookings(workspace, partway_through(this_hour)).map(booking => booking.clashes)
 }
 
 fn booked_trio(names: [Str], spare: Int = 1) -> Workspace {
@@ -96,20 +96,25 @@ test "a booking keeps its first start, and is past once its last undo time ends"
   workspace = booked_trio(["All"])
   hours = [9, 123, 290, 291]
   expect hours.map(
-    hour => (bookings(workspace, hour)[0].start, bookings(workspace, hour)[0].is_past)
+    hour => (
+      bookings(workspace, partway_through(hour))[0].start,
+      bookings(workspace, partway_through(hour))[0].is_past,
+    )
   ) == [(120, false), (120, false), (120, false), (120, true)]
-  expect hours.map(hour => Int(upcoming(workspace, hour).size)) == [3, 2, 1, 0]
+  expect hours.map(hour => Int(upcoming(workspace, partway_through(hour)).size)) == [3, 2, 1, 0]
 }
 
 test "steps that start together are listed in the servers' order, whatever their ids" {
   var workspace = booked_trio(["C", "B", "A"], spare: 2)
-  expect upcoming(workspace, 9).map(step => step.server_id) == [11, 12, 10]
+  expect upcoming(workspace, partway_through(9)).map(step => step.server_id) == [11, 12, 10]
   workspace.make_main(11)
-  expect upcoming(workspace, 9).map(step => step.server_id) == [12, 11, 10]
+  expect upcoming(workspace, partway_through(9)).map(step => step.server_id) == [12, 11, 10]
 }
 
 fn flagged_ids(workspace: Workspace, this_hour: Int) -> List<Int> {
-  bookings(workspace, this_hour).filter(it => not it.clashes.is_empty()).map(it => it.job.id)
+  bookings(workspace, partway_through(this_hour))
+    .filter(it => not it.clashes.is_empty())
+    .map(it => it.job.id)
 }
 
 // Goes an hour at a time, and calls none of the rules.
@@ -217,7 +222,7 @@ test "through any edits, bookings stay put, and those that aren't flagged keep t
       6 => this_hour += rng.below(100)
       12 => {
         // The time seldom falls in a step by chance.
-        next = upcoming(workspace, this_hour).first()
+        next = upcoming(workspace, partway_through(this_hour)).first()
         this_hour = max(this_hour, (next?.start else 0) + rng.below(3))
       }
       7 => {
@@ -229,7 +234,7 @@ test "through any edits, bookings stay put, and those that aren't flagged keep t
       }
       8..=11 => {
         (seen, now) = (workspace.booking_of(job.id), this_hour + rng.below(2))
-        _ = workspace.put_off(job.id, seen, now)
+        _ = workspace.put_off(job.id, seen, Present { this_hour, now })
         kept = put_off_by_hand(kept, job.id, now)
       }
       else => {

@@ -14,17 +14,17 @@ import ./week { painted, permits }
 import ./workspace { Job, Workspace, fixes }
 
 // Whether she's told that this step is still to be done, with no flag on it.
-spec fn is_in_good_standing(workspace: Workspace, step: BookedStep, this_hour: Int) -> Bool {
-  not is_over(step, this_hour) and any job in workspace.jobs {
-    job.id == step.job_id and not is_flagged(workspace.cluster, job, this_hour)
+spec fn is_in_good_standing(workspace: Workspace, step: BookedStep, present: Present) -> Bool {
+  not is_over(step, present) and any job in workspace.jobs {
+    job.id == step.job_id and not is_flagged(workspace.cluster, job, present)
   }
 }
 
 // If she carries out every such step, she breaks none of the three rules in any hour.
-pub proof fn unflagged_steps_keep_the_rules(workspace: Workspace, this_hour: Int, hour: Int) {
+pub proof fn unflagged_steps_keep_the_rules(workspace: Workspace, present: Present, hour: Int) {
   spec cluster = workspace.cluster
   spec under_way = cluster.booked.filter(step => {
-    step.start <= hour < end_of(step) and is_in_good_standing(workspace, step, this_hour)
+    step.start <= hour < end_of(step) and is_in_good_standing(workspace, step, present)
   })
 
   claim every step in under_way {
@@ -38,7 +38,7 @@ pub proof fn unflagged_steps_keep_the_rules(workspace: Workspace, this_hour: Int
   claim under_way.count(step => step.work.impact == :downtime) <= cluster.spare
 
   prove under_way.count(step => step.work.impact == :downtime)
-    <= down_at(still_to_end(cluster, this_hour), hour)
+    <= down_at(still_to_end(cluster, present), hour)
 }
 
 // No job's plan takes down a copy that can't be spared, or a server that's held, given all the work
@@ -81,27 +81,28 @@ pub proof fn plans_keep_to_work_under_way(
 
 // A booking starts out with no flag, and brings none on any other. A job's first booking only adds
 // to the cluster, so by `additions_never_flatter` it makes none of the patch's figures look better.
+// The flags may be looked at long after the press, so `seen_at` is any time at all.
 pub proof fn booking_breaks_nothing(
   before: Workspace,
   job: Job,
   server_ids: [Int],
   steps: [Step],
-  present: Present,
-  this_hour: Int,
+  booked_at: Present,
+  seen_at: Present,
   other: Job,
 ) {
-  claim if before.with_booking(job, server_ids, steps, present) returns some(after) {
-    not is_flagged(after.cluster, job, this_hour)
-      and (if other.id != job.id and is_flagged(after.cluster, other, this_hour) {
-        is_flagged(before.cluster, other, this_hour)
+  claim if before.with_booking(job, server_ids, steps, booked_at) returns some(after) {
+    not is_flagged(after.cluster, job, seen_at)
+      and (if other.id != job.id and is_flagged(after.cluster, other, seen_at) {
+        is_flagged(before.cluster, other, seen_at)
       })
       and if every step in before.cluster.booked { step.job_id != job.id } {
         adds_to(before.cluster, after.cluster)
       }
   }
 
-  if before.with_booking(job, server_ids, steps, present) returns some(after) {
-    part = before.cluster_for(job, present)
+  if before.with_booking(job, server_ids, steps, booked_at) returns some(after) {
+    part = before.cluster_for(job, booked_at)
     added = after.cluster.booked[part.booked.size..]
     prove after.cluster.booked == part.booked + added
 
@@ -111,10 +112,10 @@ pub proof fn booking_breaks_nothing(
       takes_as_many(job, server_ids, steps, added, hour)
     }
 
-    new_steps_are_sound(after.cluster, part, job, server_ids, steps, present.now, added)
-    new_booking_is_unflagged(after.cluster, part.booked, added, job, this_hour)
+    new_steps_are_sound(after.cluster, part, job, server_ids, steps, booked_at.now, added)
+    new_booking_is_unflagged(after.cluster, part.booked, added, job, seen_at)
     if other.id != job.id {
-      others_gain_no_flag(before.cluster, after.cluster, added, job.id, other, this_hour)
+      others_gain_no_flag(before.cluster, after.cluster, added, job.id, other, seen_at)
     }
 
     prove if every step in before.cluster.booked { step.job_id != job.id } {
@@ -160,7 +161,7 @@ proof fn new_steps_are_sound(
   job: Job,
   server_ids: [Int],
   steps: [Step],
-  now: Int,
+  arrival: Int,
   added: [BookedStep],
 ) {
   require every later in 0..whole.servers.size {
@@ -169,7 +170,7 @@ proof fn new_steps_are_sound(
 
   require part.servers == whole.servers.filter(server => is_for(job.scope, server))
   require part.freezes == whole.freezes and part.servers.map(server => server.id) == server_ids
-  require is_safe(part, job.work, now, steps) and all_fix(added, job, server_ids, steps)
+  require is_safe(part, job.work, arrival, steps) and all_fix(added, job, server_ids, steps)
   claim are_sound(whole, job, added)
 
   prove every at, step in steps { not has_lost_its_window(whole, added[at]) } by {
@@ -204,11 +205,11 @@ proof fn new_booking_is_unflagged(
   others: [BookedStep],
   added: [BookedStep],
   job: Job,
-  this_hour: Int,
+  present: Present,
 ) {
   require after.booked == others + added and every step in others { step.job_id != job.id }
   require are_sound(after, job, added) and have_copies(after, added)
-  claim not is_flagged(after, job, this_hour)
+  claim not is_flagged(after, job, present)
 
   prove every step in added {
     every hour: Int {
@@ -223,19 +224,19 @@ proof fn others_gain_no_flag(
   added: [BookedStep],
   job_id: Int,
   other: Job,
-  this_hour: Int,
+  present: Present,
 ) {
   require after == Cluster { ..before, booked: after.booked } and other.id != job_id
   require after.booked == before.booked.filter(step => step.job_id != job_id) + added
   require have_copies(after, added) and every step in added { step.job_id == job_id }
-  claim if is_flagged(after, other, this_hour) { is_flagged(before, other, this_hour) }
+  claim if is_flagged(after, other, present) { is_flagged(before, other, present) }
 
   prove every hour: Int {
-    if down_at(still_to_end(after, this_hour), hour) > after.spare {
-      down_at(still_to_end(before, this_hour), hour) > before.spare
+    if down_at(still_to_end(after, present), hour) > after.spare {
+      down_at(still_to_end(before, present), hour) > before.spare
     }
   } by {
-    fewer_are_down(before.booked, added, job_id, this_hour, hour)
+    fewer_are_down(before.booked, added, job_id, present, hour)
   }
 
   prove every step in after.booked { step.job_id != other.id or before.booked.has(step) }
@@ -248,11 +249,11 @@ proof fn fewer_are_down(
   before: [BookedStep],
   added: [BookedStep],
   job_id: Int,
-  this_hour: Int,
+  present: Present,
   hour: Int,
 ) {
   spec after = before.filter(step => step.job_id != job_id) + added
 
-  claim down_at(after.filter(step => not is_over(step, this_hour)), hour)
-    <= down_at(before.filter(step => not is_over(step, this_hour)), hour) + down_at(added, hour)
+  claim down_at(after.filter(step => not is_over(step, present)), hour)
+    <= down_at(before.filter(step => not is_over(step, present)), hour) + down_at(added, hour)
 }

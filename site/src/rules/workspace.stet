@@ -386,7 +386,7 @@ pub fn Workspace.book(
   if not @jobs.has(job) or @under_way_until(job.id, present) is not none { return false }
   part = @cluster_for(job, present)
   is_valid = part.servers.map(server => server.id) == server_ids
-    and is_still_safe(part, job.work, present.now, steps)
+    and is_still_safe(part, job.work, present, steps)
     and steps.all(step => BookedHour.of(step.start) is not none)
   if not is_valid { return false }
   added = steps.map(step => BookedStep {
@@ -420,11 +420,11 @@ proof fn additions_are_apart(
   job: Job,
   server_ids: [Int],
   steps: [Step],
-  now: Int,
+  arrival: Int,
   added: [BookedStep],
 ) {
   require part.servers.map(server => server.id) == server_ids and are_distinct(server_ids)
-  require is_safe(part, job.work, now, steps) and are_apart(part.booked)
+  require is_safe(part, job.work, arrival, steps) and are_apart(part.booked)
   require every other in part.booked { other.job_id != job.id }
   require added.size == steps.size
     and every at, step in steps { fixes(added[at], job, server_ids, step) }
@@ -464,14 +464,14 @@ pub fn Workspace.cancel_booking(edit self, job_id: Int) {
 }
 
 // Whether this step is that job's, and its start hasn't passed.
-spec fn is_movable(step: BookedStep, job_id: Int, now: Int) -> Bool {
-  step.job_id == job_id and step.start >= now
+spec fn is_movable(step: BookedStep, job_id: Int, present: Present) -> Bool {
+  step.job_id == job_id and step.start >= present.now
 }
 
-pub fn Workspace.steps_to_put_off(self, job_id: Int, now: Int) -> List<BookedStep> {
-  claim result == @cluster.booked.filter(step => is_movable(step, job_id, now))
+pub fn Workspace.steps_to_put_off(self, job_id: Int, present: Present) -> List<BookedStep> {
+  claim result == @cluster.booked.filter(step => is_movable(step, job_id, present))
 
-  @cluster.booked.filter(step => step.job_id == job_id and step.start >= now)
+  @cluster.booked.filter(step => step.job_id == job_id and step.start >= present.now)
 }
 
 // Whether another job has this step's server in any of its hours a week later.
@@ -502,10 +502,10 @@ pub type PutOff = moved(start: Int) | changed | all_started | too_far | taken(by
 
 // Starts a booking's steps a week later, apart from those whose start has passed. `seen` is the
 // booking as it was shown. Any clash but two steps on one server is left for the flags to show.
-pub fn Workspace.put_off(edit self, job_id: Int, seen: [BookedStep], now: Int) -> PutOff {
+pub fn Workspace.put_off(edit self, job_id: Int, seen: [BookedStep], present: Present) -> PutOff {
   spec before = old @cluster.booked
   spec is_as_seen = before.filter(step => step.job_id == job_id) == seen
-  spec movable = before.filter(step => is_movable(step, job_id, now))
+  spec movable = before.filter(step => is_movable(step, job_id, present))
   claim (result is :moved(_))
     == (is_as_seen and movable.size > 0 and every step in movable {
       step.start + 168 < 91_000_000 and every other in before { not is_in_the_way(other, step) }
@@ -524,7 +524,7 @@ pub fn Workspace.put_off(edit self, job_id: Int, seen: [BookedStep], now: Int) -
   claim has_same_work(old self, self) and is_rebooked(old @cluster, @cluster)
   claim @cluster.booked.size == before.size
   claim every at, was in before {
-    is_moved = result is :moved(_) and is_movable(was, job_id, now)
+    is_moved = result is :moved(_) and is_movable(was, job_id, present)
     @cluster.booked[at].start == was.start + if is_moved { 168 } else { 0 }
   }
 
@@ -547,7 +547,7 @@ pub fn Workspace.put_off(edit self, job_id: Int, seen: [BookedStep], now: Int) -
   }
 
   if @booking_of(job_id) != seen { return :changed }
-  steps = @steps_to_put_off(job_id, now)
+  steps = @steps_to_put_off(job_id, present)
   earliest = steps.map(step => Int(step.start)).min() else return :all_started
   for at, step in steps {
     invariant every done in steps[..at] {
@@ -562,22 +562,27 @@ pub fn Workspace.put_off(edit self, job_id: Int, seen: [BookedStep], now: Int) -
     if steps.has(step) { BookedStep { ..step, start: step.start + week_hours } } else { step }
   })
 
-  proof moves_keep_apart(@cluster.booked, after, job_id, now)
+  proof moves_keep_apart(@cluster.booked, after, job_id, present)
   @cluster.booked = after
   :moved(earliest + week_hours)
 }
 
 // A job has one step on each server, so only another job's could be in a step's way.
-proof fn moves_keep_apart(before: [BookedStep], after: [BookedStep], job_id: Int, now: Int) {
+proof fn moves_keep_apart(
+  before: [BookedStep],
+  after: [BookedStep],
+  job_id: Int,
+  present: Present,
+) {
   require are_apart(before) and after.size == before.size
   require every at, was in before {
     after[at] == BookedStep { ..was, start: after[at].start }
-      and after[at].start == was.start + if is_movable(was, job_id, now) { 168 } else { 0 }
+      and after[at].start == was.start + if is_movable(was, job_id, present) { 168 } else { 0 }
   }
 
   require every step in before {
     every other in before {
-      not (is_movable(step, job_id, now) and is_in_the_way(other, step))
+      not (is_movable(step, job_id, present) and is_in_the_way(other, step))
     }
   }
 

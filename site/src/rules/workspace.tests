@@ -179,7 +179,7 @@ test "a plan that runs past the year 9999 can be booked" {
 fn put_off(edit workspace: Workspace, name: Str, now: Int = 9) -> PutOff {
   id = job_named(workspace, name).id
   seen = workspace.booking_of(id)
-  workspace.put_off(id, seen, now)
+  workspace.put_off(id, seen, on_the_hour(now))
 }
 
 test "a booking is put off by a week, apart from the steps whose start has passed" {
@@ -207,7 +207,7 @@ test "a booking isn't put off if it's no longer the one that was shown" {
   }
 
   before = copy workspace
-  expect workspace.put_off(1, seen, 9) == :changed and workspace == before
+  expect workspace.put_off(1, seen, on_the_hour(9)) == :changed and workspace == before
 }
 
 test "no step moves if one would share even an hour of its server with another booking" {

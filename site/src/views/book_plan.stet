@@ -46,7 +46,7 @@ pub view BookPlan(job: Job, server_ids: [Int], steps: [Step]) {
 }
 
 fn effect_text(booked: Cluster) -> Text {
-  after = Forecast.of(booked, store.current.patch, period(booked, store.now))
+  after = Forecast.of(booked, store.current.patch, period(booked, store.present))
     else return "The patch never fits, with or without this booking."
   if after.worst() == outlook.patch_forecast?.worst() {
     return "The patch's worst wait would stay at {length_text(after.worst())}."
@@ -57,7 +57,7 @@ fn effect_text(booked: Cluster) -> Text {
 
 // What the worst wait would be shown with, once the plan was booked.
 fn warning_text(booked: Cluster) -> Text? {
-  arrivals = period(booked, store.now)
+  arrivals = period(booked, store.present)
   steps = distant_steps(booked, store.current.patch, arrivals)
   distant_warning(distant_freezes(booked, arrivals), steps, "patch")
 }

@@ -33,7 +33,7 @@ pub view FileMenu() {
       </button>
       <button
         class="ghost"
-        on.click={start_with(example.workspace(store.now), "Loaded the example.")}
+        on.click={start_with(example.workspace(store.present), "Loaded the example.")}
       >
         <Icon name={icons.sparkles}/>"Load the example"
       </button>

@@ -8,7 +8,7 @@ import ./forms { FormDialog, Mistake, ServerField, scope_for }
 
 // A freeze on every server, for the whole of tomorrow.
 pub fn new_freeze() -> Freeze {
-  tomorrow = (store.this_hour / 24 + 1) * 24
+  tomorrow = (store.present.this_hour / 24 + 1) * 24
   Freeze {
     id: unsaved,
     name: "",

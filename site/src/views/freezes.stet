@@ -74,10 +74,10 @@ fn row_of(freeze: Freeze) -> FreezeRow {
 }
 
 fn standing(freeze: Freeze) -> Str {
-  if freeze.until <= store.this_hour { return ", and over" }
+  if freeze.until <= store.present.this_hour { return ", and over" }
   if outlook.distant_freezes.has(freeze) {
     return ", and runs past the year of arrivals that are tried"
   }
 
-  if freeze.from <= store.this_hour { ", and in force now" } else { "" }
+  if freeze.from <= store.present.this_hour { ", and in force now" } else { "" }
 }

@@ -105,7 +105,7 @@ view Booked(row: JobRow, booking: Booking) {
           "Plan again"
         </button>
       }
-      if not store.current.steps_to_put_off(row.id, store.now).is_empty() {
+      if not store.current.steps_to_put_off(row.id, store.present).is_empty() {
         <PutOffButton row={row}/>
       } else {
         <span class="no-put-off"></span>
@@ -172,7 +172,7 @@ fn cancel_booking(row: JobRow) {
 
 fn show_plan(id: Int) {
   subject.show_job(id)
-  subject.show_arrival(store.now)
+  subject.show_arrival(store.present.now)
 
   // The keys go on from there, to the button that books it.
   Window.focus("plan")
@@ -189,7 +189,7 @@ fn remove(row: JobRow) {
 
 fn row_of(job: Job) -> JobRow {
   start = Planner.of(store.current.cluster_for(job, store.present), job.work)
-    ?.plan(store.now).steps[0].start
+    ?.plan(store.present.now).steps[0].start
   JobRow {
     id: job.id,
     name: job.name,

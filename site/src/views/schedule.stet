@@ -24,7 +24,7 @@ data ScheduleRow {
 ScheduleRow is fields.Fields
 
 pub view Schedule() {
-  live rows = upcoming(store.current, store.this_hour).map(row_of)
+  live rows = upcoming(store.current, store.present).map(row_of)
   live columns = [
     column("job", "Job", sortable: false, cell_class: "wrap"),
     column("server", "Server", sortable: false, cell_class: "wrap"),

@@ -26,7 +26,10 @@ pub view WaitChart() {
           <option value="">"Urgent patch"</option>
           for job in store.current.jobs { <option value={job.id}>{job.name}</option> }
         </select>
-        <button disabled={subject.forecast is none} on.click={subject.show_arrival(store.now)}>
+        <button
+          disabled={subject.forecast is none}
+          on.click={subject.show_arrival(store.present.now)}
+        >
           "Now"
         </button>
         <button disabled={subject.forecast is none} on.click={subject.show_arrival(none)}>

@@ -3,7 +3,7 @@ import test_tabs { BrowserTab, css, open_tab }
 import ../rules/calendar { Hour }
 import ../rules/cluster { Freeze, Scope, Work }
 import ../rules/example
-import ../rules/samples { book, cluster_of, week_with, workspace_of }
+import ../rules/samples { book, cluster_of, on_the_hour, week_with, workspace_of }
 import ../rules/week { Impact }
 import ../rules/workspace { Job }
 import ../page_helpers {
@@ -63,7 +63,7 @@ fn warned_of(tab: BrowserTab, panel: Str) -> List<Text> {
 test "each place names the first to start of the distant freezes that apply to it" {
   set_time_limit(3m)
   limit = start_hour + 54 * 168
-  var workspace = example.workspace(start_hour)
+  var workspace = example.workspace(on_the_hour(start_hour))
 
   // They're saved in this order, and start in any. The first to start is the last to end, and the
   // last to start ends by a single hour after the limit.
@@ -98,7 +98,7 @@ fn warning_of_booking(job: Str, work: Str = "patch") -> Text {
 
 test "a distant booking is warned of wherever a distant freeze would be" {
   set_time_limit(2m)
-  var workspace = example.workspace(start_hour)
+  var workspace = example.workspace(on_the_hour(start_hour))
   workspace.save_job(Job { ..workspace.jobs[1], name: "Other disks", scope: :only(3) })
   book(edit workspace, "Swap disks", arrival: start_hour + 54 * 168)
   tab = open_with(workspace)
