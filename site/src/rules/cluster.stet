@@ -48,8 +48,15 @@ pub fn Freeze.covers(self, server: Server, hour: Int) -> Bool {
   @scope.has(server) and @from <= hour < @until
 }
 
-// A plan can run on past the calendar's last year. Its hours can be shown for some 400 more.
-pub type BookedHour = Int where 0 <= it < 91_000_000
+// A plan can run on past the calendar's last year, and its hours can be shown for 400 years more.
+// This is a round number a little short of that, so that a booked step's end can be shown too.
+const first_unbookable_hour = 91_000_000
+
+pub type BookedHour = Int where 0 <= it < first_unbookable_hour
+
+// Whether a step with this start can be saved. The claims say this in place of the limit above, so
+// that a slip there can't change them too.
+pub spec fn can_be_saved(start: Int) -> Bool { 0 <= start < 91_000_000 }
 
 // A job's booking is all the steps that have its id. `work` is what the job needed when it was
 // booked, and `is_main` marks the step that its plan kept for last.

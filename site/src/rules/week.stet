@@ -2,6 +2,8 @@
 import json { Json }
 import ./calendar { clock_text, end_text, weekday_text }
 
+// Code says this. A claim that promises a number of weeks says 168 instead, so that a slip here
+// can't change it too.
 pub const week_hours = 168
 
 // An hour of the week. Monday 00:00 is 0, and Sunday 23:00 is 167.

@@ -3,8 +3,8 @@
 import json { Json }
 import ./calendar { Present }
 import ./cluster {
-  BookedHour, BookedStep, Cluster, Freeze, Scope, Server, Spare, Work, end_of, is_booked, is_for,
-  is_under_way, max_servers,
+  BookedHour, BookedStep, Cluster, Freeze, Scope, Server, Spare, Work, can_be_saved, end_of,
+  is_booked, is_for, is_under_way, max_servers,
 }
 import ./plan { Step, is_safe, is_still_safe }
 import ./request { Request }
@@ -49,7 +49,7 @@ pub fn Workspace.new() -> Workspace {
   Workspace {
     cluster: Cluster { servers: [main], spare: 1, freezes: [] },
     patch: Work { impact: :downtime, hours: 2, undo: 1 },
-    target: 168,
+    target: week_hours,
     jobs: [],
   }
 }

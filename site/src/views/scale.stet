@@ -1,5 +1,6 @@
 // The geometry that the chart and the timeline share.
 import ../rules/calendar { Span }
+import ../rules/week { week_hours }
 
 // How far along the span an hour is, as a percentage.
 pub fn along(span: Span, hour: Int) -> F64 { F64(hour - span.from) * 100.0 / F64(span.length()) }
@@ -12,7 +13,7 @@ pub fn tick_step(length: Int, parts: Int) -> Int {
     if step * parts >= length { return step }
   }
 
-  length.ceil_div(parts * 168) * 168
+  length.ceil_div(parts * week_hours) * week_hours
 }
 
 // The hours in the span that are multiples of the step, and so are midnights or Mondays.

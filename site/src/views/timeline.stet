@@ -2,11 +2,12 @@
 import ../rules/calendar { Span, clock_text, day_text, weekday_text }
 import ../rules/cluster { BookedStep, Freeze }
 import ../rules/itinerary { Itinerary, Leg, stretches }
+import ../rules/week { week_hours }
 import ../store
 import ./scale { along, share, tick_step, ticks }
 
 // Beyond this many hours, single windows would be too thin to see.
-const most_detailed = 10 * 168
+const most_detailed = 10 * week_hours
 
 pub view Timeline(trip: Itinerary, freezes: [Freeze], booked: [BookedStep]) {
   // A little room after the last step shows the rest of its window.
@@ -78,5 +79,5 @@ view Bar(part: Span, span: Span, ...div) {
 
 fn tick_label(hour: Int, step: Int) -> Text {
   if hour % 24 != 0 { return clock_text(hour) }
-  if step >= 168 { day_text(hour) } else { "{weekday_text(hour)} {day_text(hour)}" }
+  if step >= week_hours { day_text(hour) } else { "{weekday_text(hour)} {day_text(hour)}" }
 }

@@ -3,6 +3,7 @@
 import ../outlook
 import ../rules/calendar { Span, day_text, length_text }
 import ../rules/forecast { Forecast }
+import ../rules/week { week_hours }
 import ../store { time_text }
 import ../subject
 import ./scale { along, outline, share, tick_step, ticks }
@@ -76,7 +77,7 @@ view Plot(forecast: Forecast) {
     for hours in ticks(Span { from: 0, until: @up.until + 1 }, @step) {
       <div class="level" style.bottom="{along(@up, hours)}%"><span>{length_text(hours)}</span></div>
     }
-    for monday in ticks(@across, max(168, tick_step(@last, 10))) {
+    for monday in ticks(@across, max(week_hours, tick_step(@last, 10))) {
       <div class="tick" style.left="{along(@across, monday)}%"><span>{day_text(monday)}</span></div>
     }
     for freeze in subject.cluster.freezes {

@@ -66,7 +66,7 @@ pub fn Workspace.book(
       })
       and (old self).cluster_for(job, present).servers.map(server => server.id) == server_ids
       and is_safe((old self).cluster_for(job, present), job.work, present.now, steps)
-      and every step in steps { 0 <= step.start < 91_000_000 })
+      and every step in steps { can_be_saved(step.start) })
   claim if not result { self == old self }
 
   // No other booking moves, and this one has just the steps that were shown.

@@ -1,4 +1,5 @@
-// Putting a booking off by a week.
+// Putting a booking off by a week. The code says `week_hours` and the claims say 168 on purpose, so
+// that a slip in the one can't change the other.
 part of workspace
 
 // Whether this step is that job's, and its start hasn't passed.
@@ -46,7 +47,7 @@ pub fn Workspace.put_off(edit self, job_id: Int, seen: [BookedStep], present: Pr
   spec movable = before.filter(step => is_movable(step, job_id, present))
   claim (result is :moved(_))
     == (is_as_seen and movable.size > 0 and every step in movable {
-      step.start + 168 < 91_000_000 and every other in before { not is_in_the_way(other, step) }
+      can_be_saved(step.start + 168) and every other in before { not is_in_the_way(other, step) }
     })
 
   claim match result {
@@ -54,7 +55,7 @@ pub fn Workspace.put_off(edit self, job_id: Int, seen: [BookedStep], present: Pr
       and every step in movable { start <= step.start + 168 }
     :changed => not is_as_seen
     :all_started => movable.size == 0
-    :too_far => any step in movable { step.start + 168 >= 91_000_000 }
+    :too_far => any step in movable { not can_be_saved(step.start + 168) }
     :taken(other) => before.has(other) and any step in movable { is_in_the_way(other, step) }
   }
 
@@ -89,7 +90,7 @@ pub fn Workspace.put_off(edit self, job_id: Int, seen: [BookedStep], present: Pr
   earliest = steps.map(step => Int(step.start)).min() else return :all_started
   for at, step in steps {
     invariant every done in steps[..at] {
-      done.start + 168 < 91_000_000 and every other in before { not is_in_the_way(other, done) }
+      can_be_saved(done.start + 168) and every other in before { not is_in_the_way(other, done) }
     }
 
     if BookedHour.of(step.start + week_hours) is none { return :too_far }
