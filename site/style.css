@@ -56,7 +56,7 @@ html { scrollbar-gutter: stable; }
 .file-menu .choices { display: grid; margin: -0.6rem; }
 .file-menu button { justify-content: start; }
 
-/* A click that closes a menu mustn't paint the hour that it lands on. */
+/* A click that closes a menu mustn't paint the hour that it lands on. src/presses.stet has the rule. */
 .page:has([aria-haspopup][aria-expanded="true"]) .cells { pointer-events: none; }
 
 /* Each part of the page is a panel, with a title and its controls along the top. */

@@ -13,6 +13,7 @@ import ./views/jobs { Jobs }
 import ./views/painter { Painter, pick_brush }
 import ./views/plan_panel { PlanPanel }
 import ./views/schedule { Schedule }
+import ./views/steady
 import ./views/top_bar { TopBar }
 import ./views/verdicts { StuckJobs, WorstWait }
 import ./views/wait_chart { WaitChart }
@@ -46,7 +47,10 @@ view Page() {
   <div
     class="page"
     on.keydown={if @listener.press(event, commands) is some(shortcut) { run(shortcut) }}
-    on.pointerdown={presses.note_press(event)}
+    on.pointerdown={
+      presses.note_press(event)
+      steady.note_press()
+    }
     on.pointerup={presses.note_lift(event)}
   >
     <TopBar on.help={@shows_help = true}/>

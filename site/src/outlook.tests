@@ -89,3 +89,18 @@ test "advice that comes late doesn't move “Put off a week” from under the po
   wait(100ms)
   expect (tab.bounding_box("Put off a week: Swap disks").y - top).abs() < 2.0
 }
+
+test "advice that comes late leaves the page where it is, if there has been another press since" {
+  set_time_limit(3m)
+  tab = open_tab("/")
+  tab.resize(900, 2100)
+  book_job(tab, "Swap disks")
+  _ = final_advice(tab)
+  tab.click("Put off a week: Swap disks")
+  tab.click(css("#jobs h2"))
+  expect is_searching(tab)
+  top = tab.bounding_box(css("main")).y
+  _ = final_advice(tab)
+  wait(100ms)
+  expect tab.bounding_box(css("main")).y == top
+}

@@ -54,7 +54,10 @@ view Best(offer: Offer) {
   </p>
   <Warning text={patch_distant_warning()}/>
   <div class="row">
-    <button class="primary small" on.click={paint_in(request, server, event)}>
+    <button
+      class="primary small"
+      on.click={if presses.is_meant(event) { paint_in(request, server) }}
+    >
       <Icon name={icons.paintbrush}/>"Paint it in"
     </button>
     <button class="small" on.click={copy_request(message(offer, server))}>
@@ -72,7 +75,7 @@ view RunnerUp(offer: Offer) {
       class="link"
       aria-label="Paint in {request.hours_text()} on {server.name}"
       data-tip="Paint it in"
-      on.click={paint_in(request, server, event)}
+      on.click={if presses.is_meant(event) { paint_in(request, server) }}
     >
       "{request.hours_text()} on {server.name}"
     </button>
@@ -81,9 +84,7 @@ view RunnerUp(offer: Offer) {
   </li>
 }
 
-pub fn paint_in(request: Request, server: Server, click: PointerEvent) {
-  // The next advice takes this one's place at once, so a double click would paint that too.
-  if not presses.is_meant(click) { return }
+pub fn paint_in(request: Request, server: Server) {
   toasts.show("Painted {request.hours_text()} on {server.name}.")
   store.change(it => it.grant(request))
 }

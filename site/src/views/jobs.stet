@@ -122,10 +122,7 @@ view Booked(row: JobRow, booking: Booking) {
 }
 
 view PutOffButton(row: JobRow) {
-  var last_press: Int? = none
-
   fn press(click: PointerEvent) {
-    if not presses.is_meant_each_time(click, edit @last_press) { return }
     if click.click_count > 0 { steady.hold_in_place("#put-off-{row.id}") }
     put_off(row)
   }
@@ -134,7 +131,7 @@ view PutOffButton(row: JobRow) {
     id="put-off-{row.id}"
     class="link"
     aria-label="Put off a week: {row.name}"
-    on.click={press(event)}
+    on.click={if presses.is_meant_each_time(event, "put off {row.id}") { press(event) }}
   >
     "Put off a week"
   </button>

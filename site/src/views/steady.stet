@@ -1,7 +1,11 @@
 // Keeps a button under the pointer, so that the next press in that spot doesn't miss it.
 import browser
 import ../outlook
-import ../presses
+
+var has_pressed_again = false
+
+// The page calls this for every press, anywhere on it.
+pub fn note_press() { @has_pressed_again = true }
 
 // Call this just before a change. The plan and the flags above the button then change their height,
 // and so does the best hour once it has been found.
@@ -13,10 +17,11 @@ pub action hold_in_place(selector: Text) {
   move_to(selector, top)
 
   // That may take a while, and she may have gone on to something else.
-  held_at = (window.scroll_y, presses.count)
+  held_at = window.scroll_y
+  @has_pressed_again = false
   await until outlook.offers is not none
   await next_draw()
-  if (window.scroll_y, presses.count) == held_at { move_to(selector, top) }
+  if window.scroll_y == held_at and not @has_pressed_again { move_to(selector, top) }
 }
 
 fn top_of(selector: Str) -> F64? {

@@ -4,8 +4,6 @@ import ../store
 import ./file_menu { FileMenu, start_empty }
 
 pub view TopBar(on.help) {
-  var last_press: Int? = none
-
   <header class="top-bar">
     <h1><Icon name={icons.paint_roller}/>"Maintenance Window Painter"</h1>
     <p class="muted roomy-only">"How long could an urgent patch be left waiting?"</p>
@@ -24,7 +22,7 @@ pub view TopBar(on.help) {
         aria-label="Undo"
         data-tip="Undo"
         disabled={not store.can_undo}
-        on.click={if presses.is_meant_each_time(event, edit @last_press) { store.go_back() }}
+        on.click={if presses.is_meant_each_time(event, "history") { store.go_back() }}
       >
         <Icon name={icons.undo_2}/>
       </button>
@@ -33,7 +31,7 @@ pub view TopBar(on.help) {
         aria-label="Redo"
         data-tip="Redo"
         disabled={not store.can_redo}
-        on.click={if presses.is_meant_each_time(event, edit @last_press) { store.go_forward() }}
+        on.click={if presses.is_meant_each_time(event, "history") { store.go_forward() }}
       >
         <Icon name={icons.redo_2}/>
       </button>

@@ -1,5 +1,6 @@
 // The worst wait and the jobs that never fit, with what stands in their way.
 import ../outlook
+import ../presses
 import ../rules/calendar { length_text }
 import ../rules/cluster { Cluster, Work }
 import ../rules/forecast { Forecast, year_weeks }
@@ -97,7 +98,7 @@ view Obstacles(name: Str, cluster: Cluster, work: Work) {
         <button
           class="small"
           aria-label="Paint in the hours for {name} on {server.name}"
-          on.click={paint_in(missing, server, event)}
+          on.click={if presses.is_meant(event) { paint_in(missing, server) }}
         >
           "Paint in"
         </button>

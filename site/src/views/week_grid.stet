@@ -1,62 +1,47 @@
 // One server's week, to paint by dragging or with the keys.
-import ../presses
+import ../presses { Stroke }
 import ../rules/calendar { weekday_text }
 import ../rules/cluster { Server, Work }
 import ../rules/week { Access, Block, Slot, Week, permits }
 
-// A tap or a click may slip by this many pixels, and so into the next hour, without being a drag.
-const max_slip = 10.0
-
 // `advised` is the slot of the hour that's most worth asking for, if it's on this server.
 pub view WeekGrid(server: Server, patch: Work, brush: Access, advised: Int?, on.paint: Block) {
   var selection = Block { anchor: 0, corner: 0 }
-  var dragging_pointer: Int? = none
+  var stroke: Stroke? = none
   var hovered: Slot? = none
   var is_using_keys = false
-  var is_second_click = false
-  var pressed_at = (0.0, 0.0)
+
+  live is_dragging = @stroke is not none
 
   // A stroke only shows here until it's let go, so that there's nothing to take back if it's
   // canceled.
-  live week = if @dragging_pointer is none {
-    server.week
-  } else {
-    with_block(server.week, @selection, brush)
-  }
+  live week = if @is_dragging { with_block(server.week, @selection, brush) } else { server.week }
 
-  live is_selecting = @dragging_pointer is not none or @is_using_keys
+  live is_selecting = @is_dragging or @is_using_keys
 
   fn begin(pointer: PointerEvent) {
-    if pointer.button != 0 or @dragging_pointer is not none { return }
-
-    // A press that closes a menu or a list paints nothing, even if it goes on to drag.
-    if presses.was_open_at_press { return }
+    if pointer.button != 0 or @is_dragging { return }
+    begun = presses.begin_stroke(pointer) else return
     slot = slot_under(pointer)
-    (@selection, @dragging_pointer, @is_using_keys) =
-      (Block { anchor: slot, corner: slot }, pointer.id, false)
-    (@is_second_click, @pressed_at) = (false, (pointer.x, pointer.y))
+    (@selection, @stroke, @is_using_keys) = (Block { anchor: slot, corner: slot }, begun, false)
   }
 
   fn follow(pointer: PointerEvent) {
     @hovered = slot_under(pointer)
-    if @dragging_pointer == pointer.id { @selection.corner = slot_under(pointer) }
+    if @stroke?.pointer_id == pointer.id { @selection.corner = slot_under(pointer) }
   }
 
   fn finish(pointer: PointerEvent) {
-    if @dragging_pointer != pointer.id { return }
-    @dragging_pointer = none
-
-    slip = (pointer.x - @pressed_at.0).hypot(pointer.y - @pressed_at.1)
-    is_drag = @selection.anchor != @selection.corner and slip > max_slip
-
-    // The first click either painted this hour, or was on a menu or a form that has since closed.
-    if (@is_second_click or presses.is_stray) and not is_drag { return }
-    on.paint(@selection)
+    ended = @stroke else return
+    if ended.pointer_id != pointer.id { return }
+    @stroke = none
+    spans_hours = @selection.anchor != @selection.corner
+    if presses.is_stroke_meant(ended, pointer, spans_hours) { on.paint(@selection) }
   }
 
   fn press(key: KeyEvent) {
-    if key.key == "Escape" { @dragging_pointer = none }
-    if key.ctrl or key.meta or key.alt or @dragging_pointer is not none { return }
+    if key.key == "Escape" { @stroke = none }
+    if key.ctrl or key.meta or key.alt or @is_dragging { return }
     if key.key == " " or key.key == "Enter" {
       // The first press only shows where the cursor is.
       if @is_using_keys { on.paint(@selection) }
@@ -84,10 +69,10 @@ pub view WeekGrid(server: Server, patch: Work, brush: Access, advised: Int?, on.
       aria-multiselectable="true"
       aria-activedescendant="hour-{server.id}-{@selection.corner}"
       on.pointerdown={begin(event)}
-      on.mousedown={@is_second_click = event.click_count > 1}
+      on.mousedown={if edit @stroke is some(stroke) { stroke.count_clicks(event) }}
       on.pointermove={follow(event)}
       on.pointerup={finish(event)}
-      on.pointercancel={@dragging_pointer = none}
+      on.pointercancel={@stroke = none}
       on.pointerleave={@hovered = none}
       on.keydown={press(event)}
       on.keyup.tab={@is_using_keys = true}
