@@ -233,7 +233,7 @@ test "through any edits, bookings stay put, and those that aren't flagged keep t
         })
       }
       8..=11 => {
-        (seen, now) = (workspace.booking_of(job.id), this_hour + rng.below(2))
+        (seen, now) = (workspace.steps_booked_for(job.id), this_hour + rng.below(2))
         _ = workspace.put_off(job.id, seen, Present { this_hour, now })
         kept = put_off_by_hand(kept, job.id, now)
       }
@@ -244,7 +244,7 @@ test "through any edits, bookings stay put, and those that aren't flagged keep t
         expect flagged_ids(workspace, this_hour).all(id => flagged.has(id))
         if workspace.cluster.booked != kept {
           expect not flagged_ids(workspace, this_hour).has(job.id)
-          kept = kept.filter(it => it.job_id != job.id) + workspace.booking_of(job.id)
+          kept = kept.filter(it => it.job_id != job.id) + workspace.steps_booked_for(job.id)
         }
       }
     }

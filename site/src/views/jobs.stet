@@ -4,15 +4,12 @@ import icons { Icon }
 import extra/data_table { actions_column, column }
 import widgets/toasts
 import ../outlook
-import ../presses
 import ../rules/plan { Planner }
-import ../rules/schedule { Booking }
 import ../rules/workspace { Job }
 import ../store { time_text }
 import ../subject
-import ./clashes { Clashes }
+import ./booking { BookingCell }
 import ./forms { RowButtons, scope_text }
-import ./steady
 import ./work_forms { JobForm, new_job }
 
 // `start` is none if the job never fits.
@@ -68,7 +65,7 @@ pub view Jobs() {
 
 view Start(row: JobRow) {
   if outlook.booking_of(row.id) is some(booking) {
-    <Booked row={row} booking={booking}/>
+    <BookingCell booking={booking} fits={row.start is not none} on.plan_again={show_plan(row.id)}/>
   } else if row.start is some(start) {
     // The heading only says this while it's true of every job.
     if not outlook.bookings.is_empty() { <span class="muted">"Could start "</span> }
@@ -81,89 +78,6 @@ view Start(row: JobRow) {
     </button>
   } else {
     <span class="badge danger start">"Never fits"</span>
-  }
-}
-
-view Booked(row: JobRow, booking: Booking) {
-  <div class="booking">
-    <p>
-      if booking.is_past {
-        <span class="badge">"Past"</span>
-      } else {
-        <span class="badge success">"Booked"</span>
-      }
-      " "
-      <span class="start">{time_text(booking.start)}</span>
-    </p>
-    if outlook.distant_steps.any(step => step.job_id == row.id) {
-      <small class="muted distant">"It runs past the year of arrivals that are tried."</small>
-    }
-    <Clashes booking={booking}/>
-    <p class="row">
-      if row.start is not none {
-        <button class="link" aria-label="Plan again: {row.name}" on.click={show_plan(row.id)}>
-          "Plan again"
-        </button>
-      }
-      if not store.current.steps_to_put_off(row.id, store.present).is_empty() {
-        <PutOffButton row={row}/>
-      } else {
-        <span class="no-put-off"></span>
-      }
-      <button
-        class="link"
-        aria-label="Cancel the booking of {row.name}"
-        on.click={if presses.is_meant(event) { cancel_booking(row) }}
-      >
-        "Cancel the booking"
-      </button>
-    </p>
-  </div>
-}
-
-view PutOffButton(row: JobRow) {
-  fn press(click: PointerEvent) {
-    if click.click_count > 0 { steady.hold_in_place("#put-off-{row.id}") }
-    put_off(row)
-  }
-
-  <button
-    id="put-off-{row.id}"
-    class="link"
-    aria-label="Put off a week: {row.name}"
-    on.click={if presses.is_meant_each_time(event, "put off {row.id}") { press(event) }}
-  >
-    "Put off a week"
-  </button>
-}
-
-fn put_off(row: JobRow) {
-  (name, seen) = (copy row.name, store.current.booking_of(row.id))
-  reason: Text = match store.put_off(row.id, seen) {
-    :moved(start) => {
-      toasts.show("Put off “{name}” to {time_text(start)}. Undo brings it back.")
-      return
-    }
-    :changed => "another tab has changed or canceled that booking"
-    :all_started => "every step's start has passed"
-    :too_far => "a week later is too far off to be saved"
-    :taken(other) => {
-      server = scope_text(:only(other.server_id))
-      "“{store.job_name(other)}” is booked on {server} for {time_text(other.start)}"
-    }
-  }
-
-  toasts.show("Nothing was moved, since {reason}.", kind: :error)
-}
-
-fn cancel_booking(row: JobRow) {
-  // She didn't ask to cancel a booking that another tab has only just made.
-  (id, name, seen) = (row.id, copy row.name, store.current.booking_of(row.id))
-  store.change(it => if it.booking_of(id) == seen { it.cancel_booking(id) })
-  if store.current.booking_of(id).is_empty() {
-    toasts.show("Canceled the booking of “{name}”. Undo brings it back.")
-  } else {
-    toasts.show("Nothing was canceled, since another tab has changed that booking.", kind: :error)
   }
 }
 

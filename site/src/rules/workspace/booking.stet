@@ -20,7 +20,7 @@ pub fn Workspace.cluster_for(self, job: Job, present: Present) -> Cluster {
 }
 
 // It's empty if the job isn't booked.
-pub fn Workspace.booking_of(self, job_id: Int) -> List<BookedStep> {
+pub fn Workspace.steps_booked_for(self, job_id: Int) -> List<BookedStep> {
   @cluster.booked.filter(step => step.job_id == job_id)
 }
 

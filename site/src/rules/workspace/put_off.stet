@@ -85,7 +85,7 @@ pub fn Workspace.put_off(edit self, job_id: Int, seen: [BookedStep], present: Pr
     }
   }
 
-  if @booking_of(job_id) != seen { return :changed }
+  if @steps_booked_for(job_id) != seen { return :changed }
   steps = @steps_to_put_off(job_id, present)
   earliest = steps.map(step => Int(step.start)).min() else return :all_started
   for at, step in steps {

@@ -2,7 +2,7 @@ import ../samples { book, booked, downtime, job_named, on_the_hour, slowdown, tr
 
 fn put_off(edit workspace: Workspace, name: Str, now: Int = 9) -> PutOff {
   id = job_named(workspace, name).id
-  seen = workspace.booking_of(id)
+  seen = workspace.steps_booked_for(id)
   workspace.put_off(id, seen, on_the_hour(now))
 }
 
@@ -23,7 +23,7 @@ test "a booking is put off by a week, apart from the steps whose start has passe
 test "a booking isn't put off if it's no longer the one that was shown" {
   var workspace = trio()
   book(edit workspace, "A")
-  seen = workspace.booking_of(1)
+  seen = workspace.steps_booked_for(1)
   match each(0..3) {
     0 => workspace.cancel_booking(1)
     1 => workspace.remove_job(1)
