@@ -3,7 +3,7 @@ import json
 import storage
 import extra/undo
 import ./rules/calendar { Present }
-import ./rules/cluster { BookedStep }
+import ./rules/cluster { BookedStep, Scope }
 import ./rules/example
 import ./rules/plan { Step }
 import ./rules/workspace { Job, PutOff, Workspace }
@@ -52,6 +52,12 @@ pub live can_redo = @history.can_redo()
 
 pub fn job_name(step: BookedStep) -> Text {
   @current.jobs.first_where(job => job.id == step.job_id)?.name else ""
+}
+
+pub fn server_name(id: Int) -> Text { @current.cluster.server(id)?.name else "" }
+
+pub fn scope_text(scope: Scope) -> Text {
+  if scope is :only(id) { server_name(id) } else { "Every server" }
 }
 
 // Makes a change as one step of the history. One that changes nothing isn't a step.

@@ -14,7 +14,7 @@ pub live name = @job?.name else "Urgent patch"
 pub live work = @job?.work else store.current.patch
 
 pub live cluster = if @job is some(job) {
-  store.current.cluster_for(job, store.present)
+  store.current.cluster_for_planning(job, store.present)
 } else {
   store.current.cluster
 }

@@ -1,6 +1,6 @@
 // Finds the extra hour that's most worth asking for, by granting each in turn and planning again.
 import ./calendar { Present, Span }
-import ./cluster { Server, Work, is_for }
+import ./cluster { Work, is_for }
 import ./forecast { Forecast }
 import ./openings { has_window }
 import ./plan { Planner, has_no_plan }
@@ -38,14 +38,19 @@ pub fn stuck_jobs(workspace: Workspace) -> List<Job> {
 
   // She's never told to give up on a job that could be done.
   claim every job in result {
-    every present: Present { has_no_plan(workspace.cluster_for(job, present), job.work) }
+    every present: Present {
+      has_no_plan(workspace.cluster_for_planning(job, present), job.work)
+    }
   }
 
-  stuck = workspace.jobs.filter(job => Planner.of(workspace.part_for(job), job.work) is none)
+  stuck =
+    workspace.jobs.filter(job => Planner.of(workspace.cluster_narrowed_to(job), job.work) is none)
   prove every job in stuck {
-    every present: Present { has_no_plan(workspace.cluster_for(job, present), job.work) }
+    every present: Present {
+      has_no_plan(workspace.cluster_for_planning(job, present), job.work)
+    }
   } by {
-    prove Planner.of(workspace.cluster_for(job, present), job.work) is none
+    prove Planner.of(workspace.cluster_for_planning(job, present), job.work) is none
   }
 
   stuck

@@ -1,6 +1,6 @@
 // Finds the next start at which a copy can be spared too. A booked step that's down uses one up,
 // whichever server it's on, so that depends on the bookings and on the plan's own steps so far.
-import ./cluster { BookedStep, down_at, end_of, fits, takes_copy }
+import ./cluster { down_at, end_of, fits, takes_copy }
 import ./openings { Openings }
 import ./plan { Step, held_at }
 

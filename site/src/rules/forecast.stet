@@ -1,7 +1,7 @@
 // How long some work would wait, for each hour at which it might arrive.
 import ./calendar { Present, Span }
 import ./cluster {
-  BookedStep, Cluster, Freeze, Work, applies_to, bears_on, down_at, end_of, is_dated, thawed,
+  BookedStep, Cluster, Freeze, Work, applies_to, bears_on, end_of, is_dated, thawed,
 }
 import ./plan { Plan, Planner, Step, has_no_plan, is_in_order, is_safe, is_soonest, is_wait }
 import ./shifts

@@ -1,6 +1,6 @@
 // A plan as it's shown to a person, with the reason for each of its delays.
 import ./calendar { Span }
-import ./cluster { BookedStep, Cluster, Freeze, Server, Work, end_of, is_booked, is_for }
+import ./cluster { BookedStep, Cluster, Freeze, Server, Work, end_of, is_for }
 import ./crowding { can_start, has_no_spare, is_crowded }
 import ./openings { Openings, fits_pattern }
 import ./plan { Plan, Planner, Step, is_prompt, is_safe, is_wait, turn_after }

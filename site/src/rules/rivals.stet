@@ -3,12 +3,12 @@
 // A rival is any way at all of placing the standbys, in any order and with any gaps. If a rival
 // beats a deadline, it still does when its earliest step is moved up to the first window that's
 // open to it. So a rival can be turned, a step at a time, into an order that the search tries.
-import ./cluster { Work, fits }
+import ./cluster { fits }
 import ./crowding { can_start, has_copy, is_next_start }
 import ./order { Order }
 import ./plan {
-  Planner, Step, held_at, is_in_order, is_prompt, is_safe, is_soonest, main_turn, places_at,
-  standby_turn, takes_a_place,
+  Planner, Step, held_at, is_in_order, is_prompt, is_soonest, main_turn, places_at, standby_turn,
+  takes_a_place,
 }
 
 // Whether this server is a standby that has none of these steps.

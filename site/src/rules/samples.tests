@@ -87,7 +87,7 @@ pub fn partway_through(hour: Int) -> Present { Present { this_hour: hour, now: h
 // Books a job's plan for this arrival, as the page does. A job that never fits is left alone.
 pub fn book(edit workspace: Workspace, name: Str, arrival: Int = 9) {
   job = job_named(workspace, name)
-  cluster = workspace.cluster_for(job, on_the_hour(arrival))
+  cluster = workspace.cluster_for_planning(job, on_the_hour(arrival))
   planner = Planner.of(cluster, job.work) else return
   expect workspace.book(
     job,

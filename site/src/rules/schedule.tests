@@ -161,7 +161,7 @@ fn put_off_by_hand(booked: [BookedStep], job_id: Int, now: Int) -> List<BookedSt
 
 // Plans a job and asks to book it, and checks both against the work that's under way.
 fn plan_again(edit workspace: Workspace, job: Job, present: Present, arrival: Int) {
-  cluster = workspace.cluster_for(job, present)
+  cluster = workspace.cluster_for_planning(job, present)
   planner = Planner.of(cluster, job.work) else return
   steps = planner.plan(arrival).steps
   under_way = workspace.cluster.booked.filter(it => {

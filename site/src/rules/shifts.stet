@@ -1,6 +1,6 @@
 // Why a plan can be moved by whole weeks, clear of freezes and bookings. Nothing here runs.
 import ./cluster { Cluster, Work, applies_to, bears_on, down_at, end_of, fits, thawed }
-import ./plan { Step, held_at, is_safe, is_soonest, is_wait }
+import ./plan { Step, held_at, is_safe, is_wait }
 import ./week { painted, week_hours }
 
 // Whether these hours meet no freeze or booked step that could hold up the work.

@@ -7,8 +7,8 @@ import ./cluster {
 import ./forecast { adds_to }
 import ./plan { Planner, Step, held_at, is_safe }
 import ./schedule {
-  has_another_main, has_lost_its_window, is_flagged, is_on_other_servers, is_one_too_many, is_over,
-  meets, still_to_end,
+  has_another_main, has_lost_its_window, is_flagged, is_on_other_servers, is_over, meets,
+  still_to_end,
 }
 import ./week { painted, permits }
 import ./workspace { Job, Workspace, fixes }
@@ -23,11 +23,11 @@ spec fn is_in_good_standing(workspace: Workspace, step: BookedStep, present: Pre
 // If she carries out every such step, she breaks none of the three rules in any hour.
 pub proof fn unflagged_steps_keep_the_rules(workspace: Workspace, present: Present, hour: Int) {
   spec cluster = workspace.cluster
-  spec under_way = cluster.booked.filter(step => {
+  spec due_in_hour = cluster.booked.filter(step => {
     step.start <= hour < end_of(step) and is_in_good_standing(workspace, step, present)
   })
 
-  claim every step in under_way {
+  claim every step in due_in_hour {
     every at, server in cluster.servers {
       if server.id == step.server_id {
         permits(painted(server.week, hour), step.work.impact) and not is_frozen(cluster, at, hour)
@@ -35,9 +35,9 @@ pub proof fn unflagged_steps_keep_the_rules(workspace: Workspace, present: Prese
     }
   }
 
-  claim under_way.count(step => step.work.impact == :downtime) <= cluster.spare
+  claim due_in_hour.count(step => step.work.impact == :downtime) <= cluster.spare
 
-  prove under_way.count(step => step.work.impact == :downtime)
+  prove due_in_hour.count(step => step.work.impact == :downtime)
     <= down_at(still_to_end(cluster, present), hour)
 }
 
@@ -51,7 +51,7 @@ pub proof fn plans_keep_to_work_under_way(
   hour: Int,
 ) {
   spec under_way = workspace.cluster.booked.filter(step => is_under_way(step, present))
-  claim if workspace.cluster_for(job, present) returns part
+  claim if workspace.cluster_for_planning(job, present) returns part
       and Planner.of(part, job.work) returns some(planner)
       and planner.plan(arrival) returns plan {
     every step in plan.steps {
@@ -66,7 +66,7 @@ pub proof fn plans_keep_to_work_under_way(
     }
   }
 
-  if workspace.cluster_for(job, present) returns part
+  if workspace.cluster_for_planning(job, present) returns part
       and Planner.of(part, job.work) returns some(planner)
       and planner.plan(arrival) returns plan {
     prove every other in under_way { part.booked.has(other) }
@@ -102,7 +102,7 @@ pub proof fn booking_breaks_nothing(
   }
 
   if before.with_booking(job, server_ids, steps, booked_at) returns some(after) {
-    part = before.cluster_for(job, booked_at)
+    part = before.cluster_for_planning(job, booked_at)
     added = after.cluster.booked[part.booked.size..]
     prove after.cluster.booked == part.booked + added
 

@@ -6,7 +6,6 @@ import ../rules/schedule { Booking }
 import ../rules/workspace { Job }
 import ../store { time_text }
 import ./clashes { Clashes }
-import ./forms { scope_text }
 import ./steady
 
 // `fits` says whether the job has a plan to show.
@@ -76,7 +75,7 @@ fn put_off(job: Job) {
     :all_started => "every step's start has passed"
     :too_far => "a week later is too far off to be saved"
     :taken(other) => {
-      server = scope_text(:only(other.server_id))
+      server = store.server_name(other.server_id)
       "“{store.job_name(other)}” is booked on {server} for {time_text(other.start)}"
     }
   }

@@ -57,11 +57,6 @@ pub fn scope_for(server_id: Int?, edit seen: List<Server>) -> Scope {
   :only(id)
 }
 
-pub fn scope_text(scope: Scope) -> Text {
-  id = scope.server_id() else return "Every server"
-  store.current.cluster.server(id)?.name else ""
-}
-
 pub view RowButtons(name: Str, on.change, on.remove) {
   <span class="row-buttons">
     <button

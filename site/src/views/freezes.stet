@@ -7,7 +7,7 @@ import ../outlook
 import ../rules/calendar { dated_text, length_text }
 import ../rules/cluster { Freeze }
 import ../store
-import ./forms { RowButtons, scope_text }
+import ./forms { RowButtons }
 import ./freeze_form { FreezeForm, new_freeze }
 
 data FreezeRow { id: Int, name: Text, servers: Text, dates: Text, note: Text }
@@ -67,7 +67,7 @@ fn row_of(freeze: Freeze) -> FreezeRow {
   FreezeRow {
     id: freeze.id,
     name: freeze.name,
-    servers: scope_text(freeze.scope),
+    servers: store.scope_text(freeze.scope),
     dates: dated_text(freeze.span()),
     note: "{length_text(freeze.span().length())}{standing(freeze)}",
   }

@@ -9,7 +9,7 @@ import ../rules/workspace { Job }
 import ../store { time_text }
 import ../subject
 import ./booking { BookingCell }
-import ./forms { RowButtons, scope_text }
+import ./forms { RowButtons }
 import ./work_forms { JobForm, new_job }
 
 // `start` is none if the job never fits.
@@ -99,12 +99,12 @@ fn remove(row: JobRow) {
 }
 
 fn row_of(job: Job) -> JobRow {
-  start = Planner.of(store.current.cluster_for(job, store.present), job.work)
+  start = Planner.of(store.current.cluster_for_planning(job, store.present), job.work)
     ?.plan(store.present.now).steps[0].start
   JobRow {
     id: job.id,
     name: job.name,
-    needs: "{scope_text(job.scope)} · {job.work.label()}",
+    needs: "{store.scope_text(job.scope)} · {job.work.label()}",
     start: start.map(time_text),
   }
 }

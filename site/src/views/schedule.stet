@@ -8,7 +8,6 @@ import ../rules/cluster { BookedStep }
 import ../rules/schedule { upcoming }
 import ../store { time_text }
 import ./clashes { Clashes }
-import ./forms { scope_text }
 
 data ScheduleRow {
   job_id: Int,
@@ -73,7 +72,7 @@ fn row_of(step: BookedStep) -> ScheduleRow {
     server_id: step.server_id,
     job: store.job_name(step),
     needs: step.work.label(),
-    server: scope_text(:only(step.server_id)),
+    server: store.server_name(step.server_id),
     starts: time_text(step.start),
     done: time_text(step.start + step.work.hours),
     held: time_text(step.until()),

@@ -74,7 +74,11 @@ pub view StuckJobs() {
             <h3>
               "{job.name} " <small class="muted">"needs {job.work.length()} h at a stretch"</small>
             </h3>
-            <Obstacles name={job.name} cluster={store.current.part_for(job)} work={job.work}/>
+            <Obstacles
+              name={job.name}
+              cluster={store.current.cluster_narrowed_to(job)}
+              work={job.work}
+            />
           </div>
         }
       </div>

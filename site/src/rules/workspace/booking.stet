@@ -1,12 +1,14 @@
 // What a job is planned against, and booking its plan or canceling that.
 part of workspace
 
-// The cluster with just a job's servers, which is enough to tell whether it ever fits.
-pub fn Workspace.part_for(self, job: Job) -> Cluster {
+// The cluster with just a job's servers, which is enough to tell whether it ever fits. It still has
+// all of the job's own booking, so it's not the one to plan in.
+pub fn Workspace.cluster_narrowed_to(self, job: Job) -> Cluster {
   @cluster.within(job.scope) else panic("a workspace's jobs are for its own servers")
 }
 
-pub fn Workspace.cluster_for(self, job: Job, present: Present) -> Cluster {
+// The same, without the job's own steps that a new booking would replace.
+pub fn Workspace.cluster_for_planning(self, job: Job, present: Present) -> Cluster {
   // A job is planned on its own servers, against every freeze, every other job's booking, and its
   // own steps that are under way.
   claim result.servers == @cluster.servers.filter(server => is_for(job.scope, server))
@@ -14,7 +16,7 @@ pub fn Workspace.cluster_for(self, job: Job, present: Present) -> Cluster {
   claim result.booked
     == @cluster.booked.filter(step => step.job_id != job.id or is_under_way(step, present))
 
-  var part = @part_for(job)
+  var part = @cluster_narrowed_to(job)
   part.booked.retain(step => step.job_id != job.id or step.is_under_way(present))
   part
 }
@@ -64,8 +66,9 @@ pub fn Workspace.book(
       and (every step in old @cluster.booked {
         step.job_id != job.id or not is_under_way(step, present)
       })
-      and (old self).cluster_for(job, present).servers.map(server => server.id) == server_ids
-      and is_safe((old self).cluster_for(job, present), job.work, present.now, steps)
+      and (old self).cluster_for_planning(job, present).servers.map(server => server.id)
+        == server_ids
+      and is_safe((old self).cluster_for_planning(job, present), job.work, present.now, steps)
       and every step in steps { can_be_saved(step.start) })
   claim if not result { self == old self }
 
@@ -85,7 +88,7 @@ pub fn Workspace.book(
   }
 
   if not @jobs.has(job) or @under_way_until(job.id, present) is not none { return false }
-  part = @cluster_for(job, present)
+  part = @cluster_for_planning(job, present)
   is_valid = part.servers.map(server => server.id) == server_ids
     and is_still_safe(part, job.work, present, steps)
     and steps.all(step => BookedHour.of(step.start) is not none)
