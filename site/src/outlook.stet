@@ -1,16 +1,13 @@
 // What follows from the workspace: the patch's waits, the stuck jobs, the bookings and the advice.
 import ./rules/advice { Offer, Outcome }
-import ./rules/forecast { Forecast }
+import ./rules/forecast { Distant, Forecast }
 import ./rules/schedule { Booking }
 import ./store
 
 pub live arrivals = forecast.period(store.current.cluster, store.present)
 pub live patch_forecast = Forecast.of(store.current.cluster, store.current.patch, @arrivals)
 pub live stuck_jobs = advice.stuck_jobs(store.current)
-pub live distant_freezes = forecast.distant_freezes(store.current.cluster, @arrivals)
-
-pub live distant_steps =
-  forecast.distant_steps(store.current.cluster, store.current.patch, @arrivals)
+pub live distant = Distant.of(store.current.cluster, store.current.patch, @arrivals)
 
 pub live bookings = schedule.bookings(store.current, store.present)
 pub live clashing = @bookings.filter(booking => not booking.clashes.is_empty())

@@ -1,6 +1,6 @@
 // What the chart and the plan are about: the patch or one of the jobs, and one hour of arrival.
 import ./outlook
-import ./rules/forecast { Forecast, shown_arrival }
+import ./rules/forecast { Distant, Forecast, shown_arrival }
 import ./rules/itinerary { Itinerary }
 import ./rules/plan { Planner }
 import ./store
@@ -25,8 +25,7 @@ pub live forecast = if @job is none {
   Forecast.of(@cluster, @work, outlook.arrivals)
 }
 
-pub live distant_freezes = forecast.distant_freezes(@cluster, outlook.arrivals)
-pub live distant_steps = forecast.distant_steps(@cluster, @work, outlook.arrivals)
+pub live distant = Distant.of(@cluster, @work, outlook.arrivals)
 
 // The booked steps that could hold it up. Of a job's own, that's those that are under way.
 pub live booked = @cluster.booked.filter(step => @cluster.competes_with(step, @work))

@@ -66,8 +66,18 @@ pub fn shown_arrival(chosen: Int?, arrivals: Span, worst: Int) -> Int {
   hour.clamp(arrivals.from, arrivals.until - 1)
 }
 
-// An arrival that isn't tried could meet one of these, and wait longer than the worst that's shown.
-pub fn distant_freezes(cluster: Cluster, arrivals: Span) -> List<Freeze> {
+// The freezes and booked steps that run on past the arrivals that are tried. A later arrival could
+// meet one of them, and wait longer than the worst that's shown.
+pub data Distant { freezes: List<Freeze>, steps: List<BookedStep> }
+
+pub fn Distant.of(cluster: Cluster, work: Work, arrivals: Span) -> Distant {
+  Distant {
+    freezes: distant_freezes(cluster, arrivals),
+    steps: distant_steps(cluster, work, arrivals),
+  }
+}
+
+fn distant_freezes(cluster: Cluster, arrivals: Span) -> List<Freeze> {
   claim every freeze in result {
     cluster.freezes.has(freeze) and freeze.until > arrivals.until and applies_to(freeze, cluster)
   }
@@ -84,8 +94,7 @@ pub fn distant_freezes(cluster: Cluster, arrivals: Span) -> List<Freeze> {
     .sorted_by(freeze => freeze.from)
 }
 
-// The same goes for these.
-pub fn distant_steps(cluster: Cluster, work: Work, arrivals: Span) -> List<BookedStep> {
+fn distant_steps(cluster: Cluster, work: Work, arrivals: Span) -> List<BookedStep> {
   claim every booked in result {
     cluster.booked.has(booked)
       and end_of(booked) > arrivals.until
@@ -276,9 +285,9 @@ pub proof fn worst_wait_is_the_worst(
 
   spec arrivals = period(whole, present)
   claim if Forecast.of(cluster, work, arrivals) returns some(forecast) {
-    is_covered = arrival < arrivals.until
-      or (distant_freezes(cluster, arrivals).is_empty()
-        and distant_steps(cluster, work, arrivals).is_empty())
+    distant = Distant.of(cluster, work, arrivals)
+    is_covered =
+      arrival < arrivals.until or (distant.freezes.is_empty() and distant.steps.is_empty())
     now <= forecast.worst_arrival() < arrivals.until
       and is_wait(cluster, work, forecast.worst_arrival(), forecast.worst())
       and if arrival >= now and is_covered and is_wait(cluster, work, arrival, wait) {

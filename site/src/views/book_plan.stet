@@ -5,7 +5,7 @@ import ../outlook
 import ../presses
 import ../rules/calendar { length_text }
 import ../rules/cluster { Cluster }
-import ../rules/forecast { Forecast, distant_freezes, distant_steps, period }
+import ../rules/forecast { Distant, Forecast, period }
 import ../rules/plan { Step }
 import ../rules/workspace { Job }
 import ../store { time_text }
@@ -57,9 +57,7 @@ fn effect_text(booked: Cluster) -> Text {
 
 // What the worst wait would be shown with, once the plan was booked.
 fn warning_text(booked: Cluster) -> Text? {
-  arrivals = period(booked, store.present)
-  steps = distant_steps(booked, store.current.patch, arrivals)
-  distant_warning(distant_freezes(booked, arrivals), steps, "patch")
+  distant_warning(Distant.of(booked, store.current.patch, period(booked, store.present)), "patch")
 }
 
 fn book(job: Job, server_ids: [Int], steps: [Step]) {

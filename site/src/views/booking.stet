@@ -22,7 +22,7 @@ pub view BookingCell(booking: Booking, fits: Bool, on.plan_again) {
       " "
       <span class="start">{time_text(booking.start)}</span>
     </p>
-    if outlook.distant_steps.any(step => step.job_id == job.id) {
+    if outlook.distant.steps.any(step => step.job_id == job.id) {
       <small class="muted distant">"It runs past the year of arrivals that are tried."</small>
     }
     <Clashes booking={booking}/>

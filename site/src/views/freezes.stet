@@ -75,7 +75,7 @@ fn row_of(freeze: Freeze) -> FreezeRow {
 
 fn standing(freeze: Freeze) -> Str {
   if freeze.until <= store.present.this_hour { return ", and over" }
-  if outlook.distant_freezes.has(freeze) {
+  if outlook.distant.freezes.has(freeze) {
     return ", and runs past the year of arrivals that are tried"
   }
 

@@ -1,6 +1,7 @@
 // The warnings that go with a figure or a plan, wherever that's shown.
 import ../outlook
-import ../rules/cluster { BookedStep, Freeze, Work }
+import ../rules/cluster { Work }
+import ../rules/forecast { Distant }
 import ../store
 import ../subject
 
@@ -9,20 +10,15 @@ pub view Warning(text: Text?) {
 }
 
 // This goes with the patch's worst wait.
-pub fn patch_distant_warning() -> Text? {
-  distant_warning(outlook.distant_freezes, outlook.distant_steps, "patch")
-}
+pub fn patch_distant_warning() -> Text? { distant_warning(outlook.distant, "patch") }
 
 pub fn chart_distant_warning() -> Text? {
-  distant_warning(
-    subject.distant_freezes,
-    subject.distant_steps,
-    if subject.job is none { "patch" } else { "run of this job" },
-  )
+  distant_warning(subject.distant, if subject.job is none { "patch" } else { "run of this job" })
 }
 
 // Each list is in order, and this names whichever of their first ones starts first.
-pub fn distant_warning(freezes: [Freeze], steps: [BookedStep], work: Str) -> Text? {
+pub fn distant_warning(distant: Distant, work: Str) -> Text? {
+  (freezes, steps) = (distant.freezes, distant.steps)
   name = if steps.first() is some(step) and freezes.all(freeze => step.start < freeze.from) {
     "The booking of “{store.job_name(step)}”"
   } else {
