@@ -8,6 +8,7 @@ import ../rules/calendar { length_text }
 import ../rules/cluster { Server }
 import ../rules/request { Request }
 import ../store
+import ./clipboard
 import ./warnings { Warning, patch_distant_warning }
 
 pub view BestHour() {
@@ -60,7 +61,7 @@ view Best(offer: Offer) {
     >
       <Icon name={icons.paintbrush}/>"Paint it in"
     </button>
-    <button class="small" on.click={copy_request(message(offer, server))}>
+    <button class="small" on.click={copy_message(offer, server)}>
       <Icon name={icons.clipboard_copy}/>"Copy a message"
     </button>
   </div>
@@ -89,14 +90,9 @@ pub fn paint_in(request: Request, server: Server) {
   store.change(it => it.grant(request))
 }
 
-action copy_request(text: Text) {
-  skip if running
-
-  if await Clipboard.write(text) {
-    toasts.show("Copied a message that asks for this hour.", kind: :success)
-  } else {
-    toasts.show("This browser wouldn't copy the message.", kind: :error)
-  }
+fn copy_message(offer: Offer, server: Server) {
+  news = "Copied a message that asks for this hour."
+  clipboard.copy_text(message(offer, server), "the message", news)
 }
 
 fn message(offer: Offer, server: Server) -> Text {

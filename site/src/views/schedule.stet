@@ -2,12 +2,12 @@
 import fields
 import icons { Icon }
 import extra/data_table { column }
-import widgets/toasts
 import ../outlook
 import ../rules/cluster { BookedStep }
 import ../rules/schedule { upcoming }
 import ../store { time_text }
 import ./clashes { Clashes }
+import ./clipboard
 
 data ScheduleRow {
   job_id: Int,
@@ -39,7 +39,7 @@ pub view Schedule() {
         <h2 id="schedule-title">"Schedule"</h2>
         <p>"Every booked step that isn't over. Nothing moves one unless you do."</p>
       </hgroup>
-      <button disabled={@rows.is_empty()} on.click={copy_schedule(@rows.map(line_of).join("\n"))}>
+      <button disabled={@rows.is_empty()} on.click={copy_rows(@rows)}>
         <Icon name={icons.clipboard_copy}/>"Copy the schedule"
       </button>
     </header>
@@ -79,21 +79,15 @@ fn row_of(step: BookedStep) -> ScheduleRow {
   }
 }
 
+fn copy_rows(rows: [ScheduleRow]) {
+  clipboard.copy_text(rows.map(line_of).join("\n"), "the schedule", "Copied the schedule.")
+}
+
 fn line_of(row: ScheduleRow) -> Text {
   line = "{row.starts} to {row.held} UTC, {row.server}: {row.job} ({row.needs})"
   if outlook.clashing.any(booking => booking.job.id == row.job_id) {
     "{line} CLASHES"
   } else {
     line
-  }
-}
-
-action copy_schedule(text: Text) {
-  skip if running
-
-  if await Clipboard.write(text) {
-    toasts.show("Copied the schedule.", kind: :success)
-  } else {
-    toasts.show("This browser wouldn't copy the schedule.", kind: :error)
   }
 }
