@@ -1,154 +1,180 @@
 # Maintenance Window Painter
 
-A page for a database administrator who has to negotiate quiet hours. Paint the downtime that each server is allowed, and it shows how long an urgent patch could be left waiting, which long jobs never fit, and which extra hour is most worth asking for.
+This page is for a database administrator who has to negotiate quiet hours with several teams. You paint the hours in which each server may be taken down, and add dated freezes and long jobs. The page then shows how long an urgent patch could be left waiting, which jobs never fit, and which extra hour is most worth asking for. You can also book a job, and everything else is planned around it.
 
-It's written in Stet, whose pages are experimental. It has only been tried in Chromium. There's no server: your work stays in the browser, and File saves or opens a copy.
+There's no server. Your work stays in the browser, and the File menu saves or opens a copy. The page is written in Stet, and these commands run it from this folder:
 
     stet run --watch    # serves it at http://127.0.0.1:8080
     stet test           # runs the tests, some of them in Chromium
     stet prove          # proves the claims
     stet release        # writes the site to site/dist
 
-## Using it
+## A walk through the example
 
-1. Pick a brush (or press 1, 2 or 3), and drag over each server's week. The arrows, Shift and Space paint too.
-2. Add standbys, dated freezes and long jobs. Say how long the patch and its undo take, and how many copies may be down at once.
-3. Read the three answers. "Paint it in" tries an hour, Undo takes it back, and "Copy a message" words the request.
-4. Drag along the chart to see the plan for any arrival hour, with the reason for each delay.
-5. Press "Book this plan" under a job's plan, and everything else is planned around it. The Schedule lists what's booked, and "Copy the schedule" gives it as text.
-6. For "same time next week?", press "Put off a week" beside the booking in the list of jobs.
+A first visit shows an example with a main server and two standbys, and File → "Load the example" brings it back. Its freezes are dated from the current week, so you'll see these figures on any day. Only the dates differ.
+
+1. **Read the worst wait.** An urgent patch could wait 14 d 23 h, if it arrives on a Saturday at 05:00. The plan below the chart says why: orders-main "Waits 11 d 22 h, held up by “Product launch”". With no freezes, the worst wait would be 7 d 23 h. The next panel says that 2 of 4 jobs never fit, and which hours they lack.
+2. **Try the extra hour.** The page advises asking Checkout for Thu 02:00–03:00 on orders-main, and "Copy a message" words the request. Press "Paint it in", and the worst wait falls to 9 d 1 h.
+3. **Plan a job.** Choose "Swap disks" in the list above the chart. You get the plan for its worst arrival, which is done 14 d 2 h later. "Now", or a drag along the chart, would give the plan for another arrival.
+4. **Book it.** Under that plan, the page says "The patch's worst wait would stay at 9 d 1 h." Press "Book this plan". The Schedule now has orders-dr on a Saturday from 00:00 to 06:00, and "Copy the schedule" gives that as text.
+5. **Change your mind.** "Put off a week", in the list of jobs, moves the booking to the next Saturday. Undo takes back each of these changes in turn.
+
+For a cluster of your own, choose File → "Start an empty cluster". Pick a brush, or press 1, 2 or 3, and drag over each server's week. The arrows, Shift and Space paint too. Then add your standbys, freezes and jobs, and say how long the patch takes and how many copies may be down at once.
 
 ## The rules
 
-- A step is placed only where it and its undo time fit in one unbroken window.
-- A plan never takes down more copies than the cluster can spare, counting every booked step that's under way, even the job's own.
-- A dated freeze always overrides the weekly pattern.
-- Booked steps that aren't flagged or over keep those three rules together, and no server has two at once. No plan would break that if it were booked.
-- A booking never moves or vanishes unless you ask.
-- A step that's put off keeps its server, its weekday, its time of day and its length. Putting off one booking never moves or removes another.
-- A press that closes a menu, a list or a form never paints, books, puts off, cancels or removes what lies beneath it. Some browsers set a limit on this for lists (below).
-- The clock never swaps the arrival that you chose for the worst one.
-- Adding a booking or a freeze never makes the patch's figures look better.
+A *step* is the work on one server, with the time to undo it. A *plan* has a step for each server that the patch or the job is on. A booked step is *under way* from when its start has passed until its undo time ends, and is then *over*.
 
-The brief left the rest open, and this is what was decided.
+### Plans
 
-- Time is in whole hours of UTC. A window may run past midnight, and from Sunday into Monday. A time shows its year unless that's this year, though the axes show none.
-- Downtime needs free hours. Reduced-service work may use reduced hours too, and doesn't count as taking a copy down. So every standby may be on reduced service at once.
-- A copy counts as down until its undo time is over. The main server goes last, after every standby's undo time.
-- A lone server has to be patched too, so it may go down if one copy may. The page then says that the database is offline: beside the worst wait if the patch needs downtime and fits, and with any plan for downtime.
-- A job takes the same time on each of its servers. Its "Could start" keeps to the bookings but reserves nothing, so two jobs' plans may overlap until one is booked.
+Every plan keeps three rules, and so do all the booked steps together, apart from those that are over or flagged "Clashes":
+
+1. A step is placed only where it and its undo time fit in one unbroken window.
+2. No more copies are down than the cluster can spare.
+3. A dated freeze always overrides the weekly pattern.
+
+SPEC.md gives those three, and the rest have been decided since.
+
+- Time is in whole hours of UTC, and a window may run past midnight or from Sunday into Monday. A time shows its year unless that's this year, though the axes show none.
+- Downtime needs free hours. Reduced-service work may use reduced hours too, and takes no copy down, so every standby may be on it at once.
+- A step holds its server against any other work until its undo time ends, so no server ever has two at once. A step of downtime is a copy down for as long, even on the main server.
+- The main server goes last, after every standby's undo time. A job takes the same time on each of its servers.
+- A lone server may go down if one copy may. The page then says that the database is offline, with any plan for downtime, and beside the worst wait if the patch needs downtime and fits.
+- A plan is the soonest that keeps to every freeze and booking, however far off, and may use the spare copies that are left over. Its rows name the freezes and bookings that took a window from it.
+- Of a job's own booking, its plan and its chart keep only to the steps that are under way.
+- A plan reserves nothing until it's booked, so two jobs' "Could start" may overlap.
+
+### The answers
+
 - A wait runs from the arrival until the last server's work is done.
-- The average and the share that's done within the target cover the arrivals of the next 52 weeks (8,736 hours), whatever the freezes and bookings.
-- For the worst wait and the chart, arrivals are tried from now until a week after the last freeze or booked step, for 4 to 54 weeks. Plans keep to any later one.
-- The chart and the plan follow the worst arrival until you choose an hour, and again after "Worst hour" or choosing other work to chart. A chosen hour that has passed gives way to the one that "Now" gives. One that's beyond the chart gives way to the chart's last, for as long as the chart doesn't reach it.
-- The worst wait may not count a freeze that ends after those 54 weeks. The page warns of that beside the worst wait, with the advised hour, at the end of its copied message, with the chart and in the list of freezes. Of several, a warning names the one that starts first. A job's chart only warns of a freeze on one of the job's servers.
-- The best hour is the one that lets the patch fit, or else cuts its worst wait most. Ties go to the one that lets more jobs fit, then to the lower average wait, and then to the smaller concession. That average, and "some would be done sooner", go by the same 52 weeks. A job's own waits aren't weighed.
-- The page keeps responding while it searches for the best hour, and then advises on the workspace as it is by then.
-- If another tab changes or removes a job or a freeze while its form is open, Save adds yours and replaces nothing, so two edits of one are both kept. If it changes the patch, or the server that a form is about, the first Save only says so, and a second goes ahead.
-- No hour is painted by a click or a tap that was meant for a menu, a drop-down list or a form, either on a week or by a button such as "Paint it in". That means one that closes it, a double click's second, and any tap in the half second after. A later tap paints, and so do quick taps from one hour to the next. So does a drag, which has to go over 10 px to count as one, unless it began with a menu or a list open.
-- Nor does such a click or tap book, put off, cancel or remove anything. Undo, Redo and "Start your own" ignore it too, since they could do any of those. A later one works, and so do the keys.
-- The browser draws the drop-down lists. The page can only tell that one is open where the browser has CSS's `:open`, as Chromium does from version 133. In any other, a click or a tap that closes a list without a choice still acts on what it lands on, if the browser passes it to the page.
-- Opening a file or starting again asks first, unless there's only the example or an empty cluster to lose. Undo goes back up to 200 steps, and lasts until the page is reloaded or another tab saves.
-- A cluster has up to six servers, since the planner weighs every order of the standbys. Removing a standby removes its own jobs and freezes, and one spare copy if there's more than one.
+- The worst wait and every chart cover the same arrivals: from now until a week after the last freeze or booked step, for 4 to 54 weeks. The average, the share that's done within the target and "some would be done sooner" always cover the next 52 weeks.
+- Adding a booking or a freeze never makes the patch's figures look better. Booking again or putting off frees the old hours, so that can. "Worst with no freezes" leaves bookings out too, and says so if there are any.
+- The best hour is the one that lets the patch fit, or else cuts its worst wait most. Ties go to the one that lets more jobs fit, then to the lower average wait, and then to the smaller concession. A job's own waits aren't weighed. The page keeps responding while it searches, and advises on the workspace as it is by the end.
+- The chart and the plan follow the worst arrival until you choose an hour, and again after "Worst hour" or choosing other work to chart. A chosen hour is never swapped for the worst. While the chart doesn't reach it, the nearest hour is shown, which is "Now" if it has passed.
+- A freeze or a booked step that ends after the 54 weeks is warned of in its own list, and wherever a worst wait is given: in the headline, with the advised hour and its copied message, with the chart, and beside "Book this plan". Of several, a warning names the one that starts first.
+- A job's chart and timeline only show or warn of what could hold it up. That's a freeze or a step on one of its servers, or any step of downtime if the job needs downtime too.
 
 ### Bookings
 
-- "Book this plan" fixes the steps shown, for any job and arrival hour, and says beforehand what the patch's worst wait would be. The patch can't be booked.
-- A step is under way once its start has passed, until its undo time ends. A job that has one, by the clock at the press, can't be booked again. The page says so beside the button and after a press, with when the last such step ends. The booking can still be canceled or put off.
-- A job has one booking at most, and booking again replaces it. Its own plan and chart keep to its steps that are under way, and ignore its others. The page reads the clock once a minute, so a plan may ignore a step for its first minute, though it can't be booked then. Every chart covers the same arrivals, though, so a job's own booking can lengthen its chart.
-- Nothing is booked, and the page says so, if by the time of the press the first step's start has passed, or another tab has changed the job or which servers it's on, or has made the plan break a rule. A plan that's only no longer the soonest is still booked.
-- A booked step holds its server, against work of either kind, until its undo time ends. A downtime step is also a copy down, on the main server too, and whichever servers the other work is on. Spare copies that are left over may be used.
-- Every plan is the soonest that keeps to the bookings. Its row names those that took a window from its server, by holding it or by using up the spare copies. "Worst with no freezes" leaves bookings out too, and says so if there are any.
-- A booked step that ends after the 54 weeks is warned of as a freeze is, and in the list of jobs. A job's chart and timeline only show or warn of a step on one of its servers or, if both are downtime, on any. The worst wait beside "Book this plan" has the warning that it would get.
-- No edit moves a booking, or is refused because of one, apart from putting one off (below). It's flagged "Clashes", and still holds its hours, while a step whose undo time isn't over:
+- A booking never moves or vanishes unless you ask. Once all its steps are over, it reads "Past" until it's canceled or replaced.
+- "Book this plan" fixes the steps that are shown, for any job and arrival, and says beforehand what the patch's worst wait would be. A job has one booking at most, so booking again replaces it. The patch can't be booked.
+- A job can't be booked again while it has a step under way, by the clock at the press. The page says when the last such step ends, beside the button and after a press. The booking can still be canceled or put off.
+- Nothing is booked either, and the page says so, if the first step's start has passed by the press, or if another tab has changed the job or its servers, or has made the plan break a rule. A plan that's only no longer the soonest is still booked.
+- Apart from booking and putting off, no edit moves a booking or is refused because of one. Instead it's flagged "Clashes", and still holds its hours, while a step that isn't over:
   - meets a freeze, or isn't held by its window, even in an hour that has passed;
-  - is down when more copies are booked down than can be spared. Steps that are over don't count toward that;
+  - is down when more copies are booked down than can be spared, not counting steps that are over;
   - or is for a job whose servers, kind or hours differ from those booked. For a job on every server, that includes a new standby or another main server. Names don't count.
-- Removing a job removes its booking. Removing a standby removes that server's steps, and a booking that has no others. That flags nothing by itself, but the spare copy that goes with the standby can leave too many booked down, and then those are flagged. The standby's own jobs take their bookings along, wherever those were.
-- A booking whose undo times are all over reads "Past" until it's canceled or replaced.
 - The schedule lists the steps that aren't over, by their start and then in the servers' order, with the hours that were booked and today's names.
 
 ### Putting a booking off
 
-- "Put off a week" starts each of a booking's steps 168 hours later, with the kind and hours that were booked, whatever the job needs now. The page gives the new start of the earliest step that moved.
-- A step whose start has passed by the time of the press stays where it is. A booking with no other step has no button, and its place is left empty.
-- Each press is saved, and is one step for Undo. Quick presses all count, so a double click on the button is two weeks. The button stays under the pointer, at any size of window. The page scrolls if what's above it changes height, and takes on a margin where it can't scroll far enough. On a small screen, the messages may still cover it.
-- A booking moves even if it then meets a freeze or leaves too many copies down. It's flagged as after any edit, and so is any other that's down then. Another press can take it past the clash. Like booking again, it frees the old hours, so the patch's figures may get better.
-- No server has two steps at once, and that outranks the button. If a step would land on another booking's hours on its own server, none of the steps moves, and the page names the booking that's in the way. "Plan again" can take it further.
-- Nothing moves either, and the page says why, if another tab has changed or canceled that booking's steps just before the press, if the last start has only just passed, or if a step would start too late to be saved, some 400 years after the year 9999.
+- "Put off a week" moves each of a booking's steps by 168 hours, unless its start has passed by the press. A step keeps the server, kind and hours that were booked, whatever the job needs now, and no other booking moves. The page gives the earliest new start. A booking with no step to move has an empty space in place of the button.
+- A booking moves even into a freeze or a time with too many copies down. It's then flagged, as is any other that's down at that time, and another press can take it past the clash.
+- Nothing moves, and the page says why, if a step would land on another booking on its own server. The page names that booking, and "Plan again" can go past it. The same goes if another tab has just changed or canceled the booking, if its last start has just passed, or if a step would start too late to be saved.
+- Each press is saved, and is one step for Undo. The button stays under the pointer at any size of window, for which the page scrolls, or takes on a margin.
+
+### Stray presses
+
+A click or a tap is stray if it closes a menu, a drop-down list or a form, if it's a double click's second, or if it's a tap in the half second after one of those has closed. A stray press never paints, books, puts off, cancels or removes anything. Undo, Redo and "Start your own" ignore it too, since they could do any of those.
+
+A later press works, and so do the keys and quick taps from one hour to the next. A drag of over 10 px paints, unless it began with a menu or a list open. On "Put off a week", Undo and Redo, both halves of a double click count if the first does.
+
+### Removing, replacing and other tabs
+
+- Removing a job removes its booking. Removing a standby removes its freezes, its booked steps, its own jobs with their whole bookings, and one spare copy if there's more than one. Only the loss of that copy can flag a booking.
+- Opening a file or starting again asks first, unless there's only the example or an empty cluster to lose.
+- If another tab changes or removes a job or a freeze while its form is open, Save adds yours and replaces nothing. If it changes the patch, or the server that a form is about, the first Save only says so, and a second goes ahead.
+
+## Limits
+
+**Size and time**
+
+- A cluster has up to six servers, since the planner weighs every order of the standbys.
+- Work and its undo each take up to 168 hours, and the target is up to 8,760. A freeze has to end before the year 9999 does, and a booking can start up to some 400 years after that.
+- The worst wait may not count a freeze or a booking that ends over 54 weeks away.
+- The page reads the clock once a minute. So a plan may ignore its job's own step for that step's first minute, though it can't be booked then.
+- Finding the best hour takes two to four seconds for six servers with 30 to 50 freezes over a year. With weeks that are painted at random and 100 freezes or more, it can take over a minute, and hold the page for a second or so at a time. A booked step costs two to three times what a freeze does, and 300 of them took under two minutes in a page test.
+
+**Saving and messages**
+
+- Undo goes back up to 200 steps, and lasts until the page is reloaded or another tab saves.
+- The page can't offer back a damaged save.
+- "A copy of" a server that another tab has just removed gives an untouchable week.
+- A partly done booking is listed by its first step's start, even after it's put off.
+- The message after putting off doesn't mention a clash.
+
+**Browsers and screens**
+
+- Stet's pages are experimental, and this one has only been tried in Chromium.
+- The page can only tell that a drop-down list is open if the browser has CSS's `:open`, as Chromium does from version 133. In any other, a press that closes a list without a choice may still act on what it lands on.
+- On a touch screen, a swipe or a pinch on a week paints, and a scroll that starts on the chart changes the arrival.
+- On a small screen, the messages may cover "Put off a week". At 320 px with a scroll bar, the page overflows sideways.
+- Long server names are cut short, so two can look alike.
+- With forced colors, a week's hours all look the same.
 
 ## What's proved
 
-These hold for every cluster, job and arrival hour, on any call that doesn't panic. Planning and forecasting always come to an end.
+These hold for every cluster, job and arrival, on any call that doesn't panic. The proofs stop at site/src/rules, so nothing proves that a press makes the change that you meant, that the page passes the rules the right values, or that it draws what they return.
 
-**Plans**
+**Plans** (plan.stet, itinerary.stet and standing.stet)
 
-- Every plan keeps the three rules, counting the copies that are booked down, and uses no hour for which its server is booked. It gives each server one step, none before the arrival, and the main server's last (`is_safe` in site/src/rules/plan.stet).
-- No plan that keeps those rules is done sooner, whatever its order and its gaps (`is_soonest`).
-- A freeze or a job applies to just the servers that it names, and a job is planned against every freeze and every other job's booking.
-- Of a job's own steps, its plan keeps to just those that are under way. So no plan takes a server or a copy that work under way still needs, whichever job that's for (`plans_keep_to_work_under_way` in site/src/rules/standing.stet).
-- The rows under a plan have its servers and its hours, in its order. A row blames a freeze or a booked step just when that took a window while its server waited. No window is passed up without one to blame.
+- Every plan keeps the three rules, counting booked copies, and uses no hour for which its server is booked. It gives each server one step, none before the arrival, and the main server's last. No such plan is done sooner, and planning and forecasting always come to an end.
+- A freeze or a job applies to just the servers that it names. A job is planned against every freeze, every other job's booking and just those of its own steps that are under way, so no plan takes a server or a copy that work under way still needs.
+- The rows under a plan have its servers and its hours, in its order. A row blames a freeze or a booked step just when that took a window while its server waited, and no window is passed up without one to blame.
 
-**The answers**
+**The answers** (forecast.stet, advice.stet and request.stet)
 
-- Each wait in the chart is that of the soonest plan for its hour. The average and the share that's done within the target come from such waits, for every hour of the next 52 weeks. "Worst with no freezes" is the longest for a week of arrivals, with no freezes or bookings.
-- More freezes or bookings never give a shorter worst wait, a lower average or a larger share (`additions_never_flatter` in site/src/rules/forecast.stet). Booking a job again or putting it off frees its old hours, so the figures may then get better.
-- The worst wait is the true wait for the hour that it names, and no arrival that's tried waits longer. Unless there's a freeze or a booking to warn of, nor does any later one, however far off, for the patch or for a job (`worst_wait_is_the_worst` in site/src/rules/forecast.stet).
-- Once an hour is chosen, the arrival that's shown is the chart's nearest to it, whichever is the worst (`shown_arrival` in site/src/rules/forecast.stet).
-- A freeze or a booking is only one to warn of if it ends over 54 weeks away and could hold up the work. Which one a warning names, and that each place shows it, is only tested.
-- Work is said never to fit just when one of its servers has no window for it, or it needs downtime and no copy can be spared. Then no plan could keep the rules.
-- The hours that a server is said to lack are the closed hours of one window, and no window lacks fewer.
-- Of the extra hours that were tried, none scores better than the one that's advised, and each that's advised scores better than asking for nothing. Choosing which to try, and working out their scores, is only tested.
+- Each wait behind the chart, the average and the share is that of the soonest plan for its hour. "Worst with no freezes" is the longest for a week of arrivals with no freezes or bookings. More freezes or bookings never improve the worst wait, the average or the share.
+- The worst wait is the true wait for the hour that it names, and no arrival that's tried waits longer. Nor does any later one, unless there's a freeze or a booking to warn of, which has to end over 54 weeks away and be able to hold up the work.
+- Once an hour is chosen, the arrival that's shown is the chart's nearest to it.
+- Work is said never to fit just when one of its servers has no window for it, or it needs downtime and no copy can be spared. Then no plan could keep the rules. The hours that a server is said to lack are the closed hours of one window, and no window lacks fewer.
+- Of the extra hours that were tried, none scores better than the one that's advised, and each that's advised scores better than asking for nothing.
 
-**Bookings**
+**Bookings** (workspace/, schedule.stet and standing.stet)
 
-- A plan is booked just when its job and that job's servers are as they were, the job has no step under way, the plan still keeps every rule, and no step starts before now or too late to be saved. Its steps then replace the job's old booking, and nothing else changes. A refusal changes nothing.
-- Booking never takes a step that's under way off the schedule. The time that's given for a job under way is when the last such step ends.
-- No server has two booked steps at once, whether they're flagged or not.
-- The booked steps that aren't flagged or over keep the three rules together, in every hour (`unflagged_steps_keep_the_rules` in site/src/rules/standing.stet).
-- A new booking has no flag, and brings none on any other (`booking_breaks_nothing`, in the same file). Putting one off can bring flags, on it and on others.
-- A booking is flagged just when one of the reasons above holds, and is past just when all its undo times are over. Gathering the bookings into the page's list, and which reasons are shown, is only tested.
-- A booking is put off just when it's the one that was shown, it has a step still to start, and no such step would land on another booking on its server or start too late to be saved. Those steps then move by 168 hours, and nothing else changes. The new start that's given is the earliest of theirs. A refusal changes nothing, and its reason is a true one (`put_off` in site/src/rules/workspace.stet).
-- A step that's put off keeps its server, its weekday, its time of day, its kind and its hours. No other booking moves or is lost. A step that came after another of its booking's still does, so the main server stays last.
-- No other edit moves a booked step. One is only lost when its job is booked again, canceled or removed, or its standby is removed. Opening a file, starting again and Undo aren't covered.
-- The schedule has just the steps that aren't over, by their start. The order of ties is only tested.
+- No server has two booked steps at once, and those that aren't flagged or over keep the three rules together. A booking is flagged, or past, just when the rules above say so.
+- A plan is booked just when its job and that job's servers are as they were, the job has no step under way, the plan still keeps every rule, and no step starts before now or too late to be saved. It replaces the job's old booking, so it drops no step that's under way. It has no flag, and brings none on any other. The time that's given for a job under way is when its last such step ends.
+- A booking is put off just when the rules above allow it. Its steps that are still to start then move by 168 hours, and one that came after another still does. The new start that's given is the earliest, and a refusal's reason is a true one.
+- Neither of those changes anything else, and a refusal changes nothing. No other edit moves a booked step, and one is only lost when its job is booked again, canceled or removed, or its standby is removed.
+- The schedule has just the steps that aren't over, by their start.
 
-**Changes**
+**Other edits and dates** (workspace.stet, workspace/ and calendar.stet)
 
 - Painting changes that block on that server, and nothing else. "Paint it in" opens the hours that were asked for, no further than was asked, and takes nothing away.
-- A freeze is only lost when it's removed, when it's replaced just as its form found it, or when its own standby is removed. Every other edit keeps it. Opening a file, starting again and Undo replace the whole workspace, and aren't covered.
-- No job, freeze or booked step is for a server that isn't there, every booked step has its job, and no two of a kind share an id.
-- A date and a time from 00:00 to 23:00 land on their own weekday and hour of the painted week. That a freeze which ends at 24:00 takes in all of its last day is only tested.
-- "Now" is rounded up to a whole hour for planning, and down for telling which hour is under way.
+- A freeze is only lost when it's removed, when it's replaced just as its form found it, or when its own standby is removed.
+- No job, freeze or booked step is for a server that isn't there, every booked step has its job, and no two servers, jobs or freezes share an id.
+- A date and a time from 00:00 to 23:00 land on their own weekday and hour of the painted week. "Now" is rounded up to a whole hour for planning, and down for telling which hour is under way.
 
-The proofs stop at site/src/rules. Nothing proves that a press makes the change that you meant, that the page passes those functions the right values, or that it draws what they return.
+Opening a file, starting again and Undo replace the whole workspace, so what's proved of the edits doesn't cover them.
 
 ## What's checked as it runs
 
-- A file, or what the browser saved, is refused if it has a number out of range, a repeated id, a job, a freeze or a booked step for a server that isn't there, a booked step with no job, or two on one server at once or for one job.
+- A file, or what the browser saved, is refused if it has a number out of range, a repeated id, anything for a server that isn't there, a booked step with no job, or two steps on one server at once or for one job.
 - An overflow or a bad index stops that action or view with an error. It isn't proved that there are none.
 
 ## What's only tested
 
-- That the advised hour and its runners-up are the best of all hours, and bring the gain that's promised. Tests grant every hour of every server in turn, on generated clusters of up to five.
-- The ties that go to the smaller concession, and the hours that are marked as too short.
-- Turning hours into text, including the dates in a plan's rows, and whether a freeze is said to be in force.
-- When the page says that the only copy goes down.
-- The start that's shown for a booking, the worst wait beside "Book this plan", the count of those that clash, and the copied schedule.
-- When "Put off a week" is shown, what the page says after a press, and that the button stays under the pointer, in windows from 320 to 2560 px wide.
-- All that's drawn, and the gestures, forms, Undo, saving and two tabs at once. Page tests read back the figures, the warnings, the chart and the timeline. Taps have only been tried on Chromium's emulated touch screen, and drop-down lists only in headless Chromium. A press that closes a list is tried on every button that the example shows once it has a booking (site/src/presses.tests).
+- Choosing which extra hours to try, scoring them, and the ties that go to the smaller concession. Tests grant every hour of every server in turn, on generated clusters of up to five, and expect the same advice and the same gains.
+- Which freeze or booking a warning names, that each place shows it, and the warning about the only copy.
+- Gathering the bookings into the page's list, the start and the reasons that are shown for each, and the count of those that clash.
+- The worst wait beside "Book this plan", the order of ties in the schedule, and the copied schedule.
+- Turning hours into text, whether a freeze is said to be in force, that one which ends at 24:00 takes in all of its last day, and the hours that are marked as too short.
+- All that's drawn or said, and the gestures, forms, Undo, saving and two tabs at once. That includes the walk through the example, and "Put off a week" staying under the pointer in windows from 320 to 2560 px wide.
+- Stray presses. One that closes a list is tried on every button that the example shows once it has a booking. Taps are only tried on Chromium's emulated touch screen, and lists in headless Chromium.
+- The pauses in the search for the best hour, by a stopwatch that stands in for a slow machine.
 
-In case a claim has misread a rule, waits are also compared with a plain model that goes an hour at a time (site/src/rules/model.tests). Its clusters have up to six servers, windows all over the week, freezes of up to three weeks, and up to 16 booked steps. Putting off is compared with such a model too, among random edits (site/src/rules/schedule.tests).
-
-The pauses in the search for the best hour are tested with a stopwatch that stands in for a slow machine (site/src/outlook.tests). Its speed was measured by hand. Six servers with 30 to 50 freezes over a year took two to four seconds. Painted at random, with 100 freezes or more, they can take over a minute, and hold the page for up to a second at a time. A booked step costs two to three times what a freeze does. In a page test, six servers with 300 booked steps over a year took under two minutes, which is two or three seconds for each hour that's weighed.
-
-That the last strokes outlast a killed browser was also only tried by hand.
+In case a claim has misread a rule, waits are also compared with a plain model that goes an hour at a time (rules/model.tests), on up to six servers with long freezes and up to 16 booked steps. Putting off is compared with such a model too, among random edits (rules/schedule.tests). The page's speed, and that the last strokes outlast a killed browser, were only tried by hand.
 
 ## The code
 
-site/src/rules has the rules, with no vars or views. Of its files, rivals.stet, shifts.stet and standing.stet are only proofs, and never run. store.stet, outlook.stet and subject.stet hold the state, presses.stet tells when a press was meant for a menu, a list or a form, and site/src/views draws it all.
+Everything is in site/src, and most tests are beside the file that they test.
 
-It uses Stet's look, data table, undo history, dialogs, menus, toasts, tooltips, shortcuts, file button and icons. These parts were left out:
+- rules/ has the rules, with no vars or views. workspace.stet has the saved type, and workspace/ has the edits to it. rivals.stet, shifts.stet and standing.stet are only proofs. A spec function or a slow model is kept apart from the code that it checks, however alike they look.
+- store.stet, outlook.stet and subject.stet hold the state, and views/ draws it.
+- presses.stet has the rule for stray presses. Read its first lines before you add a button.
+- page_helpers.tests and rules/samples.tests have the helpers and the small clusters that the tests share.
+
+The page uses Stet's look, data table, undo history, dialogs, menus, toasts, tooltips, shortcuts, file button and icons. These parts were left out:
 
 - The data table's grid, for the weeks. It edits records' fields as a spreadsheet does, and a week needs a brush.
 - sortable, since the planner chooses the standbys' order.
