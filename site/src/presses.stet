@@ -5,9 +5,9 @@
 // - a tap in the half second after one has closed;
 // - or a double click's second, since what's under the pointer may have changed since its first.
 //
-// A control needs a check if one press on it can change the workspace, unless it's inside a menu or
-// a form itself. One that only opens, shows or copies something needs none. A button's check goes
-// in its markup, as in `on.click={if presses.is_meant(event) { … }}`. Use:
+// A control needs a check if one press on it can change the workspace, unless it's inside a menu, a
+// list or a form itself. One that only opens, shows or copies something needs none. A button's
+// check goes in its markup, as in `on.click={if presses.is_meant(event) { … }}`. Use:
 // - `is_meant` for most buttons;
 // - `is_meant_each_time` for a button that's pressed again and again, such as Undo;
 // - a `Stroke` for something that's dragged over, such as a week.
